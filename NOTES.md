@@ -1,0 +1,39 @@
+# Notes
+
+## Open questions
+The brief leaves these open. Each has the answer that the app gives today.
+
+- **May officers see one worker's results?** No. They see the crew's totals, and the last day on which each person answered. People answer honestly when a miss can't be held against them. In a very small crew, or by watching the totals as someone answers, an officer could still work out a result.
+- **Is a critical lesson that someone has never answered "overdue"?** No, it's new. It comes after their critical lessons that are overdue or due today, and before every ordinary one.
+- **Should a critical lesson get past a full list?** No. The limit wins, so one that's posted after a worker has filled their day waits for their next list. They can read it at once in the library.
+- **Is there a longest wait?** No, since every right answer has to lengthen it. Long waits grow slowly instead.
+
+## Rules that always hold
+Who may do what:
+- Nobody gets in without an invitation, and a visitor sees nothing.
+- A **worker** reads lessons, answers their own list, sees their own results, and can tell the officers that a lesson seems wrong.
+- An **officer** also posts, edits and withdraws lessons, sees the crew's totals, sets the daily limit and the time zone, and invites and disables workers.
+- An **admin** is an officer who also gives out roles.
+
+Answers:
+- A wrong answer makes the lesson due the next day.
+- Each right answer makes the wait longer than the one before.
+- Only my first answer of the day counts for each lesson, and it's never changed or removed.
+- Nobody answers for me, and nobody else can open my results.
+- I'm not shown which answer is right until I've given mine.
+
+The day's list:
+- My list never exceeds the day's limit, counting what I've already answered.
+- Overdue critical lessons come first, so no other lesson takes a place that one of them needs.
+- A lesson doesn't come back before it's due, and a lesson that's due is left off only when the list is full.
+
+Lessons:
+- A posted lesson's question and answers never change, so its totals always mean the same thing.
+- A withdrawn lesson is on nobody's list to answer, takes no more answers, and stays withdrawn.
+- The officers' totals are exactly the answers that workers gave.
+
+## Other rules that a user would notice
+- The first right answer brings a lesson back in 2 days. Each one after that doubles the wait, but adds at most 30 days, or 7 for a critical lesson. A wrong answer starts this again.
+- After the critical lessons, a list has those missed last time, then other returning ones, then new ones. Within each group, the one that has waited longest is first.
+- A day runs from midnight to midnight in the mine's time zone, which is UTC until an officer sets it.
+- The limit is from 1 to 20, and starts at 5. A new limit applies from the next day.
