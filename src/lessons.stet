@@ -1,0 +1,32 @@
+// What officers do to lessons.
+import calls
+import unicode
+import server/backend { Staff, Tx }
+import ./lesson { Bulletin, Lesson, Question }
+import ./state { State }
+
+pub data NewLesson { bulletin: Bulletin, question: Question }
+
+// Returns the new lesson's id.
+export mutation post(_: Staff, edit db: State, edit tx: Tx, new: NewLesson) -> Text {
+  NewLesson { bulletin, question } = new
+  check_choices_differ(question)
+  id = tx.new_id()
+  db.lessons.insert(id, Lesson { bulletin, question, author_id: tx.user_id, posted_at: tx.now })
+  id
+}
+
+// Two answers that read the same would mark someone wrong for picking the right words.
+fn check_choices_differ(question: Question) {
+  readings = question.choices().map(reading)
+  for i in 1..readings.size {
+    if readings[..i].has(readings[i]) {
+      fail calls.invalid("This is the same as another answer.", field: "question.wrong[{i - 1}]")
+    }
+  }
+}
+
+// A page shows any run of spaces as one, and capitals don't make an answer different.
+fn reading(choice: Text) -> Text {
+  unicode.lower(unicode.trim(choice)).words().list().map(word => word.utf8_lossy()).join(" ")
+}

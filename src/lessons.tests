@@ -1,0 +1,61 @@
+import server/scenarios { TestClient, anonymous, kill, start }
+import ./account { joined, signed_in }
+import ./main { play }
+import ./library
+
+// Every test lesson has the same three answers.
+pub const right = "Stop and report it"
+pub const wrong = "Carry on carefully"
+pub const also_wrong = "Leave it for the next shift"
+
+pub fn new_lesson(title: Str, is_critical: Bool = false) -> NewLesson {
+  NewLesson {
+    bulletin: Bulletin { title, body: "All about {title}.", topic: :ground, is_critical },
+    question: Question {
+      prompt: "What do you do about {title}?",
+      right,
+      wrong: [wrong, also_wrong],
+      explanation: "It won't fix itself.",
+    },
+  }
+}
+
+// Returns the lesson's id.
+pub fn posted(officer: TestClient, title: Str, is_critical: Bool = false) -> Text {
+  officer.send(Server.lessons.post(new_lesson(title, is_critical)))
+}
+
+fn titles_on_board(reader: TestClient) -> List<Text> {
+  reader.send(Server.library.list()).map(it => Text(it.bulletin.title))
+}
+
+test "only an officer can post a lesson, and only the crew can read it" with scenarios {
+  play(() => {
+    (officer, ann) = (signed_in("admin"), joined("ann"))
+    _ = posted(officer, "Loose rock")
+    expect posted(ann, "Rumors") fails e and e.kind is :forbidden
+    expect titles_on_board(ann) == ["Loose rock"]
+    expect titles_on_board(anonymous()) fails e and e.kind is :signed_out
+  })
+}
+
+test "a lesson is posted once, even if it's sent again after the server is killed" with scenarios {
+  play(() => {
+    officer = signed_in("admin")
+    same_call = officer.with_header("idempotency-key", "k1")
+    id = posted(same_call, "Loose rock")
+    kill()
+    start([])
+    expect posted(same_call, "Loose rock") == id
+    expect titles_on_board(officer) == ["Loose rock"]
+  })
+}
+
+test "no two answers may read the same" with scenarios {
+  play(() => {
+    var new = new_lesson("Loose rock")
+    new.question.wrong = [wrong, each(" stop  and REPORT it ", "Carry on carefully")]
+    expect signed_in("admin").send(Server.lessons.post(new)) fails e
+      and e.message == "This is the same as another answer."
+  })
+}

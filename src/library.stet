@@ -1,0 +1,7 @@
+// The lessons that are on the board, for anyone at the mine to read.
+import server/backend { User }
+import ./access { Posting }
+import ./state { State }
+
+// Gives the newest first.
+export query list(user: User, db: State) -> List<Posting> { access.postings(db, user).reversed() }
