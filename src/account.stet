@@ -1,6 +1,6 @@
 // Joining, signing in, and a user's own account.
 import calls
-import server/backend { Password, Session, User }
+import server/backend { Password, Session, Staff, User }
 import ../share/joining { anyone_may_join }
 import ./account_mail
 import ./roles { Role }
@@ -21,6 +21,10 @@ export query me(user: User, db: State) -> Me {
     is_admin: user.role >= Role.admin.rank(),
   }
 }
+
+// An officers' screen that has nothing to load awaits this, so that a worker is turned away before
+// filling it in.
+export query check_is_officer(_: Staff) {}
 
 // The page calls this twice: the first call mails a code, and the second brings it. Without that, a
 // stranger could take someone's address, and be given their records by staff who go by it. The

@@ -1,3 +1,4 @@
+import test_tabs { BrowserTab, css }
 import server/scenarios { TestClient, anonymous, kill, start }
 import ./account { joined, signed_in }
 import ./main { play }
@@ -57,5 +58,59 @@ test "no two answers may read the same" with scenarios {
     new.question.wrong = [wrong, each(" stop  and REPORT it ", "Carry on carefully")]
     expect signed_in("admin").send(Server.lessons.post(new)) fails e
       and e.message == "This is the same as another answer."
+  })
+}
+
+// ## Through the page
+
+fn fill_in_lesson(tab: BrowserTab) {
+  tab.type("Title", "Misfires")
+  tab.type("What to remember", "Never pull on a lead.")
+  tab.type("Question", "You find a misfire. What next?")
+  tab.type("Right answer", "Barricade it")
+  tab.type("Wrong answer 1", "Pull it out")
+  tab.type("Wrong answer 2", "Drill beside it")
+}
+
+test "an officer posts a lesson" with scenarios, test_tabs {
+  play(() => {
+    officer = signed_in("admin")
+    tab = officer.open_tab("/lessons/new")
+    fill_in_lesson(tab)
+    tab.type("Topic", "blasting")
+    tab.click("Critical")
+    tab.click("Post lesson")
+    expect tab.is_visible("The lesson is on the board.")
+    expect officer.send(Server.library.list())[0].bulletin == Bulletin {
+      title: "Misfires",
+      body: "Never pull on a lead.",
+      topic: :blasting,
+      is_critical: true,
+    }
+  })
+}
+
+test "a mistake in a lesson is explained, and what was typed stays" with scenarios, test_tabs {
+  play(() => {
+    tab = signed_in("admin").open_tab("/lessons/new")
+    fill_in_lesson(tab)
+    tab.click("Add a wrong answer")
+    tab.click("Post lesson")
+    expect tab.texts(css(".field-error")) == ["Enter an answer of up to 160 characters."]
+
+    tab.type("Wrong answer 3", "barricade it")
+    tab.click("Post lesson")
+    expect tab.texts(css(".field-error")) == ["This is the same as another answer."]
+    expect tab.is_focused("Wrong answer 3") and tab.value("Title") == "Misfires"
+
+    tab.click("Remove the last one")
+    tab.click("Post lesson")
+    expect tab.is_visible("The lesson is on the board.")
+  })
+}
+
+test "a worker isn't offered the form" with scenarios, test_tabs {
+  play(() => {
+    expect not joined("ann").open_tab("/lessons/new").is_visible("Post lesson")
   })
 }

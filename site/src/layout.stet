@@ -49,6 +49,7 @@ pub view Shell(children: view()) in Layout {
       <nav>
         <NavLink to="/" icon={icons.book_open} label="Library"/>
         if @me.is_officer {
+          <NavLink to="/lessons/new" icon={icons.plus} label="New lesson"/>
           <NavLink to="/people" icon={icons.users} label="People"/>
         }
       </nav>
