@@ -1,0 +1,35 @@
+pub fn march(day: Int) -> Date { Date.of(2027, 3, day) else panic("March has no such day") }
+
+// Returns the wait after each answer, for a worker who always answers on the due date.
+fn waits(answers: [Bool], is_critical: Bool) -> List<Int> {
+  var progress: Progress? = none, found = List<Int>()
+  for is_right in answers {
+    next = after_answer(progress, is_right, is_critical, progress?.due_on() else march(1))
+    found.push(next.wait)
+    progress = next
+  }
+
+  found
+}
+
+test "right answers double the wait, and then add a month, or a week for a critical lesson" {
+  expect waits([true; 7], is_critical: false) == [2, 4, 8, 16, 32, 62, 92]
+  expect waits([true; 7], is_critical: true) == [2, 4, 8, 15, 22, 29, 36]
+}
+
+test "a wrong answer starts the waits again" {
+  expect waits([true, true, true, false, false, true], each(true, false)) == [2, 4, 8, 1, 1, 2]
+}
+
+test "the wait grows even if the lesson has just been made critical" {
+  previous = Progress { answered_on: march(1), wait: 92 }
+  expect after_answer(previous, is_right: true, is_critical: true, march(31)).wait == 99
+}
+
+test "a lesson is due from its due date on" {
+  progress = Progress { answered_on: march(30), wait: 4 }
+  expect "{progress.due_on()}" == "2027-04-03"
+  expect not is_due(progress, progress.due_on().plus_days(each(-1, -4, -40)) else never)
+  expect is_due(progress, progress.due_on().plus_days(each(0, 1, 4_000)) else never)
+  expect is_due(none, march(1))
+}
