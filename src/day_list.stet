@@ -1,0 +1,65 @@
+// Which lessons are on a worker's list for a day, and in what order.
+import time { Date }
+import ./schedule { Progress, is_due }
+
+// A lesson on the board, and where one worker stands with it.
+pub data Candidate { lesson_id: Text, is_critical: Bool, progress: Progress? }
+
+type Timing = overdue | due_today | new
+
+// The lowest goes first.
+table urgency(is_critical: Bool, timing: Timing, was_missed: Bool) -> Int {
+  true  | :overdue   | _     => 0
+  true  | :due_today | _     => 1
+  true  | :new       | _     => 2
+  false | :new       | _     => 5
+  false | _          | true  => 3
+  false | _          | false => 4
+}
+
+// Of two lessons that are equally urgent, the one that has waited longer goes first.
+fn Candidate.sort_key(self, today: Date) -> (Int, Int) {
+  last = @progress else return (urgency(@is_critical, :new, false), 0)
+  days_overdue = last.days_overdue(today)
+  timing: Timing = if days_overdue > 0 { :overdue } else { :due_today }
+  (urgency(@is_critical, timing, last.was_missed()), -days_overdue)
+}
+
+spec fn is_overdue_critical(candidate: Candidate, today: Date) -> Bool {
+  candidate.is_critical
+    and candidate.progress is some(last)
+    and last.answered_on.day_number() + last.wait < today.day_number()
+}
+
+// Returns what's left to answer today, for a worker who has `answered` some lessons already. Ties
+// stay in the order of `candidates`.
+pub fn pick(candidates: [Candidate], answered: Size, limit: Size, today: Date) -> List<Candidate> {
+  // The list is as long as the limit allows, and no longer. All that's on it is due.
+  claim result.size
+    == min(max(0, limit - answered), candidates.count(it => is_due(it.progress, today)))
+  claim every picked in result { candidates.has(picked) and is_due(picked.progress, today) }
+
+  // Overdue critical lessons are at the top.
+  claim every i in 1..result.size {
+    if is_overdue_critical(result[i], today) { is_overdue_critical(result[i - 1], today) }
+  }
+
+  // An overdue critical lesson is only left off for others like it.
+  claim every left in candidates {
+    if is_overdue_critical(left, today) and not result.has(left) {
+      every picked in result { is_overdue_critical(picked, today) }
+    }
+  }
+
+  // No critical lesson that's due, even a new one, is left off for an ordinary one.
+  claim every left in candidates {
+    if left.is_critical and is_due(left.progress, today) and not result.has(left) {
+      every picked in result { picked.is_critical }
+    }
+  }
+
+  var due = candidates.filter(it => is_due(it.progress, today))
+  due.sort_by(it => it.sort_key(today))
+  due.truncate(max(0, limit - answered))
+  due
+}
