@@ -34,6 +34,7 @@ test "only staff can tell what a member's email address is" with scenarios {
 const only_for_officers: List<Text> = [
   "/_calls/account/check_is_officer",
   "/_calls/lessons/*",
+  "/_calls/mine/*",
   "/_calls/people/*",
 ]
 

@@ -3,6 +3,7 @@
 import server/members
 import server/saved_state
 import server/store
+import ./calendar { Calendar }
 import ./lesson { Lesson }
 import ./roles { Role }
 
@@ -14,6 +15,7 @@ pub type State {
   // By user id. Show these to others, and not email addresses.
   pub names: store.Table<Text, UserName> = store.Table(),
   pub lessons: store.Table<Text, Lesson> = store.Table(),  // by id
+  pub calendar: Calendar = Calendar {},
 }
 
 pub State is store.Tables
@@ -40,7 +42,7 @@ pub State is saved_state.Stored {
   // nothing is saved. state.tests breaks each of them on purpose.
   fn rules(before: State, after: State, edit tx: saved_state.Tx) {
     // A new table won't compile until it's listed here.
-    State { names, lessons } = after
+    State { names, lessons, calendar: new_calendar } = after
     is_officer = tx.role >= Role.officer.rank()
 
     only_own_name = names.all_changes(before.names, (member_id, _, _) => member_id == tx.user_id)
@@ -56,5 +58,11 @@ pub State is saved_state.Stored {
 
     kept_questions = tx.keeps_rule("a posted question is never changed or removed", questions_stay)
     proved require kept_questions
+
+    today = before.calendar.today(tx.now)
+    is_fair_change = new_calendar == before.calendar
+      or (is_officer and new_calendar.limit_on(today) == before.calendar.limit_on(today))
+    kept_limit = tx.keeps_rule("only an officer sets the limit, and not for today", is_fair_change)
+    proved require kept_limit
   }
 }

@@ -48,3 +48,11 @@ test "a posted question is never changed or removed" {
   expect broken_rule("olga", db => db.lessons.put("rock", changed)).contains("a posted question")
   expect broken_rule("olga", db => db.lessons.remove("rock")).contains("a posted question")
 }
+
+test "only an officer sets the limit, and not for today" {
+  from_tomorrow = Calendar {}.changed("UTC", 3, Calendar {}.today(Moment.epoch()))
+  at_once = Calendar { limit: 3, limit_that_day: 3 }
+  expect broken_rule("olga", db => db.calendar = from_tomorrow) == ""
+  expect broken_rule("ann", db => db.calendar = from_tomorrow).contains("sets the limit")
+  expect broken_rule("olga", db => db.calendar = at_once).contains("sets the limit")
+}

@@ -51,6 +51,7 @@ pub view Shell(children: view()) in Layout {
         if @me.is_officer {
           <NavLink to="/lessons/new" icon={icons.plus} label="New lesson"/>
           <NavLink to="/people" icon={icons.users} label="People"/>
+          <NavLink to="/settings" icon={icons.settings} label="Settings"/>
         }
       </nav>
       <div class="row who">
