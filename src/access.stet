@@ -1,8 +1,16 @@
 // Who may see and do what. Queries and mutations get their rows from these functions, and don't
 // test the user themselves. One that takes `Staff` is only for officers.
-import server/backend { User }
+import calls
+import sha256
+import time { Date }
+import server/backend { Tx, User }
+import server/private_rows { Reader }
+import ./answer { Answer }
 import ./lesson { Bulletin, Lesson }
+import ./schedule { Progress }
 import ./state { State }
+
+// ## Lessons
 
 // A lesson without its question, which is all that a worker may browse.
 pub data Posting { key id: Text, bulletin: Bulletin, posted_at: Moment }
@@ -11,7 +19,85 @@ fn Posting.new(id: Str, saved: Lesson) -> Posting {
   Posting { id, bulletin: saved.bulletin, posted_at: saved.posted_at }
 }
 
+fn saved_lesson(db: State, id: Str) -> Lesson {
+  db.lessons.get(id) else fail calls.not_found("There's no such lesson.")
+}
+
 // Gives the oldest first.
-pub fn postings(db: State, _user: User) -> List<Posting> {
+pub fn postings(db: State, _me: Learner) -> List<Posting> {
   db.lessons.all().map(row => Posting(row.key(), row.value()))
+}
+
+pub fn posting(db: State, _me: Learner, id: Str) -> Posting { Posting(id, saved_lesson(db, id)) }
+
+// ## A person's own results
+
+// Someone at their own lessons, on one of the mine's days. Only this module can make one, and it
+// opens nobody else's results.
+pub check Learner { reader: Reader, pub readonly today: Date }
+
+pub fn learner(db: State, user: User, now: Moment) -> Learner {
+  claim result.reader.owner == user.id
+
+  Learner { reader: private_rows.read_as(user.id), today: db.calendar.today(now) }
+}
+
+// The same, for whoever is making a change.
+pub fn learner_in(db: State, tx: Tx) -> Learner {
+  claim result.reader.owner == tx.user_id
+
+  Learner { reader: private_rows.read_as(tx.user_id), today: db.calendar.today(tx.now) }
+}
+
+pub fn Learner.id(self) -> Str { @reader.owner }
+
+pub fn progress(db: State, me: Learner, lesson_id: Str) -> Progress? {
+  db.progress_of(me.reader, lesson_id)
+}
+
+pub fn answer_today(db: State, me: Learner, lesson_id: Str) -> Answer? {
+  stored = try db.answers.get((me.id(), me.today, lesson_id))
+  copy try stored.read(me.reader)
+}
+
+pub fn has_answered_today(db: State, me: Learner, lesson_id: Str) -> Bool {
+  db.answers.has((me.id(), me.today, lesson_id))
+}
+
+pub fn count_answered_today(db: State, me: Learner) -> Int {
+  db.answers.count_under((me.id(), me.today))
+}
+
+// ## Questions
+// Nobody but an officer learns which answer is right until they've given theirs.
+
+pub data Quiz { prompt: Text, choices: List<Text> }
+
+// The choices are shuffled afresh each day, so that nobody learns "the second one". Their order
+// depends on their words, and not on which is right.
+pub fn quiz(db: State, me: Learner, lesson_id: Str) -> Quiz {
+  question = saved_lesson(db, lesson_id).question
+  var choices = question.choices()
+  choices.sort_by(choice => sha256.sha256("{me.id()} {me.today} {choice}"))
+  Quiz { prompt: question.prompt, choices }
+}
+
+// This is only for a change that goes on to save the answer.
+pub fn position_of_choice(db: State, _tx: Tx, lesson_id: Str, choice: Text) -> Size {
+  saved_lesson(db, lesson_id).question.choices().find(choice)
+    else fail calls.invalid("Choose one of the answers.")
+}
+
+pub data Solution { chosen: Text, right: Text, explanation: Text }
+
+pub fn solution(db: State, me: Learner, lesson_id: Str) -> Solution? {
+  claim if succeeds and result is not none { db.answers.has((me.id(), me.today, lesson_id)) }
+
+  given = try answer_today(db, me, lesson_id)
+  question = saved_lesson(db, lesson_id).question
+  Solution {
+    chosen: question.choices()[given.choice],
+    right: question.right,
+    explanation: question.explanation,
+  }
 }

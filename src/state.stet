@@ -1,11 +1,17 @@
-// What the server saves, and the rules that it follows. Rows are held in memory, and each change is
-// synced to a log on disk before the reply is sent.
+// What the server saves. Rows are held in memory, and each change is synced to a log on disk before
+// the reply is sent. The rules that every change follows are at the end, and use rules.stet.
+part rules
+
+import time { Date }
 import server/members
+import server/private_rows { Private, Reader }
 import server/saved_state
 import server/store
+import ./answer { Answer }
 import ./calendar { Calendar }
 import ./lesson { Lesson }
 import ./roles { Role }
+import ./schedule { Progress }
 
 // A form shows the message that follows each `where`.
 pub type UserName = Text
@@ -16,9 +22,19 @@ pub type State {
   pub names: store.Table<Text, UserName> = store.Table(),
   pub lessons: store.Table<Text, Lesson> = store.Table(),  // by id
   pub calendar: Calendar = Calendar {},
+
+  // By user, day and lesson, so there's no room for a second answer on one day.
+  pub answers: store.Table<(Text, Date, Text), Private<Answer>> = store.Table(),
+  pub progress: store.Table<(Text, Text), Private<Progress>> = store.Table(),  // by user and lesson
 }
 
 pub State is store.Tables
+
+// Returns none if the reader has never answered this lesson.
+pub fn State.progress_of(self, reader: Reader, lesson_id: Str) -> Progress? {
+  stored = try @progress.get((reader.owner, lesson_id))
+  copy try stored.read(reader)
+}
 
 pub const database = saved_state.Database<State>.new()
 
@@ -27,9 +43,7 @@ pub const store_options: saved_state.Options = saved_state.Options {
   members: members.Options {
     token_transport: :cookie,
     names: :confirmed_emails,
-    // So that an admin who leaves can be removed by another. Any admin can then demote or disable
-    // the rest, so say that in your README.
-    top_role: Role.admin.rank(),
+    top_role: Role.admin.rank(),  // So that an admin who leaves can be removed by another.
   },
 }
 
@@ -39,30 +53,70 @@ pub State is saved_state.Stored {
   staff_role = Role.officer.rank()  // The lowest rank for an export that takes `Staff`.
 
   // This runs after every change, whichever mutation, job or sign-up made it. If a rule is broken,
-  // nothing is saved. state.tests breaks each of them on purpose.
+  // nothing is saved. Each `proved require` has `stet prove` show that no mutation can break the
+  // rule above it, and state.tests breaks each one on purpose.
   fn rules(before: State, after: State, edit tx: saved_state.Tx) {
     // A new table won't compile until it's listed here.
-    State { names, lessons, calendar: new_calendar } = after
+    State { names, lessons, calendar: _, answers, progress: _ } = after
     is_officer = tx.role >= Role.officer.rank()
-
-    only_own_name = names.all_changes(before.names, (member_id, _, _) => member_id == tx.user_id)
-    tx.guard_rule("only an officer can set someone else's name", only_own_name or is_officer)
-
-    by_officers = lessons.all_changes(before.lessons, (_, _, _) => is_officer)
-    kept_by_officers = tx.keeps_rule("only an officer can post or change a lesson", by_officers)
-    proved require kept_by_officers
-
-    questions_stay = lessons.all_changes(before.lessons, (_, old_lesson, new_lesson) => {
-      old_lesson is none or new_lesson?.question == old_lesson?.question
-    })
-
-    kept_questions = tx.keeps_rule("a posted question is never changed or removed", questions_stay)
-    proved require kept_questions
-
     today = before.calendar.today(tx.now)
-    is_fair_change = new_calendar == before.calendar
-      or (is_officer and new_calendar.limit_on(today) == before.calendar.limit_on(today))
-    kept_limit = tx.keeps_rule("only an officer sets the limit, and not for today", is_fair_change)
-    proved require kept_limit
+    reader = private_rows.read_as(tx.user_id)
+
+    tx.guard_rule(
+      "only an officer can set someone else's name",
+      is_officer or names.all_changes(before.names, (id, _, _) => id == tx.user_id),
+    )
+
+    by_officers = tx.keeps_rule(
+      "only an officer can post or change a lesson",
+      lessons.all_changes(before.lessons, (_, _, _) => is_officer),
+    )
+    proved require by_officers
+
+    fixed_questions =
+      tx.keeps_rule("a posted question is never changed or removed", questions_stay(before, after))
+    proved require fixed_questions
+
+    fixed_limit = tx.keeps_rule(
+      "only an officer sets the limit, and not for today",
+      after.calendar == before.calendar or (is_officer and limit_stays(before, after, today)),
+    )
+    proved require fixed_limit
+
+    first_answers = tx.keeps_rule(
+      "the first answer of the day is never replaced",
+      answers.all_old_rows(before.answers, _ => false),
+    )
+    proved require first_answers
+
+    own_answers = tx.keeps_rule(
+      "people answer only for themselves, and for today",
+      answers_are_own(before, after, tx.user_id, today),
+    )
+    proved require own_answers
+
+    within_limit = tx.keeps_rule(
+      "nobody answers more than the day's limit",
+      answers_are_within_limit(before, after),
+    )
+    proved require within_limit
+
+    when_due = tx.keeps_rule(
+      "a lesson is only answered when it's due",
+      answers_were_due(before, after, reader, today),
+    )
+    proved require when_due
+
+    fair_waits = tx.keeps_rule(
+      "a miss is due the next day, and a right answer waits longer",
+      answers_set_waits(before, after, reader, today),
+    )
+    proved require fair_waits
+
+    fixed_due_dates = tx.keeps_rule(
+      "only an answer moves a due date",
+      only_answers_move_due_dates(before, after, today),
+    )
+    proved require fixed_due_dates
   }
 }

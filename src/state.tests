@@ -1,6 +1,7 @@
 // These tests break each rule in `State.rules` on purpose. The mutations never do, so nothing else
 // would notice if a rule were weakened or removed.
 import ./lessons { new_lesson }
+import ./schedule { march }
 
 fn sample_lesson() -> Lesson {
   new = new_lesson("Loose rock")
@@ -12,10 +13,21 @@ fn sample_lesson() -> Lesson {
   }
 }
 
+// It's the 10th, and the limit is 2. Ann has answered "dust" today. "rock" is due, after a wait of
+// 4 days, "fans" is new to her, and "ladders" isn't due until tomorrow.
 fn sample_state() -> State {
-  var sample = State {}
-  sample.lessons.insert("rock", sample_lesson())
+  var sample = State { calendar: Calendar { limit: 2 } }
+  for id in ["dust", "rock", "fans", "ladders"] { sample.lessons.insert(id, sample_lesson()) }
+  force_answer(edit sample, "dust", wait: 2)
+  force_answer(edit sample, "rock", wait: 4, on: 6)
+  force_answer(edit sample, "ladders", wait: 2, on: 9)
   sample
+}
+
+// Saves an answer of Ann's, with none of the mutation's checks.
+fn force_answer(edit db: State, lesson_id: Str, wait: Int, choice: Size = 0, on: Int = 10) {
+  db.answers.put(("ann", march(on), lesson_id), Private("ann", Answer { choice, stage: :new }))
+  db.progress.put(("ann", lesson_id), Private("ann", Progress { answered_on: march(on), wait }))
 }
 
 // Returns the name of the first rule that this edit breaks, or "" if it's allowed. Olga is the only
@@ -23,7 +35,7 @@ fn sample_state() -> State {
 fn broken_rule(user_id: Str, make_edit: fn(edit State)) -> Text {
   role: Role = if user_id == "olga" { :officer } else { :worker }
   before = sample_state()
-  var after = copy before, tx = saved_state.fake_tx(user_id, Moment.epoch(), role.rank())
+  var after = copy before, tx = saved_state.fake_tx(user_id, march(10).start_of_day(), role.rank())
   make_edit(edit after)
   saved_state.run_rules(before, after, edit tx)
   tx.broken_rule.map(rule => "{rule.text()}") else ""
@@ -50,9 +62,49 @@ test "a posted question is never changed or removed" {
 }
 
 test "only an officer sets the limit, and not for today" {
-  from_tomorrow = Calendar {}.changed("UTC", 3, Calendar {}.today(Moment.epoch()))
+  from_tomorrow = sample_state().calendar.changed("UTC", 3, march(10))
   at_once = Calendar { limit: 3, limit_that_day: 3 }
   expect broken_rule("olga", db => db.calendar = from_tomorrow) == ""
   expect broken_rule("ann", db => db.calendar = from_tomorrow).contains("sets the limit")
   expect broken_rule("olga", db => db.calendar = at_once).contains("sets the limit")
+}
+
+test "the first answer of the day is never replaced" {
+  expect broken_rule("ann", db => force_answer(edit db, "dust", wait: 1, choice: 1))
+    .contains("never replaced")
+  expect broken_rule("ann", db => db.answers.remove(("ann", march(10), "dust")))
+    .contains("never replaced")
+}
+
+test "people answer only for themselves, and for today" {
+  expect broken_rule("ann", db => force_answer(edit db, "rock", wait: 8)) == ""
+  expect broken_rule(each("bo", "olga"), db => force_answer(edit db, "rock", wait: 8))
+    .contains("for themselves")
+  expect broken_rule("ann", db => force_answer(edit db, "rock", wait: 8, on: 11))
+    .contains("for today")
+}
+
+test "nobody answers more than the day's limit" {
+  broken = broken_rule("ann", db => {
+    for id in ["rock", "fans"] { force_answer(edit db, id, wait: 8) }
+  })
+
+  expect broken.contains("the day's limit")
+}
+
+test "a lesson is only answered when it's due" {
+  id = each("ladders", "no such lesson")
+  expect broken_rule("ann", db => force_answer(edit db, id, wait: 4)).contains("when it's due")
+}
+
+test "a miss is due the next day, and a right answer waits longer" {
+  expect broken_rule("ann", db => force_answer(edit db, "rock", wait: 1, choice: 1)) == ""
+  expect broken_rule("ann", db => force_answer(edit db, "rock", wait: 2, choice: 1))
+    .contains("a miss")
+  expect broken_rule("ann", db => force_answer(edit db, "rock", wait: 4)).contains("a miss")
+}
+
+test "only an answer moves a due date" {
+  id = each("dust", "rock")
+  expect broken_rule("ann", db => db.progress.remove(("ann", id))).contains("moves a due date")
 }

@@ -1,0 +1,55 @@
+// What each rule in `State.rules` tests. A function here compares the State before a change with
+// the State after it, and returns whether the change is allowed.
+part of state
+
+// ## Lessons and settings
+
+fn questions_stay(before: State, after: State) -> Bool {
+  after.lessons.all_changes(before.lessons, (_, old_lesson, new_lesson) => {
+    old_lesson is none or new_lesson?.question == old_lesson?.question
+  })
+}
+
+fn limit_stays(before: State, after: State, today: Date) -> Bool {
+  after.calendar.limit_on(today) == before.calendar.limit_on(today)
+}
+
+// ## Answers
+
+fn answers_are_own(before: State, after: State, user_id: Str, today: Date) -> Bool {
+  after.answers.all_changes(before.answers, ((key_user_id, day, _), _, stored) => {
+    key_user_id == user_id and stored?.owner == user_id and day == today
+  })
+}
+
+fn answers_are_within_limit(before: State, after: State) -> Bool {
+  after.answers.all_changes(before.answers, ((user_id, day, _), _, _) => {
+    after.answers.count_under((user_id, day)) <= before.calendar.limit_on(day)
+  })
+}
+
+// ## The schedule
+// `reader` is for whoever made the change.
+
+fn answers_were_due(before: State, after: State, reader: Reader, today: Date) -> Bool {
+  after.answers.all_changes(before.answers, ((_, _, lesson_id), _, _) => {
+    before.lessons.has(lesson_id) and schedule.is_due(before.progress_of(reader, lesson_id), today)
+  })
+}
+
+fn answers_set_waits(before: State, after: State, reader: Reader, today: Date) -> Bool {
+  after.answers.all_changes(before.answers, ((_, _, lesson_id), _, stored) => {
+    given = stored?.read(reader) else return false
+    next = after.progress_of(reader, lesson_id) else return false
+    last_wait = before.progress_of(reader, lesson_id)?.wait else 1
+    is_fair_wait = if given.is_right() { next.wait > last_wait } else { next.wait == 1 }
+    next.answered_on == today and is_fair_wait
+  })
+}
+
+fn only_answers_move_due_dates(before: State, after: State, today: Date) -> Bool {
+  after.progress.all_changes(before.progress, ((user_id, lesson_id), _, _) => {
+    answer_key = (user_id, today, lesson_id)
+    after.answers.has(answer_key) and not before.answers.has(answer_key)
+  })
+}

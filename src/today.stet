@@ -1,0 +1,80 @@
+// A person's list for the day, and their answers to it.
+import calls
+import time { Date }
+import server/backend { Now, Tx, User }
+import server/private_rows { Private }
+import ./access { Learner, Posting }
+import ./answer { Answer, Stage, stage_after }
+import ./day_list { Candidate }
+import ./schedule
+import ./state { State }
+
+pub data ToDo { posting: Posting, stage: Stage, days_overdue: Int }
+pub data Done { posting: Posting, is_right: Bool, wait: Int }
+
+// `held_over` counts the lessons that are due, but that the limit leaves for another day.
+pub data DayList { date: Date, limit: Int, to_do: List<ToDo>, done: List<Done>, held_over: Int }
+
+export query list(user: User, db: State, now: Now) -> DayList {
+  me = access.learner(db, user, now)
+  picked = left_to_answer(db, me)
+  due_count = candidates(db, me).count(it => schedule.is_due(it.progress, me.today))
+  DayList {
+    date: me.today,
+    limit: db.calendar.limit_on(me.today),
+    to_do: picked.map(it => ToDo {
+      posting: access.posting(db, me, it.lesson_id),
+      stage: stage_after(it.progress),
+      days_overdue: it.progress?.days_overdue(me.today) else 0,
+    }),
+    done: access.postings(db, me).filter_map(it => done_today(db, me, it)),
+    held_over: due_count - picked.size,
+  }
+}
+
+fn done_today(db: State, me: Learner, posting: Posting) -> Done? {
+  given = try access.answer_today(db, me, posting.id)
+  progress = try access.progress(db, me, posting.id)
+  Done { posting, is_right: given.is_right(), wait: progress.wait }
+}
+
+fn candidates(db: State, me: Learner) -> List<Candidate> {
+  access.postings(db, me).map(posting => Candidate {
+    lesson_id: posting.id,
+    is_critical: posting.bulletin.is_critical,
+    progress: access.progress(db, me, posting.id),
+  })
+}
+
+fn left_to_answer(db: State, me: Learner) -> List<Candidate> {
+  answered = access.count_answered_today(db, me)
+  day_list.pick(candidates(db, me), answered, db.calendar.limit_on(me.today), me.today)
+}
+
+// Returns why this lesson can't be answered now, or none if it can.
+fn refusal(db: State, me: Learner, id: Str) -> Str? {
+  if access.has_answered_today(db, me, id) {
+    "You've already answered this today, and only your first answer counts."
+  } else if not schedule.is_due(access.progress(db, me, id), me.today) {
+    "This lesson isn't due yet. It will come back to your list."
+  } else if access.count_answered_today(db, me) >= db.calendar.limit_on(me.today) {
+    "You've finished today's list, so this lesson will wait for another day."
+  } else if not left_to_answer(db, me).any(it => it.lesson_id == id) {
+    "More urgent lessons fill today's list, so this one will wait for another day."
+  } else {
+    none
+  }
+}
+
+// `choice` is the answer's own words, since its position would give away which one is right.
+export mutation answer(edit db: State, edit tx: Tx, id: Text, choice: Text) {
+  me = access.learner_in(db, tx)
+  is_critical = access.posting(db, me, id).bulletin.is_critical
+  if refusal(db, me, id) is some(reason) { fail calls.invalid(reason) }
+
+  last = access.progress(db, me, id)
+  given = Answer { choice: access.position_of_choice(db, tx, id, choice), stage: stage_after(last) }
+  next = schedule.after_answer(last, given.is_right(), is_critical, me.today)
+  db.answers.insert((me.id(), me.today, id), Private(me.id(), given))
+  db.progress.put((me.id(), id), Private(me.id(), next))
+}
