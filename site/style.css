@@ -11,12 +11,16 @@
 h1 { font-weight: 700; letter-spacing: -0.02em }
 
 .brand { font-weight: 700 }
-.brand > svg { color: #f5b301 }
 .who { flex-wrap: nowrap; justify-content: space-between; --gap: 0.25rem }
 .who > a { display: flex; gap: 0.5rem; align-items: center; min-width: 0; color: inherit; text-decoration: none }
 .who > a > .wide-only { overflow: hidden; text-overflow: ellipsis; white-space: nowrap }
 .who > button { flex: none }
 .form-card { max-width: 34rem }
+.reading { width: 100%; max-width: 44rem; margin-inline: auto }
+.back { display: inline-flex; flex: none; gap: 0.35rem; align-items: center; color: var(--muted-foreground); text-decoration: none }
+.back:hover { color: var(--foreground) }
+.big { height: auto; min-height: 3.25rem; padding-inline: 1.75rem; font-size: 1.1rem; font-weight: 600 }
+.lesson-rows { display: grid; gap: 0.5rem; padding: 0; list-style: none }
 
 .gate { display: grid; grid-template-rows: auto 1fr; min-height: 100dvh }
 .gate > aside {
@@ -30,6 +34,7 @@ h1 { font-weight: 700; letter-spacing: -0.02em }
   color: var(--foreground);
 }
 .gate .brand { display: flex; gap: 0.5rem; align-items: center; color: inherit; font-size: 1.25rem; text-decoration: none }
+.gate .brand > svg { color: #f5b301 }
 .gate .motto { font-size: clamp(1.5rem, 4vw, 3.25rem); font-weight: 700; letter-spacing: -0.03em; line-height: 1.1 }
 .gate > main { max-width: 28rem; align-self: center }
 @media (min-width: 50rem) { .gate { grid-template: 1fr / 1fr 1fr } }

@@ -88,7 +88,7 @@ pub fn position_of_choice(db: State, _tx: Tx, lesson_id: Str, choice: Text) -> S
     else fail calls.invalid("Choose one of the answers.")
 }
 
-pub data Solution { chosen: Text, right: Text, explanation: Text }
+pub data Solution { prompt: Text, chosen: Text, right: Text, explanation: Text }
 
 pub fn solution(db: State, me: Learner, lesson_id: Str) -> Solution? {
   claim if succeeds and result is not none { db.answers.has((me.id(), me.today, lesson_id)) }
@@ -96,6 +96,7 @@ pub fn solution(db: State, me: Learner, lesson_id: Str) -> Solution? {
   given = try answer_today(db, me, lesson_id)
   question = saved_lesson(db, lesson_id).question
   Solution {
+    prompt: question.prompt,
     chosen: question.choices()[given.choice],
     right: question.right,
     explanation: question.explanation,

@@ -3,7 +3,7 @@ import calls
 import time { Date }
 import server/backend { Now, Tx, User }
 import server/private_rows { Private }
-import ./access { Learner, Posting }
+import ./access { Learner, Posting, Quiz, Solution }
 import ./answer { Answer, Stage, stage_after }
 import ./day_list { Candidate }
 import ./schedule
@@ -49,6 +49,35 @@ fn candidates(db: State, me: Learner) -> List<Candidate> {
 fn left_to_answer(db: State, me: Learner) -> List<Candidate> {
   answered = access.count_answered_today(db, me)
   day_list.pick(candidates(db, me), answered, db.calendar.limit_on(me.today), me.today)
+}
+
+pub data Outcome { solution: Solution, is_right: Bool, wait: Int, due_on: Date }
+pub type Step = asking(Stage, Quiz) | answered(Outcome) | closed(reason: Text)
+
+// One lesson, with how many of the day's are `done` and `left`, and which to open next.
+pub data Card { posting: Posting, step: Step, done: Int, left: Int, next_id: Text? }
+
+export query card(user: User, db: State, now: Now, id: Text) -> Card {
+  me = access.learner(db, user, now)
+  left = left_to_answer(db, me)
+  Card {
+    posting: access.posting(db, me, id),
+    step: step_for(db, me, id),
+    done: access.count_answered_today(db, me),
+    left: left.size,
+    next_id: left.first_where(it => it.lesson_id != id)?.lesson_id,
+  }
+}
+
+fn step_for(db: State, me: Learner, id: Str) -> Step {
+  progress = access.progress(db, me, id)
+  if access.solution(db, me, id) is some(solution) and progress is some(next) {
+    is_right = solution.chosen == solution.right
+    return :answered(Outcome { solution, is_right, wait: next.wait, due_on: next.due_on() })
+  }
+
+  if refusal(db, me, id) is some(reason) { return :closed(reason) }
+  :asking(stage_after(progress), access.quiz(db, me, id))
 }
 
 // Returns why this lesson can't be answered now, or none if it can.

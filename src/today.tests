@@ -1,7 +1,8 @@
 import tasks
+import test_tabs { BrowserTab, css }
 import server/scenarios { TestClient, anonymous, day, hour, wait }
 import ./account { joined, signed_in }
-import ./lessons { posted, right, wrong }
+import ./lessons { also_wrong, posted, right, wrong }
 import ./main { play }
 import ./mine { change_settings }
 
@@ -114,5 +115,105 @@ test "of answers that race from several devices, one for each place on the list 
         expect done.is_right == (replies[2 * i].status() < 300)
       }
     })
+  })
+}
+
+test "the right answer isn't always in the same place" with scenarios {
+  play(() => {
+    (ann, rock) = (joined("ann"), posted(signed_in("admin"), "Rock"))
+    var places = Set<Int>()
+    for _ in 0..20 {
+      :asking(_, quiz) = ann.send(Server.today.card(rock)).step else panic("it's due")
+      expect quiz.choices.sorted() == [wrong, also_wrong, right]
+      places.add(quiz.choices.find(right) else never)
+      wait(day)
+    }
+
+    expect places.size == 3
+  })
+}
+
+// ## Through the page
+
+pub fn answer_by_form(tab: BrowserTab, choice: Str) {
+  tab.click(choice)
+  tab.click("Check my answer")
+}
+
+test "a worker goes through their list" with scenarios, test_tabs {
+  play(() => {
+    officer = signed_in("admin")
+    _ = (
+      posted(officer, "Rock"),
+      posted(officer, "Dust"),
+      posted(officer, "Gas", is_critical: true),
+    )
+    tab = joined("ann").open_tab("/")
+    expect tab.is_visible("3 lessons before your shift") and tab.is_visible("Monday, March 1, 2027")
+    expect tab.texts(css(".to-do a")) == ["Gas", "Rock", "Dust"]
+
+    tab.click("Start")
+    expect tab.is_visible("All about Gas.") and not tab.is_visible("It won't fix itself.")
+    answer_by_form(tab, wrong)
+    expect tab.is_visible("Not this time") and tab.texts(css("dd")) == [wrong, right]
+    expect tab.is_visible("It won't fix itself.")
+    expect tab.is_visible("This lesson comes back tomorrow, on Mar 2.")
+    expect tab.attribute(css(".lamps"), "aria-label") == "1 of 3 done"
+      and tab.count(css(".lit")) == 1
+
+    tab.click("Next lesson")
+    answer_by_form(tab, right)
+    expect tab.is_visible("That's right") and tab.texts(css("dd")) == [right]
+    expect tab.is_visible("This lesson comes back in 2 days, on Mar 3.")
+    tab.click("Today's list")
+    tab.click("Carry on")
+    answer_by_form(tab, right)
+    tab.click("Finish")
+    expect tab.is_visible("You got 2 of 3 right. Have a safe shift.")
+    expect tab.texts(css(".done a")) == ["Rock", "Dust", "Gas"]
+    expect tab.texts(css(".done li > .badge")) == ["Right", "Right", "Missed"]
+    expect tab.texts(css(".done small"))
+      == ["Comes back in 2 days", "Comes back in 2 days", "Comes back tomorrow"]
+  })
+}
+
+test "a returning lesson is asked from memory, unless it was missed" with scenarios, test_tabs {
+  play(() => {
+    (ann, officer) = (joined("ann"), signed_in("admin"))
+    answers(ann, posted(officer, "Rock"), right)
+    answers(ann, posted(officer, "Gas"), wrong)
+    for title in ["Dust", "Fans", "Ladders"] { _ = posted(officer, title) }
+    change_settings(officer, 3)
+    wait(day * 2)
+
+    tab = ann.open_tab("/today")
+    expect tab.texts(css(".to-do small"))
+      == ["Missed last time · 1 day overdue", "Back for a check", "New"]
+    expect tab.is_visible(
+      "2 more lessons are waiting for another day, since today's list stops at 3."
+    )
+    tab.click("Gas")
+    expect tab.is_visible("All about Gas.")
+    tab.back()
+    tab.click("Rock")
+    expect not tab.is_visible("All about Rock.")
+    answer_by_form(tab, right)
+    expect tab.is_visible("All about Rock.")
+      and tab.is_visible("This lesson comes back in 4 days, on Mar 7.")
+  })
+}
+
+test "with no lessons there's nothing to do" with scenarios, test_tabs {
+  play(() => {
+    expect joined("ann").open_tab("/").is_visible("Nothing is due today")
+  })
+}
+
+test "nothing is sent until an answer is picked" with scenarios, test_tabs {
+  play(() => {
+    (ann, rock) = (joined("ann"), posted(signed_in("admin"), "Rock"))
+    tab = ann.open_tab("/today/{rock}")
+    tab.click("Check my answer")
+    expect tab.count(css(".field-error")) == 1 and titles_to_do(ann) == ["Rock"]
   })
 }

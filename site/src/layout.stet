@@ -8,7 +8,7 @@ import ../../src/account
 import ./sign_in { SignInAgain }
 
 // Goes around every screen.
-view Layout(children: view()) {
+pub view Layout(children: view()) {
   <title>"Lamp Room"</title>
   if Server.session_ended { <SignInAgain/> }
 
@@ -24,7 +24,9 @@ view Layout(children: view()) {
 }
 
 // Goes around the screens that need no account.
-pub view Gate(children: view()) in Layout {
+pub view Outside(children: view()) in Layout { <Gate>children()</Gate> }
+
+pub view Gate(children: view()) {
   <div class="gate">
     <aside class="dark">
       <Brand/>
@@ -47,7 +49,8 @@ pub view Shell(children: view()) in Layout {
     <header class="dark">
       <Brand/>
       <nav>
-        <NavLink to="/" icon={icons.book_open} label="Library"/>
+        <NavLink to="/today" icon={icons.sunrise} label="Today"/>
+        <NavLink to="/library" icon={icons.book_open} label="Library"/>
         if @me.is_officer {
           <NavLink to="/lessons/new" icon={icons.plus} label="New lesson"/>
           <NavLink to="/people" icon={icons.users} label="People"/>
@@ -76,6 +79,10 @@ view NavLink(to: Href, icon: icons.Drawing, label: Str) {
   <a href={to} aria-current={if @is_current { "page" }}>
     <Icon name={icon}/>{label}
   </a>
+}
+
+pub view BackLink(to: Href, label: Str) {
+  <a class="back" href={to}><Icon name={icons.arrow_left}/>{label}</a>
 }
 
 // An input and its label. If what's typed is refused, Stet puts the reason after the label, inside

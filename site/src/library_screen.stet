@@ -2,7 +2,7 @@
 import ../../src/library
 import ./layout { Shell }
 
-view LibraryScreen() at "/" in Shell {
+view LibraryScreen() at "/library" in Shell {
   live postings = await Server.library.list()
 
   <title>"Library"</title>

@@ -1,0 +1,58 @@
+// The pieces that a lesson is shown with, on any screen.
+import icons { Icon }
+import ../../share/topic { Topic }
+import ../../src/lesson { Bulletin }
+
+table icon_for(topic: Topic) -> icons.Drawing {
+  :ground    => icons.mountain
+  :air       => icons.wind
+  :vehicles  => icons.truck
+  :isolation => icons.zap
+  :blasting  => icons.bomb
+  :emergency => icons.siren
+  :health    => icons.heart_pulse
+  :general   => icons.hard_hat
+}
+
+pub view TopicTile(topic: Topic) {
+  <span class="tile topic-{topic.name}"><Icon name={icon_for(topic)}/></span>
+}
+
+pub view CriticalBadge() {
+  <span class="badge danger"><Icon name={icons.triangle_alert}/>"Critical"</span>
+}
+
+// A link to a lesson, as a row of a `ul.lesson-rows`. The children go at its end.
+pub view LessonRow(to: Href, bulletin: Bulletin, note: Str, children: view()) {
+  <li>
+    <TopicTile topic={bulletin.topic}/>
+    <div>
+      <a href={to}>{bulletin.title}</a>
+      <p>
+        if bulletin.is_critical { <CriticalBadge/> }
+        <small>{note}</small>
+      </p>
+    </div>
+    children()
+  </li>
+}
+
+// A lesson as a notice on the board. The children go below its title.
+pub view Sheet(bulletin: Bulletin, children: view()) {
+  <article class="card stack sheet" class.critical={bulletin.is_critical}>
+    <div class="row">
+      <TopicTile topic={bulletin.topic}/>
+      <span class="muted">{bulletin.topic.label}</span>
+      if bulletin.is_critical { <span class="end"><CriticalBadge/></span> }
+    </div>
+    <h1>{bulletin.title}</h1>
+    children()
+  </article>
+}
+
+pub view LessonText(bulletin: Bulletin) { <p class="lesson-text">{bulletin.body}</p> }
+
+// Gives "tomorrow" or "in 4 days".
+pub fn in_days(days: Int) -> Text {
+  if days == 1 { "tomorrow" } else { "in {days} days" }
+}

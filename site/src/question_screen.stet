@@ -1,0 +1,93 @@
+// One lesson from the day's list: first its question, and then how the answer went.
+import icons { Icon }
+import locale
+import ../../src/access { Quiz }
+import ../../src/today { Outcome }
+import ./layout { BackLink, Shell }
+import ./lesson_parts { LessonText, Sheet, in_days }
+import ./today_screen { Lamps }
+
+view QuestionScreen(id: Text) at "/today/{id}" in Shell {
+  live card = await Server.today.card(id)
+  live bulletin = @card.posting.bulletin
+
+  <title>{@bulletin.title}</title>
+  <div class="stack reading">
+    <div class="row progress">
+      <BackLink to="/today" label="Today's list"/>
+      <Lamps done={@card.done} left={@card.left}/>
+    </div>
+    <Sheet bulletin={@bulletin}>
+      // With the text in view, a check would show what they can read, and not what they remember.
+      if @card.step is :asking(:review, _) {
+        <p class="muted">
+          "Try this one from memory. You'll see the lesson again once you've answered."
+        </p>
+      } else {
+        <LessonText bulletin={@bulletin}/>
+      }
+    </Sheet>
+    match @card.step {
+      :asking(_, quiz) => <QuestionForm id={id} quiz={quiz}/>
+      :answered(outcome) => <Verdict outcome={outcome}><Onward next_id={@card.next_id}/></Verdict>
+      :closed(reason) => {
+        <p class="alert">{reason}</p>
+        <Onward next_id={@card.next_id}/>
+      }
+    }
+  </div>
+}
+
+// Only the first answer counts, so a tap picks one and a button sends it. The device may be shared,
+// so the pick isn't kept on it.
+view QuestionForm(id: Text, quiz: Quiz) {
+  <form data-never-store="" on.submit={await Server.today.answer(id, form)}>
+    <fieldset name="choice">
+      <legend>{quiz.prompt}</legend>
+      for choice in quiz.choices {
+        <label class="choice">
+          <input type="radio" name="choice" value={choice} required/>{choice}
+        </label>
+      }
+    </fieldset>
+    <button class="primary big">"Check my answer"</button>
+  </form>
+}
+
+view Verdict(outcome: Outcome, children: view()) {
+  live solution = outcome.solution
+
+  <div class="card stack verdict" class.right={outcome.is_right}>
+    <h2 tabindex="-1" autofocus>
+      if outcome.is_right {
+        <Icon name={icons.circle_check}/>
+        "That's right"
+      } else {
+        <Icon name={icons.rotate_ccw}/>
+        "Not this time"
+      }
+    </h2>
+    <p class="prompt">{@solution.prompt}</p>
+    <dl>
+      if not outcome.is_right {
+        <div><dt>"You chose"</dt><dd>{@solution.chosen}</dd></div>
+      }
+      <div class="right"><dt>"The right answer"</dt><dd>{@solution.right}</dd></div>
+    </dl>
+    if not @solution.explanation.is_blank() { <p>{@solution.explanation}</p> }
+    <p class="muted">
+      "This lesson comes back {in_days(outcome.wait)}, on {locale.date(outcome.due_on, :month_and_day)}."
+    </p>
+    children()
+  </div>
+}
+
+view Onward(next_id: Text?) {
+  if next_id is some(id) {
+    <a class="button primary big" href="/today/{id}">
+      "Next lesson" <Icon name={icons.arrow_right}/>
+    </a>
+  } else {
+    <a class="button primary big" href="/today">"Finish"</a>
+  }
+}

@@ -1,0 +1,93 @@
+// A person's list for the day.
+import icons { Icon }
+import locale
+import ../../src/today { DayList, Done, ToDo }
+import ./layout { Shell }
+import ./lesson_parts { LessonRow, in_days }
+
+view TodayScreen() at "/today" in Shell {
+  live list = await Server.today.list()
+
+  <title>"Today"</title>
+  <div class="stack reading">
+    <Banner list={@list}/>
+    if not @list.to_do.is_empty() {
+      <h2>"To do"</h2>
+      <ul class="lesson-rows to-do">
+        for item in @list.to_do key item.posting.id { <ToDoRow item={item}/> }
+      </ul>
+    }
+    if @list.held_over > 0 {
+      <p class="muted held-over">
+        "{@list.held_over.with_noun("more lesson is", "more lessons are")} waiting for another day, since today's list stops at {@list.limit}."
+      </p>
+    }
+    if not @list.done.is_empty() {
+      <h2>"Done today"</h2>
+      <ul class="lesson-rows done">
+        for item in @list.done key item.posting.id { <DoneRow item={item}/> }
+      </ul>
+    }
+  </div>
+}
+
+view Banner(list: DayList) {
+  <div class="banner dark">
+    <p class="muted">{locale.date(list.date, :full)}</p>
+    if list.to_do.first() is some(first) {
+      <h1>"{list.to_do.size.with_noun("lesson", "lessons")} before your shift"</h1>
+      <Lamps done={list.done.size} left={list.to_do.size}/>
+      <a class="button primary big" href="/today/{first.posting.id}">
+        if list.done.is_empty() { "Start" } else { "Carry on" }
+        <Icon name={icons.arrow_right}/>
+      </a>
+    } else if list.done.is_empty() {
+      <h1>"Nothing is due today"</h1>
+      <p>"New lessons will show up here, and so will the ones that are ready to come back."</p>
+    } else {
+      <h1>"You're done for today"</h1>
+      <Lamps done={list.done.size} left={0}/>
+      <p>
+        "You got {list.done.count(it => it.is_right)} of {list.done.size} right. Have a safe shift."
+      </p>
+    }
+  </div>
+}
+
+// Draws a lamp for each lesson on the list, which is lit once that's answered.
+pub view Lamps(done: Int, left: Int) {
+  <div class="lamps" role="img" aria-label="{done} of {done + left} done">
+    for i in 0..done + left { <span class.lit={i < done}></span> }
+  </div>
+}
+
+view ToDoRow(item: ToDo) {
+  <LessonRow to="/today/{item.posting.id}" bulletin={item.posting.bulletin} note={why_listed(item)}>
+    <Icon name={icons.chevron_right} class="muted"/>
+  </LessonRow>
+}
+
+fn why_listed(item: ToDo) -> Text {
+  reason = match item.stage {
+    :new => "New"
+    :review => "Back for a check"
+    :retry => "Missed last time"
+  }
+
+  if item.days_overdue == 0 { return reason }
+  "{reason} · {item.days_overdue.with_noun("day", "days")} overdue"
+}
+
+view DoneRow(item: Done) {
+  <LessonRow
+    to="/today/{item.posting.id}"
+    bulletin={item.posting.bulletin}
+    note="Comes back {in_days(item.wait)}"
+  >
+    if item.is_right {
+      <span class="badge success">"Right"</span>
+    } else {
+      <span class="badge warning">"Missed"</span>
+    }
+  </LessonRow>
+}
