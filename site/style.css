@@ -8,6 +8,7 @@
   --hazard-stripes: repeating-linear-gradient(-45deg, #f5b301 0 10px, #1c1917 10px 20px);
 }
 
+p { margin: 0 }
 h1 { font-weight: 700; letter-spacing: -0.02em }
 
 .brand { font-weight: 700 }

@@ -68,6 +68,19 @@ pub fn count_answered_today(db: State, me: Learner) -> Int {
   db.answers.count_under((me.id(), me.today))
 }
 
+// Gives the oldest first.
+pub fn history(db: State, me: Learner, lesson_id: Str) -> List<(Date, Answer)> {
+  var found = List<(Date, Answer)>()
+  for row in db.answers.all().under(me.id()) {
+    (_, day, answered_id) = row.key()
+    if answered_id != lesson_id { continue }
+    stored = row.value()
+    if stored.read(me.reader) is some(given) { found.push((day, given)) }
+  }
+
+  found
+}
+
 // ## Questions
 // Nobody but an officer learns which answer is right until they've given theirs.
 

@@ -27,7 +27,7 @@ pub fn posted(officer: TestClient, title: Str, is_critical: Bool = false) -> Tex
 }
 
 fn titles_on_board(reader: TestClient) -> List<Text> {
-  reader.send(Server.library.list()).map(it => Text(it.bulletin.title))
+  reader.send(Server.library.list()).map(it => Text(it.posting.bulletin.title))
 }
 
 test "only an officer can post a lesson, and only the crew can read it" with scenarios {
@@ -81,7 +81,7 @@ test "an officer posts a lesson" with scenarios, test_tabs {
     tab.click("Critical")
     tab.click("Post lesson")
     expect tab.is_visible("The lesson is on the board.")
-    expect officer.send(Server.library.list())[0].bulletin == Bulletin {
+    expect officer.send(Server.library.list())[0].posting.bulletin == Bulletin {
       title: "Misfires",
       body: "Never pull on a lead.",
       topic: :blasting,

@@ -1,9 +1,38 @@
-// The lessons that are on the board, for anyone at the mine to read.
+// The lessons that are on the board, for anyone at the mine to read, with how they stand with each.
+import time { Date }
 import server/backend { Now, User }
-import ./access { Posting }
+import ./access { Learner, Posting }
 import ./state { State }
 
+// `due_in` is a number of days, and is 0 for a lesson that's due or overdue.
+pub data Standing { was_missed: Bool, due_in: Int }
+
+// `standing` is none if they've never answered the lesson.
+pub data Entry { posting: Posting, standing: Standing? }
+
+pub data PastAnswer { day: Date, is_right: Bool }
+pub data Reading { entry: Entry, history: List<PastAnswer> }
+
 // Gives the newest first.
-export query list(user: User, db: State, now: Now) -> List<Posting> {
-  access.postings(db, access.learner(db, user, now)).reversed()
+export query list(user: User, db: State, now: Now) -> List<Entry> {
+  me = access.learner(db, user, now)
+  access.postings(db, me).reversed().map(posting => entry_for(db, me, posting))
+}
+
+export query one(user: User, db: State, now: Now, id: Text) -> Reading {
+  me = access.learner(db, user, now)
+  Reading {
+    entry: entry_for(db, me, access.posting(db, me, id)),
+    history: access.history(db, me, id)
+      .map(((day, given)) => PastAnswer { day, is_right: given.is_right() }),
+  }
+}
+
+fn entry_for(db: State, me: Learner, posting: Posting) -> Entry {
+  standing = access.progress(db, me, posting.id).map(progress => Standing {
+    was_missed: progress.was_missed(),
+    due_in: max(0, -progress.days_overdue(me.today)),
+  })
+
+  Entry { posting, standing }
 }

@@ -22,6 +22,14 @@ pub view CriticalBadge() {
   <span class="badge danger"><Icon name={icons.triangle_alert}/>"Critical"</span>
 }
 
+pub view ResultBadge(is_right: Bool) {
+  if is_right {
+    <span class="badge success">"Right"</span>
+  } else {
+    <span class="badge warning">"Missed"</span>
+  }
+}
+
 // A link to a lesson, as a row of a `ul.lesson-rows`. The children go at its end.
 pub view LessonRow(to: Href, bulletin: Bulletin, note: Str, children: view()) {
   <li>

@@ -1,14 +1,93 @@
-// Every lesson on the board.
-import ../../src/library
-import ./layout { Shell }
+// Every lesson on the board, and the screen where one is read beside a person's own record of it.
+import locale
+import text_search
+import ../../src/library { Entry, PastAnswer, Standing }
+import ./layout { BackLink, Shell }
+import ./lesson_parts { LessonRow, LessonText, ResultBadge, Sheet, in_days }
 
-view LibraryScreen() at "/library" in Shell {
-  live postings = await Server.library.list()
+view LibraryScreen(edit search: Text = "") at "/library" in Shell {
+  live entries = await Server.library.list()
+  live found = @entries.filter(entry => matches(entry, @search))
 
   <title>"Library"</title>
-  <h1>"Library"</h1>
-  if @postings.is_empty() { <p class="empty">"No lessons have been posted yet."</p> }
-  <ul class="list">
-    for posting in @postings { <li>{posting.bulletin.title}</li> }
-  </ul>
+  <div class="stack reading">
+    <hgroup>
+      <h1>"Library"</h1>
+      <p>"Read any lesson, at any time. Only you can open your results."</p>
+    </hgroup>
+    if @entries.is_empty() {
+      <p class="empty">"No lessons have been posted yet."</p>
+    } else {
+      <Totals entries={@entries}/>
+      <input
+        type="search"
+        aria-label="Search"
+        placeholder="Search the lessons"
+        value={edit @search}
+      />
+      if @found.is_empty() { <p class="empty">"No lesson mentions that."</p> }
+    }
+    <ul class="lesson-rows">
+      for entry in @found key entry.posting.id {
+        <LessonRow
+          to="/library/{entry.posting.id}"
+          bulletin={entry.posting.bulletin}
+          note={when_next(entry.standing)}
+        >
+          if entry.standing is some(standing) { <ResultBadge is_right={not standing.was_missed}/> }
+        </LessonRow>
+      }
+    </ul>
+  </div>
+}
+
+fn matches(entry: Entry, search: Str) -> Bool {
+  bulletin = entry.posting.bulletin
+  text_search.contains("{bulletin.title} {bulletin.topic.label} {bulletin.body}", search.trim())
+}
+
+fn when_next(standing: Standing?) -> Text {
+  due_in = standing?.due_in else return "Not answered yet"
+  if due_in == 0 { "Due now" } else { "Comes back {in_days(due_in)}" }
+}
+
+view Totals(entries: List<Entry>) {
+  <dl class="stats">
+    <div>
+      <dt>"Right last time"</dt><dd>{entries.count(it => it.standing?.was_missed == false)}</dd>
+    </div>
+    <div>
+      <dt>"Missed last time"</dt><dd>{entries.count(it => it.standing?.was_missed == true)}</dd>
+    </div>
+    <div><dt>"Still to come"</dt><dd>{entries.count(it => it.standing is none)}</dd></div>
+  </dl>
+}
+
+view ReadingScreen(id: Text) at "/library/{id}" in Shell {
+  live reading = await Server.library.one(id)
+  live posting = @reading.entry.posting
+
+  <title>{@posting.bulletin.title}</title>
+  <div class="stack reading">
+    <BackLink to="/library" label="Library"/>
+    <Sheet bulletin={@posting.bulletin}>
+      <LessonText bulletin={@posting.bulletin}/>
+      <small class="muted">"Posted on {locale.moment_date(@posting.posted_at)}"</small>
+    </Sheet>
+    <History history={@reading.history} standing={@reading.entry.standing}/>
+  </div>
+}
+
+view History(history: List<PastAnswer>, standing: Standing?) {
+  <div class="card stack">
+    <h2>"Your record"</h2>
+    <ol class="history">
+      for past in history key past.day {
+        <li class={if past.is_right { "right" } else { "missed" }}>
+          "{if past.is_right { "Right" } else { "Missed" }} on {locale.date(past.day)}"
+        </li>
+      }
+      <li class="muted">{when_next(standing)}</li>
+    </ol>
+  </div>
 }

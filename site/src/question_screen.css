@@ -1,6 +1,7 @@
 .progress { flex-wrap: nowrap; justify-content: space-between; --gap: 2rem }
 
 form { max-width: none }
+form > button { width: 100% }
 fieldset { display: grid; gap: 0.6rem }
 legend { margin-bottom: 0.75rem; font-size: 1.2rem; font-weight: 600; overflow-wrap: anywhere }
 

@@ -3,7 +3,7 @@ import icons { Icon }
 import locale
 import ../../src/today { DayList, Done, ToDo }
 import ./layout { Shell }
-import ./lesson_parts { LessonRow, in_days }
+import ./lesson_parts { LessonRow, ResultBadge, in_days }
 
 view TodayScreen() at "/today" in Shell {
   live list = await Server.today.list()
@@ -32,7 +32,7 @@ view TodayScreen() at "/today" in Shell {
 }
 
 view Banner(list: DayList) {
-  <div class="banner dark">
+  <div class="stack banner dark">
     <p class="muted">{locale.date(list.date, :full)}</p>
     if list.to_do.first() is some(first) {
       <h1>"{list.to_do.size.with_noun("lesson", "lessons")} before your shift"</h1>
@@ -84,10 +84,6 @@ view DoneRow(item: Done) {
     bulletin={item.posting.bulletin}
     note="Comes back {in_days(item.wait)}"
   >
-    if item.is_right {
-      <span class="badge success">"Right"</span>
-    } else {
-      <span class="badge warning">"Missed"</span>
-    }
+    <ResultBadge is_right={item.is_right}/>
   </LessonRow>
 }
