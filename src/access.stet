@@ -7,8 +7,11 @@ import server/backend { Tx, User }
 import server/private_rows { Reader }
 import ./answer { Answer }
 import ./lesson { Bulletin, Lesson }
+import ./roles { Role }
 import ./schedule { Progress }
 import ./state { State }
+
+pub fn is_worker(rank: Int) -> Bool { rank < Role.officer.rank() }
 
 // ## Lessons
 
@@ -69,16 +72,9 @@ pub fn count_answered_today(db: State, me: Learner) -> Int {
 }
 
 // Gives the oldest first.
-pub fn history(db: State, me: Learner, lesson_id: Str) -> List<(Date, Answer)> {
-  var found = List<(Date, Answer)>()
-  for row in db.answers.all().under(me.id()) {
-    (_, day, answered_id) = row.key()
-    if answered_id != lesson_id { continue }
-    stored = row.value()
-    if stored.read(me.reader) is some(given) { found.push((day, given)) }
-  }
-
-  found
+pub fn history(db: State, me: Learner, lesson_id: Str) -> List<Answer> {
+  own = db.answers.all().under(me.id()).values().filter_map(stored => copy stored.read(me.reader))
+  own.filter(given => given.lesson_id == lesson_id)
 }
 
 // ## Questions

@@ -1,4 +1,5 @@
 // A worker's answer to a lesson's question.
+import time { Date }
 import ./schedule { Progress }
 
 // How the lesson came to them. Only a wrong answer to a `review` is a case of forgetting, since
@@ -11,6 +12,11 @@ pub fn stage_after(progress: Progress?) -> Stage {
 }
 
 // `choice` is a position in `Question.choices`.
-pub data Answer { choice: Size, stage: Stage }
+pub data Answer { lesson_id: Text, day: Date, choice: Size, stage: Stage }
 
 pub fn Answer.is_right(self) -> Bool { @choice == 0 }
+
+// Answers that are alike are counted together, by their lesson, day, stage and choice.
+pub type TallyKey = (Text, Date, Int, Int)
+
+pub fn Answer.tally_key(self) -> TallyKey { (@lesson_id, @day, Int(@stage), @choice) }

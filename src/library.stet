@@ -24,7 +24,7 @@ export query one(user: User, db: State, now: Now, id: Text) -> Reading {
   Reading {
     entry: entry_for(db, me, access.posting(db, me, id)),
     history: access.history(db, me, id)
-      .map(((day, given)) => PastAnswer { day, is_right: given.is_right() }),
+      .map(it => PastAnswer { day: it.day, is_right: it.is_right() }),
   }
 }
 

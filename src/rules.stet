@@ -53,3 +53,23 @@ fn only_answers_move_due_dates(before: State, after: State, today: Date) -> Bool
     after.answers.has(answer_key) and not before.answers.has(answer_key)
   })
 }
+
+// ## The officers' totals
+
+fn answers_are_tallied(before: State, after: State, reader: Reader, worth: Int) -> Bool {
+  after.answers.all_changes(before.answers, ((_, day, lesson_id), _, stored) => {
+    given = stored?.read(reader) else return false
+    given.day == day
+      and given.lesson_id == lesson_id
+      and after.tally(given.tally_key()) == before.tally(given.tally_key()) + worth
+  })
+}
+
+fn tallies_have_answers(before: State, after: State, reader: Reader) -> Bool {
+  after.tallies.all_changes(before.tallies, (tally_key, _, _) => {
+    (lesson_id, day, _, _) = tally_key
+    stored = after.answers.get((reader.owner, day, lesson_id)) else return false
+    stored.read(reader)?.tally_key() == tally_key
+      and not before.answers.has((reader.owner, day, lesson_id))
+  })
+}

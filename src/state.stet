@@ -7,7 +7,7 @@ import server/members
 import server/private_rows { Private, Reader }
 import server/saved_state
 import server/store
-import ./answer { Answer }
+import ./answer { Answer, TallyKey }
 import ./calendar { Calendar }
 import ./lesson { Lesson }
 import ./roles { Role }
@@ -26,6 +26,9 @@ pub type State {
   // By user, day and lesson, so there's no room for a second answer on one day.
   pub answers: store.Table<(Text, Date, Text), Private<Answer>> = store.Table(),
   pub progress: store.Table<(Text, Text), Private<Progress>> = store.Table(),  // by user and lesson
+
+  // Officers' figures come from here, so that they never need to open anyone's answers.
+  pub tallies: store.Table<TallyKey, Size> = store.Table(),
 }
 
 pub State is store.Tables
@@ -35,6 +38,8 @@ pub fn State.progress_of(self, reader: Reader, lesson_id: Str) -> Progress? {
   stored = try @progress.get((reader.owner, lesson_id))
   copy try stored.read(reader)
 }
+
+pub fn State.tally(self, key: TallyKey) -> Size { @tallies.get(key) else 0 }
 
 pub const database = saved_state.Database<State>.new()
 
@@ -57,7 +62,7 @@ pub State is saved_state.Stored {
   // rule above it, and state.tests breaks each one on purpose.
   fn rules(before: State, after: State, edit tx: saved_state.Tx) {
     // A new table won't compile until it's listed here.
-    State { names, lessons, calendar: _, answers, progress: _ } = after
+    State { names, lessons, calendar: _, answers, progress: _, tallies: _ } = after
     is_officer = tx.role >= Role.officer.rank()
     today = before.calendar.today(tx.now)
     reader = private_rows.read_as(tx.user_id)
@@ -118,5 +123,13 @@ pub State is saved_state.Stored {
       only_answers_move_due_dates(before, after, today),
     )
     proved require fixed_due_dates
+
+    // An officer can look up the right answer, so theirs would flatter the totals.
+    true_totals = tx.keeps_rule(
+      "the totals are the answers that workers gave",
+      tallies_have_answers(before, after, reader)
+        and answers_are_tallied(before, after, reader, worth: if is_officer { 0 } else { 1 }),
+    )
+    proved require true_totals
   }
 }

@@ -26,7 +26,9 @@ fn sample_state() -> State {
 
 // Saves an answer of Ann's, with none of the mutation's checks.
 fn force_answer(edit db: State, lesson_id: Str, wait: Int, choice: Size = 0, on: Int = 10) {
-  db.answers.put(("ann", march(on), lesson_id), Private("ann", Answer { choice, stage: :new }))
+  given = Answer { lesson_id, day: march(on), choice, stage: :new }
+  db.answers.put(("ann", march(on), lesson_id), Private("ann", given))
+  db.tallies.put(given.tally_key(), 1)
   db.progress.put(("ann", lesson_id), Private("ann", Progress { answered_on: march(on), wait }))
 }
 
@@ -107,4 +109,16 @@ test "a miss is due the next day, and a right answer waits longer" {
 test "only an answer moves a due date" {
   id = each("dust", "rock")
   expect broken_rule("ann", db => db.progress.remove(("ann", id))).contains("moves a due date")
+}
+
+test "the totals are the answers that workers gave" {
+  dust: TallyKey = ("dust", march(10), Int(answer.Stage.new), 0)
+  expect broken_rule(each("ann", "olga"), db => db.tallies.put(dust, 2)).contains("the totals")
+
+  miscounted = broken_rule("ann", db => {
+    force_answer(edit db, "rock", wait: 8)
+    db.tallies.put(("rock", march(10), Int(answer.Stage.new), 0), 2)
+  })
+
+  expect miscounted.contains("the totals")
 }

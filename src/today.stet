@@ -102,8 +102,17 @@ export mutation answer(edit db: State, edit tx: Tx, id: Text, choice: Text) {
   if refusal(db, me, id) is some(reason) { fail calls.invalid(reason) }
 
   last = access.progress(db, me, id)
-  given = Answer { choice: access.position_of_choice(db, tx, id, choice), stage: stage_after(last) }
+  given = Answer {
+    lesson_id: id,
+    day: me.today,
+    choice: access.position_of_choice(db, tx, id, choice),
+    stage: stage_after(last),
+  }
+
   next = schedule.after_answer(last, given.is_right(), is_critical, me.today)
   db.answers.insert((me.id(), me.today, id), Private(me.id(), given))
   db.progress.put((me.id(), id), Private(me.id(), next))
+  if access.is_worker(tx.role) {
+    db.tallies.put(given.tally_key(), db.tally(given.tally_key()) + 1)
+  }
 }
