@@ -37,3 +37,8 @@ Lessons:
 - After the critical lessons, a list has those missed last time, then other returning ones, then new ones. Within each group, the one that has waited longest is first.
 - A day runs from midnight to midnight in the mine's time zone, which is UTC until an officer sets it.
 - The limit is from 1 to 20, and starts at 5. A new limit applies from the next day.
+- The answers are shuffled each day. A lesson that was right last time is asked before its text is shown again.
+- Officers have a daily list too, but their answers aren't in the totals.
+- The officers' figures cover this week and the seven before it, from Monday. "Reached" is for all time, and counts only current workers.
+- A lesson is **being forgotten** if, of the answers from workers who had it right the time before, at least 3 and at least a quarter were wrong.
+- A lesson **looks faulty** if, on first reading, at least 3 workers chose one wrong answer, and more than chose the right one.

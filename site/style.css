@@ -23,6 +23,17 @@ h1 { font-weight: 700; letter-spacing: -0.02em }
 .big { height: auto; min-height: 3.25rem; padding-inline: 1.75rem; font-size: 1.1rem; font-weight: 600 }
 .lesson-rows { display: grid; gap: 0.5rem; padding: 0; list-style: none }
 
+.panels { display: grid; grid-template-columns: repeat(auto-fit, minmax(min(22rem, 100%), 1fr)); gap: 1rem }
+.panels > * { align-content: start; min-width: 0; overflow-wrap: anywhere }
+.wide-form { max-width: none }
+
+/* Rows that each have some words, a figure beside them, and a bar or a note below. */
+.ranked { display: grid; gap: 1rem; padding: 0; list-style: none }
+.ranked > li { display: grid; grid-template-columns: 1fr auto; gap: 0.25rem 1rem; margin: 0 }
+.ranked > li > b { font-variant-numeric: tabular-nums; font-weight: 600; white-space: nowrap }
+.ranked > li > b ~ * { grid-column: 1 / -1 }
+.ranked .badge { margin-inline-start: 0.5rem }
+
 .gate { display: grid; grid-template-rows: auto 1fr; min-height: 100dvh }
 .gate > aside {
   display: grid;

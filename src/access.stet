@@ -3,13 +3,14 @@
 import calls
 import sha256
 import time { Date }
-import server/backend { Tx, User }
+import server/backend { Staff, Tx, User }
 import server/private_rows { Reader }
-import ./answer { Answer }
+import ./answer { Answer, Stage }
+import ./figures { Tally }
 import ./lesson { Bulletin, Lesson }
 import ./roles { Role }
 import ./schedule { Progress }
-import ./state { State }
+import ./state { database, State }
 
 pub fn is_worker(rank: Int) -> Bool { rank < Role.officer.rank() }
 
@@ -18,7 +19,7 @@ pub fn is_worker(rank: Int) -> Bool { rank < Role.officer.rank() }
 // A lesson without its question, which is all that a worker may browse.
 pub data Posting { key id: Text, bulletin: Bulletin, posted_at: Moment }
 
-fn Posting.new(id: Str, saved: Lesson) -> Posting {
+pub fn Posting.new(id: Str, saved: Lesson) -> Posting {
   Posting { id, bulletin: saved.bulletin, posted_at: saved.posted_at }
 }
 
@@ -32,6 +33,8 @@ pub fn postings(db: State, _me: Learner) -> List<Posting> {
 }
 
 pub fn posting(db: State, _me: Learner, id: Str) -> Posting { Posting(id, saved_lesson(db, id)) }
+
+pub fn whole_lesson(db: State, _: Staff, id: Str) -> Lesson { saved_lesson(db, id) }
 
 // ## A person's own results
 
@@ -110,4 +113,26 @@ pub fn solution(db: State, me: Learner, lesson_id: Str) -> Solution? {
     right: question.right,
     explanation: question.explanation,
   }
+}
+
+// ## The crew
+// Officers get totals, and can tell who has taken part. None of this opens anyone's results.
+
+// The ids of the workers who have joined, and haven't left.
+pub fn crew(_: Staff) -> List<Text> {
+  database.members()
+    .list().items
+    .filter(member => is_worker(member.role) and not member.invited and not member.disabled)
+    .map(member => copy member.id)
+}
+
+pub fn count_reached(db: State, _: Staff, user_ids: [Text], lesson_id: Str) -> Int {
+  user_ids.count(user_id => db.progress.has((user_id, lesson_id)))
+}
+
+pub fn tallies(db: State, _: Staff, lesson_id: Str, since: Date) -> List<Tally> {
+  db.tallies.all().under(lesson_id).from((lesson_id, since)).map(row => {
+    (_, day, stage, choice) = row.key()
+    Tally { day, stage: Stage.all[stage], choice, count: row.value() }
+  })
 }

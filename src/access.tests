@@ -37,6 +37,7 @@ const only_for_officers: List<Text> = [
   "/_calls/lessons/*",
   "/_calls/mine/*",
   "/_calls/people/*",
+  "/_calls/reports/*",
 ]
 
 // List what a lower role may use after `except`, so that a route that's added later is refused too.

@@ -7,6 +7,7 @@ import ./lessons
 import ./library
 import ./mine
 import ./people
+import ./reports
 import ./reset
 import ./state { database }
 import ./today
@@ -25,6 +26,7 @@ pub fn add(edit router: backend.Router) {
   library.add_routes(edit router)
   mine.add_routes(edit router)
   people.add_routes(edit router)
+  reports.add_routes(edit router)
   reset.add_routes(edit router)
   today.add_routes(edit router)
   backend.add_sign_out(edit router, database)

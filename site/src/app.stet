@@ -8,6 +8,7 @@ import ./account_screen
 import ./library_screen
 import ./people_screen
 import ./question_screen
+import ./report_screen
 import ./reset_screens
 import ./settings_screen
 import ./sign_in { SignInForm }

@@ -20,16 +20,17 @@ view NewLessonScreen() at "/lessons/new" in Shell {
     <p>"Check the question before you post. It can be withdrawn later, but not changed."</p>
   </hgroup>
   <form
+    class="wide-form"
     edits={edit @draft}
     key={1}
     on.submit={
-      _ = await Server.lessons.post(form)
+      id = await Server.lessons.post(form)
       form.reset()
       toasts.show("The lesson is on the board.", kind: :success)
-      router.push("/")
+      router.push("/lessons/{id}")
     }
   >
-    <div class="columns">
+    <div class="panels">
       <BulletinFields bulletin={edit @draft.bulletin}/>
       <QuestionFields question={edit @draft.question}/>
     </div>

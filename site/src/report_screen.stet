@@ -1,0 +1,92 @@
+// How the crew is doing with one lesson.
+import locale
+import ../../share/score { percent }
+import ../../src/reports { Pick, Report }
+import ./charts { Bar, Stat, WeeklyChart, percent_text }
+import ./layout { Shell }
+import ./lesson_parts { CriticalBadge, LessonText }
+
+view ReportScreen(id: Text) at "/lessons/{id}" in Shell {
+  live report = await Server.reports.lesson(id)
+  live posting = @report.summary.posting
+
+  <title>{@posting.bulletin.title}</title>
+  <header>
+    <hgroup>
+      <h1>{@posting.bulletin.title}</h1>
+      <p class="row">
+        if @posting.bulletin.is_critical { <CriticalBadge/> }
+        "{@posting.bulletin.topic.label} · Posted by {@report.author} on {locale.moment_date(@posting.posted_at)}"
+      </p>
+    </hgroup>
+  </header>
+  if @report.summary.looks_faulty {
+    <p class="alert danger">
+      "Check this lesson. Just after reading it, more workers chose one wrong answer than the right one."
+    </p>
+  }
+  if @report.summary.is_being_forgotten {
+    <p class="alert warning">
+      "This lesson is being forgotten. It may be worth raising at a toolbox talk."
+    </p>
+  }
+  <Figures report={@report}/>
+  <div class="panels">
+    <div class="card stack">
+      <h2>"What workers answered"</h2>
+      <p>{@report.question.prompt}</p>
+      <ul class="ranked picks">
+        for pick in @report.picks {
+          <PickRow pick={pick} total={@report.summary.answers.total()}/>
+        }
+      </ul>
+      if not @report.question.explanation.is_blank() {
+        <p class="muted">{@report.question.explanation}</p>
+      }
+    </div>
+    <div class="card stack">
+      <h2>"Week by week"</h2>
+      <WeeklyChart weeks={@report.weeks}/>
+    </div>
+  </div>
+  <div class="card stack">
+    <h2>"What they read"</h2>
+    <LessonText bulletin={@posting.bulletin}/>
+  </div>
+}
+
+view Figures(report: Report) {
+  live firsts = report.first_readings
+  live reviews = report.summary.reviews
+
+  <dl class="stats">
+    <Stat
+      label="Reached"
+      figure="{report.reached} of {report.crew_size}"
+      note="workers have answered it"
+    />
+    <Stat
+      label="Right on first reading"
+      figure={percent_text(@firsts.percent_right())}
+      note="{@firsts.right} of {@firsts.total()} in the last 8 weeks"
+    />
+    <Stat
+      label="Forgotten when it came back"
+      figure={percent_text(@reviews.percent_missed())}
+      note="{@reviews.missed} of {@reviews.total()} in the last 8 weeks"
+    />
+  </dl>
+}
+
+view PickRow(pick: Pick, total: Int) {
+  live share = percent(pick.count, total)
+
+  <li>
+    <p>
+      <span>{pick.choice}</span>
+      if pick.is_right { <span class="badge success">"Right"</span> }
+    </p>
+    <b>"{pick.count} · {percent_text(@share)}"</b>
+    <Bar percent={@share else 0} is_good={pick.is_right}/>
+  </li>
+}

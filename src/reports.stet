@@ -1,0 +1,75 @@
+// What officers see of how the crew is doing. Every figure is a total, over the weeks that
+// figures.stet shows.
+import time { Date }
+import server/backend { Now, Request, Staff }
+import ../share/score { Score }
+import ./access { Posting }
+import ./account
+import ./figures { Tally, Week }
+import ./lesson { Question }
+import ./state { database, State }
+
+// `reviews` are the answers of those who had the lesson right the time before.
+pub data Summary {
+  posting: Posting,
+  answers: Score,
+  reviews: Score,
+  is_being_forgotten: Bool,
+  looks_faulty: Bool,
+}
+
+pub data Pick { key choice: Text, is_right: Bool, count: Int }
+
+// `reached` is how many of the `crew_size` workers have ever answered the lesson.
+pub data Report {
+  summary: Summary,
+  question: Question,
+  author: Text,
+  first_readings: Score,
+  picks: List<Pick>,
+  weeks: List<Week>,
+  reached: Int,
+  crew_size: Int,
+}
+
+// The crew comes from the accounts, which a query that takes the State can't read.
+export query lesson(staff: Staff, request: Request, now: Now, id: Text) -> Report {
+  crew = access.crew(staff)
+  database.read(request, db => report_on(db, staff, crew, id, db.calendar.today(now)))
+}
+
+fn report_on(db: State, staff: Staff, crew: [Text], id: Str, today: Date) -> Report {
+  saved = access.whole_lesson(db, staff, id)
+  tallies = access.tallies(db, staff, id, since: figures.first_day_shown(today))
+  Report {
+    summary: summarize(Posting(id, saved), tallies),
+    question: saved.question,
+    author: account.name_of(db, saved.author_id),
+    first_readings: figures.score_at(tallies, :new),
+    picks: picks_of(saved.question, tallies),
+    weeks: figures.by_week(tallies, today),
+    reached: access.count_reached(db, staff, crew, id),
+    crew_size: crew.size,
+  }
+}
+
+fn summarize(posting: Posting, tallies: [Tally]) -> Summary {
+  Summary {
+    posting,
+    answers: figures.score_of(tallies),
+    reviews: figures.score_at(tallies, :review),
+    is_being_forgotten: figures.is_being_forgotten(tallies),
+    looks_faulty: figures.looks_faulty(tallies),
+  }
+}
+
+// Gives the right answer, and then the wrong ones from the most common down.
+fn picks_of(question: Question, tallies: [Tally]) -> List<Pick> {
+  var picks = List<Pick>()
+  for i, choice in question.choices() {
+    picks.push(Pick { choice, is_right: i == 0, count: figures.picks(tallies, i) })
+  }
+
+  picks.sort_by(pick => (not pick.is_right, -pick.count))
+  picks
+}

@@ -1,0 +1,95 @@
+import test_tabs { css }
+import server/scenarios { TestClient, day, wait }
+import ./account { joined, signed_in }
+import ./lessons { also_wrong, posted, right, wrong }
+import ./main { play }
+import ./people { invited }
+import ./today { answers }
+
+// Has each of the crew give the answer at their position, or none where that's "".
+fn crew_answers(crew: [TestClient], id: Str, choices: [Str]) {
+  for i, choice in choices {
+    if not choice.is_empty() { answers(crew[i], id, choice) }
+  }
+}
+
+// Plays eight days, and returns the lessons' ids. Ed never answers.
+// - Gas is critical, and is forgotten: 3 of its 4 reviews are missed.
+// - Rock is known: 1 of its 4 reviews is missed.
+// - Dust looks faulty: 3 of its 4 first readings chose the same wrong answer.
+fn eight_days(officer: TestClient) -> (Text, Text, Text) {
+  crew = ["ann", "bo", "cy", "di", "ed"].map(name => joined(name))
+  (gas, rock, dust) =
+    (posted(officer, "Gas", is_critical: true), posted(officer, "Rock"), posted(officer, "Dust"))
+  crew_answers(crew, gas, [right, right, right, right])
+  crew_answers(crew, rock, [right, right, right, right])
+  crew_answers(crew, dust, [wrong, wrong, wrong, right])
+  answers(officer, gas, wrong)
+  wait(day * 6)
+  crew_answers(crew, gas, [also_wrong, also_wrong, wrong, right])
+  crew_answers(crew, rock, [right, right, right, wrong])
+  wait(day)
+  crew_answers(crew, gas, [right, also_wrong])
+  (gas, rock, dust)
+}
+
+test "a lesson's report has the crew's figures, and not the officer's own answer"
+    with scenarios, test_tabs {
+  play(() => {
+    officer = signed_in("admin")
+    (gas, rock, dust) = eight_days(officer)
+    tab = officer.open_tab("/lessons/{gas}")
+    expect tab.texts(css(".stats dd")) == [
+      "4 of 5", "workers have answered it",
+      "100%", "4 of 4 in the last 8 weeks",
+      "75%", "3 of 4 in the last 8 weeks",
+    ]
+    expect tab.texts(css(".picks p > :first-child")) == [right, also_wrong, wrong]
+    expect tab.texts(css(".picks b")) == ["6 · 60%", "3 · 30%", "1 · 10%"]
+    expect (tab.attribute(css(".picks li:nth-child(2) .bar > span"), "style") else "").contains(
+      "30%"
+    )
+    expect tab.texts(css(".weeks b"))[5..] == ["–", "63%", "50%"]
+    expect tab.name_of(css(".weeks li:nth-child(7) .column")) == "Week of Mar 1: 5 right, 3 missed"
+    expect (tab.attribute(css(".weeks li:nth-child(7) .good"), "style") else "").contains(
+      "height: 5"
+    )
+    expect tab.count(css(".alert")) == 1 and tab.has_text(css(".alert"), "is being forgotten")
+
+    tab.visit("/lessons/{rock}")
+    expect tab.count(css(".alert")) == 0
+    tab.visit("/lessons/{dust}")
+    expect tab.count(css(".alert")) == 1 and tab.has_text(css(".alert"), "Check this lesson.")
+  })
+}
+
+test "answers drop out of the figures after eight weeks" with scenarios {
+  play(() => {
+    rock = posted(signed_in("admin"), "Rock")
+    answers(joined("ann"), rock, wrong)
+    wait(day * 55)
+    expect signed_in("admin").send(Server.reports.lesson(rock)).summary.answers.missed == 1
+    wait(day)
+    report = signed_in("admin").send(Server.reports.lesson(rock))
+    expect report.summary.answers.total() == 0 and report.reached == 1
+  })
+}
+
+test "the crew leaves out officers, leavers and those who haven't joined yet" with scenarios {
+  play(() => {
+    (officer, _, (bo, bo_id)) = (signed_in("admin"), joined("ann"), invited("bo"))
+    rock = posted(officer, "Rock")
+    answers(bo, rock, right)
+    officer.send(Server.people.set_disabled(bo_id, true))
+    officer.send(Server.people.invite("Cy", "cy@example.com", :worker))
+    report = officer.send(Server.reports.lesson(rock))
+    expect report.reached == 0 and report.crew_size == 1
+  })
+}
+
+test "a worker can't open a report" with scenarios {
+  play(() => {
+    rock = posted(signed_in("admin"), "Rock")
+    expect joined("ann").send(Server.reports.lesson(rock)) fails e and e.kind is :forbidden
+  })
+}
