@@ -25,6 +25,8 @@ h1 { font-weight: 700; letter-spacing: -0.02em }
 
 .panels { display: grid; grid-template-columns: repeat(auto-fit, minmax(min(22rem, 100%), 1fr)); gap: 1rem }
 .panels > * { align-content: start; min-width: 0; overflow-wrap: anywhere }
+.cell-lines { display: grid; gap: 0.1rem; padding-block: 0.4rem; overflow-wrap: anywhere }
+.cell-lines > :first-child { font-weight: 600 }
 .wide-form { max-width: none }
 
 /* Rows that each have some words, a figure beside them, and a bar or a note below. */

@@ -36,6 +36,8 @@ pub fn posting(db: State, _me: Learner, id: Str) -> Posting { Posting(id, saved_
 
 pub fn whole_lesson(db: State, _: Staff, id: Str) -> Lesson { saved_lesson(db, id) }
 
+pub fn whole_lessons(db: State, _: Staff) -> List<(Text, Lesson)> { db.lessons.all().to_list() }
+
 // ## A person's own results
 
 // Someone at their own lessons, on one of the mine's days. Only this module can make one, and it

@@ -32,6 +32,14 @@ pub data Report {
   crew_size: Int,
 }
 
+// Gives the newest first.
+export query lessons(staff: Staff, db: State, now: Now) -> List<Summary> {
+  since = figures.first_day_shown(db.calendar.today(now))
+  access.whole_lessons(db, staff).reversed().map(((id, saved)) => {
+    summarize(Posting(id, saved), access.tallies(db, staff, id, since))
+  })
+}
+
 // The crew comes from the accounts, which a query that takes the State can't read.
 export query lesson(staff: Staff, request: Request, now: Now, id: Text) -> Report {
   crew = access.crew(staff)

@@ -63,6 +63,23 @@ test "a lesson's report has the crew's figures, and not the officer's own answer
   })
 }
 
+test "the table has each lesson's figures, and sorts by them" with scenarios, test_tabs {
+  play(() => {
+    officer = signed_in("admin")
+    _ = (eight_days(officer), posted(officer, "Fans"))
+    tab = officer.open_tab("/lessons")
+    expect tab.texts(css(".row-link")) == ["Fans", "Dust", "Rock", "Gas"]
+    expect tab.texts(css("td .status"))
+      == ["On the board", "Looks faulty", "On the board", "Being forgotten"]
+    expect tab.texts(css("tbody td:nth-child(3)")) == ["0", "4", "8", "10"]
+    expect tab.texts(css("tbody td:nth-child(4)")) == ["–", "25%", "88%", "60%"]
+    expect tab.texts(css("tbody td:nth-child(5)")) == ["–", "–", "25%", "75%"]
+
+    tab.click("Right")
+    expect tab.texts(css(".row-link")) == ["Dust", "Gas", "Rock", "Fans"]
+  })
+}
+
 test "answers drop out of the figures after eight weeks" with scenarios {
   play(() => {
     rock = posted(signed_in("admin"), "Rock")

@@ -5,6 +5,7 @@ import router
 import site
 import ./layout { Gate, Layout, Shell }
 import ./account_screen
+import ./lessons_screen
 import ./library_screen
 import ./people_screen
 import ./question_screen

@@ -52,7 +52,7 @@ pub view Shell(children: view()) in Layout {
         <NavLink to="/today" icon={icons.sunrise} label="Today"/>
         <NavLink to="/library" icon={icons.book_open} label="Library"/>
         if @me.is_officer {
-          <NavLink to="/lessons/new" icon={icons.plus} label="New lesson"/>
+          <NavLink to="/lessons" icon={icons.clipboard_list} label="Lessons"/>
           <NavLink to="/people" icon={icons.users} label="People"/>
           <NavLink to="/settings" icon={icons.settings} label="Settings"/>
         }

@@ -3,7 +3,7 @@ import locale
 import ../../share/score { percent }
 import ../../src/reports { Pick, Report }
 import ./charts { Bar, Stat, WeeklyChart, percent_text }
-import ./layout { Shell }
+import ./layout { BackLink, Shell }
 import ./lesson_parts { CriticalBadge, LessonText }
 
 view ReportScreen(id: Text) at "/lessons/{id}" in Shell {
@@ -11,6 +11,7 @@ view ReportScreen(id: Text) at "/lessons/{id}" in Shell {
   live posting = @report.summary.posting
 
   <title>{@posting.bulletin.title}</title>
+  <BackLink to="/lessons" label="Lessons"/>
   <header>
     <hgroup>
       <h1>{@posting.bulletin.title}</h1>
