@@ -42,3 +42,4 @@ Lessons:
 - The officers' figures cover this week and the seven before it, from Monday. "Reached" is for all time, and counts only current workers.
 - A lesson is **being forgotten** if, of the answers from workers who had it right the time before, at least 3 and at least a quarter were wrong.
 - A lesson **looks faulty** if, on first reading, at least 3 workers chose one wrong answer, and more than chose the right one.
+- The overview lists forgotten lessons with the critical ones first, and the five commonest wrong answers that were given more than once.

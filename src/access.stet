@@ -132,6 +132,12 @@ pub fn count_reached(db: State, _: Staff, user_ids: [Text], lesson_id: Str) -> I
   user_ids.count(user_id => db.progress.has((user_id, lesson_id)))
 }
 
+pub fn last_answered(db: State, _: Staff, user_id: Str) -> Date? {
+  newest = db.answers.all().under(user_id).reversed().limit(1).keys()
+  (_, day, _) = try newest.first()
+  day
+}
+
 pub fn tallies(db: State, _: Staff, lesson_id: Str, since: Date) -> List<Tally> {
   db.tallies.all().under(lesson_id).from((lesson_id, since)).map(row => {
     (_, day, stage, choice) = row.key()

@@ -36,6 +36,7 @@ const only_for_officers: List<Text> = [
   "/_calls/account/check_is_officer",
   "/_calls/lessons/*",
   "/_calls/mine/*",
+  "/_calls/overview/*",
   "/_calls/people/*",
   "/_calls/reports/*",
 ]

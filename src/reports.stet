@@ -61,7 +61,7 @@ fn report_on(db: State, staff: Staff, crew: [Text], id: Str, today: Date) -> Rep
   }
 }
 
-fn summarize(posting: Posting, tallies: [Tally]) -> Summary {
+pub fn summarize(posting: Posting, tallies: [Tally]) -> Summary {
   Summary {
     posting,
     answers: figures.score_of(tallies),
@@ -72,7 +72,7 @@ fn summarize(posting: Posting, tallies: [Tally]) -> Summary {
 }
 
 // Gives the right answer, and then the wrong ones from the most common down.
-fn picks_of(question: Question, tallies: [Tally]) -> List<Pick> {
+pub fn picks_of(question: Question, tallies: [Tally]) -> List<Pick> {
   var picks = List<Pick>()
   for i, choice in question.choices() {
     picks.push(Pick { choice, is_right: i == 0, count: figures.picks(tallies, i) })

@@ -7,7 +7,7 @@ import ./people { invited }
 import ./today { answers }
 
 // Has each of the crew give the answer at their position, or none where that's "".
-fn crew_answers(crew: [TestClient], id: Str, choices: [Str]) {
+pub fn crew_answers(crew: [TestClient], id: Str, choices: [Str]) {
   for i, choice in choices {
     if not choice.is_empty() { answers(crew[i], id, choice) }
   }
@@ -17,7 +17,7 @@ fn crew_answers(crew: [TestClient], id: Str, choices: [Str]) {
 // - Gas is critical, and is forgotten: 3 of its 4 reviews are missed.
 // - Rock is known: 1 of its 4 reviews is missed.
 // - Dust looks faulty: 3 of its 4 first readings chose the same wrong answer.
-fn eight_days(officer: TestClient) -> (Text, Text, Text) {
+pub fn eight_days(officer: TestClient) -> (Text, Text, Text) {
   crew = ["ann", "bo", "cy", "di", "ed"].map(name => joined(name))
   (gas, rock, dust) =
     (posted(officer, "Gas", is_critical: true), posted(officer, "Rock"), posted(officer, "Dust"))

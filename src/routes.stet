@@ -6,6 +6,7 @@ import ./account_mail
 import ./lessons
 import ./library
 import ./mine
+import ./overview
 import ./people
 import ./reports
 import ./reset
@@ -25,6 +26,7 @@ pub fn add(edit router: backend.Router) {
   lessons.add_routes(edit router)
   library.add_routes(edit router)
   mine.add_routes(edit router)
+  overview.add_routes(edit router)
   people.add_routes(edit router)
   reports.add_routes(edit router)
   reset.add_routes(edit router)

@@ -3,10 +3,12 @@
 import calls { CallError }
 import router
 import site
+import ../../src/account
 import ./layout { Gate, Layout, Shell }
 import ./account_screen
 import ./lessons_screen
 import ./library_screen
+import ./overview_screen
 import ./people_screen
 import ./question_screen
 import ./report_screen
@@ -20,7 +22,11 @@ import ./writing_screens
 const config = site.Config {}
 
 view Home() at "/" in Shell {
-  task go_to_first_screen { router.replace("/today") }
+  live me = await Server.account.me()
+
+  task go_to_first_screen {
+    router.replace(if @me.is_officer { "/overview" } else { "/today" })
+  }
 }
 
 // This takes a screen's place if there's no such address, or if a query that the screen awaits is

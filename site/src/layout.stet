@@ -49,13 +49,14 @@ pub view Shell(children: view()) in Layout {
     <header class="dark">
       <Brand/>
       <nav>
-        <NavLink to="/today" icon={icons.sunrise} label="Today"/>
-        <NavLink to="/library" icon={icons.book_open} label="Library"/>
         if @me.is_officer {
+          <NavLink to="/overview" icon={icons.gauge} label="Overview"/>
           <NavLink to="/lessons" icon={icons.clipboard_list} label="Lessons"/>
           <NavLink to="/people" icon={icons.users} label="People"/>
           <NavLink to="/settings" icon={icons.settings} label="Settings"/>
         }
+        <NavLink to="/today" icon={icons.sunrise} label="Today"/>
+        <NavLink to="/library" icon={icons.book_open} label="Library"/>
       </nav>
       <div class="row who">
         <a href="/account" aria-label="Your account">
