@@ -43,3 +43,4 @@ Lessons:
 - A lesson is **being forgotten** if, of the answers from workers who had it right the time before, at least 3 and at least a quarter were wrong.
 - A lesson **looks faulty** if, on first reading, at least 3 workers chose one wrong answer, and more than chose the right one.
 - The overview lists forgotten lessons with the critical ones first, and the five commonest wrong answers that were given more than once.
+- Withdrawing a lesson takes a reason. It frees the lesson's place on a list, unless it was already answered that day. Its answers leave the overview, and stay in its own report.

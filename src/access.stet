@@ -7,7 +7,7 @@ import server/backend { Staff, Tx, User }
 import server/private_rows { Reader }
 import ./answer { Answer, Stage }
 import ./figures { Tally }
-import ./lesson { Bulletin, Lesson }
+import ./lesson { Bulletin, Lesson, Withdrawal }
 import ./roles { Role }
 import ./schedule { Progress }
 import ./state { database, State }
@@ -17,17 +17,19 @@ pub fn is_worker(rank: Int) -> Bool { rank < Role.officer.rank() }
 // ## Lessons
 
 // A lesson without its question, which is all that a worker may browse.
-pub data Posting { key id: Text, bulletin: Bulletin, posted_at: Moment }
+pub data Posting { key id: Text, bulletin: Bulletin, posted_at: Moment, withdrawal: Withdrawal? }
 
 pub fn Posting.new(id: Str, saved: Lesson) -> Posting {
-  Posting { id, bulletin: saved.bulletin, posted_at: saved.posted_at }
+  Posting { id, bulletin: saved.bulletin, posted_at: saved.posted_at, withdrawal: saved.withdrawal }
 }
+
+pub fn Posting.is_on_board(self) -> Bool { @withdrawal is none }
 
 fn saved_lesson(db: State, id: Str) -> Lesson {
   db.lessons.get(id) else fail calls.not_found("There's no such lesson.")
 }
 
-// Gives the oldest first.
+// Gives the oldest first, and includes those that have been withdrawn.
 pub fn postings(db: State, _me: Learner) -> List<Posting> {
   db.lessons.all().map(row => Posting(row.key(), row.value()))
 }
@@ -35,6 +37,15 @@ pub fn postings(db: State, _me: Learner) -> List<Posting> {
 pub fn posting(db: State, _me: Learner, id: Str) -> Posting { Posting(id, saved_lesson(db, id)) }
 
 pub fn whole_lesson(db: State, _: Staff, id: Str) -> Lesson { saved_lesson(db, id) }
+
+pub fn lesson_to_change(db: State, _: Staff, id: Str) -> Lesson {
+  saved = saved_lesson(db, id)
+  if saved.withdrawal is not none {
+    fail calls.invalid("This lesson has already been withdrawn.")
+  }
+
+  saved
+}
 
 pub fn whole_lessons(db: State, _: Staff) -> List<(Text, Lesson)> { db.lessons.all().to_list() }
 

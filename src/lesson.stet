@@ -23,7 +23,18 @@ pub data Bulletin { title: Title, body: Body, topic: Topic, is_critical: Bool }
 
 pub data Question { prompt: Prompt, right: Choice, wrong: WrongChoices, explanation: Explanation }
 
-pub data Lesson { bulletin: Bulletin, question: Question, author_id: Text, posted_at: Moment }
+pub type Reason = Text
+  where not it.is_blank() and it.char_count() <= 300, "Say what's wrong, in up to 300 characters."
+
+pub data Withdrawal { reason: Reason, at: Moment }
+
+pub data Lesson {
+  bulletin: Bulletin,
+  question: Question,
+  author_id: Text,
+  posted_at: Moment,
+  withdrawal: Withdrawal? = none,
+}
 
 // The right answer is first, so a worker must never be sent these in this order.
 pub fn Question.choices(self) -> List<Text> {

@@ -1,8 +1,9 @@
 // What officers do to lessons.
-import calls
+import calls { Seen }
 import unicode
 import server/backend { Staff, Tx }
-import ./lesson { Bulletin, Lesson, Question }
+import ./access { Posting }
+import ./lesson { Bulletin, Lesson, Question, Reason, Withdrawal }
 import ./state { State }
 
 pub data NewLesson { bulletin: Bulletin, question: Question }
@@ -14,6 +15,19 @@ export mutation post(_: Staff, edit db: State, edit tx: Tx, new: NewLesson) -> T
   id = tx.new_id()
   db.lessons.insert(id, Lesson { bulletin, question, author_id: tx.user_id, posted_at: tx.now })
   id
+}
+
+export mutation withdraw(
+  staff: Staff,
+  edit db: State,
+  edit tx: Tx,
+  seen: Seen<Posting>,
+  reason: Reason,
+) {
+  id = seen.value.id
+  saved = access.lesson_to_change(db, staff, id)
+  seen.check_unchanged(Posting(id, saved))
+  db.lessons.put(id, Lesson { ..saved, withdrawal: Withdrawal { reason, at: tx.now } })
 }
 
 // Two answers that read the same would mark someone wrong for picking the right words.

@@ -1,8 +1,11 @@
 import test_tabs { BrowserTab, css }
-import server/scenarios { TestClient, anonymous, kill, start }
+import server/scenarios { TestClient, anonymous, day, kill, start, wait }
 import ./account { joined, signed_in }
 import ./main { play }
+import ./today { answer_by_form, answers, titles_to_do }
 import ./library
+import ./overview
+import ./reports
 
 // Every test lesson has the same three answers.
 pub const right = "Stop and report it"
@@ -24,6 +27,11 @@ pub fn new_lesson(title: Str, is_critical: Bool = false) -> NewLesson {
 // Returns the lesson's id.
 pub fn posted(officer: TestClient, title: Str, is_critical: Bool = false) -> Text {
   officer.send(Server.lessons.post(new_lesson(title, is_critical)))
+}
+
+pub fn withdraws(officer: TestClient, id: Str) {
+  seen = officer.send(Server.library.one(id)).entry.posting
+  officer.send(Server.lessons.withdraw(Seen.of(seen), "The procedure has changed."))
 }
 
 fn titles_on_board(reader: TestClient) -> List<Text> {
@@ -58,6 +66,33 @@ test "no two answers may read the same" with scenarios {
     new.question.wrong = [wrong, each(" stop  and REPORT it ", "Carry on carefully")]
     expect signed_in("admin").send(Server.lessons.post(new)) fails e
       and e.message == "This is the same as another answer."
+  })
+}
+
+test "only an officer can withdraw a lesson, and then it never comes back" with scenarios {
+  play(() => {
+    (officer, ann) = (signed_in("admin"), joined("ann"))
+    rock = posted(officer, "Rock", is_critical: true)
+    answers(ann, rock, wrong)
+    expect withdraws(ann, rock) fails e and e.kind is :forbidden
+    withdraws(officer, rock)
+    expect withdraws(officer, rock) fails e and e.message.contains("already been withdrawn")
+
+    wait(day)
+    expect titles_to_do(ann).is_empty() and titles_on_board(ann).is_empty()
+    expect answers(ann, rock, right) fails e and e.message.contains("has been withdrawn")
+    expect officer.send(Server.overview.get()).answers.total() == 0
+    expect officer.send(Server.reports.lesson(rock)).summary.answers.missed == 1
+  })
+}
+
+test "a withdrawn lesson gives up its place on a list, unless it was answered" with scenarios {
+  play(() => {
+    (officer, ann) = (signed_in("admin"), joined("ann"))
+    ids = ["A", "B", "C", "D", "E", "F", "G"].map(title => posted(officer, title))
+    answers(ann, ids[0], right)
+    for id in ids[..2] { withdraws(officer, id) }
+    expect titles_to_do(ann) == ["C", "D", "E", "F"]
   })
 }
 
@@ -112,5 +147,45 @@ test "a mistake in a lesson is explained, and what was typed stays" with scenari
 test "a worker isn't offered the form" with scenarios, test_tabs {
   play(() => {
     expect not joined("ann").open_tab("/lessons/new").is_visible("Post lesson")
+  })
+}
+
+test "an officer withdraws a lesson, and has to say why" with scenarios, test_tabs {
+  play(() => {
+    (officer, ann) = (signed_in("admin"), joined("ann"))
+    (rock, gas) = (posted(officer, "Rock"), posted(officer, "Gas"))
+    answers(ann, rock, wrong)
+    answers(ann, gas, right)
+    tab = officer.open_tab("/lessons/{rock}")
+    tab.click("Withdraw")
+    tab.click("Withdraw it")
+    expect tab.is_visible("Say what's wrong, in up to 300 characters.")
+    tab.type("What was wrong with it?", "Wrong distance.")
+    tab.click("Withdraw it")
+    notice = "Withdrawn on Mar 1, 2027: Wrong distance."
+    expect tab.is_visible(notice) and not tab.is_visible("Withdraw")
+    tab.visit("/lessons")
+    expect tab.texts(css("td .status")) == ["On the board", "Withdrawn"]
+
+    phone = ann.open_tab("/today")
+    expect phone.texts(css(".done small")) == ["Withdrawn", "Comes back in 2 days"]
+    expect phone.has_text(css(".banner"), "You got 1 of 1 right.")
+    phone.visit(each("/today/{rock}", "/library/{rock}"))
+    expect phone.is_visible(notice) and not phone.is_visible("All about Rock.")
+    expect not phone.screen().contains(right)
+  })
+}
+
+test "an answer that's overtaken by a withdrawal doesn't count" with scenarios, test_tabs {
+  play(() => {
+    (officer, ann) = (signed_in("admin"), joined("ann"))
+    rock = posted(officer, "Rock")
+    tab = ann.open_tab("/today/{rock}")
+    tab.set_network(:late_request(2s))
+    answer_by_form(tab, wrong)
+    withdraws(officer, rock)
+    wait(10s)
+    expect tab.has_text(css("main"), "This lesson has been withdrawn")
+    expect ann.send(Server.today.list()).done.is_empty()
   })
 }

@@ -16,7 +16,8 @@ pub data Reading { entry: Entry, history: List<PastAnswer> }
 // Gives the newest first.
 export query list(user: User, db: State, now: Now) -> List<Entry> {
   me = access.learner(db, user, now)
-  access.postings(db, me).reversed().map(posting => entry_for(db, me, posting))
+  on_board = access.postings(db, me).filter(posting => posting.is_on_board())
+  on_board.reversed().map(posting => entry_for(db, me, posting))
 }
 
 export query one(user: User, db: State, now: Now, id: Text) -> Reading {

@@ -34,6 +34,7 @@ export query get(staff: Staff, request: Request, now: Now) -> Overview {
 fn overview_of(db: State, staff: Staff, crew: [Text], today: Date) -> Overview {
   var summaries = List<Summary>(), mistakes = List<Mistake>(), all_tallies = List<Tally>()
   for (id, saved) in access.whole_lessons(db, staff) {
+    if saved.withdrawal is not none { continue }
     tallies = access.tallies(db, staff, id, since: figures.first_day_shown(today))
     summary = reports.summarize(Posting(id, saved), tallies)
     mistakes.append(mistakes_in(summary, reports.picks_of(saved.question, tallies)))

@@ -10,6 +10,10 @@ fn questions_stay(before: State, after: State) -> Bool {
   })
 }
 
+fn State.is_on_board(self, lesson_id: Str) -> Bool {
+  @lessons.get(lesson_id) is some(found) and found.withdrawal is none
+}
+
 fn limit_stays(before: State, after: State, today: Date) -> Bool {
   after.calendar.limit_on(today) == before.calendar.limit_on(today)
 }
@@ -20,6 +24,13 @@ fn answers_are_own(before: State, after: State, user_id: Str, today: Date) -> Bo
   after.answers.all_changes(before.answers, ((key_user_id, day, _), _, stored) => {
     key_user_id == user_id and stored?.owner == user_id and day == today
   })
+}
+
+fn answers_are_to_live_lessons(before: State, after: State) -> Bool {
+  after.answers.all_changes(
+    before.answers,
+    ((_, _, lesson_id), _, _) => before.is_on_board(lesson_id),
+  )
 }
 
 fn answers_are_within_limit(before: State, after: State) -> Bool {
@@ -33,7 +44,7 @@ fn answers_are_within_limit(before: State, after: State) -> Bool {
 
 fn answers_were_due(before: State, after: State, reader: Reader, today: Date) -> Bool {
   after.answers.all_changes(before.answers, ((_, _, lesson_id), _, _) => {
-    before.lessons.has(lesson_id) and schedule.is_due(before.progress_of(reader, lesson_id), today)
+    schedule.is_due(before.progress_of(reader, lesson_id), today)
   })
 }
 

@@ -82,6 +82,13 @@ pub State is saved_state.Stored {
       tx.keeps_rule("a posted question is never changed or removed", questions_stay(before, after))
     proved require fixed_questions
 
+    final_withdrawals = tx.keeps_rule(
+      "a withdrawn lesson stays withdrawn, and takes no answers",
+      lessons.all_old_rows(before.lessons, it => it.withdrawal is none)
+        and answers_are_to_live_lessons(before, after),
+    )
+    proved require final_withdrawals
+
     fixed_limit = tx.keeps_rule(
       "only an officer sets the limit, and not for today",
       after.calendar == before.calendar or (is_officer and limit_stays(before, after, today)),

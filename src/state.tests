@@ -18,6 +18,8 @@ fn sample_lesson() -> Lesson {
 fn sample_state() -> State {
   var sample = State { calendar: Calendar { limit: 2 } }
   for id in ["dust", "rock", "fans", "ladders"] { sample.lessons.insert(id, sample_lesson()) }
+  withdrawal = lesson.Withdrawal { reason: "It was wrong.", at: Moment.epoch() }
+  sample.lessons.insert("withdrawn", Lesson { ..sample_lesson(), withdrawal })
   force_answer(edit sample, "dust", wait: 2)
   force_answer(edit sample, "rock", wait: 4, on: 6)
   force_answer(edit sample, "ladders", wait: 2, on: 9)
@@ -63,6 +65,13 @@ test "a posted question is never changed or removed" {
   expect broken_rule("olga", db => db.lessons.remove("rock")).contains("a posted question")
 }
 
+test "a withdrawn lesson stays withdrawn, and takes no answers" {
+  expect broken_rule("olga", db => db.lessons.put("withdrawn", sample_lesson()))
+    .contains("stays withdrawn")
+  id = each("withdrawn", "no such lesson")
+  expect broken_rule("ann", db => force_answer(edit db, id, wait: 2)).contains("takes no answers")
+}
+
 test "only an officer sets the limit, and not for today" {
   from_tomorrow = sample_state().calendar.changed("UTC", 3, march(10))
   at_once = Calendar { limit: 3, limit_that_day: 3 }
@@ -95,8 +104,8 @@ test "nobody answers more than the day's limit" {
 }
 
 test "a lesson is only answered when it's due" {
-  id = each("ladders", "no such lesson")
-  expect broken_rule("ann", db => force_answer(edit db, id, wait: 4)).contains("when it's due")
+  expect broken_rule("ann", db => force_answer(edit db, "ladders", wait: 4))
+    .contains("when it's due")
 }
 
 test "a miss is due the next day, and a right answer waits longer" {

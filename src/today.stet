@@ -39,7 +39,7 @@ fn done_today(db: State, me: Learner, posting: Posting) -> Done? {
 }
 
 fn candidates(db: State, me: Learner) -> List<Candidate> {
-  access.postings(db, me).map(posting => Candidate {
+  access.postings(db, me).filter(posting => posting.is_on_board()).map(posting => Candidate {
     lesson_id: posting.id,
     is_critical: posting.bulletin.is_critical,
     progress: access.progress(db, me, posting.id),
@@ -70,6 +70,9 @@ export query card(user: User, db: State, now: Now, id: Text) -> Card {
 }
 
 fn step_for(db: State, me: Learner, id: Str) -> Step {
+  // A withdrawn lesson's "right" answer may be the very thing that was wrong with it.
+  if not access.posting(db, me, id).is_on_board() { return :closed(withdrawn) }
+
   progress = access.progress(db, me, id)
   if access.solution(db, me, id) is some(solution) and progress is some(next) {
     is_right = solution.chosen == solution.right
@@ -80,9 +83,13 @@ fn step_for(db: State, me: Learner, id: Str) -> Step {
   :asking(stage_after(progress), access.quiz(db, me, id))
 }
 
+const withdrawn = "This lesson has been withdrawn, so there's no need to answer it."
+
 // Returns why this lesson can't be answered now, or none if it can.
 fn refusal(db: State, me: Learner, id: Str) -> Str? {
-  if access.has_answered_today(db, me, id) {
+  if not access.posting(db, me, id).is_on_board() {
+    withdrawn
+  } else if access.has_answered_today(db, me, id) {
     "You've already answered this today, and only your first answer counts."
   } else if not schedule.is_due(access.progress(db, me, id), me.today) {
     "This lesson isn't due yet. It will come back to your list."

@@ -11,6 +11,7 @@ table Status | label: Str        | tone: Literal {
   faulty     | "Looks faulty"    | "danger"
   forgotten  | "Being forgotten" | "warning"
   posted     | "On the board"    | "success"
+  withdrawn  | "Withdrawn"       | "muted"
 }
 
 data Row {
@@ -41,6 +42,7 @@ fn Row.new(summary: Summary) -> Row {
 }
 
 fn status_of(summary: Summary) -> Status {
+  if summary.posting.withdrawal is not none { return :withdrawn }
   if summary.looks_faulty { return :faulty }
   if summary.is_being_forgotten { :forgotten } else { :posted }
 }

@@ -4,6 +4,7 @@ import text_search
 import ../../src/library { Entry, PastAnswer, Standing }
 import ./layout { BackLink, Shell }
 import ./lesson_parts { LessonRow, LessonText, ResultBadge, Sheet, in_days }
+import ./withdrawing { WithdrawnAlert }
 
 view LibraryScreen(edit search: Text = "") at "/library" in Shell {
   live entries = await Server.library.list()
@@ -71,10 +72,16 @@ view ReadingScreen(id: Text) at "/library/{id}" in Shell {
   <div class="stack reading">
     <BackLink to="/library" label="Library"/>
     <Sheet bulletin={@posting.bulletin}>
-      <LessonText bulletin={@posting.bulletin}/>
+      if @posting.withdrawal is some(withdrawal) {
+        <WithdrawnAlert withdrawal={withdrawal}/>
+      } else {
+        <LessonText bulletin={@posting.bulletin}/>
+      }
       <small class="muted">"Posted on {locale.moment_date(@posting.posted_at)}"</small>
     </Sheet>
-    <History history={@reading.history} standing={@reading.entry.standing}/>
+    if @posting.withdrawal is none {
+      <History history={@reading.history} standing={@reading.entry.standing}/>
+    }
   </div>
 }
 

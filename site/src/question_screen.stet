@@ -6,6 +6,7 @@ import ../../src/today { Outcome }
 import ./layout { BackLink, Shell }
 import ./lesson_parts { LessonText, Sheet, in_days }
 import ./today_screen { Lamps }
+import ./withdrawing { WithdrawnAlert }
 
 view QuestionScreen(id: Text) at "/today/{id}" in Shell {
   live card = await Server.today.card(id)
@@ -18,8 +19,10 @@ view QuestionScreen(id: Text) at "/today/{id}" in Shell {
       <Lamps done={@card.done} left={@card.left}/>
     </div>
     <Sheet bulletin={@bulletin}>
-      // With the text in view, a check would show what they can read, and not what they remember.
-      if @card.step is :asking(:review, _) {
+      if @card.posting.withdrawal is some(withdrawal) {
+        <WithdrawnAlert withdrawal={withdrawal}/>
+      } else if @card.step is :asking(:review, _) {
+        // With the text in view, this would check what they can read, and not what they remember.
         <p class="muted">
           "Try this one from memory. You'll see the lesson again once you've answered."
         </p>

@@ -1,10 +1,11 @@
 // How the crew is doing with one lesson.
 import locale
 import ../../share/score { percent }
-import ../../src/reports { Pick, Report }
+import ../../src/reports { Pick, Report, Summary }
 import ./charts { Bar, Stat, WeeklyChart, percent_text }
 import ./layout { BackLink, Shell }
 import ./lesson_parts { CriticalBadge, LessonText }
+import ./withdrawing { WithdrawButton, WithdrawnAlert }
 
 view ReportScreen(id: Text) at "/lessons/{id}" in Shell {
   live report = await Server.reports.lesson(id)
@@ -20,16 +21,12 @@ view ReportScreen(id: Text) at "/lessons/{id}" in Shell {
         "{@posting.bulletin.topic.label} · Posted by {@report.author} on {locale.moment_date(@posting.posted_at)}"
       </p>
     </hgroup>
+    if @posting.withdrawal is none { <WithdrawButton posting={@posting}/> }
   </header>
-  if @report.summary.looks_faulty {
-    <p class="alert danger">
-      "Check this lesson. Just after reading it, more workers chose one wrong answer than the right one."
-    </p>
-  }
-  if @report.summary.is_being_forgotten {
-    <p class="alert warning">
-      "This lesson is being forgotten. It may be worth raising at a toolbox talk."
-    </p>
+  if @posting.withdrawal is some(withdrawal) {
+    <WithdrawnAlert withdrawal={withdrawal}/>
+  } else {
+    <Warnings summary={@report.summary}/>
   }
   <Figures report={@report}/>
   <div class="panels">
@@ -54,6 +51,19 @@ view ReportScreen(id: Text) at "/lessons/{id}" in Shell {
     <h2>"What they read"</h2>
     <LessonText bulletin={@posting.bulletin}/>
   </div>
+}
+
+view Warnings(summary: Summary) {
+  if summary.looks_faulty {
+    <p class="alert danger">
+      "Check this lesson. Just after reading it, more workers chose one wrong answer than the right one."
+    </p>
+  }
+  if summary.is_being_forgotten {
+    <p class="alert warning">
+      "This lesson is being forgotten. It may be worth raising at a toolbox talk."
+    </p>
+  }
 }
 
 view Figures(report: Report) {

@@ -32,6 +32,8 @@ view TodayScreen() at "/today" in Shell {
 }
 
 view Banner(list: DayList) {
+  live marked = list.done.filter(it => it.posting.withdrawal is none)
+
   <div class="stack banner dark">
     <p class="muted">{locale.date(list.date, :full)}</p>
     if list.to_do.first() is some(first) {
@@ -48,7 +50,10 @@ view Banner(list: DayList) {
       <h1>"You're done for today"</h1>
       <Lamps done={list.done.size} left={0}/>
       <p>
-        "You got {list.done.count(it => it.is_right)} of {list.done.size} right. Have a safe shift."
+        if not @marked.is_empty() {
+          "You got {@marked.count(it => it.is_right)} of {@marked.size} right. "
+        }
+        "Have a safe shift."
       </p>
     }
   </div>
@@ -78,12 +83,15 @@ fn why_listed(item: ToDo) -> Text {
   "{reason} · {item.days_overdue.with_noun("day", "days")} overdue"
 }
 
+// An answer keeps its place on the day's list even if its lesson is withdrawn afterward.
 view DoneRow(item: Done) {
+  live is_withdrawn = item.posting.withdrawal is not none
+
   <LessonRow
     to="/today/{item.posting.id}"
     bulletin={item.posting.bulletin}
-    note="Comes back {in_days(item.wait)}"
+    note={if @is_withdrawn { "Withdrawn" } else { "Comes back {in_days(item.wait)}" }}
   >
-    <ResultBadge is_right={item.is_right}/>
+    if not @is_withdrawn { <ResultBadge is_right={item.is_right}/> }
   </LessonRow>
 }

@@ -1,0 +1,47 @@
+// Taking a faulty lesson off the board, and saying that it has been.
+import calls
+import icons { Icon }
+import locale
+import widgets/dialog
+import ../../src/access { Posting }
+import ../../src/lesson { Withdrawal }
+import ../../src/lessons
+
+pub view WithdrawButton(posting: Posting) {
+  live decision = calls.deciding_on(posting)
+  var is_asking = false
+
+  <button on.click={@is_asking = true}><Icon name={icons.ban}/>"Withdraw"</button>
+  if @is_asking {
+    <dialog.Dialog aria-label="Withdraw this lesson?" on.close={@is_asking = false}>
+      <form on.submit={await Server.lessons.withdraw(@decision.seen, form)}>
+        <h2>"Withdraw “{posting.bulletin.title}”?"</h2>
+        <p>"It comes off every list at once, and can't be put back."</p>
+        <ReasonField/>
+        <footer>
+          <button type="button" on.click={@is_asking = false}>"Keep it"</button>
+          <button class="danger">"Withdraw it"</button>
+        </footer>
+      </form>
+    </dialog.Dialog>
+  }
+}
+
+pub view ReasonField() {
+  <div>
+    <label>
+      "What was wrong with it?"
+      <textarea
+        name="reason"
+        rows="2"
+        placeholder="Everyone who has answered it is shown this."
+      ></textarea>
+    </label>
+  </div>
+}
+
+pub view WithdrawnAlert(withdrawal: Withdrawal) {
+  <p class="alert danger">
+    "Withdrawn on {locale.moment_date(withdrawal.at)}: {withdrawal.reason}"
+  </p>
+}
