@@ -44,3 +44,4 @@ Lessons:
 - A lesson **looks faulty** if, on first reading, at least 3 workers chose one wrong answer, and more than chose the right one.
 - The overview lists forgotten lessons with the critical ones first, and the five commonest wrong answers that were given more than once.
 - Withdrawing a lesson takes a reason. It frees the lesson's place on a list, unless it was already answered that day. Its answers leave the overview, and stay in its own report.
+- Everyone who had answered a withdrawn lesson is shown the reason above their list, until they acknowledge it.

@@ -87,6 +87,10 @@ pub fn count_answered_today(db: State, me: Learner) -> Int {
   db.answers.count_under((me.id(), me.today))
 }
 
+pub fn has_acknowledged(db: State, me: Learner, lesson_id: Str) -> Bool {
+  db.acknowledged.has((me.id(), lesson_id))
+}
+
 // Gives the oldest first.
 pub fn history(db: State, me: Learner, lesson_id: Str) -> List<Answer> {
   own = db.answers.all().under(me.id()).values().filter_map(stored => copy stored.read(me.reader))

@@ -14,6 +14,7 @@ test "each route keeps users apart" with scenarios {
     :shared("/_calls/reset/*"),
     :shared("/_calls/library/*"),
     :shared("/_calls/today/*"),
+    :shared("/_calls/withdrawals/*"),
   ])
 }
 

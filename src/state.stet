@@ -27,6 +27,9 @@ pub type State {
   pub answers: store.Table<(Text, Date, Text), Private<Answer>> = store.Table(),
   pub progress: store.Table<(Text, Text), Private<Progress>> = store.Table(),  // by user and lesson
 
+  // When each person read that a lesson had been withdrawn, by user and lesson.
+  pub acknowledged: store.Table<(Text, Text), Moment> = store.Table(),
+
   // Officers' figures come from here, so that they never need to open anyone's answers.
   pub tallies: store.Table<TallyKey, Size> = store.Table(),
 }
@@ -62,7 +65,7 @@ pub State is saved_state.Stored {
   // rule above it, and state.tests breaks each one on purpose.
   fn rules(before: State, after: State, edit tx: saved_state.Tx) {
     // A new table won't compile until it's listed here.
-    State { names, lessons, calendar: _, answers, progress: _, tallies: _ } = after
+    State { names, lessons, calendar: _, answers, progress: _, acknowledged, tallies: _ } = after
     is_officer = tx.role >= Role.officer.rank()
     today = before.calendar.today(tx.now)
     reader = private_rows.read_as(tx.user_id)
@@ -88,6 +91,12 @@ pub State is saved_state.Stored {
         and answers_are_to_live_lessons(before, after),
     )
     proved require final_withdrawals
+
+    own_notices = tx.keeps_rule(
+      "nobody dismisses someone else's notice",
+      acknowledged.all_changes(before.acknowledged, ((user_id, _), _, _) => user_id == tx.user_id),
+    )
+    proved require own_notices
 
     fixed_limit = tx.keeps_rule(
       "only an officer sets the limit, and not for today",

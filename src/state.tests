@@ -72,6 +72,12 @@ test "a withdrawn lesson stays withdrawn, and takes no answers" {
   expect broken_rule("ann", db => force_answer(edit db, id, wait: 2)).contains("takes no answers")
 }
 
+test "nobody dismisses someone else's notice" {
+  key: (Text, Text) = ("ann", "withdrawn")
+  expect broken_rule("ann", db => db.acknowledged.put(key, Moment.epoch())) == ""
+  expect broken_rule("olga", db => db.acknowledged.put(key, Moment.epoch())).contains("notice")
+}
+
 test "only an officer sets the limit, and not for today" {
   from_tomorrow = sample_state().calendar.changed("UTC", 3, march(10))
   at_once = Calendar { limit: 3, limit_that_day: 3 }

@@ -2,14 +2,18 @@
 import icons { Icon }
 import locale
 import ../../src/today { DayList, Done, ToDo }
+import ../../src/withdrawals
 import ./layout { Shell }
 import ./lesson_parts { LessonRow, ResultBadge, in_days }
+import ./withdrawing { WithdrawalNotice }
 
 view TodayScreen() at "/today" in Shell {
   live list = await Server.today.list()
+  live withdrawn = await Server.withdrawals.unread()
 
   <title>"Today"</title>
   <div class="stack reading">
+    for posting in @withdrawn { <WithdrawalNotice posting={posting}/> }
     <Banner list={@list}/>
     if not @list.to_do.is_empty() {
       <h2>"To do"</h2>

@@ -6,6 +6,7 @@ import widgets/dialog
 import ../../src/access { Posting }
 import ../../src/lesson { Withdrawal }
 import ../../src/lessons
+import ../../src/withdrawals
 
 pub view WithdrawButton(posting: Posting) {
   live decision = calls.deciding_on(posting)
@@ -44,4 +45,15 @@ pub view WithdrawnAlert(withdrawal: Withdrawal) {
   <p class="alert danger">
     "Withdrawn on {locale.moment_date(withdrawal.at)}: {withdrawal.reason}"
   </p>
+}
+
+// For someone who had answered the lesson.
+pub view WithdrawalNotice(posting: Posting) {
+  <div class="card row notice">
+    <div>
+      <h2>"Don't rely on “{posting.bulletin.title}”"</h2>
+      <p>"The safety officers have withdrawn it: {posting.withdrawal?.reason else ""}"</p>
+    </div>
+    <button on.click={await Server.withdrawals.acknowledge(posting.id)}>"Got it"</button>
+  </div>
 }

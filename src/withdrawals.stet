@@ -1,0 +1,24 @@
+// Telling people that a lesson they learned was faulty. Otherwise they'd go on believing it.
+import calls
+import server/backend { Now, Tx, User }
+import ./access { Posting }
+import ./state { State }
+
+// The withdrawn lessons that this person has answered, and hasn't yet acknowledged.
+export query unread(user: User, db: State, now: Now) -> List<Posting> {
+  me = access.learner(db, user, now)
+  access.postings(db, me).filter(posting => {
+    not posting.is_on_board()
+      and access.progress(db, me, posting.id) is not none
+      and not access.has_acknowledged(db, me, posting.id)
+  })
+}
+
+export mutation acknowledge(edit db: State, edit tx: Tx, id: Text) {
+  me = access.learner_in(db, tx)
+  if access.posting(db, me, id).is_on_board() {
+    fail calls.invalid("That lesson hasn't been withdrawn.")
+  }
+
+  db.acknowledged.put((me.id(), id), tx.now)
+}
