@@ -45,3 +45,4 @@ Lessons:
 - The overview lists forgotten lessons with the critical ones first, and the five commonest wrong answers that were given more than once.
 - Withdrawing a lesson takes a reason. It frees the lesson's place on a list, unless it was already answered that day. Its answers leave the overview, and stay in its own report.
 - Everyone who had answered a withdrawn lesson is shown the reason above their list, until they acknowledge it.
+- An officer can edit a lesson's title, text, topic and critical mark. That moves nobody's due date. A corrected version of a withdrawn lesson is a new lesson to everyone.

@@ -1,5 +1,5 @@
 // What officers do to lessons.
-import calls { Seen }
+import calls { Edit, Seen }
 import unicode
 import server/backend { Staff, Tx }
 import ./access { Posting }
@@ -15,6 +15,18 @@ export mutation post(_: Staff, edit db: State, edit tx: Tx, new: NewLesson) -> T
   id = tx.new_id()
   db.lessons.insert(id, Lesson { bulletin, question, author_id: tx.user_id, posted_at: tx.now })
   id
+}
+
+export query as_written(staff: Staff, db: State, id: Text) -> NewLesson {
+  Lesson { bulletin, question, .. } = access.whole_lesson(db, staff, id)
+  NewLesson { bulletin, question }
+}
+
+export mutation update(staff: Staff, edit db: State, id: Text, change: Edit<Bulletin>) -> Bulletin {
+  saved = access.lesson_to_change(db, staff, id)
+  bulletin = change.over(saved.bulletin)
+  db.lessons.put(id, Lesson { ..saved, bulletin })
+  bulletin
 }
 
 export mutation withdraw(

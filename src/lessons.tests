@@ -189,3 +189,53 @@ test "an answer that's overtaken by a withdrawal doesn't count" with scenarios, 
     expect ann.send(Server.today.list()).done.is_empty()
   })
 }
+
+test "a corrected lesson starts from the withdrawn one, and is new to everyone"
+    with scenarios, test_tabs {
+  play(() => {
+    (officer, ann) = (signed_in("admin"), joined("ann"))
+    rock = posted(officer, "Rock")
+    answers(ann, rock, right)
+    withdraws(officer, rock)
+    tab = officer.open_tab("/lessons/{rock}")
+    tab.click("Post a corrected version")
+    expect tab.value("Title") == "Rock" and tab.value("Wrong answer 2") == also_wrong
+    tab.type("Right answer", "Bar it down")
+    tab.click("Post lesson")
+    expect tab.has_text(css(".picks li:first-child"), "Bar it down")
+    expect ann.send(Server.today.list()).to_do[0].stage is :new
+  })
+}
+
+test "making a lesson critical moves it up each list" with scenarios, test_tabs {
+  play(() => {
+    (officer, ann) = (signed_in("admin"), joined("ann"))
+    (_, gas) = (posted(officer, "Rock"), posted(officer, "Gas"))
+    tab = officer.open_tab("/lessons/{gas}")
+    tab.click("Edit")
+    tab.type("Title", "Methane")
+    tab.click("Critical")
+    tab.click("Save")
+    expect tab.address() == "/lessons/{gas}" and titles_to_do(ann) == ["Methane", "Rock"]
+  })
+}
+
+test "an edit is refused from a worker, over a newer one, or after a withdrawal" with scenarios {
+  play(() => {
+    officer = signed_in("admin")
+    rock = posted(officer, "Rock")
+    seen = officer.send(Server.library.one(rock)).entry.posting
+    renaming = Server.lessons.update(rock, Edit.of(seen.bulletin, new_lesson("Slabs").bulletin))
+    expect joined("ann").send(renaming) fails e and e.kind is :forbidden
+
+    _ = officer.send(
+      Server.lessons.update(rock, Edit.of(seen.bulletin, new_lesson("Scats").bulletin))
+    )
+    expect officer.send(renaming) fails e and e.code == "changed_elsewhere"
+    expect officer.send(Server.lessons.withdraw(Seen.of(seen), "A typo.")) fails e
+      and e.code == "changed_elsewhere"
+
+    withdraws(officer, rock)
+    expect officer.send(renaming) fails e and e.message.contains("already been withdrawn")
+  })
+}

@@ -1,4 +1,5 @@
 // How the crew is doing with one lesson.
+import icons { Icon }
 import locale
 import ../../share/score { percent }
 import ../../src/reports { Pick, Report, Summary }
@@ -21,7 +22,14 @@ view ReportScreen(id: Text) at "/lessons/{id}" in Shell {
         "{@posting.bulletin.topic.label} · Posted by {@report.author} on {locale.moment_date(@posting.posted_at)}"
       </p>
     </hgroup>
-    if @posting.withdrawal is none { <WithdrawButton posting={@posting}/> }
+    <div class="row">
+      if @posting.withdrawal is none {
+        <a class="button" href="/lessons/{id}/edit"><Icon name={icons.pencil}/>"Edit"</a>
+        <WithdrawButton posting={@posting}/>
+      } else {
+        <a class="button primary" href="/lessons/{id}/correct">"Post a corrected version"</a>
+      }
+    </div>
   </header>
   if @posting.withdrawal is some(withdrawal) {
     <WithdrawnAlert withdrawal={withdrawal}/>

@@ -17,7 +17,9 @@ pub view WithdrawButton(posting: Posting) {
     <dialog.Dialog aria-label="Withdraw this lesson?" on.close={@is_asking = false}>
       <form on.submit={await Server.lessons.withdraw(@decision.seen, form)}>
         <h2>"Withdraw “{posting.bulletin.title}”?"</h2>
-        <p>"It comes off every list at once, and can't be put back."</p>
+        <p>
+          "It comes off every list at once, and can't be put back. You can then post a corrected version."
+        </p>
         <ReasonField/>
         <footer>
           <button type="button" on.click={@is_asking = false}>"Keep it"</button>
@@ -28,7 +30,7 @@ pub view WithdrawButton(posting: Posting) {
   }
 }
 
-pub view ReasonField() {
+view ReasonField() {
   <div>
     <label>
       "What was wrong with it?"
