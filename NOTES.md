@@ -46,3 +46,4 @@ Lessons:
 - Withdrawing a lesson takes a reason. It frees the lesson's place on a list, unless it was already answered that day. Its answers leave the overview, and stay in its own report.
 - Everyone who had answered a withdrawn lesson is shown the reason above their list, until they acknowledge it.
 - An officer can edit a lesson's title, text, topic and critical mark. That moves nobody's due date. A corrected version of a withdrawn lesson is a new lesson to everyone.
+- A person can have one open note to the officers about each lesson. It shows their name, and ends when an officer closes it or withdraws the lesson.

@@ -7,7 +7,7 @@ import server/backend { Staff, Tx, User }
 import server/private_rows { Reader }
 import ./answer { Answer, Stage }
 import ./figures { Tally }
-import ./lesson { Bulletin, Lesson, Withdrawal }
+import ./lesson { Bulletin, Concern, Lesson, Withdrawal }
 import ./roles { Role }
 import ./schedule { Progress }
 import ./state { database, State }
@@ -130,6 +130,21 @@ pub fn solution(db: State, me: Learner, lesson_id: Str) -> Solution? {
     right: question.right,
     explanation: question.explanation,
   }
+}
+
+// ## Concerns
+// Officers see them all, and anyone else sees only their own.
+
+pub fn own_concern(db: State, me: Learner, lesson_id: Str) -> Concern? {
+  db.concerns.get((lesson_id, me.id()))
+}
+
+pub fn concern(db: State, _: Staff, lesson_id: Str, user_id: Str) -> Concern? {
+  db.concerns.get((lesson_id, user_id))
+}
+
+pub fn concerns(db: State, _: Staff) -> List<((Text, Text), Concern)> {
+  db.concerns.all().to_list()
 }
 
 // ## The crew

@@ -35,6 +35,8 @@ test "only staff can tell what a member's email address is" with scenarios {
 
 const only_for_officers: List<Text> = [
   "/_calls/account/check_is_officer",
+  "/_calls/concerns/close",
+  "/_calls/concerns/open",
   "/_calls/lessons/*",
   "/_calls/mine/*",
   "/_calls/overview/*",

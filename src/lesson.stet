@@ -26,6 +26,7 @@ pub data Question { prompt: Prompt, right: Choice, wrong: WrongChoices, explanat
 pub type Reason = Text
   where not it.is_blank() and it.char_count() <= 300, "Say what's wrong, in up to 300 characters."
 
+pub data Concern { text: Reason, raised_at: Moment }
 pub data Withdrawal { reason: Reason, at: Moment }
 
 pub data Lesson {

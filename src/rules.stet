@@ -14,6 +14,12 @@ fn State.is_on_board(self, lesson_id: Str) -> Bool {
   @lessons.get(lesson_id) is some(found) and found.withdrawal is none
 }
 
+fn concerns_are_genuine(before: State, after: State, user_id: Str, is_officer: Bool) -> Bool {
+  after.concerns.all_changes(before.concerns, ((_, author_id), _, concern) => {
+    if concern is none { is_officer } else { author_id == user_id }
+  })
+}
+
 fn limit_stays(before: State, after: State, today: Date) -> Bool {
   after.calendar.limit_on(today) == before.calendar.limit_on(today)
 }

@@ -9,7 +9,7 @@ import server/saved_state
 import server/store
 import ./answer { Answer, TallyKey }
 import ./calendar { Calendar }
-import ./lesson { Lesson }
+import ./lesson { Concern, Lesson }
 import ./roles { Role }
 import ./schedule { Progress }
 
@@ -20,7 +20,8 @@ pub type UserName = Text
 pub type State {
   // By user id. Show these to others, and not email addresses.
   pub names: store.Table<Text, UserName> = store.Table(),
-  pub lessons: store.Table<Text, Lesson> = store.Table(),  // by id
+  pub lessons: store.Table<Text, Lesson> = store.Table(),            // by id
+  pub concerns: store.Table<(Text, Text), Concern> = store.Table(),  // by lesson and user
   pub calendar: Calendar = Calendar {},
 
   // By user, day and lesson, so there's no room for a second answer on one day.
@@ -65,7 +66,17 @@ pub State is saved_state.Stored {
   // rule above it, and state.tests breaks each one on purpose.
   fn rules(before: State, after: State, edit tx: saved_state.Tx) {
     // A new table won't compile until it's listed here.
-    State { names, lessons, calendar: _, answers, progress: _, acknowledged, tallies: _ } = after
+    State {
+      names,
+      lessons,
+      concerns: _,
+      calendar: _,
+      answers,
+      progress: _,
+      acknowledged,
+      tallies: _,
+    } = after
+
     is_officer = tx.role >= Role.officer.rank()
     today = before.calendar.today(tx.now)
     reader = private_rows.read_as(tx.user_id)
@@ -91,6 +102,12 @@ pub State is saved_state.Stored {
         and answers_are_to_live_lessons(before, after),
     )
     proved require final_withdrawals
+
+    own_concerns = tx.keeps_rule(
+      "a concern is in its author's words, and only an officer closes it",
+      concerns_are_genuine(before, after, tx.user_id, is_officer),
+    )
+    proved require own_concerns
 
     own_notices = tx.keeps_rule(
       "nobody dismisses someone else's notice",

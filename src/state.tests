@@ -20,6 +20,7 @@ fn sample_state() -> State {
   for id in ["dust", "rock", "fans", "ladders"] { sample.lessons.insert(id, sample_lesson()) }
   withdrawal = lesson.Withdrawal { reason: "It was wrong.", at: Moment.epoch() }
   sample.lessons.insert("withdrawn", Lesson { ..sample_lesson(), withdrawal })
+  sample.concerns.insert(("dust", "ann"), Concern { text: "Vague.", raised_at: Moment.epoch() })
   force_answer(edit sample, "dust", wait: 2)
   force_answer(edit sample, "rock", wait: 4, on: 6)
   force_answer(edit sample, "ladders", wait: 2, on: 9)
@@ -70,6 +71,17 @@ test "a withdrawn lesson stays withdrawn, and takes no answers" {
     .contains("stays withdrawn")
   id = each("withdrawn", "no such lesson")
   expect broken_rule("ann", db => force_answer(edit db, id, wait: 2)).contains("takes no answers")
+}
+
+test "a concern is in its author's words, and only an officer closes it" {
+  old_key: (Text, Text) = ("dust", "ann")
+  new_key: (Text, Text) = ("rock", "ann")
+  concern = Concern { text: "It's fine.", raised_at: Moment.epoch() }
+  expect broken_rule("ann", db => db.concerns.put(new_key, concern)) == ""
+  expect broken_rule("olga", db => db.concerns.put(each(old_key, new_key), concern))
+    .contains("a concern")
+  expect broken_rule("olga", db => db.concerns.remove(old_key)) == ""
+  expect broken_rule("bo", db => db.concerns.remove(old_key)).contains("a concern")
 }
 
 test "nobody dismisses someone else's notice" {

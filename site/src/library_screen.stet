@@ -1,7 +1,9 @@
 // Every lesson on the board, and the screen where one is read beside a person's own record of it.
 import locale
 import text_search
+import ../../src/concerns
 import ../../src/library { Entry, PastAnswer, Standing }
+import ./concern_parts { RaiseConcern }
 import ./layout { BackLink, Shell }
 import ./lesson_parts { LessonRow, LessonText, ResultBadge, Sheet, in_days }
 import ./withdrawing { WithdrawnAlert }
@@ -66,6 +68,7 @@ view Totals(entries: List<Entry>) {
 
 view ReadingScreen(id: Text) at "/library/{id}" in Shell {
   live reading = await Server.library.one(id)
+  live concern = await Server.concerns.mine(id)
   live posting = @reading.entry.posting
 
   <title>{@posting.bulletin.title}</title>
@@ -81,6 +84,7 @@ view ReadingScreen(id: Text) at "/library/{id}" in Shell {
     </Sheet>
     if @posting.withdrawal is none {
       <History history={@reading.history} standing={@reading.entry.standing}/>
+      <RaiseConcern lesson_id={id} raised={@concern}/>
     }
   </div>
 }

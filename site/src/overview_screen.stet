@@ -1,14 +1,17 @@
 // The officers' first screen.
 import locale
+import ../../src/concerns
 import ../../src/overview { Mistake, Overview }
 import ../../src/reports { Summary }
 import ./charts { Bar, Stat, WeeklyChart, percent_text }
+import ./concern_parts { ConcernList }
 import ./layout { Shell }
 import ./lesson_parts { CriticalBadge }
 import ./lessons_screen { NewLessonLink }
 
 view OverviewScreen() at "/overview" in Shell {
   live page = await Server.overview.get()
+  live notes = await Server.concerns.open()
 
   <title>"Overview"</title>
   <header>
@@ -25,6 +28,7 @@ view OverviewScreen() at "/overview" in Shell {
     </p>
   }
   <Figures page={@page}/>
+  <ConcernList items={@notes}/>
   <div class="panels">
     <Forgotten summaries={@page.forgotten}/>
     <Mistakes mistakes={@page.mistakes}/>

@@ -2,7 +2,9 @@
 import icons { Icon }
 import locale
 import ../../src/access { Quiz }
+import ../../src/concerns
 import ../../src/today { Outcome }
+import ./concern_parts { RaiseConcern }
 import ./layout { BackLink, Shell }
 import ./lesson_parts { LessonText, Sheet, in_days }
 import ./today_screen { Lamps }
@@ -10,6 +12,7 @@ import ./withdrawing { WithdrawnAlert }
 
 view QuestionScreen(id: Text) at "/today/{id}" in Shell {
   live card = await Server.today.card(id)
+  live concern = await Server.concerns.mine(id)
   live bulletin = @card.posting.bulletin
 
   <title>{@bulletin.title}</title>
@@ -32,7 +35,10 @@ view QuestionScreen(id: Text) at "/today/{id}" in Shell {
     </Sheet>
     match @card.step {
       :asking(_, quiz) => <QuestionForm id={id} quiz={quiz}/>
-      :answered(outcome) => <Verdict outcome={outcome}><Onward next_id={@card.next_id}/></Verdict>
+      :answered(outcome) => {
+        <Verdict outcome={outcome}><Onward next_id={@card.next_id}/></Verdict>
+        <RaiseConcern lesson_id={id} raised={@concern}/>
+      }
       :closed(reason) => {
         <p class="alert">{reason}</p>
         <Onward next_id={@card.next_id}/>

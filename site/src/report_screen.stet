@@ -2,14 +2,17 @@
 import icons { Icon }
 import locale
 import ../../share/score { percent }
+import ../../src/concerns
 import ../../src/reports { Pick, Report, Summary }
 import ./charts { Bar, Stat, WeeklyChart, percent_text }
+import ./concern_parts { ConcernList }
 import ./layout { BackLink, Shell }
 import ./lesson_parts { CriticalBadge, LessonText }
 import ./withdrawing { WithdrawButton, WithdrawnAlert }
 
 view ReportScreen(id: Text) at "/lessons/{id}" in Shell {
   live report = await Server.reports.lesson(id)
+  live notes = await Server.concerns.open()
   live posting = @report.summary.posting
 
   <title>{@posting.bulletin.title}</title>
@@ -37,6 +40,7 @@ view ReportScreen(id: Text) at "/lessons/{id}" in Shell {
     <Warnings summary={@report.summary}/>
   }
   <Figures report={@report}/>
+  <ConcernList items={@notes.filter(note => note.lesson_id == id)}/>
   <div class="panels">
     <div class="card stack">
       <h2>"What workers answered"</h2>

@@ -1,0 +1,1 @@
+.note { overflow-wrap: anywhere }

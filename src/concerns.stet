@@ -1,0 +1,67 @@
+// A worker's word to the officers that a lesson seems wrong. They're the ones who would notice that
+// it doesn't match how the job is done.
+import calls { Seen }
+import server/backend { Now, Staff, Tx, User }
+import ./access
+import ./account
+import ./lesson { Concern, Reason }
+import ./state { State }
+
+pub data OpenConcern {
+  lesson_id: Text,
+  title: Text,
+  user_id: Text,
+  name: Text,
+  text: Text,
+  raised_at: Moment,
+}
+
+export query mine(user: User, db: State, now: Now, lesson_id: Text) -> Text? {
+  access.own_concern(db, access.learner(db, user, now), lesson_id)?.text
+}
+
+export mutation raise(edit db: State, edit tx: Tx, lesson_id: Text, text: Reason) {
+  me = access.learner_in(db, tx)
+  if not access.posting(db, me, lesson_id).is_on_board() {
+    fail calls.invalid("This lesson has already been withdrawn.")
+  }
+
+  if access.own_concern(db, me, lesson_id) is not none {
+    fail calls.invalid("The officers already have a note from you about this lesson.")
+  }
+
+  db.concerns.insert((lesson_id, me.id()), Concern { text, raised_at: tx.now })
+}
+
+// Gives the oldest first. Withdrawing a lesson settles the concerns about it.
+export query open(staff: Staff, db: State) -> List<OpenConcern> {
+  var found = List<OpenConcern>()
+  for ((lesson_id, user_id), concern) in access.concerns(db, staff) {
+    saved = access.whole_lesson(db, staff, lesson_id)
+    if saved.withdrawal is not none { continue }
+    name = account.name_of(db, user_id)
+    found.push(OpenConcern {
+      lesson_id,
+      title: saved.bulletin.title,
+      user_id,
+      name,
+      text: concern.text,
+      raised_at: concern.raised_at,
+    })
+  }
+
+  found.sorted_by(it => it.raised_at)
+}
+
+// `seen` is the text that the officer read.
+export mutation close(
+  staff: Staff,
+  edit db: State,
+  lesson_id: Text,
+  user_id: Text,
+  seen: Seen<Text>,
+) {
+  saved = access.concern(db, staff, lesson_id, user_id) else return
+  seen.check_unchanged(saved.text)
+  db.concerns.remove((lesson_id, user_id))
+}
