@@ -8,7 +8,8 @@
   --hazard-stripes: repeating-linear-gradient(-45deg, #f5b301 0 10px, #1c1917 10px 20px);
 }
 
-p { margin: 0 }
+.card p, .lesson-rows p, .gate > aside > p { margin: 0 }
+.alert { max-width: none; overflow-wrap: anywhere }
 h1 { font-weight: 700; letter-spacing: -0.02em }
 
 .brand { font-weight: 700 }
@@ -27,6 +28,7 @@ h1 { font-weight: 700; letter-spacing: -0.02em }
 .panels > * { align-content: start; min-width: 0; overflow-wrap: anywhere }
 .cell-lines { display: grid; gap: 0.1rem; padding-block: 0.4rem; overflow-wrap: anywhere }
 .cell-lines > :first-child { font-weight: 600 }
+.mishap { display: grid; gap: 1rem; justify-items: center; padding: 20vh 1rem; text-align: center }
 .wide-form { max-width: none }
 
 /* Rows that each have some words, a figure beside them, and a bar or a note below. */

@@ -36,9 +36,9 @@ view ErrorPage(error: CallError) at else in Layout {
   if error.kind is :signed_out and not Server.session_ended {
     <Gate><SignInForm/></Gate>
   } else {
-    <Gate>
+    <div class="mishap">
       <h1>{error.message}</h1>
       <a href="/">"Go to the start"</a>
-    </Gate>
+    </div>
   }
 }

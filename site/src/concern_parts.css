@@ -1,1 +1,2 @@
 .note { overflow-wrap: anywhere }
+.note small { white-space: normal }

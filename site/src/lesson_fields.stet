@@ -40,7 +40,9 @@ pub view BulletinFields(edit bulletin: Draft<Bulletin>) {
 pub view QuestionFields(edit question: Draft<Question>) {
   <section class="card stack">
     <h2>"The check question"</h2>
-    <Field label="Question" value={edit @question.prompt} autocomplete="off"/>
+    <div>
+      <label>"Question" <textarea rows="2" value={edit @question.prompt}></textarea></label>
+    </div>
     <Field label="Right answer" class="right" value={edit @question.right} autocomplete="off"/>
     for i, _ in @question.wrong key i {
       <Field label="Wrong answer {i + 1}" value={edit @question.wrong[i]} autocomplete="off"/>

@@ -57,12 +57,12 @@ fn when_next(standing: Standing?) -> Text {
 view Totals(entries: List<Entry>) {
   <dl class="stats">
     <div>
-      <dt>"Right last time"</dt><dd>{entries.count(it => it.standing?.was_missed == false)}</dd>
+      <dt>"Known"</dt><dd>{entries.count(it => it.standing?.was_missed == false)}</dd>
     </div>
     <div>
-      <dt>"Missed last time"</dt><dd>{entries.count(it => it.standing?.was_missed == true)}</dd>
+      <dt>"Missed"</dt><dd>{entries.count(it => it.standing?.was_missed == true)}</dd>
     </div>
-    <div><dt>"Still to come"</dt><dd>{entries.count(it => it.standing is none)}</dd></div>
+    <div><dt>"To come"</dt><dd>{entries.count(it => it.standing is none)}</dd></div>
   </dl>
 }
 
