@@ -1,5 +1,5 @@
 // Joining, signing in, and a user's own account.
-import calls
+import calls { Edit }
 import server/backend { Password, Session, Staff, User }
 import ../share/joining { anyone_may_join }
 import ./account_mail
@@ -10,16 +10,26 @@ pub type UserName = state.UserName
 
 pub fn name_of(db: State, user_id: Str) -> Text { db.names.get(user_id) else "" }
 
+fn own_name(db: State, user: User) -> UserName {
+  db.names.get(user.id) else panic("every account is saved with a name")
+}
+
 // Who is signed in, and which parts of the app the page should offer them.
-pub data Me { name: Text, role: Role, is_officer: Bool, is_admin: Bool }
+pub data Me { name: UserName, is_officer: Bool, is_admin: Bool }
 
 export query me(user: User, db: State) -> Me {
   Me {
-    name: name_of(db, user.id),
-    role: roles.with_rank(user.role),
+    name: own_name(db, user),
     is_officer: user.role >= Role.officer.rank(),
     is_admin: user.role >= Role.admin.rank(),
   }
+}
+
+// The first admin starts out as "Admin", and an invitation may have a name misspelled.
+export mutation rename(user: User, edit db: State, name: Edit<UserName>) -> UserName {
+  new_name = name.over(own_name(db, user))
+  db.names.put(user.id, new_name)
+  new_name
 }
 
 // An officers' screen that has nothing to load awaits this, so that a worker is turned away before
