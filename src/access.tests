@@ -2,14 +2,19 @@ import server/access_test { Customer }
 import server/scenarios { anonymous }
 import server/two_worlds
 import ./account { joined, signed_in }
+import ./lessons { also_wrong, new_lesson, posted, right, withdraws, wrong }
 import ./main { play }
 import ./people { invited }
+import ./today { answers }
+import ./concerns
+import ./library
+import ./withdrawals
 
 // This fails if a user can see or change what's another's, or use what's only for staff. It finds
 // each export by itself, so the list has just what the app is meant to share.
 test "each route keeps users apart" with scenarios {
   set_time_limit(5m)
-  access_test.run(play, set_up_users, [
+  access_test.run(play_with_a_lesson, set_up_users, [
     :shared("/_calls/account/join"),
     :shared("/_calls/reset/*"),
     :shared("/_calls/library/*"),
@@ -18,9 +23,78 @@ test "each route keeps users apart" with scenarios {
   ])
 }
 
-// The test above lets a `:shared` route send anything. This one plays a scene twice, changing only
-// a secret, and fails if any route then sends an outsider something different.
-test "only staff can tell what a member's email address is" with scenarios {
+// ## Secrets
+// The test above lets a `:shared` route send anything. Each of these plays a scene twice, changing
+// only a secret, and fails if any route then sends an outsider something different.
+
+test "a worker can't tell whether another has answered, or how" with scenarios {
+  set_time_limit(5m)
+  choice = each(right, wrong)
+  two_worlds.run(play, worlds => {
+    (ann, bo, rock) = (joined("ann"), joined("bo"), posted(signed_in("admin"), "Rock"))
+    _ = worlds.secretly(owner: ann, outsiders: [bo, anonymous()], () => {
+      ann.post_call(Server.today.answer(rock, choice))
+    })
+
+    answers(bo, rock, also_wrong)
+  })
+}
+
+test "an officer can't tell which of two workers missed a lesson" with scenarios {
+  set_time_limit(5m)
+  two_worlds.run(play, worlds => {
+    (ann, bo, officer) = (joined("ann"), joined("bo"), signed_in("admin"))
+    rock = posted(officer, "Rock")
+    _ = worlds.secretly_either(
+      owner: ann,
+      outsiders: [officer],
+      () => {
+        answers(bo, rock, wrong)
+        ann.post_call(Server.today.answer(rock, right))
+      },
+      () => {
+        answers(bo, rock, right)
+        ann.post_call(Server.today.answer(rock, wrong))
+      },
+    )
+
+    withdraws(officer, rock)
+    officer.send(Server.withdrawals.acknowledge(rock))
+  })
+}
+
+test "a worker can't tell which answer is right without giving one" with scenarios {
+  set_time_limit(5m)
+  two_worlds.run(
+    play,
+    worlds => {
+      (ann, officer) = (joined("ann"), signed_in("admin"))
+      var swapped = new_lesson("Rock")
+      swapped.question.right = wrong
+      swapped.question.wrong = [also_wrong, right]
+      swapped.question.explanation = "There's no hurry."
+      _ = worlds.secretly_either(
+        owner: officer,
+        outsiders: [ann],
+        () => officer.post_call(Server.lessons.post(new_lesson("Rock"))),
+        () => officer.post_call(Server.lessons.post(swapped)),
+      )
+    },
+    except: ["POST /_calls/today/answer"],
+  )
+}
+
+test "a worker can't tell that another has raised a concern" with scenarios {
+  set_time_limit(5m)
+  two_worlds.run(play, worlds => {
+    (ann, bo, rock) = (joined("ann"), joined("bo"), posted(signed_in("admin"), "Rock"))
+    _ = worlds.secretly(owner: ann, outsiders: [bo], () => {
+      ann.post_call(Server.concerns.raise(rock, "Too vague."))
+    })
+  })
+}
+
+test "only officers can tell what a worker's email address is" with scenarios {
   set_time_limit(5m)
   two_worlds.run(play, worlds => {
     (admin, (bo, _)) = (signed_in("admin"), invited("bo"))
@@ -32,6 +106,8 @@ test "only staff can tell what a member's email address is" with scenarios {
     )
   })
 }
+
+// ## Setting up the first test
 
 const only_for_officers: List<Text> = [
   "/_calls/account/check_is_officer",
@@ -45,10 +121,22 @@ const only_for_officers: List<Text> = [
 ]
 
 // List what a lower role may use after `except`, so that a route that's added later is refused too.
+const not_for_workers = """
+  /_calls/* except /_calls/session /_calls/sign_out /_calls/account/* /_calls/reset/*
+  /_calls/today/* /_calls/library/* /_calls/withdrawals/* /_calls/concerns/mine /_calls/concerns/raise
+  """
+
 const only_for_admins = """
   /_calls/people/* except /_calls/people/list /_calls/people/invite /_calls/people/withdraw
   /_calls/people/set_disabled
   """
+
+fn play_with_a_lesson(scene: fn()) {
+  play(() => {
+    _ = posted(signed_in("admin"), "Rock")
+    scene()
+  })
+}
 
 // This is called for each of two users, on one server. If the test can't make an export work, it
 // prints a line to add here, and a release waits for that.
@@ -57,11 +145,17 @@ fn set_up_users(name: Str) -> Customer {
   expect signed_out.post("/_calls/sign_out", "").status() == 204
   ((clerk, _), (leaver, leaver_id)) =
     (invited("clerk-{name}", :officer), invited("left-{name}", :officer))
+  rock = copy user.send(Server.library.list())[0].posting.id
+  user.send(Server.concerns.raise(rock, "{name} finds this vague."))
   Customer {
-    people: [user],
+    people: [copy user],
     staff: [copy admin, copy clerk],  // They may see every user's data.
     staff_only: only_for_officers,
-    refused: [(signed_out, "/_calls/account/me"), (clerk, only_for_admins)],
+    refused: [
+      (signed_out, "/_calls/account/me"),
+      (user, not_for_workers),
+      (clerk, only_for_admins),
+    ],
     leavers: [(leaver, admin.new_call(Server.people.set_disabled(leaver_id, true)))],
   }
 }
