@@ -31,12 +31,16 @@ test "a worker can't tell whether another has answered, or how" with scenarios {
   set_time_limit(5m)
   choice = each(right, wrong)
   two_worlds.run(play, worlds => {
-    (ann, bo, rock) = (joined("ann"), joined("bo"), posted(signed_in("admin"), "Rock"))
+    (ann, bo, officer) = (joined("ann"), joined("bo"), signed_in("admin"))
+    (rock, gas) = (posted(officer, "Rock"), posted(officer, "Gas"))
     _ = worlds.secretly(owner: ann, outsiders: [bo, anonymous()], () => {
+      answers(ann, gas, choice)
       ann.post_call(Server.today.answer(rock, choice))
     })
 
     answers(bo, rock, also_wrong)
+    withdraws(officer, gas)
+    bo.send(Server.withdrawals.acknowledge(gas))
   })
 }
 

@@ -1,8 +1,9 @@
+import random
 import tasks
 import test_tabs { BrowserTab, css }
 import server/scenarios { TestClient, anonymous, day, hour, wait }
 import ./account { joined, signed_in }
-import ./lessons { also_wrong, posted, right, wrong }
+import ./lessons { also_wrong, posted, right, withdraws, wrong }
 import ./main { play }
 import ./mine { change_settings }
 
@@ -130,6 +131,79 @@ test "the right answer isn't always in the same place" with scenarios {
     }
 
     expect places.size == 3
+  })
+}
+
+// ## Against a plain model
+// The model is written from NOTES.md, and shares no code with the server. Days count from 0.
+
+// What one worker knows of one lesson. Its `wait` is 0 until they've answered it.
+data ModelLesson {
+  id: Text,
+  is_critical: Bool,
+  is_withdrawn: Bool = false,
+  wait: Int = 0,
+  due: Int = 0,
+}
+
+fn model_list(lessons: [ModelLesson], today: Int, room: Int) -> List<Text> {
+  open = lessons.filter(it => not it.is_withdrawn and it.due <= today).sorted_by(it => it.due)
+  in_order = open.filter(it => it.is_critical and it.wait > 0)
+    + open.filter(it => it.is_critical and it.wait == 0)
+    + open.filter(it => not it.is_critical and it.wait == 1)
+    + open.filter(it => not it.is_critical and it.wait > 1)
+    + open.filter(it => not it.is_critical and it.wait == 0)
+  in_order[..min(room, in_order.size)].map(it => copy it.id)
+}
+
+fn ModelLesson.answer(edit self, is_right: Bool, today: Int) {
+  longest = @wait + (if @is_critical { 7 } else { 30 })
+  @wait = if is_right { min(max(2, 2 * @wait), longest) } else { 1 }
+  @due = today + @wait
+}
+
+test "over two months of random steps, every list and refusal matches the model" with scenarios {
+  set_time_limit(2m)
+  seed = each(1, 2, 3)
+  play(() => {
+    var ann = joined("ann"), officer = signed_in("admin"), rng = random.new(u64(seed))
+    var lessons = List<ModelLesson>(), today = 0, room = 5, next_limit = 5
+    while today < 60 {
+      expected = model_list(lessons, today, room)
+      expect ann.send(Server.today.list()).to_do.map(it => copy it.posting.id) == expected
+
+      step = if lessons.size < 4 { 0 } else { rng.below(30) }
+      at = rng.below(max(1, lessons.size))
+      match step {
+        0 | 1 => {
+          is_critical = rng.below(3) == 0
+          lessons.push(ModelLesson { id: posted(officer, "Rock", is_critical), is_critical })
+        }
+        2 if not lessons[at].is_withdrawn => {
+          withdraws(officer, lessons[at].id)
+          lessons[at].is_withdrawn = true
+        }
+        3 => {
+          next_limit = rng.below(5) + 1
+          change_settings(officer, next_limit)
+        }
+        4..=6 => {
+          days = rng.below(3) + 1
+          wait(day * days)
+          (ann, officer, today, room) =
+            (signed_in("ann"), signed_in("admin"), today + days, next_limit)
+        }
+        else => {
+          is_right = rng.below(4) > 0
+          is_refused = answers(ann, lessons[at].id, if is_right { right } else { wrong }) fails _
+          expect is_refused == not expected.has(lessons[at].id)
+          if not is_refused {
+            lessons[at].answer(is_right, today)
+            room -= 1
+          }
+        }
+      }
+    }
   })
 }
 
