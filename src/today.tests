@@ -3,7 +3,7 @@ import tasks
 import test_tabs { BrowserTab, css }
 import server/scenarios { TestClient, anonymous, day, hour, wait }
 import ./account { joined, signed_in }
-import ./lessons { also_wrong, posted, right, withdraws, wrong }
+import ./lessons { also_wrong, new_lesson, posted, right, withdraws, wrong }
 import ./main { play }
 import ./mine { change_settings }
 
@@ -289,5 +289,15 @@ test "nothing is sent until an answer is picked" with scenarios, test_tabs {
     tab = ann.open_tab("/today/{rock}")
     tab.click("Check my answer")
     expect tab.count(css(".field-error")) == 1 and titles_to_do(ann) == ["Rock"]
+  })
+}
+
+test "an answer that was posted with stray spaces can still be chosen" with scenarios, test_tabs {
+  play(() => {
+    var new = new_lesson("Rock")
+    new.question.right = " Bar  it down "
+    tab = joined("ann").open_tab("/today/{signed_in("admin").send(Server.lessons.post(new))}")
+    answer_by_form(tab, "Bar it down")
+    expect tab.is_visible("That's right")
   })
 }
