@@ -18,6 +18,7 @@ test "an officer lands on the crew's figures" with scenarios, test_tabs {
     ]
     expect tab.texts(css(".alert a")) == ["Dust"]
     expect tab.texts(css(".forgotten :is(a, b, small)")) == ["Gas", "75%", "Missed 3 of 4 times"]
+    expect tab.attribute(css(".forgotten .bar > span"), "style") == "width: 75%;"
     expect tab.texts(css(".mistakes :is(p, b, a)"))
       == ["“{also_wrong}”", "3 of 10", "Gas", "“{wrong}”", "3 of 4", "Dust"]
     expect tab.texts(css(".weeks b"))[5..] == ["–", "65%", "50%"]
@@ -38,6 +39,7 @@ test "critical lessons head the forgotten ones, and the five commonest mistakes 
     crew_answers(crew, ids[3], [wrong, wrong, also_wrong, also_wrong])
 
     page = officer.send(Server.overview.get())
+    expect page.lesson_count == 4 and page.critical_count == 1
     expect page.forgotten.map(it => Text(it.posting.bulletin.title)) == ["C", "B", "D", "A"]
     expect page.mistakes.map(it => "{it.title} {it.count}") == ["A 3", "C 3", "B 2", "B 2", "D 2"]
   })

@@ -54,6 +54,7 @@ test "a lesson's report has the crew's figures, and not the officer's own answer
     expect (tab.attribute(css(".weeks li:nth-child(7) .good"), "style") else "").contains(
       "height: 5"
     )
+    expect tab.attribute(css(".weeks li:nth-child(7) b + span"), "style") == "height: 3rem;"
     expect tab.count(css(".alert")) == 1 and tab.has_text(css(".alert"), "is being forgotten")
 
     tab.visit("/lessons/{rock}")

@@ -225,6 +225,8 @@ test "a worker goes through their list" with scenarios, test_tabs {
     tab = joined("ann").open_tab("/")
     expect tab.is_visible("3 lessons before your shift") and tab.is_visible("Monday, March 1, 2027")
     expect tab.texts(css(".to-do a")) == ["Gas", "Rock", "Dust"]
+    expect tab.texts(css(".to-do p")) == ["Critical New", "New", "New"]
+    expect tab.texts(css("nav a")) == ["Today", "Library"]
 
     tab.click("Start")
     expect tab.is_visible("All about Gas.") and not tab.is_visible("It won't fix itself.")
@@ -236,10 +238,13 @@ test "a worker goes through their list" with scenarios, test_tabs {
       and tab.count(css(".lit")) == 1
 
     tab.click("Next lesson")
+    expect tab.texts(css("h1")) == ["Rock"]
     answer_by_form(tab, right)
     expect tab.is_visible("That's right") and tab.texts(css("dd")) == [right]
     expect tab.is_visible("This lesson comes back in 2 days, on Mar 3.")
     tab.click("Today's list")
+    expect tab.is_visible("1 lesson before your shift")
+      and tab.name_of(css(".lamps")) == "2 of 3 done"
     tab.click("Carry on")
     answer_by_form(tab, right)
     tab.click("Finish")
