@@ -39,6 +39,11 @@ pub fn pick(candidates: [Candidate], answered: Size, limit: Size, today: Date) -
     == min(max(0, limit - answered), candidates.count(it => is_due(it.progress, today)))
   claim every picked in result { candidates.has(picked) and is_due(picked.progress, today) }
 
+  // A lesson that's due is only left off a full list.
+  claim every left in candidates {
+    if is_due(left.progress, today) and not result.has(left) { answered + result.size >= limit }
+  }
+
   // Overdue critical lessons are at the top.
   claim every i in 1..result.size {
     if is_overdue_critical(result[i], today) { is_overdue_critical(result[i - 1], today) }
