@@ -16,7 +16,8 @@ pub data Answer { lesson_id: Text, day: Date, choice: Size, stage: Stage }
 
 pub fn Answer.is_right(self) -> Bool { @choice == 0 }
 
-// Answers that are alike are counted together, by their lesson, day, stage and choice.
+// Answers that are alike are counted together, by their lesson, day, stage and choice. The stage is
+// saved as its position, so a new one has to go last.
 pub type TallyKey = (Text, Date, Int, Int)
 
 pub fn Answer.tally_key(self) -> TallyKey { (@lesson_id, @day, Int(@stage), @choice) }
