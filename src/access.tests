@@ -1,10 +1,11 @@
 import server/access_test { Customer }
-import server/scenarios { anonymous }
+import server/scenarios { TestClient, anonymous, day, wait }
 import server/two_worlds
 import ./account { joined, signed_in }
 import ./lessons { also_wrong, new_lesson, posted, right, withdraws, wrong }
 import ./main { play }
 import ./people { invited }
+import ./reports { crew_answers }
 import ./today { answers }
 import ./concerns
 import ./library
@@ -41,6 +42,53 @@ test "a worker can't tell whether another has answered, or how" with scenarios {
     answers(bo, rock, also_wrong)
     withdraws(officer, gas)
     bo.send(Server.withdrawals.acknowledge(gas))
+  })
+}
+
+// A scene's own replies are compared too. So calling this on each day covers that day, and not just
+// the last.
+fn looks_around(worker: TestClient, ids: [Text]) {
+  _ = worker.post_call(Server.today.list())
+  _ = worker.post_call(Server.library.list())
+  _ = worker.post_call(Server.withdrawals.unread())
+  for id in ids {
+    _ = worker.post_call(Server.today.card(id))
+    _ = worker.post_call(Server.library.one(id))
+    _ = worker.post_call(Server.concerns.mine(id))
+  }
+}
+
+// In one world, three workers miss enough for Dust to look faulty and for Gas to be forgotten. Bo
+// meets the lessons as new, missed, known, not yet due, held over and withdrawn.
+test "a worker can't tell how the rest of the crew did on earlier days" with scenarios {
+  set_time_limit(5m)
+  two_worlds.run(play, worlds => {
+    (bo, officer) = (joined("bo"), signed_in("admin"))
+    crew = ["ann", "cy", "di"].map(name => joined(name))
+    ids = ["Rock", "Gas", "Dust", "Fans", "Ladders", "Water"].map(title => posted(officer, title))
+    (rock, gas, dust, fans) = (ids[0], ids[1], ids[2], ids[3])
+    plans: [[(Text, Str)]] = [
+      [(rock, wrong), (gas, right), (dust, wrong), (fans, wrong)],
+      [(rock, also_wrong), (dust, right)],
+      [(rock, right), (gas, wrong)],
+      [(gas, also_wrong), (dust, right)],
+    ]
+
+    for number, plan in plans {
+      _ = worlds.secretly(owner: crew[0], outsiders: [bo], () => {
+        for (id, choice) in plan { crew_answers(crew, id, [choice, choice, choice]) }
+        crew[0].post_call(Server.today.list())
+      })
+
+      looks_around(bo, ids)
+      answers(bo, rock, if number < 3 { wrong } else { right })
+      if number % 2 == 0 { answers(bo, gas, right) }
+      if number == 2 { withdraws(officer, fans) }
+      looks_around(bo, ids)
+      wait(day)
+    }
+
+    bo.send(Server.withdrawals.acknowledge(fans))
   })
 }
 
