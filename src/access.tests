@@ -1,8 +1,8 @@
 import server/access_test { Customer }
-import server/scenarios { TestClient, anonymous, day, wait }
+import server/scenarios { Reply, TestClient, anonymous, day, wait }
 import server/two_worlds
 import ./account { joined, signed_in }
-import ./lessons { also_wrong, new_lesson, posted, right, withdraws, wrong }
+import ./lessons { NewLesson, also_wrong, new_lesson, posted, right, withdraws, wrong }
 import ./main { play }
 import ./people { invited }
 import ./reports { crew_answers }
@@ -115,25 +115,75 @@ test "an officer can't tell which of two workers missed a lesson" with scenarios
   })
 }
 
+// Rock with the same three answers, of which `wrong` is now the right one.
+fn swapped_lesson() -> NewLesson {
+  var swapped = new_lesson("Rock")
+  swapped.question.right = wrong
+  swapped.question.wrong = [also_wrong, right]
+  swapped.question.explanation = "There's no hurry."
+  swapped
+}
+
 test "a worker can't tell which answer is right without giving one" with scenarios {
   set_time_limit(5m)
   two_worlds.run(
     play,
     worlds => {
       (ann, officer) = (joined("ann"), signed_in("admin"))
-      var swapped = new_lesson("Rock")
-      swapped.question.right = wrong
-      swapped.question.wrong = [also_wrong, right]
-      swapped.question.explanation = "There's no hurry."
       _ = worlds.secretly_either(
         owner: officer,
         outsiders: [ann],
         () => officer.post_call(Server.lessons.post(new_lesson("Rock"))),
-        () => officer.post_call(Server.lessons.post(swapped)),
+        () => officer.post_call(Server.lessons.post(swapped_lesson())),
       )
     },
     except: ["POST /_calls/today/answer"],
   )
+}
+
+// Ann answers as well in one world as in the other, though with different words. From the next day
+// on, nothing may remind her of which they were: before the lesson is due, on the day or after it.
+test "a worker isn't told which answer is right when a lesson comes back" with scenarios {
+  set_time_limit(5m)
+  was_right = each(true, false)
+  two_worlds.run(
+    play,
+    worlds => {
+      (ann, officer) = (joined("ann"), signed_in("admin"))
+      _ = worlds.secretly_either(
+        owner: officer,
+        outsiders: [ann],
+        () => posted_and_answered(officer, ann, new_lesson("Rock"), was_right),
+        () => posted_and_answered(officer, ann, swapped_lesson(), was_right),
+      )
+
+      rock = copy ann.send(Server.library.list())[0].posting.id
+      for _ in 0..4 {
+        wait(day)
+        looks_around(ann, [rock])
+      }
+
+      :asking(stage, _) = ann.send(Server.today.card(rock)).step else panic("it's due")
+      expect stage == if was_right { :review } else { :retry }
+
+      // This shows the test how to acknowledge, so that it can try that on Rock.
+      gas = posted(officer, "Gas")
+      withdraws(officer, gas)
+      ann.send(Server.withdrawals.acknowledge(gas))
+    },
+    except: ["POST /_calls/today/answer"],
+  )
+}
+
+fn posted_and_answered(
+  officer: TestClient,
+  worker: TestClient,
+  new: NewLesson,
+  is_right: Bool,
+) -> Reply {
+  id = officer.send(Server.lessons.post(new))
+  choice = if is_right { new.question.right } else { new.question.wrong[0] }
+  worker.post_call(Server.today.answer(id, choice))
 }
 
 test "a worker can't tell that another has raised a concern" with scenarios {

@@ -119,9 +119,15 @@ test "of answers that race from several devices, one for each place on the list 
   })
 }
 
-test "the right answer isn't always in the same place" with scenarios {
+test "the right answer isn't always in the same place, in a new lesson or a returning one"
+    with scenarios {
   play(() => {
     (ann, rock) = (joined("ann"), posted(signed_in("admin"), "Rock"))
+    if each(none, some(right), some(wrong)) is some(earlier) {
+      answers(ann, rock, earlier)
+      wait(day * 2)
+    }
+
     var places = Set<Int>()
     for _ in 0..20 {
       :asking(_, quiz) = ann.send(Server.today.card(rock)).step else panic("it's due")
