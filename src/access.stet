@@ -56,14 +56,14 @@ pub fn whole_lessons(db: State, _: Staff) -> List<(Text, Lesson)> { db.lessons.a
 pub check Learner { reader: Reader, pub readonly today: Date }
 
 pub fn learner(db: State, user: User, now: Moment) -> Learner {
-  claim result.reader.owner == user.id
+  claim result.reader.owner == user.id and result.today == db.calendar.today(now)
 
   Learner { reader: private_rows.read_as(user.id), today: db.calendar.today(now) }
 }
 
 // The same, for whoever is making a change.
 pub fn learner_in(db: State, tx: Tx) -> Learner {
-  claim result.reader.owner == tx.user_id
+  claim result.reader.owner == tx.user_id and result.today == db.calendar.today(tx.now)
 
   Learner { reader: private_rows.read_as(tx.user_id), today: db.calendar.today(tx.now) }
 }
@@ -113,6 +113,13 @@ pub fn quiz(db: State, me: Learner, lesson_id: Str) -> Quiz {
 
 // This is only for a change that goes on to save the answer.
 pub fn position_of_choice(db: State, _tx: Tx, lesson_id: Str, choice: Text) -> Size {
+  claim succeeds == (db.lessons.row(lesson_id) is some(saved) and saved.question.offers(choice))
+  claim if succeeds {
+    db.lessons.row(lesson_id) is some(saved)
+      and saved.question.choices().get(result) == choice
+      and (result == 0) == (choice == saved.question.right)
+  }
+
   saved_lesson(db, lesson_id).question.choices().find(choice)
     else fail calls.invalid("Choose one of the answers.")
 }

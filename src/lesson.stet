@@ -39,7 +39,14 @@ pub data Lesson {
 
 // The right answer is first, so a worker must never be sent these in this order.
 pub fn Question.choices(self) -> List<Text> {
+  claim result.size == 1 + @wrong.size and result[0] == @right
+  claim every i, choice in @wrong { result[i + 1] == choice }
+
   var choices: List<Text> = [@right]
   for choice in @wrong { choices.push(choice) }
   choices
+}
+
+pub spec fn Question.offers(self, words: Text) -> Bool {
+  words == @right or any choice in @wrong { choice == words }
 }

@@ -104,7 +104,34 @@ fn refusal(db: State, me: Learner, id: Str) -> Str? {
 
 // `choice` is the answer's own words, since its position would give away which one is right.
 export mutation answer(edit db: State, edit tx: Tx, id: Text, choice: Text) {
+  spec caller = access.learner_in(old db, old tx)
+  spec previous = access.progress(old db, caller, id)
+  spec last_wait = previous?.wait else 1
+
+  // The words that were chosen are saved, and are marked right exactly if they're the right answer.
+  claim if succeeds {
+    (old db).lessons.row(id) is some(saved)
+      and access.answer_today(db, caller, id) is some(given)
+      and saved.question.choices().get(given.choice) == choice
+      and given.is_right() == (choice == saved.question.right)
+  }
+
+  // The right words lengthen the wait, and any others make the lesson due the next day.
+  claim if succeeds {
+    (old db).lessons.row(id) is some(saved)
+      and access.progress(db, caller, id) is some(next)
+      and next.answered_on == caller.today
+      and if choice == saved.question.right { next.wait > last_wait } else { next.wait == 1 }
+  }
+
+  // It's only a review, which can count as forgetting, if the last answer was right.
+  claim if succeeds {
+    access.answer_today(db, caller, id)?.stage
+      == if previous is none { :new } else if last_wait == 1 { :retry } else { :review }
+  }
+
   me = access.learner_in(db, tx)
+  prove identical(me, caller)
   is_critical = access.posting(db, me, id).bulletin.is_critical
   if refusal(db, me, id) is some(reason) { fail calls.invalid(reason) }
 
@@ -122,4 +149,7 @@ export mutation answer(edit db: State, edit tx: Tx, id: Text, choice: Text) {
   if access.is_worker(tx.role) {
     db.tallies.put(given.tally_key(), db.tally(given.tally_key()) + 1)
   }
+
+  prove access.answer_today(db, me, id) == given
+  prove access.progress(db, me, id) == next
 }

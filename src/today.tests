@@ -6,6 +6,7 @@ import ./account { joined, signed_in }
 import ./lessons { also_wrong, new_lesson, posted, right, withdraws, wrong }
 import ./main { play }
 import ./mine { change_settings }
+import ./reports
 
 pub fn titles_to_do(worker: TestClient) -> List<Text> {
   worker.send(Server.today.list()).to_do.map(it => Text(it.posting.bulletin.title))
@@ -54,6 +55,34 @@ test "an answer that isn't offered, or is from a visitor, doesn't count" with sc
     expect answers(ann, "nothing", right) fails e and e.kind is :not_found
     expect answers(anonymous(), rock, right) fails e and e.kind is :signed_out
     expect titles_to_do(ann) == ["Rock"]
+  })
+}
+
+test "an answer is marked by its whole words, even if another begins or ends with them"
+    with scenarios {
+  play(() => {
+    (ann, officer) = (joined("ann"), signed_in("admin"))
+    var new = new_lesson("Rock")
+    new.question.right = "5 meters"
+    new.question.wrong = ["15 meters", "5 meters, or less", "5"]
+    rock = officer.send(Server.lessons.post(new))
+    for near_miss in ["", "5 Meters", "5 meters "] {
+      expect answers(ann, rock, near_miss) fails e and e.message == "Choose one of the answers."
+    }
+
+    (choice, is_right, days) = each(
+      ("5 meters", true, 2),
+      ("15 meters", false, 1),
+      ("5 meters, or less", false, 1),
+      ("5", false, 1),
+    )
+
+    answers(ann, rock, choice)
+    :answered(outcome) = ann.send(Server.today.card(rock)).step else panic("it was answered")
+    expect outcome.solution.chosen == choice and outcome.solution.right == "5 meters"
+    expect outcome.is_right == is_right and outcome.wait == days
+    counted = officer.send(Server.reports.lesson(rock)).picks.filter(pick => pick.count > 0)
+    expect counted.map(pick => "{pick.choice}: {pick.is_right}") == ["{choice}: {is_right}"]
   })
 }
 
