@@ -31,7 +31,9 @@ fn saved_lesson(db: State, id: Str) -> Lesson {
 
 // Gives the oldest first, and includes those that have been withdrawn.
 pub fn postings(db: State, _me: Learner) -> List<Posting> {
-  db.lessons.all().map(row => Posting(row.key(), row.value()))
+  claim result == db.lessons.entries().map(((id, saved)) => Posting(id, saved))
+
+  db.lessons.all().to_list().map(((id, saved)) => Posting(id, saved))
 }
 
 pub fn posting(db: State, _me: Learner, id: Str) -> Posting { Posting(id, saved_lesson(db, id)) }

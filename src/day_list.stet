@@ -25,10 +25,16 @@ fn Candidate.sort_key(self, today: Date) -> (Int, Int) {
   (urgency(@is_critical, timing, last.was_missed()), -days_overdue)
 }
 
-spec fn is_overdue_critical(candidate: Candidate, today: Date) -> Bool {
+pub spec fn is_overdue_critical(candidate: Candidate, today: Date) -> Bool {
   candidate.is_critical
     and candidate.progress is some(last)
     and last.answered_on.day_number() + last.wait < today.day_number()
+}
+
+pub spec fn has_no_repeats(candidates: [Candidate]) -> Bool {
+  every j in 0..candidates.size {
+    every i in 0..j { candidates[i].lesson_id != candidates[j].lesson_id }
+  }
 }
 
 // Returns what's left to answer today, for a worker who has `answered` some lessons already. Ties
@@ -38,6 +44,7 @@ pub fn pick(candidates: [Candidate], answered: Size, limit: Size, today: Date) -
   claim result.size
     == min(max(0, limit - answered), candidates.count(it => is_due(it.progress, today)))
   claim every picked in result { candidates.has(picked) and is_due(picked.progress, today) }
+  claim if has_no_repeats(candidates) { has_no_repeats(result) }
 
   // A lesson that's due is only left off a full list.
   claim every left in candidates {

@@ -1,4 +1,6 @@
-// A person's list for the day, and their answers to it.
+// A person's list for the day, and their answers to it. The claims here use today_rules.stet.
+part today_rules
+
 import calls
 import time { Date }
 import server/backend { Now, Tx, User }
@@ -16,7 +18,15 @@ pub data Done { posting: Posting, is_right: Bool, wait: Int }
 pub data DayList { date: Date, limit: Int, to_do: List<ToDo>, done: List<Done>, held_over: Int }
 
 export query list(user: User, db: State, now: Now) -> DayList {
+  spec caller = access.learner(db, user, now)
+
+  // What's sent is `pick`'s list, in its order.
+  claim succeeds
+    and result.to_do.map(it => it.posting.id) == left_to_answer(db, caller).map(it => it.lesson_id)
+  claim succeeds and is_fair_list(db, caller, result.to_do.map(it => it.posting.id))
+
   me = access.learner(db, user, now)
+  prove identical(me, caller)
   picked = left_to_answer(db, me)
   due_count = candidates(db, me).count(it => schedule.is_due(it.progress, me.today))
   DayList {
@@ -39,6 +49,15 @@ fn done_today(db: State, me: Learner, posting: Posting) -> Done? {
 }
 
 fn candidates(db: State, me: Learner) -> List<Candidate> {
+  // These are all the lessons on the board, each with its critical mark and this person's progress.
+  claim every it in result { is_candidate(db, me, it) }
+  claim day_list.has_no_repeats(result)
+  claim every id: Text {
+    if db.lessons.row(id) is some(saved) and saved.withdrawal is none {
+      any it in result { it.lesson_id == id }
+    }
+  }
+
   access.postings(db, me).filter(posting => posting.is_on_board()).map(posting => Candidate {
     lesson_id: posting.id,
     is_critical: posting.bulletin.is_critical,
@@ -47,8 +66,45 @@ fn candidates(db: State, me: Learner) -> List<Candidate> {
 }
 
 fn left_to_answer(db: State, me: Learner) -> List<Candidate> {
+  spec done = db.answers.count_under((me.id(), me.today))
+  spec limit = db.calendar.limit_on(me.today)
+  claim result == day_list.pick(candidates(db, me), done, limit, me.today)
+  claim is_fair_list(db, me, result.map(it => it.lesson_id))
+
   answered = access.count_answered_today(db, me)
-  day_list.pick(candidates(db, me), answered, db.calendar.limit_on(me.today), me.today)
+  board = candidates(db, me)
+  picked = day_list.pick(board, answered, db.calendar.limit_on(me.today), me.today)
+  spec ids = picked.map(it => it.lesson_id)
+  prove every it in board {
+    is_waiting(db, me, it.lesson_id) == schedule.is_due(it.progress, me.today)
+      and is_overdue_critical(db, me, it.lesson_id) == day_list.is_overdue_critical(it, me.today)
+  }
+
+  prove every it in picked {
+    is_waiting(db, me, it.lesson_id)
+      and is_overdue_critical(db, me, it.lesson_id) == day_list.is_overdue_critical(it, me.today)
+  }
+
+  prove every it in board {
+    if picked.has(it) { ids.has(it.lesson_id) }
+  }
+
+  prove every id in ids { is_waiting(db, me, id) }
+  prove every id: Text {
+    if is_waiting(db, me, id) and not ids.has(id) { ids.size >= limit - done }
+  }
+
+  prove every i in 1..ids.size {
+    if is_overdue_critical(db, me, ids[i]) { is_overdue_critical(db, me, ids[i - 1]) }
+  }
+
+  prove every id: Text {
+    if is_overdue_critical(db, me, id) and not ids.has(id) {
+      every listed in ids { is_overdue_critical(db, me, listed) }
+    }
+  }
+
+  picked
 }
 
 pub data Outcome { solution: Solution, is_right: Bool, wait: Int, due_on: Date }

@@ -1,0 +1,49 @@
+// The words that today.stet's claims use. They read the saved lessons themselves, and share nothing
+// with the code that gathers and picks a list.
+part of today
+
+// `ids` are the lessons that this person has left to answer today, in order.
+spec fn is_fair_list(db: State, me: Learner, ids: [Text]) -> Bool {
+  room = db.calendar.limit_on(me.today) - db.answers.count_under((me.id(), me.today))
+
+  // It never exceeds the limit, and has only lessons that are on the board and due, once each.
+  ids.size <= max(0, room)
+    and every id in ids { is_waiting(db, me, id) }
+    and every j in 0..ids.size {
+      every i in 0..j { ids[i] != ids[j] }
+    }
+    // Such a lesson is only left off a full list.
+    and every id: Text {
+      if is_waiting(db, me, id) and not ids.has(id) { ids.size >= room }
+    }
+    // Overdue critical lessons are at the top, and one is only left off for others like it.
+    and every i in 1..ids.size {
+      if is_overdue_critical(db, me, ids[i]) { is_overdue_critical(db, me, ids[i - 1]) }
+    }
+    and every id: Text {
+      if is_overdue_critical(db, me, id) and not ids.has(id) {
+        every listed in ids { is_overdue_critical(db, me, listed) }
+      }
+    }
+}
+
+spec fn is_waiting(db: State, me: Learner, id: Text) -> Bool {
+  db.lessons.row(id) is some(saved)
+    and saved.withdrawal is none
+    and schedule.is_due(access.progress(db, me, id), me.today)
+}
+
+spec fn is_overdue_critical(db: State, me: Learner, id: Text) -> Bool {
+  db.lessons.row(id) is some(saved)
+    and saved.withdrawal is none
+    and saved.bulletin.is_critical
+    and access.progress(db, me, id) is some(last)
+    and last.answered_on.day_number() + last.wait < me.today.day_number()
+}
+
+spec fn is_candidate(db: State, me: Learner, candidate: Candidate) -> Bool {
+  db.lessons.row(candidate.lesson_id) is some(saved)
+    and saved.withdrawal is none
+    and candidate.is_critical == saved.bulletin.is_critical
+    and candidate.progress == access.progress(db, me, candidate.lesson_id)
+}
