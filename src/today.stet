@@ -143,6 +143,9 @@ const withdrawn = "This lesson has been withdrawn, so there's no need to answer 
 
 // Returns why this lesson can't be answered now, or none if it can.
 fn refusal(db: State, me: Learner, id: Str) -> Str? {
+  claim succeeds == db.lessons.has(id)
+  claim if succeeds { (result is none) == is_open(db, me, id) }
+
   if not access.posting(db, me, id).is_on_board() {
     withdrawn
   } else if access.has_answered_today(db, me, id) {
@@ -163,6 +166,13 @@ export mutation answer(edit db: State, edit tx: Tx, id: Text, choice: Text) {
   spec caller = access.learner_in(old db, old tx)
   spec previous = access.progress(old db, caller, id)
   spec last_wait = previous?.wait else 1
+
+  // It takes any of a lesson's answers while that's on the caller's list, and nothing else.
+  claim succeeds
+    == (is_open(old db, caller, id) and (old db).lessons.row(id)?.question.offers(choice) == true)
+
+  // From then on the lesson is off that day's list.
+  claim if succeeds { not is_waiting(db, caller, id) }
 
   // The words that were chosen are saved, and are marked right exactly if they're the right answer.
   claim if succeeds {

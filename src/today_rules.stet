@@ -27,6 +27,12 @@ spec fn is_fair_list(db: State, me: Learner, ids: [Text]) -> Bool {
     }
 }
 
+// Whether this lesson is on the list that `list` sends, and hasn't been answered today.
+spec fn is_open(db: State, me: Learner, id: Text) -> Bool {
+  any listed in left_to_answer(db, me) { listed.lesson_id == id }
+    and not db.answers.has((me.id(), me.today, id))
+}
+
 spec fn is_waiting(db: State, me: Learner, id: Text) -> Bool {
   db.lessons.row(id) is some(saved)
     and saved.withdrawal is none
