@@ -71,6 +71,19 @@ fn only_answers_move_due_dates(before: State, after: State, today: Date) -> Bool
   })
 }
 
+// Each wait runs from the latest answer, so a lesson isn't due on a day when it was answered.
+pub spec fn State.waits_follow_answers(self) -> Bool {
+  every key: (Text, Date, Text) {
+    (user_id, day, lesson_id) = key
+    if @answers.row(key) is not none {
+      @progress_of(private_rows.read_as(user_id), lesson_id) is some(last)
+        and last.answered_on.day_number() >= day.day_number()
+    }
+  }
+}
+
+pub proof fn a_new_server_has_no_early_waits() { claim State {}.waits_follow_answers() }
+
 // ## The officers' totals
 
 fn answers_are_tallied(before: State, after: State, reader: Reader, worth: Int) -> Bool {

@@ -157,6 +157,11 @@ pub State is saved_state.Stored {
     )
     proved require fixed_due_dates
 
+    // This is about every row, so it's proved and never run. Only tests may skip a proof.
+    if not tx.skips_proof {
+      proved require if before.waits_follow_answers() { after.waits_follow_answers() }
+    }
+
     // An officer can look up the right answer, so theirs would flatter the totals.
     true_totals = tx.keeps_rule(
       "the totals are the answers that workers gave",

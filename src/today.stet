@@ -25,6 +25,11 @@ export query list(user: User, db: State, now: Now) -> DayList {
     and result.to_do.map(it => it.posting.id) == left_to_answer(db, caller).map(it => it.lesson_id)
   claim succeeds and is_fair_list(db, caller, result.to_do.map(it => it.posting.id))
 
+  // Nothing on it has been answered today, so `answer` takes all that it offers.
+  claim if succeeds and db.waits_follow_answers() {
+    every item in result.to_do { is_open(db, caller, item.posting.id) }
+  }
+
   me = access.learner(db, user, now)
   prove identical(me, caller)
   picked = left_to_answer(db, me)
