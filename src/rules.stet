@@ -24,6 +24,10 @@ fn limit_stays(before: State, after: State, today: Date) -> Bool {
   after.calendar.limit_on(today) == before.calendar.limit_on(today)
 }
 
+fn goes_back(after: State, today: Date, now: Moment) -> Bool {
+  after.calendar.today(now).day_number() < today.day_number()
+}
+
 // ## Answers
 
 fn answers_are_own(before: State, after: State, user_id: Str, today: Date) -> Bool {

@@ -81,10 +81,11 @@ pub State is saved_state.Stored {
     today = before.calendar.today(tx.now)
     reader = private_rows.read_as(tx.user_id)
 
-    tx.guard_rule(
+    own_names = tx.keeps_rule(
       "only an officer can set someone else's name",
       is_officer or names.all_changes(before.names, (id, _, _) => id == tx.user_id),
     )
+    proved require own_names
 
     by_officers = tx.keeps_rule(
       "only an officer can post or change a lesson",
@@ -120,6 +121,13 @@ pub State is saved_state.Stored {
       after.calendar == before.calendar or (is_officer and limit_stays(before, after, today)),
     )
     proved require fixed_limit
+
+    // Otherwise a new zone would give everyone a second go at yesterday's list.
+    ended_days = tx.keeps_rule(
+      "a day that has ended is never brought back",
+      after.calendar == before.calendar or not goes_back(after, today, tx.now),
+    )
+    proved require ended_days
 
     first_answers = tx.keeps_rule(
       "the first answer of the day is never replaced",

@@ -98,6 +98,12 @@ test "only an officer sets the limit, and not for today" {
   expect broken_rule("olga", db => db.calendar = at_once).contains("sets the limit")
 }
 
+test "a day that has ended is never brought back" {
+  west = sample_state().calendar.changed("America/Denver", 2, march(10))
+  expect broken_rule("olga", db => db.calendar = west) == ""
+  expect broken_rule("olga", db => db.calendar.zone = "America/Denver").contains("brought back")
+}
+
 test "the first answer of the day is never replaced" {
   expect broken_rule("ann", db => force_answer(edit db, "dust", wait: 1, choice: 1))
     .contains("never replaced")

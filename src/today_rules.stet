@@ -1,5 +1,5 @@
-// The words that today.stet's claims use. `is_fair_list` reads the saved lessons itself, so it can't
-// share a slip with the code that gathers and picks a list.
+// The words that today.stet's claims use. `is_fair_list` reads the saved lessons itself, so it
+// can't share a slip with the code that gathers and picks a list.
 part of today
 
 // `ids` are the lessons that this person has left to answer today, in order.
