@@ -95,8 +95,8 @@ pub fn has_acknowledged(db: State, me: Learner, lesson_id: Str) -> Bool {
 
 // Gives the oldest first.
 pub fn history(db: State, me: Learner, lesson_id: Str) -> List<Answer> {
-  own = db.answers.all().under(me.id()).values().filter_map(stored => copy stored.read(me.reader))
-  own.filter(given => given.lesson_id == lesson_id)
+  keys = db.answers.keys_in(:under(me.id())).filter(((_, _, id)) => id == lesson_id)
+  keys.map(key => db.answers.get(key)).filter_map(stored => copy stored?.read(me.reader))
 }
 
 // ## Questions
@@ -105,10 +105,10 @@ pub fn history(db: State, me: Learner, lesson_id: Str) -> List<Answer> {
 pub data Quiz { prompt: Text, choices: List<Text> }
 
 // The choices are shuffled afresh each day, so that nobody learns "the second one". Their order
-// depends on their words, and not on which is right.
+// depends on their words, and sorting those first forgets which is right.
 pub fn quiz(db: State, me: Learner, lesson_id: Str) -> Quiz {
   question = saved_lesson(db, lesson_id).question
-  var choices = question.choices()
+  var choices = question.choices().sorted()
   choices.sort_by(choice => sha256.sha256("{me.id()} {me.today} {choice}"))
   Quiz { prompt: question.prompt, choices }
 }

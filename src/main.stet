@@ -15,6 +15,7 @@ import server/saved_state
 import ./access
 import ./people
 import ./routes
+import ./secrets  // so that a release proves it
 import ./state { database }
 
 // Results can only be opened for the person who is asking, and by the store's own rules.

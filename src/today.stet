@@ -42,7 +42,7 @@ export query list(user: User, db: State, now: Now) -> DayList {
       stage: stage_after(it.progress),
       days_overdue: it.progress?.days_overdue(me.today) else 0,
     }),
-    done: access.postings(db, me).filter_map(it => done_today(db, me, it)),
+    done: access.postings(db, me).map(it => done_today(db, me, it)).filter_map(it => it),
     held_over: due_count - picked.size,
   }
 }
@@ -53,7 +53,7 @@ fn done_today(db: State, me: Learner, posting: Posting) -> Done? {
   Done { posting, is_right: given.is_right(), wait: progress.wait }
 }
 
-fn candidates(db: State, me: Learner) -> List<Candidate> {
+pub fn candidates(db: State, me: Learner) -> List<Candidate> {
   // These are all the lessons on the board, each with its critical mark and this person's progress.
   claim every it in result { is_candidate(db, me, it) }
   claim day_list.has_no_repeats(result)
@@ -70,7 +70,7 @@ fn candidates(db: State, me: Learner) -> List<Candidate> {
   })
 }
 
-fn left_to_answer(db: State, me: Learner) -> List<Candidate> {
+pub fn left_to_answer(db: State, me: Learner) -> List<Candidate> {
   spec done = db.answers.count_under((me.id(), me.today))
   spec limit = db.calendar.limit_on(me.today)
   claim result == day_list.pick(candidates(db, me), done, limit, me.today)

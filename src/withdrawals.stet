@@ -1,17 +1,19 @@
 // Telling people that a lesson they learned was faulty. Otherwise they'd go on believing it.
 import calls
 import server/backend { Now, Tx, User }
-import ./access { Posting }
+import ./access { Learner, Posting }
 import ./state { State }
 
 // The withdrawn lessons that this person has answered, and hasn't yet acknowledged.
 export query unread(user: User, db: State, now: Now) -> List<Posting> {
   me = access.learner(db, user, now)
-  access.postings(db, me).filter(posting => {
-    not posting.is_on_board()
-      and access.progress(db, me, posting.id) is not none
-      and not access.has_acknowledged(db, me, posting.id)
-  })
+  withdrawn = access.postings(db, me).filter(posting => not posting.is_on_board())
+  withdrawn.map(posting => if_unread(db, me, posting)).filter_map(it => it)
+}
+
+fn if_unread(db: State, me: Learner, posting: Posting) -> Posting? {
+  has_answered = access.progress(db, me, posting.id) is not none
+  if has_answered and not access.has_acknowledged(db, me, posting.id) { posting } else { none }
 }
 
 export mutation acknowledge(edit db: State, edit tx: Tx, id: Text) {

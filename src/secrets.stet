@@ -1,0 +1,123 @@
+// Proves that a worker's queries give away neither anyone else's results nor a right answer. Each
+// function runs a query on two States that `look_alike`, and shows that the replies or refusals are
+// the same. Nothing calls these. Add one for each new export that a worker may use.
+import server/backend { Now, User }
+import ./access
+import ./account
+import ./concerns
+import ./library
+import ./look_alike { look_alike, same_history, same_list, same_postings, same_quiz }
+import ./state { State }
+import ./today
+import ./withdrawals
+
+type Outcome<T, E> = replied(T) | refused(E)
+
+fn outcome<T, E>(call: fn() -> T fails E) -> Outcome<T, E> {
+  :replied(call() catch refusal { return :refused(refusal) })
+}
+
+pub fn list_keeps_secrets(a: State, b: State, user: User, now: Now) -> ProofOnly<Bool>
+    fails nothing {
+  proved require look_alike(a, b, user.id, a.calendar.today(now))
+  claim result
+
+  me = access.learner(a, user, now)
+  prove identical(me, access.learner(b, user, now))
+  proof same_postings(a, b, me)
+  proof same_list(a, b, me)
+  prove every id: Text {
+    identical(access.answer_today(a, me, id), access.answer_today(b, me, id))
+  }
+
+  prove every id: Text {
+    identical(access.progress(a, me, id), access.progress(b, me, id))
+  }
+
+  prove every id: Text {
+    if access.posting(a, me, id) returns x and access.posting(b, me, id) returns y {
+      identical(x, y)
+    }
+  }
+
+  from_a = outcome(() => today.list(user, a, now))
+  from_b = outcome(() => today.list(user, b, now))
+  prove from_a is :replied(_) and from_b is :replied(_)
+  prove if from_a is :replied(x) and from_b is :replied(y) { x.held_over == y.held_over }
+  prove if from_a is :replied(x) and from_b is :replied(y) { identical(x.done, y.done) }
+  prove if from_a is :replied(x) and from_b is :replied(y) { identical(x.to_do, y.to_do) }
+  proof_only(identical(from_a, from_b))
+}
+
+pub fn card_keeps_secrets(a: State, b: State, user: User, now: Now, id: Text) -> ProofOnly<Bool>
+    fails nothing {
+  proved require look_alike(a, b, user.id, a.calendar.today(now))
+  claim result
+
+  me = access.learner(a, user, now)
+  prove identical(me, access.learner(b, user, now))
+  proof same_list(a, b, me)
+  proof same_quiz(a, b, me, id)
+  from_a = outcome(() => today.card(user, a, now, id))
+  from_b = outcome(() => today.card(user, b, now, id))
+  proof_only(identical(from_a, from_b))
+}
+
+pub fn library_keeps_secrets(a: State, b: State, user: User, now: Now) -> ProofOnly<Bool>
+    fails nothing {
+  proved require look_alike(a, b, user.id, a.calendar.today(now))
+  claim result
+
+  me = access.learner(a, user, now)
+  prove identical(me, access.learner(b, user, now))
+  proof same_postings(a, b, me)
+  from_a = outcome(() => library.list(user, a, now))
+  from_b = outcome(() => library.list(user, b, now))
+  proof_only(identical(from_a, from_b))
+}
+
+pub fn reading_keeps_secrets(a: State, b: State, user: User, now: Now, id: Text) -> ProofOnly<Bool>
+    fails nothing {
+  proved require look_alike(a, b, user.id, a.calendar.today(now))
+  claim result
+
+  me = access.learner(a, user, now)
+  prove identical(me, access.learner(b, user, now))
+  proof same_history(a, b, me, id)
+  from_a = outcome(() => library.one(user, a, now, id))
+  from_b = outcome(() => library.one(user, b, now, id))
+  proof_only(identical(from_a, from_b))
+}
+
+pub fn notices_keep_secrets(a: State, b: State, user: User, now: Now) -> ProofOnly<Bool>
+    fails nothing {
+  proved require look_alike(a, b, user.id, a.calendar.today(now))
+  claim result
+
+  me = access.learner(a, user, now)
+  prove identical(me, access.learner(b, user, now))
+  proof same_postings(a, b, me)
+  from_a = outcome(() => withdrawals.unread(user, a, now))
+  from_b = outcome(() => withdrawals.unread(user, b, now))
+  proof_only(identical(from_a, from_b))
+}
+
+pub fn concern_keeps_secrets(a: State, b: State, user: User, now: Now, id: Text) -> ProofOnly<Bool>
+    fails nothing {
+  proved require look_alike(a, b, user.id, a.calendar.today(now))
+  claim result
+
+  from_a = outcome(() => concerns.mine(user, a, now, id))
+  from_b = outcome(() => concerns.mine(user, b, now, id))
+  proof_only(identical(from_a, from_b))
+}
+
+pub fn account_keeps_secrets(a: State, b: State, user: User, now: Now) -> ProofOnly<Bool>
+    fails nothing {
+  proved require look_alike(a, b, user.id, a.calendar.today(now))
+  claim result
+
+  from_a = outcome(() => account.me(user, a))
+  from_b = outcome(() => account.me(user, b))
+  proof_only(identical(from_a, from_b))
+}
