@@ -1,7 +1,7 @@
 // What one worker may know of the saved data. secrets.stet proves that they're sent nothing more.
 import time { Date }
 import ./access { Learner }
-import ./lesson { Lesson }
+import ./lesson { Lesson, Question }
 import ./state { State }
 import ./today
 
@@ -34,9 +34,12 @@ spec fn lessons_look_alike(one: Lesson?, other: Lesson?, is_answered: Bool) -> B
   identical(a.bulletin, b.bulletin)
     and identical(a.posted_at, b.posted_at)
     and identical(a.withdrawal, b.withdrawal)
-    and a.question.prompt == b.question.prompt
-    and is_permutation(a.question.choices(), b.question.choices())
-    and if is_answered { identical(a.question, b.question) }
+    and (identical(a.question, b.question)
+      or (not is_answered and ask_alike(a.question, b.question)))
+}
+
+spec fn ask_alike(a: Question, b: Question) -> Bool {
+  a.prompt == b.prompt and is_permutation(a.choices(), b.choices())
 }
 
 // ## Lemmas
@@ -92,4 +95,9 @@ pub proof fn same_history(a: State, b: State, me: Learner, id: Text) {
   prove every key in a.answers.keys_in(:under(me.id())) {
     identical(a.answers.get(key), b.answers.get(key))
   }
+}
+
+pub proof fn same_count(a: State, b: State, key: (Text, Date, Text), user_id: Text, day: Date) {
+  require a.answers.differs_only_at(b.answers, key) and key.0 != user_id
+  claim a.answers.count_in(:under((user_id, day))) == b.answers.count_in(:under((user_id, day)))
 }

@@ -1,12 +1,14 @@
-// Proves that a worker's queries give away neither anyone else's results nor a right answer. Each
-// function runs a query on two States that `look_alike`, and shows that the replies or refusals are
+// Proves that a worker's calls give away neither anyone else's results nor a right answer. Each
+// function makes a call on two States that `look_alike`, and shows that the replies or refusals are
 // the same. Nothing calls these. Add one for each new export that a worker may use.
-import server/backend { Now, User }
+import time { Date }
+import server/backend { Now, Tx, User }
 import ./access
 import ./account
 import ./concerns
+import ./lesson { Reason }
 import ./library
-import ./look_alike { look_alike, same_history, same_list, same_postings, same_quiz }
+import ./look_alike { look_alike, same_count, same_history, same_list, same_postings, same_quiz }
 import ./state { State }
 import ./today
 import ./withdrawals
@@ -16,6 +18,8 @@ type Outcome<T, E> = replied(T) | refused(E)
 fn outcome<T, E>(call: fn() -> T fails E) -> Outcome<T, E> {
   :replied(call() catch refusal { return :refused(refusal) })
 }
+
+// ## Queries
 
 pub fn list_keeps_secrets(a: State, b: State, user: User, now: Now) -> ProofOnly<Bool>
     fails nothing {
@@ -120,4 +124,79 @@ pub fn account_keeps_secrets(a: State, b: State, user: User, now: Now) -> ProofO
   from_a = outcome(() => account.me(user, a))
   from_b = outcome(() => account.me(user, b))
   proof_only(identical(from_a, from_b))
+}
+
+// ## Mutations
+// The States still look alike afterward, so these copy no secret into the caller's own rows.
+
+// Answering shows which answer is right, so the States have to agree on this one lesson.
+pub fn answering_keeps_secrets(
+  edit a: State,
+  edit b: State,
+  edit tx: Tx,
+  id: Text,
+  choice: Text,
+) -> ProofOnly<Bool> fails nothing {
+  proved require look_alike(a, b, tx.user_id, a.calendar.today(tx.now))
+  proved require identical(a.lessons.row(id), b.lessons.row(id))
+  claim result
+
+  me = access.learner_in(a, tx)
+  prove identical(me, access.learner_in(b, tx))
+  proof same_list(a, b, me)
+  from_a = outcome(() => today.answer(edit a, edit tx, id, choice))
+  from_b = outcome(() => today.answer(edit b, edit tx, id, choice))
+  prove identical(from_a, from_b)
+  proof_only(identical(from_a, from_b) and look_alike(a, b, me.id(), me.today))
+}
+
+pub fn raising_keeps_secrets(
+  edit a: State,
+  edit b: State,
+  edit tx: Tx,
+  id: Text,
+  text: Reason,
+) -> ProofOnly<Bool> fails nothing {
+  proved require look_alike(a, b, tx.user_id, a.calendar.today(tx.now))
+  claim result
+
+  me = access.learner_in(a, tx)
+  from_a = outcome(() => concerns.raise(edit a, edit tx, id, text))
+  from_b = outcome(() => concerns.raise(edit b, edit tx, id, text))
+  proof_only(identical(from_a, from_b) and look_alike(a, b, me.id(), me.today))
+}
+
+pub fn acknowledging_keeps_secrets(
+  edit a: State,
+  edit b: State,
+  edit tx: Tx,
+  id: Text,
+) -> ProofOnly<Bool> fails nothing {
+  proved require look_alike(a, b, tx.user_id, a.calendar.today(tx.now))
+  claim result
+
+  me = access.learner_in(a, tx)
+  from_a = outcome(() => withdrawals.acknowledge(edit a, edit tx, id))
+  from_b = outcome(() => withdrawals.acknowledge(edit b, edit tx, id))
+  proof_only(identical(from_a, from_b) and look_alike(a, b, me.id(), me.today))
+}
+
+// An answer changes nothing that anyone else may know, so it isn't copied to where they'd see it.
+pub fn an_answer_is_hidden_from_others(
+  edit db: State,
+  edit tx: Tx,
+  id: Text,
+  choice: Text,
+  other_id: Text,
+  day: Date,
+) -> ProofOnly<Bool> fails nothing {
+  proved require other_id != tx.user_id
+  claim result
+
+  key: (Text, Date, Text) = (tx.user_id, db.calendar.today(tx.now), id)
+  if outcome(() => today.answer(edit db, edit tx, id, choice)) is :replied(_) {
+    proof same_count(db, old db, key, other_id, day)
+  }
+
+  proof_only(look_alike(old db, db, other_id, day))
 }
