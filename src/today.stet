@@ -119,7 +119,12 @@ pub type Step = asking(Stage, Quiz) | answered(Outcome) | closed(reason: Text)
 pub data Card { posting: Posting, step: Step, done: Int, left: Int, next_id: Text? }
 
 export query card(user: User, db: State, now: Now, id: Text) -> Card {
+  spec caller = access.learner(db, user, now)
+  claim succeeds == db.lessons.has(id)
+  claim if succeeds { is_true_step(db, caller, id, result.step) }
+
   me = access.learner(db, user, now)
+  prove identical(me, caller)
   left = left_to_answer(db, me)
   Card {
     posting: access.posting(db, me, id),
@@ -131,6 +136,9 @@ export query card(user: User, db: State, now: Now, id: Text) -> Card {
 }
 
 fn step_for(db: State, me: Learner, id: Str) -> Step {
+  claim succeeds == db.lessons.has(id)
+  claim if succeeds { is_true_step(db, me, id, result) }
+
   // A withdrawn lesson's "right" answer may be the very thing that was wrong with it.
   if not access.posting(db, me, id).is_on_board() { return :closed(withdrawn) }
 
@@ -193,6 +201,13 @@ export mutation answer(edit db: State, edit tx: Tx, id: Text, choice: Text) {
       and access.progress(db, caller, id) is some(next)
       and next.answered_on == caller.today
       and if choice == saved.question.right { next.wait > last_wait } else { next.wait == 1 }
+  }
+
+  // A right answer doubles the wait, but adds at most 30 days, or 7 for a critical lesson.
+  claim if succeeds and (old db).lessons.row(id) is some(saved) and choice == saved.question.right {
+    most_added = if saved.bulletin.is_critical { 7 } else { 30 }
+    access.progress(db, caller, id) is some(next)
+      and next.wait == min(2 * last_wait, last_wait + most_added)
   }
 
   // It's only a review, which can count as forgetting, if the last answer was right.

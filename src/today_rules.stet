@@ -33,6 +33,24 @@ spec fn is_open(db: State, me: Learner, id: Text) -> Bool {
     and not db.answers.has((me.id(), me.today, id))
 }
 
+// A lesson is asked exactly while it's open, with its own answers. The right one is only shown once
+// it has been answered today, with a verdict on the words that were chosen.
+spec fn is_true_step(db: State, me: Learner, id: Text, step: Step) -> Bool {
+  saved = db.lessons.row(id) else return false
+  question = saved.question
+  match step {
+    :asking(_, quiz) => is_open(db, me, id)
+      and quiz.prompt == question.prompt
+      and is_permutation(quiz.choices, question.choices())
+    :answered(outcome) => saved.withdrawal is none
+      and access.answer_today(db, me, id) is some(given)
+      and question.choices().get(given.choice) == outcome.solution.chosen
+      and outcome.solution.right == question.right
+      and outcome.is_right == (outcome.solution.chosen == question.right)
+    :closed(_) => not is_open(db, me, id)
+  }
+}
+
 spec fn is_waiting(db: State, me: Learner, id: Text) -> Bool {
   db.lessons.row(id) is some(saved)
     and saved.withdrawal is none
