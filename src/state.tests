@@ -117,6 +117,14 @@ test "people answer only for themselves, and for today" {
     .contains("for themselves")
   expect broken_rule("ann", db => force_answer(edit db, "rock", wait: 8, on: 11))
     .contains("for today")
+
+  given_away = broken_rule("ann", db => {
+    force_answer(edit db, "rock", wait: 8)
+    given = Answer { lesson_id: "rock", day: march(10), choice: 0, stage: :new }
+    db.answers.put(("ann", march(10), "rock"), Private("bo", given))
+  })
+
+  expect given_away.contains("for themselves")
 }
 
 test "nobody answers more than the day's limit" {
@@ -139,6 +147,16 @@ test "a miss is due the next day, and a right answer waits longer" {
   expect broken_rule("ann", db => force_answer(edit db, "rock", wait: 4)).contains("a miss")
 }
 
+test "a wait is saved with its answer, and runs from that day" {
+  answered_on = each(march(6), march(9), march(11))
+  broken = broken_rule("ann", db => {
+    force_answer(edit db, "rock", wait: 1, choice: 1)
+    db.progress.put(("ann", "rock"), Private("ann", Progress { answered_on, wait: 1 }))
+  })
+
+  expect broken.contains("a miss")
+}
+
 test "only an answer moves a due date" {
   id = each("dust", "rock")
   expect broken_rule("ann", db => db.progress.remove(("ann", id))).contains("moves a due date")
@@ -154,4 +172,27 @@ test "the totals are the answers that workers gave" {
   })
 
   expect miscounted.contains("the totals")
+}
+
+test "an answer is counted under its own lesson and day" {
+  (lesson_id, day) = each(("fans", march(10)), ("rock", march(9)))
+  given = Answer { lesson_id, day, choice: 0, stage: :new }
+  expect broken_rule("olga", db => olga_answers_rock(edit db, given)).contains("the totals")
+}
+
+test "an officer's answer is left out of the totals" {
+  given = Answer { lesson_id: "rock", day: march(10), choice: 0, stage: :new }
+  expect broken_rule("olga", db => olga_answers_rock(edit db, given)) == ""
+
+  counted = broken_rule("olga", db => {
+    olga_answers_rock(edit db, given)
+    db.tallies.put(given.tally_key(), 1)
+  })
+
+  expect counted.contains("the totals")
+}
+
+fn olga_answers_rock(edit db: State, given: Answer) {
+  db.answers.put(("olga", march(10), "rock"), Private("olga", given))
+  db.progress.put(("olga", "rock"), Private("olga", Progress { answered_on: march(10), wait: 2 }))
 }
