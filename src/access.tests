@@ -115,6 +115,33 @@ test "an officer can't tell which of two workers missed a lesson" with scenarios
   })
 }
 
+// They answer on the same days in both worlds, since an officer may see who took part.
+test "an officer can't tell which of two workers forgot a lesson on an earlier day" with scenarios {
+  set_time_limit(5m)
+  two_worlds.run(play, worlds => {
+    (ann, bo, officer) = (joined("ann"), joined("bo"), signed_in("admin"))
+    (rock, gas) = (posted(officer, "Rock"), posted(officer, "Gas"))
+    crew_answers([copy ann, copy bo], rock, [right, right])
+    wait(day * 2)
+    _ = worlds.secretly_either(
+      owner: ann,
+      outsiders: [officer],
+      () => {
+        answers(bo, rock, wrong)
+        ann.post_call(Server.today.answer(rock, right))
+      },
+      () => {
+        answers(bo, rock, right)
+        ann.post_call(Server.today.answer(rock, wrong))
+      },
+    )
+
+    withdraws(officer, gas)
+    officer.send(Server.withdrawals.acknowledge(gas))
+    wait(day * 2)  // Rock is now overdue for one of them, and not yet due for the other.
+  })
+}
+
 // Rock with the same three answers, of which `wrong` is now the right one.
 fn swapped_lesson() -> NewLesson {
   var swapped = new_lesson("Rock")
