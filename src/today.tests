@@ -7,6 +7,7 @@ import ./lessons { also_wrong, new_lesson, posted, right, withdraws, wrong }
 import ./main { play }
 import ./mine { change_settings }
 import ./reports
+import ./library
 
 pub fn titles_to_do(worker: TestClient) -> List<Text> {
   worker.send(Server.today.list()).to_do.map(it => Text(it.posting.bulletin.title))
@@ -144,6 +145,38 @@ test "of answers that race from several devices, one for each place on the list 
       for i, done in ann.send(Server.today.list()).done {
         expect done.is_right == (replies[2 * i].status() < 300)
       }
+    })
+  })
+}
+
+// An officer has a list too. The simulation tries only a few orders, so each call is also sent
+// last.
+test "a place that a withdrawal frees is filled only once, however the calls race" with scenarios {
+  last = each(none, some(0), some(1), some(2))
+  play(() => {
+    officer = signed_in("admin")
+    (rock, gas) = (posted(officer, "Rock"), posted(officer, "Gas"))
+    change_settings(officer, 1)
+    wait(day)
+    seen = calls.Seen.of(officer.send(Server.library.one(rock)).entry.posting)
+    simulate(only: [], () => {
+      statuses = tasks.map_index(3, i => {
+        if i == last { _ = tasks.sleep(1s) }
+        match i {
+          0 => officer.post_call(Server.today.answer(rock, wrong)).status()
+          1 => officer.post_call(Server.lessons.withdraw(seen, "Out of date.")).status()
+          else => officer.post_call(Server.today.answer(gas, right)).status()
+        }
+      })
+
+      expect statuses[1] < 300 and statuses.all(status => status < 500)
+      (took_rock, took_gas) = (statuses[0] < 300, statuses[2] < 300)
+      expect not (took_rock and took_gas)
+
+      list = officer.send(Server.today.list())
+      done: List<Text> = if took_rock { [rock] } else if took_gas { [gas] } else { [] }
+      expect list.done.map(it => copy it.posting.id) == done
+      expect list.to_do.map(it => copy it.posting.id) == if done.is_empty() { [gas] } else { [] }
     })
   })
 }
