@@ -73,6 +73,13 @@ pub proof fn same_quiz(a: State, b: State, me: Learner, id: Text) {
   }
 }
 
+pub proof fn same_offers(a: State, b: State, me: Learner, id: Text, words: Text) {
+  require look_alike(a, b, me.id(), me.today)
+  claim if a.lessons.row(id) is some(one) and b.lessons.row(id) is some(other) {
+    one.question.choices().has(words) == other.question.choices().has(words)
+  }
+}
+
 proof fn same_answer_keys(a: State, b: State, me: Learner) {
   require look_alike(a, b, me.id(), me.today)
 

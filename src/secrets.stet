@@ -8,7 +8,9 @@ import ./account
 import ./concerns
 import ./lesson { Reason }
 import ./library
-import ./look_alike { look_alike, same_count, same_history, same_list, same_postings, same_quiz }
+import ./look_alike {
+  look_alike, same_count, same_history, same_list, same_offers, same_postings, same_quiz,
+}
 import ./state { State }
 import ./today
 import ./withdrawals
@@ -129,7 +131,8 @@ pub fn account_keeps_secrets(a: State, b: State, user: User, now: Now) -> ProofO
 // ## Mutations
 // The States still look alike afterward, so these copy no secret into the caller's own rows.
 
-// Answering shows which answer is right, so the States have to agree on this one lesson.
+// An answer that counts shows which one is right. One that's refused shows nothing, so nobody can
+// try the answers out beforehand.
 pub fn answering_keeps_secrets(
   edit a: State,
   edit b: State,
@@ -138,16 +141,17 @@ pub fn answering_keeps_secrets(
   choice: Text,
 ) -> ProofOnly<Bool> fails nothing {
   proved require look_alike(a, b, tx.user_id, a.calendar.today(tx.now))
-  proved require identical(a.lessons.row(id), b.lessons.row(id))
   claim result
 
   me = access.learner_in(a, tx)
   prove identical(me, access.learner_in(b, tx))
   proof same_list(a, b, me)
+  proof same_offers(a, b, me, id, choice)
   from_a = outcome(() => today.answer(edit a, edit tx, id, choice))
   from_b = outcome(() => today.answer(edit b, edit tx, id, choice))
   prove identical(from_a, from_b)
-  proof_only(identical(from_a, from_b) and look_alike(a, b, me.id(), me.today))
+  spec may_differ = from_a is :replied(_) and not identical(a.lessons.row(id), b.lessons.row(id))
+  proof_only(identical(from_a, from_b) and (may_differ or look_alike(a, b, me.id(), me.today)))
 }
 
 pub fn raising_keeps_secrets(
