@@ -42,6 +42,7 @@ export query list(user: User, db: State, now: Now) -> DayList {
       stage: stage_after(it.progress),
       days_overdue: it.progress?.days_overdue(me.today) else 0,
     }),
+    // secrets.stet can follow a table that's read inside `map`, but not inside `filter_map`.
     done: access.postings(db, me).map(it => done_today(db, me, it)).filter_map(it => it),
     held_over: due_count - picked.size,
   }
@@ -79,36 +80,7 @@ pub fn left_to_answer(db: State, me: Learner) -> List<Candidate> {
   answered = access.count_answered_today(db, me)
   board = candidates(db, me)
   picked = day_list.pick(board, answered, db.calendar.limit_on(me.today), me.today)
-  spec ids = picked.map(it => it.lesson_id)
-  prove every it in board {
-    is_waiting(db, me, it.lesson_id) == schedule.is_due(it.progress, me.today)
-      and is_overdue_critical(db, me, it.lesson_id) == day_list.is_overdue_critical(it, me.today)
-  }
-
-  prove every it in picked {
-    is_waiting(db, me, it.lesson_id)
-      and is_overdue_critical(db, me, it.lesson_id) == day_list.is_overdue_critical(it, me.today)
-  }
-
-  prove every it in board {
-    if picked.has(it) { ids.has(it.lesson_id) }
-  }
-
-  prove every id in ids { is_waiting(db, me, id) }
-  prove every id: Text {
-    if is_waiting(db, me, id) and not ids.has(id) { ids.size >= limit - done }
-  }
-
-  prove every i in 1..ids.size {
-    if is_overdue_critical(db, me, ids[i]) { is_overdue_critical(db, me, ids[i - 1]) }
-  }
-
-  prove every id: Text {
-    if is_overdue_critical(db, me, id) and not ids.has(id) {
-      every listed in ids { is_overdue_critical(db, me, listed) }
-    }
-  }
-
+  proof picks_fairly(db, me, board, picked)
   picked
 }
 

@@ -71,3 +71,44 @@ spec fn is_candidate(db: State, me: Learner, candidate: Candidate) -> Bool {
     and candidate.is_critical == saved.bulletin.is_critical
     and candidate.progress == access.progress(db, me, candidate.lesson_id)
 }
+
+// Carries `pick`'s claims from the candidates over to the saved lessons.
+proof fn picks_fairly(db: State, me: Learner, board: [Candidate], picked: [Candidate]) {
+  spec done = db.answers.count_under((me.id(), me.today))
+  spec limit = db.calendar.limit_on(me.today)
+
+  require identical(board, candidates(db, me))
+  require identical(picked, day_list.pick(board, done, limit, me.today))
+
+  claim is_fair_list(db, me, picked.map(it => it.lesson_id))
+
+  ids = picked.map(it => it.lesson_id)
+  prove every it in board {
+    is_waiting(db, me, it.lesson_id) == schedule.is_due(it.progress, me.today)
+      and is_overdue_critical(db, me, it.lesson_id) == day_list.is_overdue_critical(it, me.today)
+  }
+
+  prove every it in picked {
+    is_waiting(db, me, it.lesson_id)
+      and is_overdue_critical(db, me, it.lesson_id) == day_list.is_overdue_critical(it, me.today)
+  }
+
+  prove every it in board {
+    if picked.has(it) { ids.has(it.lesson_id) }
+  }
+
+  prove every id in ids { is_waiting(db, me, id) }
+  prove every id: Text {
+    if is_waiting(db, me, id) and not ids.has(id) { ids.size >= limit - done }
+  }
+
+  prove every i in 1..ids.size {
+    if is_overdue_critical(db, me, ids[i]) { is_overdue_critical(db, me, ids[i - 1]) }
+  }
+
+  prove every id: Text {
+    if is_overdue_critical(db, me, id) and not ids.has(id) {
+      every listed in ids { is_overdue_critical(db, me, listed) }
+    }
+  }
+}
