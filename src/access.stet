@@ -33,7 +33,7 @@ fn saved_lesson(db: State, id: Str) -> Lesson {
 pub fn postings(db: State, _me: Learner) -> List<Posting> {
   claim result == db.lessons.entries().map(((id, saved)) => Posting(id, saved))
 
-  db.lessons.all().to_list().map(((id, saved)) => Posting(id, saved))
+  db.lessons.all().keys().map(id => db.lessons.read(id, saved => Posting(id, saved)) else never)
 }
 
 pub fn posting(db: State, _me: Learner, id: Str) -> Posting { Posting(id, saved_lesson(db, id)) }
