@@ -3,7 +3,7 @@
 ## Open questions
 The brief leaves these open. Each has the answer that the app gives today.
 
-- **May officers see one worker's results?** No. They see the crew's totals, and the last day on which each person answered. People answer honestly when a miss can't be held against them. In a very small crew, or by watching the totals as someone answers, an officer could still work out a result.
+- **May officers see one worker's results?** No. They see the crew's totals, and the last day on which each person answered. People answer honestly when a miss can't be held against them. In a very small crew, or by watching the totals as someone answers, an officer could still work out a result. So could one who sees, on a board with few lessons, who had something to answer the next day.
 - **Is a critical lesson that someone has never answered "overdue"?** No, it's new. It comes after their critical lessons that are overdue or due today, and before every ordinary one.
 - **Should a critical lesson get past a full list?** No. The limit wins, so one that's posted after a worker has filled their day waits for their next list. They can read it at once in the library.
 - **Is there a longest wait?** No, since every right answer has to lengthen it. Long waits grow slowly instead.

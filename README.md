@@ -12,24 +12,39 @@ Open http://127.0.0.1:8081, and sign in with those. Set the mine's time zone, po
     stet accept           # records the stored types, after they change
 
 ## What's proved, and what's only tested
-These are proved of every change that the server can make (`State.rules` in src/state.stet):
+These are proved of every change that the server can make (`State.rules` in src/state.stet), and are also checked as each one is saved:
 - An answer that's marked wrong makes the lesson due the next day, and one that's marked right makes the wait longer. Nothing else moves a due date.
 - A person's first answer of the day to a lesson is never replaced or removed, and nobody answers for someone else.
 - Nobody answers more than the day's limit, or a lesson that isn't due or has been withdrawn.
-- Only officers post, change or withdraw lessons, or change the settings. A posted question never changes, and a withdrawal is final.
+- Only officers post, change or withdraw lessons, change the settings, or set someone else's name. A posted question never changes, and a withdrawal is final.
+- A new setting doesn't change today's limit, or bring back a day that has ended.
 - Each worker's answer adds one to the count that the officers' figures come from, and nothing else changes those counts.
 
-These are proved of the function that picks a list (src/day_list.stet):
-- It never picks more than the limit has room for, and leaves a due lesson off only when the list is full.
+These are proved of the calls that the page makes (src/today.stet and src/withdrawals.stet):
+- The list that a worker is sent is picked from every lesson on the board. It has only lessons that are due, once each, and no more than the limit has room for. A due lesson is left off only when the list is full.
 - Overdue critical lessons are at the top, and are only left off for one another. No critical lesson that's due is left off for an ordinary one.
+- An answer is accepted exactly when its lesson is on that list, and its words are one of the lesson's answers. The lesson is then off the list for the day.
+- It's marked right exactly when those words are the right answer. The wait then doubles, but grows by at most 30 days, or 7 for a critical lesson. Any other answer makes the lesson due the next day.
+- A lesson's question is asked only while it's on the list, with all of its answers. The right one is named only after that day's answer, with a verdict on the words that were chosen.
+- Everyone who answered a withdrawn lesson is sent the reason, until they acknowledge it.
+
+These are proved of a worker's list, questions, answers, library, notices and notes, including each refusal (src/secrets.stet):
+- Nothing that they're sent depends on anyone else's answers, due dates or notes, or on the officers' totals, from any day.
+- Nothing that they're sent depends on which of a lesson's answers is right, until they've answered it that day. That goes for a returning lesson too, though they can still see whether they were right before.
 
 The compiler also checks that saved answers and due dates are opened only for the person who is signed in, or by the store's rules.
 
+Where the proofs stop:
+- They take Stet's store and sign-in on trust, and say nothing of a call that panics or can't be saved.
+- They cover data that this app saved. Rows aren't checked again at startup.
+- src/secrets.stet covers only the calls that it names, so add any new one to it. It says nothing of timing, and an open page refreshes whenever anyone saves something.
+
 The rest is only tested:
-- That the right answer is the one that's marked right, and that an answer which should count is accepted.
-- What day it is at the mine, what the list is picked from, and the order of the rest of it. Two months of random use are compared with a plain model.
-- That no reply tells a worker about another's results, or gives away a right answer early. Each test plays a scene twice, with only the secret changed.
-- The officers' figures, and all that the page shows.
+- What day it is at the mine, and the order of the rest of a list. Two months of random use are compared with a plain model.
+- The officers' figures, a worker's history, and their results so far that day. Ten weeks of a crew's answers are compared with a plain log.
+- That no route, even one that's added later, tells a worker another's results or gives away a right answer early, and that officers aren't told who missed a lesson. Each test plays a scene twice, with only the secret changed, for new lessons and for returning ones.
+- That visitors see nothing, and that workers can't open the officers' screens or manage accounts.
+- That the right answer moves around from day to day, and all that the page shows.
 - Lost replies, races, crashes and failing disks, in simulation, and a board of 500 lessons on the built server.
 
 Results aren't anonymous: the server's files say who gave each answer, and NOTES.md says what an officer could work out from the totals. Every answer is kept, in memory.
@@ -37,6 +52,7 @@ Results aren't anonymous: the server's files say who gave each answer, and NOTES
 ## Finding your way
 - src/schedule.stet and src/day_list.stet decide when a lesson comes back, and src/figures.stet what counts as forgotten.
 - src/state.stet and src/rules.stet have the saved data and its rules. src/access.stet says who may see what.
+- src/today_rules.stet says what a fair list is, and src/look_alike.stet what a worker may know. Only proofs use them.
 - The files that src/routes.stet lists export what the page calls. The page starts in site/src/app.stet.
 
 The page uses Stet's look, icons, data tables, dialogs, menus, toasts and combobox. The bars and the weekly chart are drawn by hand, since there's no part for charts. A worker's lessons are large links and not a data table, so that they can be tapped on a phone with gloves on.
