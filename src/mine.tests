@@ -1,8 +1,10 @@
+import random
 import test_tabs { css }
 import server/scenarios { TestClient, day, hour, wait }
 import ./account { joined, signed_in }
 import ./lessons { posted, right, wrong }
 import ./main { play }
+import ./schedule { march }
 import ./today { answers, titles_to_do }
 
 pub fn change_settings(officer: TestClient, limit: Limit, zone: Str = "UTC") {
@@ -68,5 +70,49 @@ test "a zone where it's still yesterday doesn't keep a miss from coming back the
     answers(ann, rock, wrong)
     wait(day)
     expect titles_to_do(ann).has("Rock")
+  })
+}
+
+// None of these has daylight saving time. The first and the last never have the same date.
+const hours_ahead: List<(Text, Int)> = [
+  ("Pacific/Pago_Pago", -11),
+  ("America/Phoenix", -7),
+  ("UTC", 0),
+  ("Australia/Perth", 8),
+  ("Pacific/Kiritimati", 14),
+]
+
+// The model counts hours from the start of March 1 in UTC, and days from that one.
+test "however the settings change, the day and its limit turn over at the mine's midnight" (
+  seed: u64,
+  first_answer_at: u8,
+) with scenarios {
+  set_time_limit(2m)
+  play(() => {
+    var rng = random.new(seed), officer = signed_in("admin")
+    var hours = 9, ahead = 0, limit = 5, next_limit = 5, has_answers = false
+    for step in 0..40 {
+      today = (hours + ahead).floor_div(24)
+      list = officer.send(Server.today.list())
+      expect list.date == march(1).plus_days(today) and list.limit == limit
+
+      if step == Int(first_answer_at) % 30 {
+        answers(officer, posted(officer, "Rock"), right)
+        has_answers = true
+      } else if rng.below(2) == 0 {
+        passed = rng.below(12) + 1
+        wait(hour * passed)
+        hours += passed
+        if (hours + ahead).floor_div(24) != today { limit = next_limit }
+      } else {
+        ((zone, new_ahead), new_limit) = (hours_ahead[rng.below(5)], rng.below(20) + 1)
+        if has_answers and (hours + new_ahead).floor_div(24) != today {
+          expect change_settings(officer, new_limit, zone) fails e and e.field == "zone"
+        } else {
+          change_settings(officer, new_limit, zone)
+          (ahead, next_limit) = (new_ahead, new_limit)
+        }
+      }
+    }
   })
 }

@@ -129,6 +129,15 @@ pub State is saved_state.Stored {
     )
     proved require ended_days
 
+    // Every rule about a day's answers means nothing if an officer can start another day at will.
+    same_day = tx.keeps_rule(
+      "once anyone has answered, a setting doesn't change what day it is",
+      after.calendar == before.calendar
+        or before.answers.size() == 0
+        or after.calendar.today(tx.now) == today,
+    )
+    proved require same_day
+
     first_answers = tx.keeps_rule(
       "the first answer of the day is never replaced",
       answers.all_old_rows(before.answers, _ => false),

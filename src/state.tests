@@ -13,8 +13,8 @@ fn sample_lesson() -> Lesson {
   }
 }
 
-// It's the 10th, and the limit is 2. Ann has answered "dust" today. "rock" is due, after a wait of
-// 4 days, "fans" is new to her, and "ladders" isn't due until tomorrow.
+// It's 10:30 on the 10th, and the limit is 2. Ann has answered "dust" today. "rock" is due, after a
+// wait of 4 days, "fans" is new to her, and "ladders" isn't due until tomorrow.
 fn sample_state() -> State {
   var sample = State { calendar: Calendar { limit: 2 } }
   for id in ["dust", "rock", "fans", "ladders"] { sample.lessons.insert(id, sample_lesson()) }
@@ -39,8 +39,8 @@ fn force_answer(edit db: State, lesson_id: Str, wait: Int, choice: Size = 0, on:
 // officer.
 fn broken_rule(user_id: Str, make_edit: fn(edit State)) -> Text {
   role: Role = if user_id == "olga" { :officer } else { :worker }
-  before = sample_state()
-  var after = copy before, tx = saved_state.fake_tx(user_id, march(10).start_of_day(), role.rank())
+  (before, now) = (sample_state(), march(10).start_of_day() + 10h + 30m)
+  var after = copy before, tx = saved_state.fake_tx(user_id, now, role.rank())
   make_edit(edit after)
   saved_state.run_rules(before, after, edit tx)
   tx.broken_rule.map(rule => "{rule.text()}") else ""
@@ -99,9 +99,14 @@ test "only an officer sets the limit, and not for today" {
 }
 
 test "a day that has ended is never brought back" {
-  west = sample_state().calendar.changed("America/Denver", 2, march(10))
+  west = sample_state().calendar.changed("Pacific/Pago_Pago", 2, march(10))
   expect broken_rule("olga", db => db.calendar = west) == ""
-  expect broken_rule("olga", db => db.calendar.zone = "America/Denver").contains("brought back")
+  expect broken_rule("olga", db => db.calendar.zone = "Pacific/Pago_Pago").contains("brought back")
+}
+
+test "once anyone has answered, a setting doesn't change what day it is" {
+  expect broken_rule("olga", db => db.calendar.zone = "Australia/Perth") == ""
+  expect broken_rule("olga", db => db.calendar.zone = "Pacific/Kiritimati").contains("what day")
 }
 
 test "the first answer of the day is never replaced" {
