@@ -23,6 +23,7 @@ Answers:
 - I'm not shown which answer is right until I've given mine.
 
 The day's list:
+- Once anyone has answered, only the mine's midnight starts a new day.
 - My list never exceeds the day's limit, counting what I've already answered.
 - Overdue critical lessons come first, so no other lesson takes a place that one of them needs.
 - A lesson doesn't come back before it's due, and a lesson that's due is left off only when the list is full.
@@ -35,7 +36,7 @@ Lessons:
 ## Other rules that a user would notice
 - The first right answer brings a lesson back in 2 days. Each one after that doubles the wait, but adds at most 30 days, or 7 for a critical lesson. A wrong answer starts this again.
 - After the critical lessons, a list has those missed last time, then other returning ones, then new ones. Within each group, the one that has waited longest is first.
-- A day runs from midnight to midnight in the mine's time zone, which is UTC until an officer sets it. Changing the zone may start the next day early, but never brings back one that has ended.
+- A day runs from midnight to midnight in the mine's time zone, which is UTC until an officer sets it. Once anyone has answered, a new zone is refused at the hours when it has a different date, and the officer is told when to try again. Between two zones that never share a date, that takes two changes.
 - The limit is from 1 to 20, and starts at 5. A new limit applies from the next day.
 - The answers are shuffled each day. A lesson that was right last time is asked before its text is shown again.
 - Officers have a daily list too, but their answers aren't in the totals.

@@ -17,7 +17,7 @@ These are proved of every change that the server can make (`State.rules` in src/
 - A person's first answer of the day to a lesson is never replaced or removed, and nobody answers for someone else.
 - Nobody answers more than the day's limit, or a lesson that isn't due or has been withdrawn.
 - Only officers post, change or withdraw lessons, change the settings, or set someone else's name. A posted question never changes, and a withdrawal is final.
-- A new setting doesn't change today's limit, or bring back a day that has ended.
+- A new setting doesn't change today's limit. Once anyone has answered, it doesn't change what day it is either.
 - Each worker's answer adds one to the count that the officers' figures come from, and nothing else changes those counts.
 
 These are proved of the calls that the page makes (src/today.stet and src/withdrawals.stet):
@@ -40,7 +40,7 @@ Where the proofs stop:
 - src/secrets.stet covers only the calls that it names, so add any new one to it. It says nothing of timing, and an open page refreshes whenever anyone saves something.
 
 The rest is only tested:
-- What day it is at the mine, and the order of the rest of a list. Two months of random use are compared with a plain model.
+- What day it is at the mine, and the order of the rest of a list. Random changes of zone, and two months of random use, are compared with plain models.
 - The officers' figures, a worker's history, and their results so far that day. Ten weeks of a crew's answers are compared with a plain log.
 - That no route, even one that's added later, tells a worker another's results or gives away a right answer early, and that officers aren't told who missed a lesson. Each test plays a scene twice, with only the secret changed, for new lessons and for returning ones.
 - That visitors see nothing, and that workers can't open the officers' screens or manage accounts.

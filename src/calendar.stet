@@ -15,13 +15,7 @@ pub data Calendar {
 
 pub fn is_zone(name: Str) -> Bool { tzdata.load(name) is not none }
 
-// Choosing a zone further west doesn't reopen a day that has ended.
-pub fn Calendar.today(self, now: Moment) -> Date {
-  claim result.day_number() >= @changed_on.day_number()
-
-  local = local_date(@zone, now)
-  if local.day_number() < @changed_on.day_number() { @changed_on } else { local }
-}
+pub fn Calendar.today(self, now: Moment) -> Date { local_date(@zone, now) }
 
 fn local_date(zone_name: Str, now: Moment) -> Date {
   zone = tzdata.load(zone_name) else panic("a zone is checked before it's saved")
@@ -32,11 +26,16 @@ pub fn Calendar.limit_on(self, day: Date) -> Limit {
   if day.day_number() <= @changed_on.day_number() { @limit_that_day } else { @limit }
 }
 
-pub fn Calendar.changed(self, zone: Str, limit: Limit, today: Date) -> Calendar {
-  claim result.limit_on(today) == @limit_on(today)
+pub fn Calendar.changed(self, zone: Str, limit: Limit, now: Moment) -> Calendar {
+  claim result.limit_on(result.today(now)) == @limit_on(@today(now))
   claim every day: Date {
-    if day.day_number() > today.day_number() { result.limit_on(day) == limit }
+    if day.day_number() > result.today(now).day_number() { result.limit_on(day) == limit }
   }
 
-  Calendar { zone, limit, changed_on: today, limit_that_day: @limit_on(today) }
+  Calendar {
+    zone,
+    limit,
+    changed_on: local_date(zone, now),
+    limit_that_day: @limit_on(@today(now)),
+  }
 }

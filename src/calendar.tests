@@ -14,14 +14,19 @@ test "midnight follows daylight saving time" {
   expect sudbury.today(utc("2027-03-15T04:30:00Z")) == march(15)
 }
 
-test "moving the zone west doesn't bring yesterday back" {
-  moved = Calendar {}.changed("America/Denver", 5, march(2))
-  expect moved.today(utc("2027-03-02T01:00:00Z")) == march(2)
-  expect moved.today(utc("2027-03-03T06:59:00Z")) == march(2)
-  expect moved.today(utc("2027-03-03T07:00:00Z")) == march(3)
+test "a new zone has its own date at once, and its own first day keeps the old limit" {
+  (zone, now, today) = each(
+    ("America/Denver", utc("2027-03-02T01:00:00Z"), 1),
+    ("Australia/Perth", utc("2027-03-02T23:00:00Z"), 3),
+  )
+
+  moved = Calendar {}.changed(zone, 9, now)
+  expect moved.today(now) == march(today)
+  expect moved.limit_on(march(today)) == 5 and moved.limit_on(march(today + 1)) == 9
 }
 
 test "a day keeps its limit, however often the limit is changed" {
-  twice = Calendar {}.changed("UTC", 2, march(2)).changed("UTC", 9, march(2))
+  now = utc("2027-03-02T09:00:00Z")
+  twice = Calendar {}.changed("UTC", 2, now).changed("UTC", 9, now)
   expect twice.limit_on(march(2)) == 5 and twice.limit_on(march(3)) == 9
 }

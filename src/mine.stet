@@ -24,6 +24,16 @@ export mutation save(_: Staff, edit db: State, edit tx: Tx, change: Edit<Setting
     fail calls.invalid("Choose a time zone from the list.", field: "zone")
   }
 
-  db.calendar = db.calendar.changed(zone, limit, db.calendar.today(tx.now))
+  changed = db.calendar.changed(zone, limit, tx.now)
+  (date_here, date_there) = (db.calendar.today(tx.now), changed.today(tx.now))
+  if db.answers.size() > 0 and date_there != date_here {
+    behind = if date_there < date_here { changed.zone } else { db.calendar.zone }
+    fail calls.invalid(
+      "The date is different there, so this would repeat or skip a day's list. Try again after midnight in {behind}.",
+      field: "zone",
+    )
+  }
+
+  db.calendar = changed
   Settings(db.calendar)
 }

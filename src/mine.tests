@@ -53,7 +53,8 @@ test "a zone where it's already tomorrow gives nobody a second list or a second 
     ids = ["A", "B", "C", "D", "E", "F"].map(title => posted(officer, title))
     wait(hour * 14)  // It's 07:00 on March 2 in Perth.
     for id in ids[..5] { answers(ann, id, wrong) }
-    _ = change_settings(officer, 20, zone: "Australia/Perth") fails _
+    expect change_settings(officer, 20, zone: "Australia/Perth") fails e
+      and e.message.contains("after midnight in UTC")
     expect titles_to_do(ann).is_empty()
     expect answers(ann, ids[0], right) fails e and e.message.contains("only your first answer")
   })
@@ -63,13 +64,30 @@ test "a zone where it's still yesterday doesn't keep a miss from coming back the
     with scenarios {
   play(() => {
     (ann, officer) = (joined("ann"), signed_in("admin"))
-    if each(false, true) { answers(officer, posted(officer, "Gas"), right) }
+    has_answers = each(false, true)
+    if has_answers { answers(officer, posted(officer, "Gas"), right) }
     rock = posted(officer, "Rock")
     wait(hour * 16)  // It's 18:00 on March 1 in Denver.
-    _ = change_settings(officer, 5, zone: "America/Denver") fails _
+    expect (change_settings(officer, 5, zone: "America/Denver") fails _) == has_answers
     answers(ann, rock, wrong)
     wait(day)
     expect titles_to_do(ann).has("Rock")
+  })
+}
+
+test "an officer is told when to try a zone again, and it's then saved" with scenarios, test_tabs {
+  play(() => {
+    officer = signed_in("admin")
+    answers(officer, posted(officer, "Rock"), right)
+    wait(hour * 21)  // It's 23:00 on March 1 in Denver.
+    tab = officer.open_tab("/settings")
+    tab.type("The mine's time zone", "Denver")
+    tab.click("America/Denver")
+    tab.click("Save")
+    expect tab.has_text(css(".field-error"), "Try again after midnight in America/Denver.")
+    wait(hour)
+    tab.click("Save")
+    expect officer.send(Server.mine.settings()).settings.zone == "America/Denver"
   })
 }
 

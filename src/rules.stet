@@ -20,12 +20,9 @@ fn concerns_are_genuine(before: State, after: State, user_id: Str, is_officer: B
   })
 }
 
-fn limit_stays(before: State, after: State, today: Date) -> Bool {
-  after.calendar.limit_on(today) == before.calendar.limit_on(today)
-}
-
-fn goes_back(after: State, today: Date, now: Moment) -> Bool {
-  after.calendar.today(now).day_number() < today.day_number()
+fn limit_stays(before: State, after: State, now: Moment) -> Bool {
+  after.calendar.limit_on(after.calendar.today(now))
+    == before.calendar.limit_on(before.calendar.today(now))
 }
 
 // ## Answers

@@ -118,16 +118,9 @@ pub State is saved_state.Stored {
 
     fixed_limit = tx.keeps_rule(
       "only an officer sets the limit, and not for today",
-      after.calendar == before.calendar or (is_officer and limit_stays(before, after, today)),
+      after.calendar == before.calendar or (is_officer and limit_stays(before, after, tx.now)),
     )
     proved require fixed_limit
-
-    // Otherwise a new zone would give everyone a second go at yesterday's list.
-    ended_days = tx.keeps_rule(
-      "a day that has ended is never brought back",
-      after.calendar == before.calendar or not goes_back(after, today, tx.now),
-    )
-    proved require ended_days
 
     // Every rule about a day's answers means nothing if an officer can start another day at will.
     same_day = tx.keeps_rule(

@@ -91,22 +91,17 @@ test "nobody dismisses someone else's notice" {
 }
 
 test "only an officer sets the limit, and not for today" {
-  from_tomorrow = sample_state().calendar.changed("UTC", 3, march(10))
+  from_tomorrow = sample_state().calendar.changed("UTC", 3, march(10).start_of_day())
   at_once = Calendar { limit: 3, limit_that_day: 3 }
   expect broken_rule("olga", db => db.calendar = from_tomorrow) == ""
   expect broken_rule("ann", db => db.calendar = from_tomorrow).contains("sets the limit")
   expect broken_rule("olga", db => db.calendar = at_once).contains("sets the limit")
 }
 
-test "a day that has ended is never brought back" {
-  west = sample_state().calendar.changed("Pacific/Pago_Pago", 2, march(10))
-  expect broken_rule("olga", db => db.calendar = west) == ""
-  expect broken_rule("olga", db => db.calendar.zone = "Pacific/Pago_Pago").contains("brought back")
-}
-
 test "once anyone has answered, a setting doesn't change what day it is" {
   expect broken_rule("olga", db => db.calendar.zone = "Australia/Perth") == ""
-  expect broken_rule("olga", db => db.calendar.zone = "Pacific/Kiritimati").contains("what day")
+  zone = each("Pacific/Kiritimati", "Pacific/Pago_Pago")
+  expect broken_rule("olga", db => db.calendar.zone = zone).contains("what day")
 }
 
 test "the first answer of the day is never replaced" {
