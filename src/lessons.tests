@@ -69,6 +69,18 @@ test "no two answers may read the same" with scenarios {
   })
 }
 
+test "an answer that was pasted from a document can't pass for a different one" with scenarios {
+  play(() => {
+    var new = new_lesson("Loose rock")
+    new.question.right = "15 m from the café"
+    new.question.wrong = [
+      each("15\u{a0}m from the café", "15 m from the cafe\u{301}", "15 m from the ca\u{ad}fé"),
+    ]
+    expect signed_in("admin").send(Server.lessons.post(new)) fails e
+      and e.message == "This is the same as another answer."
+  })
+}
+
 test "only an officer can withdraw a lesson, and then it never comes back" with scenarios {
   play(() => {
     (officer, ann) = (signed_in("admin"), joined("ann"))
