@@ -81,6 +81,38 @@ test "an answer that was pasted from a document can't pass for a different one" 
   })
 }
 
+// Each row has ways to write what a worker reads as one thing.
+const spellings: List<List<Text>> = [
+  ["a", "A", "a\u{ad}", "\u{200b}a", "a\u{200e}", "\u{2060}a\u{feff}"],
+  ["é", "É", "e\u{301}", "E\u{301}", "e\u{200d}\u{301}"],
+  ["e"],
+  ["2"],
+  ["²"],
+  ["m 2", "m  2", "m\t2", "m\u{a0}2", "m\u{202f}2", "m \u{200b} 2", "m\u{3000}2"],
+  ["m2"],
+]
+
+data Piece { row: u8, one_way: u8, another_way: u8 }
+
+fn Piece.spelled(self, way: u8) -> Text {
+  ways = spellings[Int(@row) % spellings.size]
+  copy ways[Int(way) % ways.size]
+}
+
+test "two answers are refused exactly when they read the same" (
+  first: Piece,
+  second: Piece,
+  other: Piece,
+) {
+  var question = new_lesson("Rock").question
+  question.right = "{first.spelled(first.one_way)}{second.spelled(second.one_way)}"
+  for last in [second, other] {
+    question.wrong = [wrong, " {first.spelled(first.another_way)}{last.spelled(last.another_way)}"]
+    reads_the_same = last.spelled(0) == second.spelled(0)
+    expect (check_choices_differ(question) fails _) == reads_the_same
+  }
+}
+
 test "only an officer can withdraw a lesson, and then it never comes back" with scenarios {
   play(() => {
     (officer, ann) = (signed_in("admin"), joined("ann"))
