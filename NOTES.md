@@ -38,6 +38,7 @@ Lessons:
 - After the critical lessons, a list has those missed last time, then other returning ones, then new ones. Within each group, the one that has waited longest is first.
 - A day runs from midnight to midnight in the mine's time zone, which is UTC until an officer sets it. Once anyone has answered, a new zone is refused at the hours when it has a different date, and the officer is told when to try again. Between two zones that never share a date, that takes two changes.
 - The limit is from 1 to 20, and starts at 5. A new limit applies from the next day.
+- A question's answers have to differ in more than capitals, the kind or number of spaces between words, or characters that don't show.
 - The answers are shuffled each day. A lesson that was right last time is asked before its text is shown again.
 - Officers have a daily list too, but their answers aren't in the totals.
 - The officers' figures cover this week and the seven before it, from Monday. "Reached" is for all time, and counts only current workers.

@@ -52,7 +52,12 @@ fn check_choices_differ(question: Question) {
   }
 }
 
-// A page shows any run of spaces as one, and capitals don't make an answer different.
+// Capitals, the kind or number of spaces, and characters that don't show make no difference.
 fn reading(choice: Text) -> Text {
-  unicode.lower(unicode.trim(choice)).words().list().map(word => word.utf8_lossy()).join(" ")
+  var visible = ""
+  for char in choice.chars {
+    if not unicode.is_default_ignorable(char) { visible.push_char(char) }
+  }
+
+  unicode.words(unicode.name_key(visible)).join(" ")
 }
