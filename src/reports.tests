@@ -64,6 +64,21 @@ test "a lesson's report has the crew's figures, and not the officer's own answer
   })
 }
 
+test "a week's counts can be read with only a keyboard" with scenarios, test_tabs {
+  play(() => {
+    officer = signed_in("admin")
+    rock = posted(officer, "Rock")
+    crew_answers(["ann", "bo", "cy"].map(name => joined(name)), rock, [right, right, wrong])
+    tab = officer.open_tab(each("/overview", "/lessons/{rock}"))
+    for _ in 0..40 {
+      if not tab.is_focused(css(".weeks li:last-child .column")) { tab.press("tab") }
+    }
+
+    wait(1s)
+    expect tab.texts(css("[role=tooltip]")) == ["Week of Mar 1: 2 right, 1 missed"]
+  })
+}
+
 test "the table has each lesson's figures, and sorts by them" with scenarios, test_tabs {
   play(() => {
     officer = signed_in("admin")
