@@ -55,7 +55,7 @@ Results aren't anonymous: the server's files say who gave each answer, and NOTES
 - src/today_rules.stet says what a fair list is, and src/look_alike.stet what a worker may know. Only proofs use them.
 - The files that src/routes.stet lists export what the page calls. The page starts in site/src/app.stet.
 
-The page uses Stet's look, icons, data tables, dialogs, menus, toasts and combobox. The bars and the weekly chart are drawn by hand, since there's no part for charts. A worker's lessons are large links and not a data table, so that they can be tapped on a phone with gloves on.
+The page uses Stet's look, icons, data tables, dialogs, menus, toasts, tooltips and combobox. The bars and the weekly chart are drawn by hand, since there's no part for charts. A worker's lessons are large links and not a data table, so that they can be tapped on a phone with gloves on.
 
 ## Putting it online
 Stet's pages are experimental.

@@ -1,5 +1,6 @@
 // The figures and drawings on the officers' screens.
 import locale
+import widgets/tooltips
 import ../../src/figures { Week }
 
 pub fn percent_text(percent: Int?) -> Text { percent.map(it => "{it}%") else "–" }
@@ -23,6 +24,7 @@ pub view WeeklyChart(weeks: List<Week>) {
   <ol class="weeks">
     for week in weeks { <WeekColumn week={week} most={@most}/> }
   </ol>
+  <tooltips.Tooltips/>
   <p class="legend">
     <span class="good">"Right"</span>
     <span>"Missed"</span>
@@ -36,7 +38,7 @@ view WeekColumn(week: Week, most: Int) {
   live words = "Week of {@monday}: {@score.right} right, {@score.missed} missed"
 
   <li>
-    <div class="column" role="img" aria-label={@words} title={@words}>
+    <div class="column" role="img" tabindex="0" aria-label={@words} data-tip={@words}>
       <b>{percent_text(@score.percent_right())}</b>
       <span style.height="{8.0 * F64(@score.missed) / F64(most)}rem"></span>
       <span class="good" style.height="{8.0 * F64(@score.right) / F64(most)}rem"></span>
