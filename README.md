@@ -17,6 +17,7 @@ These are proved of every change that the server can make (`State.rules` in src/
 - A person's first answer of the day to a lesson is never replaced or removed, and nobody answers for someone else.
 - Nobody answers more than the day's limit, or a lesson that isn't due or has been withdrawn.
 - Only officers post, change or withdraw lessons, change the settings, or set someone else's name. A posted question never changes, and a withdrawal is final.
+- Nobody dismisses someone else's notice of a withdrawal, and none is dismissed before its lesson is withdrawn.
 - A new setting doesn't change today's limit. Once anyone has answered, it doesn't change what day it is either.
 - Each worker's answer adds one to the count that the officers' figures come from, and nothing else changes those counts.
 
@@ -26,7 +27,7 @@ These are proved of the calls that the page makes (src/today.stet and src/withdr
 - An answer is accepted exactly when its lesson is on that list, and its words are one of the lesson's answers. The lesson is then off the list for the day.
 - It's marked right exactly when those words are the right answer. The wait then doubles, but grows by at most 30 days, or 7 for a critical lesson. Any other answer makes the lesson due the next day.
 - A lesson's question is asked only while it's on the list, with all of its answers. The right one is named only after that day's answer, with a verdict on the words that were chosen.
-- Everyone who answered a withdrawn lesson is sent the reason, until they acknowledge it.
+- Everyone who answered a withdrawn lesson is sent the reason, until they acknowledge it. Acknowledging one notice leaves the others.
 
 These are proved of a worker's list, questions, answers, library, notices and notes, including each refusal (src/secrets.stet):
 - Nothing that they're sent depends on anyone else's answers, due dates or notes, or on the officers' totals, from any day.

@@ -14,6 +14,10 @@ fn State.is_on_board(self, lesson_id: Str) -> Bool {
   @lessons.get(lesson_id) is some(found) and found.withdrawal is none
 }
 
+fn State.is_withdrawn(self, lesson_id: Str) -> Bool {
+  @lessons.get(lesson_id)?.withdrawal is not none
+}
+
 fn concerns_are_genuine(before: State, after: State, user_id: Str, is_officer: Bool) -> Bool {
   after.concerns.all_changes(before.concerns, ((_, author_id), _, concern) => {
     if concern is none { is_officer } else { author_id == user_id }

@@ -116,6 +116,13 @@ pub State is saved_state.Stored {
     )
     proved require own_notices
 
+    // Otherwise the notice would never be shown.
+    timely_notices = tx.keeps_rule(
+      "a notice isn't dismissed before its lesson is withdrawn",
+      acknowledged.all_changes(before.acknowledged, ((_, id), _, _) => before.is_withdrawn(id)),
+    )
+    proved require timely_notices
+
     fixed_limit = tx.keeps_rule(
       "only an officer sets the limit, and not for today",
       after.calendar == before.calendar or (is_officer and limit_stays(before, after, tx.now)),

@@ -90,6 +90,12 @@ test "nobody dismisses someone else's notice" {
   expect broken_rule("olga", db => db.acknowledged.put(key, Moment.epoch())).contains("notice")
 }
 
+test "a notice isn't dismissed before its lesson is withdrawn" {
+  key: (Text, Text) = ("ann", each("rock", "no such lesson"))
+  expect broken_rule("ann", db => db.acknowledged.put(key, Moment.epoch()))
+    .contains("before its lesson is withdrawn")
+}
+
 test "only an officer sets the limit, and not for today" {
   from_tomorrow = sample_state().calendar.changed("UTC", 3, march(10).start_of_day())
   at_once = Calendar { limit: 3, limit_that_day: 3 }

@@ -34,6 +34,10 @@ fn if_unread(db: State, me: Learner, posting: Posting) -> Posting? {
 }
 
 export mutation acknowledge(edit db: State, edit tx: Tx, id: Text) {
+  // This dismisses one notice, and leaves the rest to be read.
+  claim if succeeds { db.acknowledged.row((tx.user_id, id)) is not none }
+  claim db.acknowledged.differs_only_at((old db).acknowledged, (tx.user_id, id))
+
   me = access.learner_in(db, tx)
   if access.posting(db, me, id).is_on_board() {
     fail calls.invalid("That lesson hasn't been withdrawn.")

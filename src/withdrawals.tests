@@ -1,5 +1,5 @@
 import test_tabs { css }
-import server/scenarios
+import server/scenarios { day, wait }
 import ./account { joined, signed_in }
 import ./lessons { posted, right, withdraws }
 import ./main { play }
@@ -31,5 +31,21 @@ test "a withdrawal can't be acknowledged before it happens" with scenarios {
   play(() => {
     rock = posted(signed_in("admin"), "Rock")
     expect joined("ann").send(Server.withdrawals.acknowledge(rock)) fails e and e.kind is :invalid
+  })
+}
+
+test "a lesson that came back has a notice too, and each notice is acknowledged by itself"
+    with scenarios {
+  play(() => {
+    (officer, ann) = (signed_in("admin"), joined("ann"))
+    ids = ["Rock", "Gas"].map(title => posted(officer, title))
+    for _ in 0..2 {
+      for id in ids { answers(ann, id, right) }
+      wait(day * 2)
+    }
+
+    for id in ids { withdraws(officer, id) }
+    ann.send(Server.withdrawals.acknowledge(ids[0]))
+    expect ann.send(Server.withdrawals.unread()).map(it => copy it.id) == [ids[1]]
   })
 }
