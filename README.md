@@ -21,7 +21,8 @@ These are proved of every change that the server can make (`State.rules` in src/
 - A new setting doesn't change today's limit. Once anyone has answered, it doesn't change what day it is either.
 - Each worker's answer adds one to the count that the officers' figures come from, and nothing else changes those counts.
 
-These are proved of the calls that the page makes (src/today.stet and src/withdrawals.stet):
+These are proved of the calls that the page makes (src/lessons.stet, src/today.stet and src/withdrawals.stet):
+- A lesson that's posted or edited is saved as the officer wrote it, and a withdrawal with its reason.
 - The list that a worker is sent is picked from every lesson on the board. It has only lessons that are due, once each, and no more than the limit has room for. A due lesson is left off only when the list is full.
 - Overdue critical lessons are at the top, and are only left off for one another. No critical lesson that's due is left off for an ordinary one.
 - An answer is accepted exactly when its lesson is on that list, and its words are one of the lesson's answers. The lesson is then off the list for the day.

@@ -10,6 +10,14 @@ pub data NewLesson { bulletin: Bulletin, question: Question }
 
 // Returns the new lesson's id.
 export mutation post(_: Staff, edit db: State, edit tx: Tx, new: NewLesson) -> Text {
+  // The claims on lists and marking start from the saved lesson, so it has to be what was written.
+  claim if succeeds {
+    db.lessons.row(result) is some(posted)
+      and posted.bulletin == new.bulletin
+      and posted.question == new.question
+      and posted.withdrawal is none
+  }
+
   NewLesson { bulletin, question } = new
   check_choices_differ(question)
   id = tx.new_id()
@@ -23,6 +31,12 @@ export query as_written(staff: Staff, db: State, id: Text) -> NewLesson {
 }
 
 export mutation update(staff: Staff, edit db: State, id: Text, change: Edit<Bulletin>) -> Bulletin {
+  claim if succeeds {
+    (old db).lessons.row(id) is some(earlier)
+      and change.over(earlier.bulletin) returns written
+      and db.lessons.row(id) == Lesson { ..earlier, bulletin: written }
+  }
+
   saved = access.lesson_to_change(db, staff, id)
   bulletin = change.over(saved.bulletin)
   db.lessons.put(id, Lesson { ..saved, bulletin })
@@ -36,6 +50,8 @@ export mutation withdraw(
   seen: Seen<Posting>,
   reason: Reason,
 ) {
+  claim if succeeds { db.lessons.row(seen.value.id)?.withdrawal?.reason == reason }
+
   id = seen.value.id
   saved = access.lesson_to_change(db, staff, id)
   seen.check_unchanged(Posting(id, saved))

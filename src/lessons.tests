@@ -264,6 +264,18 @@ test "making a lesson critical moves it up each list" with scenarios, test_tabs 
   })
 }
 
+test "an edit saves just what was written, whichever way the critical mark goes" with scenarios {
+  play(() => {
+    (officer, was_critical, is_critical) =
+      (signed_in("admin"), each(true, false), each(true, false))
+    rock = posted(officer, "Rock", is_critical: was_critical)
+    written = new_lesson("Slabs", is_critical).bulletin
+    change = Edit.of(new_lesson("Rock", was_critical).bulletin, written)
+    _ = officer.send(Server.lessons.update(rock, change))
+    expect officer.send(Server.library.one(rock)).entry.posting.bulletin == written
+  })
+}
+
 test "an edit is refused from a worker, over a newer one, or after a withdrawal" with scenarios {
   play(() => {
     officer = signed_in("admin")
