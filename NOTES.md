@@ -3,8 +3,12 @@
 ## Open questions
 The brief leaves these open. Each has the answer that the app gives today.
 
-- **May officers see one worker's results?** No. They see the crew's totals, and the last day on which each person answered. People answer honestly when a miss can't be held against them. In a very small crew, or by watching the totals as someone answers, an officer could still work out a result. So could one who sees, on a board with few lessons, who had something to answer the next day.
-- **Is a critical lesson that someone has never answered "overdue"?** No, it's new. It comes after their critical lessons that are overdue or due today, and before every ordinary one.
+- **May officers see one worker's results?** Not by name. They see the crew's totals, and the last day on which each person answered. People answer honestly when a miss can't be held against them. But a total can be one person's, on a crew of any size: for eight weeks, "Right on first reading" for an old lesson is just the newest hire's answer. An officer could also watch the totals as someone answers, or see, on a board with few lessons, who had something to answer the next day. The alternative is to hide any figure that has fewer than about five answers, and to update them daily, which would be slower to show a faulty lesson.
+- **When does a night shift's day begin?** At midnight, like everyone's. So a worker who misses a lesson at 23:59 is asked it again a minute later, with a new list, and the verdict that they were reading goes. The alternative is a setting for the hour at which the day turns.
+- **Is a critical lesson that someone has never answered "overdue"?** No, it's new. It comes after their critical lessons that are overdue or due today, and before every ordinary one. So with 20 critical lessons and a limit of 5, someone who is back from four weeks' leave first meets a new one on their fifth day. The alternative is to count it as overdue from the day after it's posted.
+- **Should marking a lesson critical bring it back sooner?** Not until its next answer, and a long wait isn't shortened even then. The alternative is to make it due for everyone at once.
+- **Who is told of a withdrawal?** Only those who answered the lesson, and not someone who just read it. The alternative is to tell the whole crew.
+- **May a worker take another's name?** Yes, since two people can share one. A note to the officers shows only the name, so it can seem to be from someone else. The alternative is to show the email address too, or to let only officers change names.
 - **Should a critical lesson get past a full list?** No. The limit wins, so one that's posted after a worker has filled their day waits for their next list. They can read it at once in the library.
 - **Is there a longest wait?** No, since every right answer has to lengthen it. Long waits grow slowly instead.
 

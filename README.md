@@ -44,7 +44,7 @@ Where the proofs stop:
 The rest is only tested:
 - What day it is at the mine, and the order of the rest of a list. Random changes of zone, and two months of random use, are compared with plain models.
 - The officers' figures, a worker's history, and their results so far that day. Ten weeks of a crew's answers are compared with a plain log.
-- That no route, even one that's added later, tells a worker another's results or gives away a right answer early, and that officers aren't told who missed a lesson. Each test plays a scene twice, with only the secret changed, for new lessons and for returning ones.
+- That no route, even one that's added later, tells a worker another's results or gives away a right answer early, and that officers aren't told which of two workers missed a lesson that both answered. Each test plays a scene twice, with only the secret changed, for new lessons and for returning ones.
 - That visitors see nothing, and that workers can't open the officers' screens or manage accounts.
 - That the right answer moves around from day to day, and all that the page shows.
 - Lost replies, races, crashes and failing disks, in simulation, and a board of 500 lessons on the built server.
