@@ -16,7 +16,9 @@ view LibraryScreen(edit search: Text = "") at "/library" in Shell {
   <div class="stack reading">
     <hgroup>
       <h1>"Library"</h1>
-      <p>"Read any lesson, at any time. Other workers never see your results, and officers see the crew's totals."</p>
+      <p>
+        "Read any lesson, at any time. Other workers never see your results, and officers see the crew's totals."
+      </p>
     </hgroup>
     if @entries.is_empty() {
       <p class="empty">"No lessons have been posted yet."</p>

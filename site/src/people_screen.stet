@@ -24,7 +24,8 @@ view PeopleScreen() at "/people" in Shell {
   <title>"People"</title>
   <header>
     <hgroup>
-      <h1>"People"</h1><p>"You can see who is taking part. Their answers go into the crew's totals."</p>
+      <h1>"People"</h1>
+      <p>"You can see who is taking part. Their answers go into the crew's totals."</p>
     </hgroup>
     <button class="primary" on.click={@is_inviting = true}>
       <Icon name={icons.user_plus}/>
