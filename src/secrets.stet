@@ -66,6 +66,10 @@ pub fn card_keeps_secrets(a: State, b: State, user: User, now: Now, id: Text) ->
   proof same_quiz(a, b, me, id)
   from_a = outcome(() => today.card(user, a, now, id))
   from_b = outcome(() => today.card(user, b, now, id))
+
+  // Without these two steps, the proof needs the longer search.
+  prove if from_a is :replied(x) and from_b is :replied(y) { identical(x.step, y.step) }
+  prove if from_a is :refused(x) and from_b is :refused(y) { identical(x, y) }
   proof_only(identical(from_a, from_b))
 }
 

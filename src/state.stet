@@ -179,12 +179,17 @@ pub State is saved_state.Stored {
       proved require if before.waits_follow_answers() { after.waits_follow_answers() }
     }
 
-    // An officer can look up the right answer, so theirs would flatter the totals.
     true_totals = tx.keeps_rule(
-      "the totals are the answers that workers gave",
-      tallies_have_answers(before, after, reader)
-        and answers_are_tallied(before, after, reader, worth: if is_officer { 0 } else { 1 }),
+      "the totals only change with an answer",
+      tallies_have_answers(before, after, reader),
     )
     proved require true_totals
+
+    // An officer can look up the right answer, so theirs would flatter the totals.
+    whole_totals = tx.keeps_rule(
+      "the totals count each worker's answer once",
+      answers_are_tallied(before, after, reader, worth: if is_officer { 0 } else { 1 }),
+    )
+    proved require whole_totals
   }
 }
