@@ -1,8 +1,10 @@
 // What day it is at the mine, and how many lessons that day's lists may have.
-import time { Date }
+import time { Date, TimeOfDay }
 import tzdata
+import zone { LocalTime, Zone }
 
 pub type Limit = Int where 1 <= it <= 20, "Choose a number from 1 to 20."
+pub type StartHour = Int where 0 <= it <= 12, "Choose an hour from 00:00 to 12:00."
 
 // `limit` applies after `changed_on`. Someone may have filled that day's list already, so the day
 // keeps the limit that it began with.
@@ -11,22 +13,57 @@ pub data Calendar {
   limit: Limit = 5,
   changed_on: Date = Date { year: 1970, month: 1, day: 1 },
   limit_that_day: Limit = 5,
+  start_hour: StartHour = 0,
 }
 
 pub fn is_zone(name: Str) -> Bool { tzdata.load(name) is not none }
 
-pub fn Calendar.today(self, now: Moment) -> Date { local_date(@zone, now) }
+pub fn Calendar.today(self, now: Moment) -> Date { day_at(clocks_in(@zone), @start_hour, now) }
 
-fn local_date(zone_name: Str, now: Moment) -> Date {
-  zone = tzdata.load(zone_name) else panic("a zone is checked before it's saved")
-  zone.to_local(now).date
+// When the next day begins, and what the mine's clocks show then.
+pub fn Calendar.next_start(self, now: Moment) -> (Moment, TimeOfDay) {
+  clocks = clocks_in(@zone)
+  start = start_at(clocks, @start_hour, shifted(@today(now), 1))
+  (start, clocks.to_local(start).time)
+}
+
+fn clocks_in(zone_name: Str) -> Zone {
+  tzdata.load(zone_name) else panic("a zone is checked before it's saved")
+}
+
+// The latest day that has begun. It stays begun if the clocks then go back, even past midnight.
+fn day_at(clocks: Zone, hour: StartHour, at: Moment) -> Date {
+  date = clocks.to_local(at).date
+  if start_at(clocks, hour, shifted(date, 1)) <= at { return shifted(date, 1) }
+  if start_at(clocks, hour, date) <= at { date } else { shifted(date, -1) }
+}
+
+// The first time that the clocks reach or pass this hour of this date.
+fn start_at(clocks: Zone, hour: StartHour, date: Date) -> Moment {
+  match clocks.to_moment(LocalTime {
+    date,
+    time: TimeOfDay { hour, minute: 0, second: 0, ms: 0 },
+  }) {
+    :unique(at) | :ambiguous(at, _) => at
+    :skipped(before_jump, _) => clocks.next_change(before_jump) else panic("the clocks jumped")
+  }
+}
+
+fn shifted(date: Date, days: Int) -> Date {
+  date.plus_days(days) else panic("the server's clock is within the years 1 to 9998")
 }
 
 pub fn Calendar.limit_on(self, day: Date) -> Limit {
   if day.day_number() <= @changed_on.day_number() { @limit_that_day } else { @limit }
 }
 
-pub fn Calendar.changed(self, zone: Str, limit: Limit, now: Moment) -> Calendar {
+pub fn Calendar.changed(
+  self,
+  zone: Str,
+  start_hour: StartHour,
+  limit: Limit,
+  now: Moment,
+) -> Calendar {
   claim result.limit_on(result.today(now)) == @limit_on(@today(now))
   claim every day: Date {
     if day.day_number() > result.today(now).day_number() { result.limit_on(day) == limit }
@@ -35,7 +72,8 @@ pub fn Calendar.changed(self, zone: Str, limit: Limit, now: Moment) -> Calendar 
   Calendar {
     zone,
     limit,
-    changed_on: local_date(zone, now),
+    changed_on: day_at(clocks_in(zone), start_hour, now),
     limit_that_day: @limit_on(@today(now)),
+    start_hour,
   }
 }

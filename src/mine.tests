@@ -1,15 +1,22 @@
 import random
 import test_tabs { css }
-import server/scenarios { TestClient, day, hour, wait }
+import server/scenarios { TestClient, day, hour, minute, wait }
 import ./account { joined, signed_in }
 import ./lessons { posted, right, wrong }
 import ./main { play }
+import ./library
+import ./overview
 import ./schedule { march }
-import ./today { answers, titles_to_do }
+import ./today { answer_by_form, answers, titles_to_do }
 
-pub fn change_settings(officer: TestClient, limit: Limit, zone: Str = "UTC") {
+pub fn change_settings(
+  officer: TestClient,
+  limit: Limit,
+  zone: Str = "UTC",
+  start_hour: StartHour = 0,
+) {
   seen = officer.send(Server.mine.settings()).settings
-  _ = officer.send(Server.mine.save(Edit.of(seen, Settings { limit, zone })))
+  _ = officer.send(Server.mine.save(Edit.of(seen, Settings { limit, zone, start_hour })))
 }
 
 test "an officer sets the zone, and a limit that applies from tomorrow" with scenarios, test_tabs {
@@ -36,7 +43,12 @@ test "an officer sets the zone, and a limit that applies from tomorrow" with sce
 test "settings aren't saved from a worker, an old screen, or with a made-up zone" with scenarios {
   play(() => {
     officer = signed_in("admin")
-    save = Server.mine.save(Edit.of(Settings(Calendar {}), Settings { limit: 9, zone: "UTC" }))
+    save = Server.mine.save(Edit.of(Settings(Calendar {}), Settings {
+      limit: 9,
+      zone: "UTC",
+      start_hour: 4,
+    }))
+
     expect joined("ann").send(save) fails e and e.kind is :forbidden
     expect change_settings(officer, 5, zone: "Mordor") fails e and e.kind is :invalid
     change_settings(officer, 3)
@@ -91,6 +103,133 @@ test "an officer is told when to try a zone again, and it's then saved" with sce
   })
 }
 
+// ## The hour at which a day begins
+
+// Waits until just after this time in UTC.
+pub fn wait_until(day_of_march: Int, hours: Int, minutes: Int = 0) {
+  target = march(day_of_march).start_of_day() + hour * hours + minute * minutes + 1s
+  wait(target - Clock.now())
+}
+
+test "the hours before the day begins belong to the day before" with scenarios, test_tabs {
+  play(() => {
+    (ann, officer) = (joined("ann"), signed_in("admin"))
+    change_settings(officer, 5, start_hour: 4)
+    rock = posted(officer, "Rock")
+    wait_until(1, 23, 59)
+    verdict = ann.open_tab("/today/{rock}")
+    answer_by_form(verdict, wrong)
+    for (hours, minutes) in [(0, 1), (3, 59)] {
+      wait_until(2, hours, minutes)
+      list = ann.open_tab("/today")
+      expect list.is_visible("Monday, March 1, 2027") and list.is_visible("You're done for today")
+      list.close()
+      expect verdict.is_visible("Not this time")
+      expect answers(ann, rock, right) fails e and e.message.contains("only your first answer")
+    }
+
+    verdict.close()
+    wait_until(2, 4)
+    expect ann.send(Server.today.list()).date == march(2) and titles_to_do(ann) == ["Rock"]
+
+    wait_until(8, 3)
+    answers(ann, rock, right)
+    expect ann.send(Server.library.one(rock)).history.map(it => it.day) == [march(1), march(7)]
+    wait_until(8, 4)
+    weeks = officer.send(Server.overview.get()).weeks[6..]
+    expect weeks.map(it => (it.monday, it.score.total())) == [(march(1), 2), (march(8), 0)]
+  })
+}
+
+test "an hour that would change the day is refused, and taken later" with scenarios, test_tabs {
+  play(() => {
+    (ann, officer) = (joined("ann"), signed_in("admin"))
+    (rock, gas) = (posted(officer, "Rock"), posted(officer, "Gas"))
+    answers(ann, rock, wrong)
+    wait_until(2, 2)
+    answers(ann, gas, wrong)
+    list = ann.send(Server.today.list())
+
+    tab = officer.open_tab("/settings")
+    expect tab.value("Each day begins at") == "0"
+    expect tab.texts(css("select option")).size == 13
+    tab.type("Most lessons a day", "1")
+    tab.type("Each day begins at", "04:00")
+    tab.click("Save")
+    expect tab.has_text(css(".field-error"), "Try again from 04:00 in UTC.")
+    expect officer.send(Server.mine.settings()).settings == Settings(Calendar {})
+
+    wait_until(2, 10)
+    tab.click("Save")
+    tab.reload()
+    expect tab.value("Each day begins at") == "4"
+    tab.close()
+    expect ann.send(Server.today.list()) == list
+    wait_until(3, 3, 59)
+    expect ann.send(Server.today.list()) == list
+    wait_until(3, 4)
+    next = ann.send(Server.today.list())
+    expect next.date == march(3) and next.limit == 1
+  })
+}
+
+test "an hour before 00:00 or after 12:00 is refused" with scenarios {
+  play(() => {
+    officer = signed_in("admin")
+    (start_hour, is_valid) = each(("12", true), ("13", false), ("-1", false), ("4.5", false))
+    wait_until(1, 14)
+    change = Edit.of(Settings(Calendar {}), Settings { limit: 5, zone: "UTC", start_hour: 12 })
+    body = officer.new_call(Server.mine.save(change)).body.replace("12", start_hour)
+    expect officer.post("/_calls/mine/save", body).status() == if is_valid { 200 } else { 400 }
+    expect officer.send(Server.mine.settings()).settings.start_hour == if is_valid { 12 } else { 0 }
+  })
+}
+
+test "a day begins at 03:00 if the clocks jump over 02:00" with scenarios {
+  play(() => {
+    officer = signed_in("admin")
+    change_settings(officer, 5, zone: "America/Denver", start_hour: 2)
+    answers(officer, posted(officer, "Rock"), right)
+    wait_until(14, 8, 59)
+    expect officer.send(Server.today.list()).date == march(13)
+    expect change_settings(officer, 5, zone: "America/Denver") fails e
+      and e.message.contains("Try again from 03:00 in America/Denver.")
+    wait(minute)
+    expect officer.send(Server.today.list()).date == march(14)
+  })
+}
+
+test "a zone and an hour that are saved together are judged together" with scenarios {
+  play(() => {
+    officer = signed_in("admin")
+    answers(officer, posted(officer, "Rock"), right)
+
+    // It's 02:00 in Phoenix, so either of these alone would leave it March 1.
+    expect change_settings(officer, 5, zone: "America/Phoenix", start_hour: 4) fails e
+      and e.message.contains("Try again from 04:00 in America/Phoenix.")
+
+    // It's 01:00 on March 2 in Perth, which alone would be refused.
+    wait_until(1, 17)
+    change_settings(officer, 5, zone: "Australia/Perth", start_hour: 4)
+    expect officer.send(Server.today.list()).date == march(1)
+  })
+}
+
+test "an officer isn't told to wait for a change that would never be taken" with scenarios {
+  play(() => {
+    officer = signed_in("admin")
+    change_settings(officer, 5, zone: "Australia/Perth")
+    answers(officer, posted(officer, "Rock"), right)
+    expect change_settings(officer, 5, zone: "America/Phoenix", start_hour: 9) fails e
+      and e.message.ends_with("so make it in two smaller changes.")
+    change_settings(officer, 5, zone: "America/Phoenix")
+    wait_until(1, 16)
+    change_settings(officer, 5, zone: "America/Phoenix", start_hour: 9)
+  })
+}
+
+// ## Against a plain model
+
 // None of these has daylight saving time. The first and the last never have the same date.
 const hours_ahead: List<(Text, Int)> = [
   ("Pacific/Pago_Pago", -11),
@@ -100,8 +239,9 @@ const hours_ahead: List<(Text, Int)> = [
   ("Pacific/Kiritimati", 14),
 ]
 
-// The model counts hours from the start of March 1 in UTC, and days from that one.
-test "however the settings change, the day and its limit turn over at the mine's midnight" (
+// The model counts hours from the start of March 1 in UTC, and days from that one. The mine's day
+// begins `ahead` hours before UTC's.
+test "however the settings change, the day and its limit turn over at the mine's hour" (
   seed: u64,
   first_answer_at: u8,
 ) with scenarios {
@@ -123,11 +263,16 @@ test "however the settings change, the day and its limit turn over at the mine's
         hours += passed
         if (hours + ahead).floor_div(24) != today { limit = next_limit }
       } else {
-        ((zone, new_ahead), new_limit) = (hours_ahead[rng.below(5)], rng.below(20) + 1)
+        ((zone, zone_ahead), new_limit) = (hours_ahead[rng.below(5)], rng.below(20) + 1)
+        start_hour = if rng.below(2) == 0 { 0 } else { rng.below(13) }
+        new_ahead = zone_ahead - start_hour
         if has_answers and (hours + new_ahead).floor_div(24) != today {
-          expect change_settings(officer, new_limit, zone) fails e and e.field == "zone"
+          is_same_zone = officer.send(Server.mine.settings()).settings.zone == zone
+          expect change_settings(officer, new_limit, zone, start_hour) fails e
+            and e.field == (if is_same_zone { "start_hour" } else { "zone" })
+            and e.message.contains("Try again") == ((new_ahead - ahead).abs() < 24)
         } else {
-          change_settings(officer, new_limit, zone)
+          change_settings(officer, new_limit, zone, start_hour)
           (ahead, next_limit) = (new_ahead, new_limit)
         }
       }

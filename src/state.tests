@@ -97,7 +97,7 @@ test "a notice isn't dismissed before its lesson is withdrawn" {
 }
 
 test "only an officer sets the limit, and not for today" {
-  from_tomorrow = sample_state().calendar.changed("UTC", 3, march(10).start_of_day())
+  from_tomorrow = sample_state().calendar.changed("UTC", 0, 3, march(10).start_of_day())
   at_once = Calendar { limit: 3, limit_that_day: 3 }
   expect broken_rule("olga", db => db.calendar = from_tomorrow) == ""
   expect broken_rule("ann", db => db.calendar = from_tomorrow).contains("sets the limit")
@@ -108,6 +108,9 @@ test "once anyone has answered, a setting doesn't change what day it is" {
   expect broken_rule("olga", db => db.calendar.zone = "Australia/Perth") == ""
   zone = each("Pacific/Kiritimati", "Pacific/Pago_Pago")
   expect broken_rule("olga", db => db.calendar.zone = zone).contains("what day")
+  expect broken_rule("olga", db => db.calendar.start_hour = 10) == ""
+  expect broken_rule("olga", db => db.calendar.start_hour = 11).contains("what day")
+  expect broken_rule("ann", db => db.calendar.start_hour = 10).contains("only an officer")
 }
 
 test "the first answer of the day is never replaced" {

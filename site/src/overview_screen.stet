@@ -45,7 +45,7 @@ view FirstSteps() {
     <ol>
       <li>
         <a href="/settings">"Set the mine's time zone"</a>
-        ", so that each day begins at your midnight."
+        ", and the hour at which each day begins."
       </li>
       <li>
         <a href="/lessons/new">"Post a lesson"</a> ": one point, and one question to check it."

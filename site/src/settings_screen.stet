@@ -34,7 +34,18 @@ view SettingsScreen() at "/settings" in Shell {
     }
     <div>
       <ZoneField zone={edit @draft.zone} zones={@page.zones}/>
-      <small class="muted">"Type a nearby city. Each day's lists begin at midnight there."</small>
+      <small class="muted">"Type a nearby city."</small>
+    </div>
+    <div>
+      <label>
+        "Each day begins at"
+        <select value={edit @draft.start_hour}>
+          for hour in 0..=12 { <option value="{hour}">"{hour.zero_pad(2)}:00"</option> }
+        </select>
+      </label>
+      <small class="muted">
+        "In the mine's zone. Earlier hours belong to the day before, so choose one when nobody is starting a shift."
+      </small>
     </div>
     <footer><button class="primary">"Save"</button></footer>
   </form>
