@@ -6,6 +6,9 @@ import zone { LocalTime, Zone }
 pub type Limit = Int where 1 <= it <= 20, "Choose a number from 1 to 20."
 pub type StartHour = Int where 0 <= it <= 12, "Choose an hour from 00:00 to 12:00."
 
+// A zone and an hour that the mine's days went by, `until` an officer changed one of them.
+pub data EarlierSetting { zone: Text, start_hour: StartHour, until: Moment }
+
 // `limit` applies after `changed_on`. Someone may have filled that day's list already, so the day
 // keeps the limit that it began with.
 pub data Calendar {
@@ -14,11 +17,20 @@ pub data Calendar {
   changed_on: Date = Date { year: 1970, month: 1, day: 1 },
   limit_that_day: Limit = 5,
   start_hour: StartHour = 0,
+
+  // Oldest first. These keep a new setting from moving a lesson to another day.
+  earlier: List<EarlierSetting> = [],
 }
 
 pub fn is_zone(name: Str) -> Bool { tzdata.load(name) is not none }
 
 pub fn Calendar.today(self, now: Moment) -> Date { day_at(clocks_in(@zone), @start_hour, now) }
+
+// The day that it was at the mine, by the settings of that time.
+pub fn Calendar.day_of(self, at: Moment) -> Date {
+  setting = @earlier.first_where(it => at < it.until) else return @today(at)
+  day_at(clocks_in(setting.zone), setting.start_hour, at)
+}
 
 // When the next day begins, and what the mine's clocks show then.
 pub fn Calendar.next_start(self, now: Moment) -> (Moment, TimeOfDay) {
@@ -69,11 +81,21 @@ pub fn Calendar.changed(
     if day.day_number() > result.today(now).day_number() { result.limit_on(day) == limit }
   }
 
+  // The day can only move before anyone has answered. The mine then starts its calendar afresh.
+  changed_on = day_at(clocks_in(zone), start_hour, now)
+  var earlier = copy @earlier
+  if changed_on != @today(now) {
+    earlier.clear()
+  } else if zone != @zone or start_hour != @start_hour {
+    earlier.push(EarlierSetting { zone: @zone, start_hour: @start_hour, until: now })
+  }
+
   Calendar {
     zone,
     limit,
-    changed_on: day_at(clocks_in(zone), start_hour, now),
+    changed_on,
     limit_that_day: @limit_on(@today(now)),
     start_hour,
+    earlier,
   }
 }

@@ -11,7 +11,7 @@ pub data Standing { was_missed: Bool, due_in: Int }
 pub data Entry { posting: Posting, standing: Standing? }
 
 pub data PastAnswer { day: Date, is_right: Bool }
-pub data Reading { entry: Entry, history: List<PastAnswer> }
+pub data Reading { entry: Entry, posted_on: Date, history: List<PastAnswer> }
 
 // Gives the newest first.
 export query list(user: User, db: State, now: Now) -> List<Entry> {
@@ -22,8 +22,10 @@ export query list(user: User, db: State, now: Now) -> List<Entry> {
 
 export query one(user: User, db: State, now: Now, id: Text) -> Reading {
   me = access.learner(db, user, now)
+  posting = access.posting(db, me, id)
   Reading {
-    entry: entry_for(db, me, access.posting(db, me, id)),
+    entry: entry_for(db, me, posting),
+    posted_on: db.calendar.day_of(posting.posted_at),
     history: access.history(db, me, id)
       .map(it => PastAnswer { day: it.day, is_right: it.is_right() }),
   }

@@ -173,6 +173,34 @@ test "an hour that would change the day is refused, and taken later" with scenar
   })
 }
 
+test "a lesson is dated by the mine's day, and a later setting doesn't move it"
+    with scenarios, test_tabs {
+  play(() => {
+    (ann, officer) = (joined("ann"), signed_in("admin"))
+    (first_hour, next_hour, date) = each((4, 0, "Mar 1, 2027"), (0, 4, "Mar 2, 2027"))
+    change_settings(officer, 5, start_hour: first_hour)
+    wait_until(2, 2)
+    rock = posted(officer, "Rock")
+    wait_until(2, 10)
+    for start_hour in [first_hour, next_hour] {
+      change_settings(officer, 5, start_hour: start_hour)
+      expect ann.open_tab("/library/{rock}").is_visible("Posted on {date}")
+      expect officer.open_tab("/lessons/{rock}").screen().contains("Posted by Admin on {date}")
+    }
+  })
+}
+
+test "a lesson that's posted before the zone is first set isn't dated tomorrow" with scenarios {
+  play(() => {
+    officer = signed_in("admin")
+    wait_until(2, 1)  // It's 18:00 on March 1 in Denver.
+    rock = posted(officer, "Rock")
+    wait(minute)
+    change_settings(officer, 5, zone: "America/Denver")
+    expect officer.send(Server.library.one(rock)).posted_on == march(1)
+  })
+}
+
 test "an hour before 00:00 or after 12:00 is refused" with scenarios {
   play(() => {
     officer = signed_in("admin")

@@ -25,6 +25,7 @@ pub data Report {
   summary: Summary,
   question: Question,
   author: Text,
+  posted_on: Date,
   first_readings: Score,
   picks: List<Pick>,
   weeks: List<Week>,
@@ -53,6 +54,7 @@ fn report_on(db: State, staff: Staff, crew: [Text], id: Str, today: Date) -> Rep
     summary: summarize(Posting(id, saved), tallies),
     question: saved.question,
     author: account.name_of(db, saved.author_id),
+    posted_on: db.calendar.day_of(saved.posted_at),
     first_readings: figures.score_at(tallies, :new),
     picks: picks_of(saved.question, tallies),
     weeks: figures.by_week(tallies, today),

@@ -82,7 +82,7 @@ view ReadingScreen(id: Text) at "/library/{id}" in Shell {
       } else {
         <LessonText bulletin={@posting.bulletin}/>
       }
-      <small class="muted">"Posted on {locale.moment_date(@posting.posted_at)}"</small>
+      <small class="muted">"Posted on {locale.date(@reading.posted_on)}"</small>
     </Sheet>
     if @posting.withdrawal is none {
       <History history={@reading.history} standing={@reading.entry.standing}/>

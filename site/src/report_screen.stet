@@ -22,7 +22,7 @@ view ReportScreen(id: Text) at "/lessons/{id}" in Shell {
       <h1>{@posting.bulletin.title}</h1>
       <p class="row">
         if @posting.bulletin.is_critical { <CriticalBadge/> }
-        "{@posting.bulletin.topic.label} · Posted by {@report.author} on {locale.moment_date(@posting.posted_at)}"
+        "{@posting.bulletin.topic.label} · Posted by {@report.author} on {locale.date(@report.posted_on)}"
       </p>
     </hgroup>
     <div class="row">
