@@ -32,6 +32,16 @@ pub fn Calendar.day_of(self, at: Moment) -> Date {
   day_at(clocks_in(setting.zone), setting.start_hour, at)
 }
 
+// When this day began at the mine, by the settings of that time.
+pub fn Calendar.start_of(self, day: Date) -> Moment {
+  for setting in @earlier {
+    start = start_at(clocks_in(setting.zone), setting.start_hour, day)
+    if start <= setting.until { return start }
+  }
+
+  start_at(clocks_in(@zone), @start_hour, day)
+}
+
 // When the next day begins, and what the mine's clocks show then.
 pub fn Calendar.next_start(self, now: Moment) -> (Moment, TimeOfDay) {
   clocks = clocks_in(@zone)
@@ -90,12 +100,5 @@ pub fn Calendar.changed(
     earlier.push(EarlierSetting { zone: @zone, start_hour: @start_hour, until: now })
   }
 
-  Calendar {
-    zone,
-    limit,
-    changed_on,
-    limit_that_day: @limit_on(@today(now)),
-    start_hour,
-    earlier,
-  }
+  Calendar { zone, limit, changed_on, limit_that_day: @limit_on(@today(now)), start_hour, earlier }
 }

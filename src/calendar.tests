@@ -72,3 +72,23 @@ test "a day keeps its limit, however often the limit is changed" {
   twice = Calendar {}.changed("UTC", 0, 2, now).changed("UTC", 0, 9, now)
   expect twice.limit_on(march(2)) == 5 and twice.limit_on(march(3)) == 9
 }
+
+data Change { half_hours_later: u8, zone: u8, start_hour: StartHour }
+
+// Each change is made as the server makes it once someone has answered.
+test "whatever is changed later, a moment keeps its day, and that day keeps its start" (
+  changes: List<Change>,
+) {
+  zones = ["UTC", "America/Denver", "Australia/Perth", "Europe/Berlin"]
+  var mine = Calendar {}, now = utc("2027-03-12T00:00:00Z"), past = List<(Moment, Date)>()
+  for change in changes {
+    now += 30m * Int(change.half_hours_later % 40)
+    past.push((now, mine.today(now)))
+    changed = mine.changed(zones[change.zone % 4], change.start_hour, 5, now)
+    if changed.today(now) == mine.today(now) { mine = changed }
+    for (at, day) in past {
+      expect mine.day_of(at) == day and day <= mine.today(now)
+      expect (at >= mine.start_of(mine.today(now))) == (day == mine.today(now))
+    }
+  }
+}

@@ -1,34 +1,48 @@
 // Which lessons are on a worker's list for a day, and in what order.
 import time { Date }
+import ./answer { Stage, stage_after }
 import ./schedule { Progress, is_due }
 
 // A lesson on the board, and where one worker stands with it.
-pub data Candidate { lesson_id: Text, is_critical: Bool, progress: Progress? }
-
-type Timing = overdue | due_today | new
-
-// The lowest goes first.
-table urgency(is_critical: Bool, timing: Timing, was_missed: Bool) -> Int {
-  true  | :overdue   | _     => 0
-  true  | :due_today | _     => 1
-  true  | :new       | _     => 2
-  false | :new       | _     => 5
-  false | _          | true  => 3
-  false | _          | false => 4
+pub data Candidate {
+  lesson_id: Text,
+  is_critical: Bool,
+  is_posted_today: Bool,
+  progress: Progress?,
 }
 
-// Of two lessons that are equally urgent, the one that has waited longer goes first.
+// The lowest goes first.
+table urgency(is_critical: Bool, is_overdue: Bool, stage: Stage) -> Int {
+  true  | true  | :retry  => 0
+  true  | true  | :new    => 1
+  true  | true  | :review => 2
+  true  | false | :retry  => 3
+  true  | false | :new    => 4
+  true  | false | :review => 5
+  false | _     | :retry  => 6
+  false | _     | :review => 7
+  false | _     | :new    => 8
+}
+
+// Of two lessons that are equally urgent, the one that has been due longer goes first. For two that
+// have never been answered, that's the one that was posted first.
 fn Candidate.sort_key(self, today: Date) -> (Int, Int) {
-  last = @progress else return (urgency(@is_critical, :new, false), 0)
+  last = @progress else return (urgency(@is_critical, not @is_posted_today, :new), 0)
   days_overdue = last.days_overdue(today)
-  timing: Timing = if days_overdue > 0 { :overdue } else { :due_today }
-  (urgency(@is_critical, timing, last.was_missed()), -days_overdue)
+  (urgency(@is_critical, days_overdue > 0, stage_after(last)), -days_overdue)
 }
 
 pub spec fn is_overdue_critical(candidate: Candidate, today: Date) -> Bool {
   candidate.is_critical
-    and candidate.progress is some(last)
-    and last.answered_on.day_number() + last.wait < today.day_number()
+    and if candidate.progress is some(last) {
+      last.answered_on.day_number() + last.wait < today.day_number()
+    } else {
+      not candidate.is_posted_today
+    }
+}
+
+pub spec fn was_right(candidate: Candidate) -> Bool {
+  candidate.progress is some(last) and last.wait > 1
 }
 
 pub spec fn has_no_repeats(candidates: [Candidate]) -> Bool {
@@ -38,7 +52,7 @@ pub spec fn has_no_repeats(candidates: [Candidate]) -> Bool {
 }
 
 // Returns what's left to answer today, for a worker who has `answered` some lessons already. Ties
-// stay in the order of `candidates`.
+// stay in the order of `candidates`, which has the oldest first.
 pub fn pick(candidates: [Candidate], answered: Size, limit: Size, today: Date) -> List<Candidate> {
   // The list is as long as the limit allows, and no longer. All that's on it is due.
   claim result.size
@@ -60,6 +74,13 @@ pub fn pick(candidates: [Candidate], answered: Size, limit: Size, today: Date) -
   claim every left in candidates {
     if is_overdue_critical(left, today) and not result.has(left) {
       every picked in result { is_overdue_critical(picked, today) }
+    }
+  }
+
+  // One that was missed or never answered isn't left off for a lesson that was right last time.
+  claim every left in candidates {
+    if is_overdue_critical(left, today) and not was_right(left) and not result.has(left) {
+      every picked in result { not was_right(picked) }
     }
   }
 

@@ -1,11 +1,12 @@
 import ./schedule { march }
 
-fn new(lesson_id: Str, is_critical: Bool = false) -> Candidate {
-  Candidate { lesson_id, is_critical, progress: none }
+fn new(lesson_id: Str, is_critical: Bool = false, is_posted_today: Bool = false) -> Candidate {
+  Candidate { lesson_id, is_critical, is_posted_today, progress: none }
 }
 
 fn due(lesson_id: Str, on: Int, wait: Int = 2, is_critical: Bool = false) -> Candidate {
-  Candidate { lesson_id, is_critical, progress: Progress { answered_on: march(on - wait), wait } }
+  progress = Progress { answered_on: march(on - wait), wait }
+  Candidate { lesson_id, is_critical, is_posted_today: false, progress }
 }
 
 fn list_on_the_20th(candidates: [Candidate], answered: Size, limit: Size) -> List<Text> {
@@ -19,21 +20,29 @@ fn one_of_each() -> List<Candidate> {
     due("long overdue", on: 5),
     due("not due", on: 21),
     due("missed", on: 20, wait: 1),
-    new("critical, new", is_critical: true),
+    due("critical, right, due today", on: 20, is_critical: true),
+    due("critical, right, a day overdue", on: 19, is_critical: true),
+    new("critical, new, posted earlier", is_critical: true),
     due("critical, not due", on: 21, is_critical: true),
-    due("critical, due today", on: 20, wait: 1, is_critical: true),
-    due("critical, a day overdue", on: 19, wait: 1, is_critical: true),
-    due("critical, a week overdue", on: 13, is_critical: true),
-    new("new, posted last"),
+    due("critical, missed, a day overdue", on: 19, wait: 1, is_critical: true),
+    due("critical, missed, two days overdue", on: 18, wait: 1, is_critical: true),
+    due("critical, right, a week overdue", on: 13, is_critical: true),
+    due("critical, missed, due today", on: 20, wait: 1, is_critical: true),
+    new("critical, new, posted today", is_critical: true, is_posted_today: true),
+    new("new, posted last", is_posted_today: true),
   ]
 }
 
 test "a list goes from overdue critical lessons down to new ordinary ones" {
   expect list_on_the_20th(one_of_each(), answered: 0, limit: 20) == [
-    "critical, a week overdue",
-    "critical, a day overdue",
-    "critical, due today",
-    "critical, new",
+    "critical, missed, two days overdue",
+    "critical, missed, a day overdue",
+    "critical, new, posted earlier",
+    "critical, right, a week overdue",
+    "critical, right, a day overdue",
+    "critical, missed, due today",
+    "critical, new, posted today",
+    "critical, right, due today",
     "missed",
     "long overdue",
     "due today",
@@ -43,7 +52,8 @@ test "a list goes from overdue critical lessons down to new ordinary ones" {
 }
 
 test "what has been answered takes up room on the list" {
-  expect list_on_the_20th(one_of_each(), answered: 2, limit: 3) == ["critical, a week overdue"]
+  expect list_on_the_20th(one_of_each(), answered: 2, limit: 3)
+    == ["critical, missed, two days overdue"]
   expect list_on_the_20th(one_of_each(), answered: each(3, 4), limit: 3).is_empty()
 }
 

@@ -64,9 +64,11 @@ pub fn candidates(db: State, me: Learner) -> List<Candidate> {
     }
   }
 
+  day_began = db.calendar.start_of(me.today)
   access.postings(db, me).filter(posting => posting.is_on_board()).map(posting => Candidate {
     lesson_id: posting.id,
     is_critical: posting.bulletin.is_critical,
+    is_posted_today: posting.posted_at >= day_began,
     progress: access.progress(db, me, posting.id),
   })
 }

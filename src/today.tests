@@ -3,9 +3,10 @@ import tasks
 import test_tabs { BrowserTab, css }
 import server/scenarios { TestClient, anonymous, day, hour, wait }
 import ./account { joined, signed_in }
+import ./lesson { Bulletin }
 import ./lessons { also_wrong, new_lesson, posted, right, withdraws, wrong }
 import ./main { play }
-import ./mine { change_settings }
+import ./mine { change_settings, wait_until }
 import ./reports
 import ./library
 
@@ -113,8 +114,82 @@ test "after time away, overdue critical lessons come first" with scenarios {
     _ = posted(officer, "Fire", is_critical: true)
     change_settings(officer, 2)
     wait(day * 6)
-    expect titles_to_do(ann) == ["Gas", "Fire"]
-    expect ann.send(Server.today.list()).to_do[0].days_overdue == 4
+    expect titles_to_do(ann) == ["Fire", "Gas"]
+    expect ann.send(Server.today.list()).to_do.map(it => it.days_overdue) == [0, 4]
+  })
+}
+
+test "a critical lesson that was never answered is overdue from the day after it's posted"
+    with scenarios, test_tabs {
+  play(() => {
+    (ann, officer) = (joined("ann"), signed_in("admin"))
+    change_settings(officer, 3)
+    ids = ["A", "B", "C"].map(title => posted(officer, title, is_critical: true))
+    for i, choice in [right, right, wrong] { answers(ann, ids[i], choice) }
+    posted_on = each(8, 9, 10)
+    wait_until(posted_on, 8)
+    _ = posted(officer, "D", is_critical: true)
+    wait_until(10, 9)
+
+    tab = ann.open_tab("/today")
+    expect tab.is_visible(
+      "1 more lesson is waiting for another day, since today's list stops at 3."
+    )
+    if posted_on == 10 {
+      expect tab.texts(css(".to-do a")) == ["C", "A", "B"]
+    } else {
+      expect tab.texts(css(".to-do a")) == ["C", "D", "A"]
+      expect tab.texts(css(".to-do small"))
+        == ["Missed last time · 8 days overdue", "New", "Back for a check · 7 days overdue"]
+    }
+  })
+}
+
+test "of the critical lessons that are due today, a miss is first and then a new one"
+    with scenarios {
+  play(() => {
+    (bo, officer) = (joined("bo"), signed_in("admin"))
+    ids = ["A", "B", "C"].map(title => posted(officer, title, is_critical: title != "C"))
+    answers(bo, ids[0], right)
+    wait(day)
+    answers(bo, ids[1], wrong)
+    wait(day)
+    _ = posted(officer, "D", is_critical: true)
+    expect titles_to_do(bo) == ["B", "D", "A", "C"]
+  })
+}
+
+// A scene starts on March 1, so Cy joins a week later.
+test "the critical lessons from before a new hire joined are overdue" with scenarios {
+  play(() => {
+    officer = signed_in("admin")
+    change_settings(officer, 2)
+    ids = ["A", "B", "C", "D"].map(title => posted(officer, title, is_critical: true))
+    wait(day * 7)
+    cy = joined("cy")
+    expect titles_to_do(cy) == ["A", "B"]
+    answers(cy, ids[0], wrong)
+    answers(cy, ids[1], right)
+    wait(day)
+    expect titles_to_do(cy) == ["C", "D"] and cy.send(Server.today.list()).held_over == 1
+    for id in ids[2..] { answers(cy, id, right) }
+    wait(day)
+    expect titles_to_do(cy) == ["A", "B"]
+  })
+}
+
+test "a new setting doesn't change whether a lesson was posted before today" with scenarios {
+  play(() => {
+    (ann, officer) = (joined("ann"), signed_in("admin"))
+    (first_hour, next_hour, order) = each((4, 0, "Fire, Gas"), (0, 4, "Gas, Fire"))
+    change_settings(officer, 5, start_hour: first_hour)
+    answers(ann, posted(officer, "Gas", is_critical: true), wrong)
+    wait_until(2, 2)
+    _ = posted(officer, "Fire", is_critical: true)
+    wait_until(2, 10)
+    expect titles_to_do(ann).join(", ") == order
+    change_settings(officer, 5, start_hour: next_hour)
+    expect titles_to_do(ann).join(", ") == order
   })
 }
 
@@ -205,23 +280,30 @@ test "the right answer isn't always in the same place, in a new lesson or a retu
 // ## Against a plain model
 // The model is written from NOTES.md, and shares no code with the server. Days count from 0.
 
-// What one worker knows of one lesson. Its `wait` is 0 until they've answered it.
+// What one worker knows of one lesson. Until they've answered it, its `wait` is 0, and it's `due`
+// on the day that it was posted.
 data ModelLesson {
   id: Text,
   is_critical: Bool,
   is_withdrawn: Bool = false,
   wait: Int = 0,
-  due: Int = 0,
+  due: Int,
 }
 
 fn model_list(lessons: [ModelLesson], today: Int, room: Int) -> List<Text> {
   open = lessons.filter(it => not it.is_withdrawn and it.due <= today).sorted_by(it => it.due)
-  in_order = open.filter(it => it.is_critical and it.wait > 0)
-    + open.filter(it => it.is_critical and it.wait == 0)
+  in_order = critical_order(open.filter(it => it.is_critical and it.due < today))
+    + critical_order(open.filter(it => it.is_critical and it.due == today))
     + open.filter(it => not it.is_critical and it.wait == 1)
     + open.filter(it => not it.is_critical and it.wait > 1)
     + open.filter(it => not it.is_critical and it.wait == 0)
   in_order[..min(room, in_order.size)].map(it => copy it.id)
+}
+
+fn critical_order(group: [ModelLesson]) -> List<ModelLesson> {
+  group.filter(it => it.wait == 1)
+    + group.filter(it => it.wait == 0)
+    + group.filter(it => it.wait > 1)
 }
 
 fn ModelLesson.answer(edit self, is_right: Bool, today: Int) {
@@ -232,7 +314,7 @@ fn ModelLesson.answer(edit self, is_right: Bool, today: Int) {
 
 test "over two months of random steps, every list and refusal matches the model" with scenarios {
   set_time_limit(2m)
-  seed = each(1, 2, 3)
+  seed = each(1..=6)
   play(() => {
     var ann = joined("ann"), officer = signed_in("admin"), rng = random.new(u64(seed))
     var lessons = List<ModelLesson>(), today = 0, room = 5, next_limit = 5
@@ -245,7 +327,11 @@ test "over two months of random steps, every list and refusal matches the model"
       match step {
         0 | 1 => {
           is_critical = rng.below(3) == 0
-          lessons.push(ModelLesson { id: posted(officer, "Rock", is_critical), is_critical })
+          lessons.push(ModelLesson {
+            id: posted(officer, "Rock", is_critical),
+            is_critical,
+            due: today,
+          })
         }
         2 if not lessons[at].is_withdrawn => {
           withdraws(officer, lessons[at].id)
@@ -254,6 +340,12 @@ test "over two months of random steps, every list and refusal matches the model"
         3 => {
           next_limit = rng.below(5) + 1
           change_settings(officer, next_limit)
+        }
+        7 if not lessons[at].is_withdrawn => {
+          seen = officer.send(Server.lessons.as_written(lessons[at].id)).bulletin
+          marked = Bulletin { ..seen, is_critical: not lessons[at].is_critical }
+          _ = officer.send(Server.lessons.update(lessons[at].id, calls.Edit.of(seen, marked)))
+          lessons[at].is_critical = marked.is_critical
         }
         4..=6 => {
           days = rng.below(3) + 1

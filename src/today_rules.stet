@@ -25,6 +25,12 @@ spec fn is_fair_list(db: State, me: Learner, ids: [Text]) -> Bool {
         every listed in ids { is_overdue_critical(db, me, listed) }
       }
     }
+    // One that was missed or never answered isn't left off for a lesson that was right last time.
+    and every id: Text {
+      if is_overdue_critical(db, me, id) and not was_right(db, me, id) and not ids.has(id) {
+        every listed in ids { not was_right(db, me, listed) }
+      }
+    }
 }
 
 // Whether this lesson is on the list that `list` sends, and hasn't been answered today.
@@ -61,14 +67,23 @@ spec fn is_overdue_critical(db: State, me: Learner, id: Text) -> Bool {
   db.lessons.row(id) is some(saved)
     and saved.withdrawal is none
     and saved.bulletin.is_critical
-    and access.progress(db, me, id) is some(last)
-    and last.answered_on.day_number() + last.wait < me.today.day_number()
+    and if access.progress(db, me, id) is some(last) {
+      last.answered_on.day_number() + last.wait < me.today.day_number()
+    } else {
+      saved.posted_at < db.calendar.start_of(me.today)
+    }
+}
+
+// Only a wrong answer leaves a wait of one day, as `State.rules` has it.
+spec fn was_right(db: State, me: Learner, id: Text) -> Bool {
+  access.progress(db, me, id) is some(last) and last.wait > 1
 }
 
 spec fn is_candidate(db: State, me: Learner, candidate: Candidate) -> Bool {
   db.lessons.row(candidate.lesson_id) is some(saved)
     and saved.withdrawal is none
     and candidate.is_critical == saved.bulletin.is_critical
+    and candidate.is_posted_today == (saved.posted_at >= db.calendar.start_of(me.today))
     and candidate.progress == access.progress(db, me, candidate.lesson_id)
 }
 
