@@ -89,6 +89,11 @@ pub fn count_answered_today(db: State, me: Learner) -> Int {
   db.answers.count_under((me.id(), me.today))
 }
 
+// Whoever has answered a lesson has opened it too.
+pub fn has_opened(db: State, me: Learner, lesson_id: Str) -> Bool {
+  db.opened.has((me.id(), lesson_id)) or progress(db, me, lesson_id) is not none
+}
+
 pub fn has_acknowledged(db: State, me: Learner, lesson_id: Str) -> Bool {
   db.acknowledged.has((me.id(), lesson_id))
 }

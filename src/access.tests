@@ -223,6 +223,23 @@ test "a worker can't tell that another has raised a concern" with scenarios {
   })
 }
 
+test "nobody else can tell which lessons a worker has opened" with scenarios {
+  set_time_limit(5m)
+  two_worlds.run(play, worlds => {
+    (ann, bo, officer) = (joined("ann"), joined("bo"), signed_in("admin"))
+    (rock, gas) = (posted(officer, "Rock"), posted(officer, "Gas"))
+    _ = worlds.secretly(owner: ann, outsiders: [bo, officer, anonymous()], () => {
+      ann.send(Server.withdrawals.record_opening(gas))
+      ann.post_call(Server.withdrawals.record_opening(rock))
+    })
+
+    looks_around(bo, [rock, gas])
+    withdraws(officer, gas)
+    looks_around(bo, [rock, gas])
+    bo.send(Server.withdrawals.acknowledge(gas))
+  })
+}
+
 test "only officers can tell what a worker's email address is" with scenarios {
   set_time_limit(5m)
   two_worlds.run(play, worlds => {

@@ -3,6 +3,7 @@ import time { Date }
 import server/backend { Now, User }
 import ./access { Learner, Posting }
 import ./state { State }
+import ./withdrawals
 
 // `due_in` is a number of days, and is 0 for a lesson that's due or overdue.
 pub data Standing { was_missed: Bool, due_in: Int }
@@ -11,7 +12,7 @@ pub data Standing { was_missed: Bool, due_in: Int }
 pub data Entry { posting: Posting, standing: Standing? }
 
 pub data PastAnswer { day: Date, is_right: Bool }
-pub data Reading { entry: Entry, posted_on: Date, history: List<PastAnswer> }
+pub data Reading { entry: Entry, posted_on: Date, has_opened: Bool, history: List<PastAnswer> }
 
 // Gives the newest first.
 export query list(user: User, db: State, now: Now) -> List<Entry> {
@@ -21,11 +22,14 @@ export query list(user: User, db: State, now: Now) -> List<Entry> {
 }
 
 export query one(user: User, db: State, now: Now, id: Text) -> Reading {
+  claim if succeeds { result.has_opened == withdrawals.has_read(db, user.id, id) }
+
   me = access.learner(db, user, now)
   posting = access.posting(db, me, id)
   Reading {
     entry: entry_for(db, me, posting),
     posted_on: db.calendar.day_of(posting.posted_at),
+    has_opened: access.has_opened(db, me, id),
     history: access.history(db, me, id)
       .map(it => PastAnswer { day: it.day, is_right: it.is_right() }),
   }

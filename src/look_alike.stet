@@ -16,6 +16,7 @@ pub spec fn look_alike(a: State, b: State, user_id: Text, day: Date) -> Bool {
     }
     and every id: Text {
       identical(a.progress.row((user_id, id)), b.progress.row((user_id, id)))
+        and identical(a.opened.row((user_id, id)), b.opened.row((user_id, id)))
         and identical(a.acknowledged.row((user_id, id)), b.acknowledged.row((user_id, id)))
         and identical(a.concerns.row((id, user_id)), b.concerns.row((id, user_id)))
     }

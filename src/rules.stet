@@ -24,6 +24,12 @@ fn concerns_are_genuine(before: State, after: State, user_id: Str, is_officer: B
   })
 }
 
+fn openings_are_genuine(before: State, after: State, user_id: Str) -> Bool {
+  after.opened.all_changes(before.opened, ((reader_id, lesson_id), _, _) => {
+    reader_id == user_id and before.is_on_board(lesson_id)
+  })
+}
+
 fn limit_stays(before: State, after: State, now: Moment) -> Bool {
   after.calendar.limit_on(after.calendar.today(now))
     == before.calendar.limit_on(before.calendar.today(now))

@@ -174,6 +174,17 @@ pub fn raising_keeps_secrets(
   proof_only(identical(from_a, from_b) and look_alike(a, b, me.id(), me.today))
 }
 
+pub fn opening_keeps_secrets(edit a: State, edit b: State, edit tx: Tx, id: Text) -> ProofOnly<Bool>
+    fails nothing {
+  proved require look_alike(a, b, tx.user_id, a.calendar.today(tx.now))
+  claim result
+
+  me = access.learner_in(a, tx)
+  from_a = outcome(() => withdrawals.record_opening(edit a, edit tx, id))
+  from_b = outcome(() => withdrawals.record_opening(edit b, edit tx, id))
+  proof_only(identical(from_a, from_b) and look_alike(a, b, me.id(), me.today))
+}
+
 pub fn acknowledging_keeps_secrets(
   edit a: State,
   edit b: State,
@@ -206,5 +217,20 @@ pub fn an_answer_is_hidden_from_others(
     proof same_count(db, old db, key, other_id, day)
   }
 
+  proof_only(look_alike(old db, db, other_id, day))
+}
+
+// Nor does an opening.
+pub fn an_opening_is_hidden_from_others(
+  edit db: State,
+  edit tx: Tx,
+  id: Text,
+  other_id: Text,
+  day: Date,
+) -> ProofOnly<Bool> fails nothing {
+  proved require other_id != tx.user_id
+  claim result
+
+  _ = outcome(() => withdrawals.record_opening(edit db, edit tx, id))
   proof_only(look_alike(old db, db, other_id, day))
 }

@@ -28,6 +28,9 @@ pub type State {
   pub answers: store.Table<(Text, Date, Text), Private<Answer>> = store.Table(),
   pub progress: store.Table<(Text, Text), Private<Progress>> = store.Table(),  // by user and lesson
 
+  // When each person first opened a lesson that they hadn't answered, by user and lesson.
+  pub opened: store.Table<(Text, Text), Moment> = store.Table(),
+
   // When each person read that a lesson had been withdrawn, by user and lesson.
   pub acknowledged: store.Table<(Text, Text), Moment> = store.Table(),
 
@@ -73,6 +76,7 @@ pub State is saved_state.Stored {
       calendar: _,
       answers,
       progress: _,
+      opened,
       acknowledged,
       tallies: _,
     } = after
@@ -109,6 +113,13 @@ pub State is saved_state.Stored {
       concerns_are_genuine(before, after, tx.user_id, is_officer),
     )
     proved require own_concerns
+
+    true_openings = tx.keeps_rule(
+      "an opening is one's own, is of a lesson on the board, and is never removed",
+      opened.all_old_rows(before.opened, _ => false)
+        and openings_are_genuine(before, after, tx.user_id),
+    )
+    proved require true_openings
 
     own_notices = tx.keeps_rule(
       "nobody dismisses someone else's notice",

@@ -21,6 +21,7 @@ fn sample_state() -> State {
   withdrawal = lesson.Withdrawal { reason: "It was wrong.", at: Moment.epoch() }
   sample.lessons.insert("withdrawn", Lesson { ..sample_lesson(), withdrawal })
   sample.concerns.insert(("dust", "ann"), Concern { text: "Vague.", raised_at: Moment.epoch() })
+  sample.opened.insert(("ann", "rock"), Moment.epoch())
   force_answer(edit sample, "dust", wait: 2)
   force_answer(edit sample, "rock", wait: 4, on: 6)
   force_answer(edit sample, "ladders", wait: 2, on: 9)
@@ -82,6 +83,15 @@ test "a concern is in its author's words, and only an officer closes it" {
     .contains("a concern")
   expect broken_rule("olga", db => db.concerns.remove(old_key)) == ""
   expect broken_rule("bo", db => db.concerns.remove(old_key)).contains("a concern")
+}
+
+test "an opening is one's own, is of a lesson on the board, and is never removed" {
+  fans: (Text, Text) = ("ann", "fans")
+  gone: (Text, Text) = ("ann", each("withdrawn", "no such lesson"))
+  expect broken_rule("ann", db => db.opened.put(fans, Moment.epoch())) == ""
+  expect broken_rule("olga", db => db.opened.put(fans, Moment.epoch())).contains("an opening")
+  expect broken_rule("ann", db => db.opened.put(gone, Moment.epoch())).contains("an opening")
+  expect broken_rule("ann", db => db.opened.remove(("ann", "rock"))).contains("an opening")
 }
 
 test "nobody dismisses someone else's notice" {

@@ -10,6 +10,7 @@ import ./answer { Answer, Stage, stage_after }
 import ./day_list { Candidate }
 import ./schedule
 import ./state { State }
+import ./withdrawals
 
 pub data ToDo { posting: Posting, stage: Stage, days_overdue: Int }
 pub data Done { posting: Posting, is_right: Bool, wait: Int }
@@ -90,18 +91,27 @@ pub data Outcome { solution: Solution, is_right: Bool, wait: Int, due_on: Date }
 pub type Step = asking(Stage, Quiz) | answered(Outcome) | closed(reason: Text)
 
 // One lesson, with how many of the day's are `done` and `left`, and which to open next.
-pub data Card { posting: Posting, step: Step, done: Int, left: Int, next_id: Text? }
+pub data Card {
+  posting: Posting,
+  has_opened: Bool,
+  step: Step,
+  done: Int,
+  left: Int,
+  next_id: Text?,
+}
 
 export query card(user: User, db: State, now: Now, id: Text) -> Card {
   spec caller = access.learner(db, user, now)
   claim succeeds == db.lessons.has(id)
   claim if succeeds { is_true_step(db, caller, id, result.step) }
+  claim if succeeds { result.has_opened == withdrawals.has_read(db, user.id, id) }
 
   me = access.learner(db, user, now)
   prove identical(me, caller)
   left = left_to_answer(db, me)
   Card {
     posting: access.posting(db, me, id),
+    has_opened: access.has_opened(db, me, id),
     step: step_for(db, me, id),
     done: access.count_answered_today(db, me),
     left: left.size,

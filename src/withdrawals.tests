@@ -1,8 +1,16 @@
+import calls { Seen }
+import tasks
+import test_server
 import test_tabs { css }
-import server/scenarios { day, wait }
+import server/scenarios { TestClient, day, kill, start, wait }
 import ./account { joined, signed_in }
 import ./lessons { posted, right, withdraws }
 import ./main { play }
+import ./library
+import ./mine { change_settings }
+import ./overview
+import ./people
+import ./reports
 import ./today { answers }
 
 test "each person who answered a withdrawn lesson is told, until they acknowledge it"
@@ -47,5 +55,153 @@ test "a lesson that came back has a notice too, and each notice is acknowledged 
     for id in ids { withdraws(officer, id) }
     ann.send(Server.withdrawals.acknowledge(ids[0]))
     expect ann.send(Server.withdrawals.unread()).map(it => copy it.id) == [ids[1]]
+  })
+}
+
+// ## Opening a lesson
+
+fn is_told(reader: TestClient) -> Bool { not reader.send(Server.withdrawals.unread()).is_empty() }
+
+test "whoever opened a lesson before its withdrawal is told, and nobody else"
+    with scenarios, test_tabs {
+  play(() => {
+    (officer, crew) =
+      (signed_in("admin"), ["ann", "bo", "cy", "di", "ed"].map(name => joined(name)))
+    (ann, bo, cy, di, ed) = (crew[0], crew[1], crew[2], crew[3], crew[4])
+    rock = posted(officer, "Rock")
+    for (reader, screen) in [(ann, "library"), (bo, "today")] {
+      tab = reader.open_tab("/{screen}")
+      tab.click("Rock")
+      expect tab.is_visible("All about Rock.")
+      tab.close()
+    }
+
+    for screen in ["library", "today"] {
+      tab = cy.open_tab("/{screen}")
+      tab.hover("Rock")
+      expect not tab.screen().contains("All about")
+      tab.close()
+    }
+
+    answers(di, rock, right)
+    expect officer.open_tab("/lessons/{rock}").screen().contains("1 of 5")
+
+    kill()
+    start([])
+    withdraws(officer, rock)
+    for screen in ["library", "today"] { ed.open_tab("/{screen}/{rock}").close() }
+    ed.send(Server.withdrawals.record_opening(rock))
+    expect crew.map(reader => is_told(reader)) == [true, true, false, true, false]
+
+    tab = ann.open_tab("/today")
+    expect tab.is_visible("The safety officers have withdrawn it: The procedure has changed.")
+    tab.click("Got it")
+    expect crew.map(reader => is_told(reader)) == [false, true, false, true, false]
+  })
+}
+
+test "someone whose list is full is told of a lesson that they only read"
+    with scenarios, test_tabs {
+  play(() => {
+    (officer, ann) = (signed_in("admin"), joined("ann"))
+    change_settings(officer, 1)
+    wait(day)
+    answers(ann, posted(officer, "Rock"), right)
+    fire = posted(officer, "Fire", is_critical: true)
+    expect ann.open_tab("/{each("library", "today")}/{fire}").is_visible("All about Fire.")
+    withdraws(officer, fire)
+    expect ann.open_tab("/today").is_visible("Don't rely on “Fire”")
+  })
+}
+
+test "opening a lesson changes no list, record or figure" with scenarios {
+  play(() => {
+    (officer, ann) = (signed_in("admin"), joined("ann"))
+    (rock, gas) = (posted(officer, "Rock", is_critical: true), posted(officer, "Gas"))
+    answers(ann, gas, right)
+    wait(day * 2)
+    shown = [0, 1, 2].map(_ => {
+      seen = (
+        ann.send(Server.today.list()),
+        ann.send(Server.library.list()),
+        officer.send(Server.overview.get()),
+        officer.send(Server.reports.lesson(rock)),
+        officer.send(Server.people.list()),
+      )
+
+      for id in [rock, gas] { ann.send(Server.withdrawals.record_opening(id)) }
+      seen
+    })
+
+    expect shown[1] == shown[0] and shown[2] == shown[0]
+    expect ann.send(Server.withdrawals.record_opening("nothing")) fails e and e.kind is :not_found
+  })
+}
+
+test "a lesson isn't shown until its opening is saved, and that can be tried again"
+    with scenarios, test_tabs {
+  play(() => {
+    (officer, ann) = (signed_in("admin"), joined("ann"))
+    rock = posted(officer, "Rock")
+    tab = ann.open_tab("/{each("library", "today")}")
+    tab.set_network(
+      :lost_request(test_server.every_time),
+      only: "/_calls/withdrawals/record_opening",
+    )
+    tab.click("Rock")
+    expect tab.is_visible("Opening…")
+    wait(1m)
+    expect tab.has_text(css(".sheet .alert"), "This lesson couldn't be opened.")
+    expect not tab.screen().contains("All about") and not tab.screen().contains(right)
+
+    tab.set_network(:ok)
+    tab.click("Try again")
+    expect tab.is_visible("All about Rock.")
+    withdraws(officer, rock)
+    expect is_told(ann)
+  })
+}
+
+test "an opening that arrives after the withdrawal shows the reason, and never the lesson"
+    with scenarios, test_tabs {
+  play(() => {
+    (officer, ann) = (signed_in("admin"), joined("ann"))
+    rock = posted(officer, "Rock")
+    tab = ann.open_tab("/{each("library", "today")}")
+    tab.set_network(:late_request(1s))
+    tab.click("Rock")
+    expect tab.is_visible("Opening…")
+    withdraws(officer, rock)
+    wait(5s)
+    expect tab.is_visible("Withdrawn on Mar 1, 2027: The procedure has changed.")
+    expect not tab.screen().contains("All about") and not is_told(ann)
+  })
+}
+
+// The simulation tries only a few orders, so each call is also sent last.
+test "when openings race with a withdrawal, whoever could have read the lesson is told"
+    with scenarios {
+  last = each(none, some(0), some(1), some(2))
+  play(() => {
+    (officer, crew) = (signed_in("admin"), [joined("ann"), joined("bo")])
+    rock = posted(officer, "Rock")
+    seen = Seen.of(officer.send(Server.library.one(rock)).entry.posting)
+    simulate(only: [], () => {
+      were_shown = tasks.map_index(3, i => {
+        if i == last { _ = tasks.sleep(1s) }
+        if i == 2 {
+          officer.send(Server.lessons.withdraw(seen, "Out of date."))
+          return false
+        }
+
+        crew[i].send(Server.withdrawals.record_opening(rock))
+        crew[i].send(Server.library.one(rock)).has_opened
+      })
+
+      for i, reader in crew {
+        expect is_told(reader) == were_shown[i]
+        if last is some(late) and (late == i or late == 2) { expect were_shown[i] == (late == 2) }
+      }
+    })
   })
 }

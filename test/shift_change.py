@@ -73,7 +73,8 @@ def go_through_list(worker):
     to_do = worker.call("today/list")["to_do"]
     assert [item["posting"]["bulletin"]["is_critical"] for item in to_do] == [True] + [False] * (LIMIT - 1)
     for i, item in enumerate(to_do):
-        worker.call("today/card", id=item["posting"]["id"])
+        worker.call("withdrawals/record_opening", id=item["posting"]["id"])
+        assert worker.call("today/card", id=item["posting"]["id"])["has_opened"]
         worker.call("today/answer", id=item["posting"]["id"], choice=("A" if i else "C") * 160)
     assert worker.call("today/list")["held_over"] == LESSONS - LIMIT
     assert len(worker.call("library/list")) == LESSONS

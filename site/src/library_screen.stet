@@ -6,7 +6,7 @@ import ../../src/library { Entry, PastAnswer, Standing }
 import ./concern_parts { RaiseConcern }
 import ./layout { BackLink, Shell }
 import ./lesson_parts { LessonRow, LessonText, ResultBadge, Sheet, in_days }
-import ./withdrawing { WithdrawnAlert }
+import ./withdrawing { RecordOpening, WithdrawnAlert }
 
 view LibraryScreen(edit search: Text = "") at "/library" in Shell {
   live entries = await Server.library.list()
@@ -79,6 +79,8 @@ view ReadingScreen(id: Text) at "/library/{id}" in Shell {
     <Sheet bulletin={@posting.bulletin}>
       if @posting.withdrawal is some(withdrawal) {
         <WithdrawnAlert withdrawal={withdrawal}/>
+      } else if not @reading.has_opened {
+        <RecordOpening lesson_id={id}/>
       } else {
         <LessonText bulletin={@posting.bulletin}/>
       }

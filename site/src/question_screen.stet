@@ -8,7 +8,7 @@ import ./concern_parts { RaiseConcern }
 import ./layout { BackLink, Shell }
 import ./lesson_parts { LessonText, Sheet, in_days }
 import ./today_screen { Lamps }
-import ./withdrawing { WithdrawnAlert }
+import ./withdrawing { RecordOpening, WithdrawnAlert }
 
 view QuestionScreen(id: Text) at "/today/{id}" in Shell {
   live card = await Server.today.card(id)
@@ -24,6 +24,8 @@ view QuestionScreen(id: Text) at "/today/{id}" in Shell {
     <Sheet bulletin={@bulletin}>
       if @card.posting.withdrawal is some(withdrawal) {
         <WithdrawnAlert withdrawal={withdrawal}/>
+      } else if not @card.has_opened {
+        <RecordOpening lesson_id={id}/>
       } else if @card.step is :asking(:review, _) {
         // With the text in view, this would check what they can read, and not what they remember.
         <p class="muted">
@@ -34,7 +36,7 @@ view QuestionScreen(id: Text) at "/today/{id}" in Shell {
       }
     </Sheet>
     match @card.step {
-      :asking(_, quiz) => <QuestionForm id={id} quiz={quiz}/>
+      :asking(_, quiz) => if @card.has_opened { <QuestionForm id={id} quiz={quiz}/> }
       :answered(outcome) => {
         <Verdict outcome={outcome}><Onward next_id={@card.next_id}/></Verdict>
         <RaiseConcern lesson_id={id} raised={@concern}/>

@@ -37,7 +37,7 @@ view ReasonField() {
       <textarea
         name="reason"
         rows="2"
-        placeholder="Everyone who has answered it is shown this."
+        placeholder="Everyone who has opened it is shown this."
       ></textarea>
     </label>
   </div>
@@ -49,7 +49,29 @@ pub view WithdrawnAlert(withdrawal: Withdrawal) {
   </p>
 }
 
-// For someone who had answered the lesson.
+// Stands in for a lesson's text until the server knows that this person has opened it. If the text
+// came first, a lost call would leave someone who had read it with no notice of its withdrawal.
+pub view RecordOpening(lesson_id: Text) {
+  var problem: Text? = none
+
+  action record() {
+    skip if running
+
+    @problem = none
+    await Server.withdrawals.record_opening(lesson_id) catch e { @problem = e.message }
+  }
+
+  task record_at_once { record() }
+
+  if @problem is some(message) {
+    <p class="alert danger" role="alert">"This lesson couldn't be opened. {message}"</p>
+    <button on.click={record()}>"Try again"</button>
+  } else {
+    <p class="muted" role="status">"Opening…"</p>
+  }
+}
+
+// For someone who had opened the lesson.
 pub view WithdrawalNotice(posting: Posting) {
   <div class="card row notice">
     <div>
