@@ -172,6 +172,11 @@ pub fn crew(_: Staff) -> List<Text> {
     .map(member => copy member.id)
 }
 
+// Only an invitation that was never accepted is ever removed.
+pub fn email_of(_: Staff, user_id: Str) -> Text {
+  database.members().get(user_id)?.name else panic("whoever has signed in keeps their account")
+}
+
 pub fn count_reached(db: State, _: Staff, user_ids: [Text], lesson_id: Str) -> Int {
   user_ids.count(user_id => db.progress.has((user_id, lesson_id)))
 }

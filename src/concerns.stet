@@ -5,13 +5,15 @@ import server/backend { Now, Staff, Tx, User }
 import ./access
 import ./account
 import ./lesson { Concern, Reason }
-import ./state { State }
+import ./state { database, State }
 
+// Anyone can take any `name`, so it's the `email` that says who sent it.
 pub data OpenConcern {
   lesson_id: Text,
   title: Text,
   user_id: Text,
   name: Text,
+  email: Text,
   text: Text,
   raised_at: Moment,
 }
@@ -33,8 +35,10 @@ export mutation raise(edit db: State, edit tx: Tx, lesson_id: Text, text: Reason
   db.concerns.insert((lesson_id, me.id()), Concern { text, raised_at: tx.now })
 }
 
-// Gives the oldest first. Withdrawing a lesson settles the concerns about it.
-export query open(staff: Staff, db: State) -> List<OpenConcern> {
+// Gives the oldest first. Withdrawing a lesson settles the concerns about it. The addresses come
+// from the accounts, which a query that takes the State can't read.
+export query open(staff: Staff) -> List<OpenConcern> {
+  db = database.state()
   var found = List<OpenConcern>()
   for ((lesson_id, user_id), concern) in access.concerns(db, staff) {
     saved = access.whole_lesson(db, staff, lesson_id)
@@ -45,6 +49,7 @@ export query open(staff: Staff, db: State) -> List<OpenConcern> {
       title: saved.bulletin.title,
       user_id,
       name,
+      email: access.email_of(staff, user_id),
       text: concern.text,
       raised_at: concern.raised_at,
     })

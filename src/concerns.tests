@@ -1,8 +1,10 @@
+import calls { Edit }
 import test_tabs { css }
 import server/scenarios
 import ./account { joined, signed_in }
 import ./lessons { posted, right, withdraws }
 import ./main { play }
+import ./people { invited }
 import ./today { answer_by_form }
 
 test "a worker raises a concern, and an officer closes it" with scenarios, test_tabs {
@@ -19,10 +21,10 @@ test "a worker raises a concern, and an officer closes it" with scenarios, test_
 
     office = officer.open_tab("/overview")
     expect office.texts(css(".concerns small"))
-      == ["bo, Mar 1, about Gas", "ann, Mar 1, about Rock"]
+      == ["bo, bo@example.com, Mar 1, about Gas", "ann, ann@example.com, Mar 1, about Rock"]
     office.visit("/lessons/{rock}")
     expect office.texts(css(".concerns p")) == ["“We use mesh now.”"]
-    office.click("Close ann's note about Rock")
+    office.click("Close ann's note about Rock, from ann@example.com")
     expect not office.is_visible("Notes from the crew")
     phone.visit("/library/{rock}")
     expect phone.is_visible("Something wrong with this lesson?")
@@ -58,5 +60,41 @@ test "an old screen can't close a newer concern unread" with scenarios {
     officer.send(closing)
     ann.send(Server.concerns.raise(rock, "It's dangerous."))
     expect officer.send(closing) fails e and e.code == "changed_elsewhere"
+  })
+}
+
+test "a note shows its sender's address, whatever name they take" with scenarios, test_tabs {
+  play(() => {
+    (officer, ann, (bo, bo_id)) = (signed_in("admin"), joined("ann"), invited("bo"))
+    rock = posted(officer, "Rock")
+    _ = bo.send(Server.account.rename(Edit.of("bo", "Ann")))
+    phone = bo.open_tab("/library/{rock}")
+    phone.click("Something wrong with this lesson?")
+    expect phone.has_text(css("dialog"), "They'll see your name and email address with it.")
+    phone.type("What seems wrong or unclear?", "We use mesh now.")
+    phone.click("Send")
+    phone.close()
+    if each(false, true) { officer.send(Server.people.set_disabled(bo_id, true)) }
+
+    for address in ["/overview", "/lessons/{rock}"] {
+      expect officer.open_tab(address).texts(css(".concerns small"))
+        == ["Ann, bo@example.com, Mar 1, about Rock"]
+    }
+
+    for address in ["/overview", "/lessons/{rock}", "/library/{rock}", "/today/{rock}"] {
+      shown = ann.open_tab(address).screen()
+      expect not shown.contains("mesh") and not shown.contains("bo@")
+    }
+  })
+}
+
+test "a note's sender can't be removed by inviting them again and taking that back" with scenarios {
+  play(() => {
+    (officer, (bo, bo_id)) = (signed_in("admin"), invited("bo"))
+    bo.send(Server.concerns.raise(posted(officer, "Rock"), "Too vague."))
+    if each(false, true) { officer.send(Server.people.set_disabled(bo_id, true)) }
+    expect officer.send(Server.people.invite("bo", "bo@example.com", :worker)) fails _
+    expect officer.send(Server.people.withdraw(bo_id)) fails _
+    expect officer.send(Server.concerns.open()).map(it => copy it.email) == ["bo@example.com"]
   })
 }

@@ -30,7 +30,7 @@ pub view RaiseConcern(lesson_id: Text, raised: Text?) {
           <label>"What seems wrong or unclear?" <textarea name="text" rows="3"></textarea></label>
         </div>
         <p class="muted">
-          "They'll see your name with it. If anyone is in danger now, tell your supervisor."
+          "They'll see your name and email address with it. If anyone is in danger now, tell your supervisor."
         </p>
         <footer>
           <button type="button" on.click={@is_writing = false}>"Cancel"</button>
@@ -60,13 +60,15 @@ view ConcernRow(item: OpenConcern) {
     <div class="note">
       <p>"“{item.text}”"</p>
       <small>
-        "{item.name}, {locale.moment_date(item.raised_at, :month_and_day)}, about "
+        // A name can hold anything, so the address is set apart from it.
+        <bdi>{item.name}</bdi> ", " <strong>{item.email}</strong>
+        ", {locale.moment_date(item.raised_at, :month_and_day)}, about "
         <a href="/lessons/{item.lesson_id}">{item.title}</a>
       </small>
     </div>
     <button
       class="small"
-      aria-label="Close {item.name}'s note about {item.title}"
+      aria-label="Close {item.name}'s note about {item.title}, from {item.email}"
       on.click={await Server.concerns.close(item.lesson_id, item.user_id, @decision.seen)}
     >
       "Close"
