@@ -55,19 +55,27 @@ pub fn whole_lessons(db: State, _: Staff) -> List<(Text, Lesson)> { db.lessons.a
 
 // Someone at their own lessons, on one of the mine's days. Only this module can make one, and it
 // opens nobody else's results.
-pub check Learner { reader: Reader, pub readonly today: Date }
+pub check Learner { reader: Reader, pub readonly today: Date, pub readonly day_began: Moment }
 
 pub fn learner(db: State, user: User, now: Moment) -> Learner {
   claim result.reader.owner == user.id and result.today == db.calendar.today(now)
+  claim result.day_began == db.calendar.start_of(result.today)
 
-  Learner { reader: private_rows.read_as(user.id), today: db.calendar.today(now) }
+  today = db.calendar.today(now)
+  Learner { reader: private_rows.read_as(user.id), today, day_began: db.calendar.start_of(today) }
 }
 
 // The same, for whoever is making a change.
 pub fn learner_in(db: State, tx: Tx) -> Learner {
   claim result.reader.owner == tx.user_id and result.today == db.calendar.today(tx.now)
+  claim result.day_began == db.calendar.start_of(result.today)
 
-  Learner { reader: private_rows.read_as(tx.user_id), today: db.calendar.today(tx.now) }
+  today = db.calendar.today(tx.now)
+  Learner {
+    reader: private_rows.read_as(tx.user_id),
+    today,
+    day_began: db.calendar.start_of(today),
+  }
 }
 
 pub fn Learner.id(self) -> Str { @reader.owner }

@@ -91,6 +91,13 @@ pub fn Calendar.changed(
     if day.day_number() > result.today(now).day_number() { result.limit_on(day) == limit }
   }
 
+  // Unless it changes what day it is, no earlier moment moves to another day.
+  claim every at: Moment {
+    if result.day_of(at) returns new_day and @day_of(at) returns old_day {
+      if at < now and result.changed_on == @today(now) { new_day == old_day }
+    }
+  }
+
   // The day can only move before anyone has answered. The mine then starts its calendar afresh.
   changed_on = day_at(clocks_in(zone), start_hour, now)
   var earlier = copy @earlier

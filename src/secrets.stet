@@ -94,8 +94,17 @@ pub fn reading_keeps_secrets(a: State, b: State, user: User, now: Now, id: Text)
   me = access.learner(a, user, now)
   prove identical(me, access.learner(b, user, now))
   proof same_history(a, b, me, id)
+  prove identical(access.progress(a, me, id), access.progress(b, me, id))
+  prove if access.posting(a, me, id) returns x and access.posting(b, me, id) returns y {
+    identical(x, y)
+  }
+
   from_a = outcome(() => library.one(user, a, now, id))
   from_b = outcome(() => library.one(user, b, now, id))
+  prove if from_a is :replied(x) and from_b is :replied(y) { identical(x.entry, y.entry) }
+  prove if from_a is :replied(x) and from_b is :replied(y) { identical(x.posted_on, y.posted_on) }
+  prove if from_a is :replied(x) and from_b is :replied(y) { identical(x, y) }
+  prove if from_a is :refused(x) and from_b is :refused(y) { identical(x, y) }
   proof_only(identical(from_a, from_b))
 }
 
@@ -107,6 +116,7 @@ pub fn notices_keep_secrets(a: State, b: State, user: User, now: Now) -> ProofOn
   me = access.learner(a, user, now)
   prove identical(me, access.learner(b, user, now))
   proof same_postings(a, b, me)
+  prove every id: Text { access.has_opened(a, me, id) == access.has_opened(b, me, id) }
   from_a = outcome(() => withdrawals.unread(user, a, now))
   from_b = outcome(() => withdrawals.unread(user, b, now))
   proof_only(identical(from_a, from_b))

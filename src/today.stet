@@ -65,11 +65,10 @@ pub fn candidates(db: State, me: Learner) -> List<Candidate> {
     }
   }
 
-  day_began = db.calendar.start_of(me.today)
   access.postings(db, me).filter(posting => posting.is_on_board()).map(posting => Candidate {
     lesson_id: posting.id,
     is_critical: posting.bulletin.is_critical,
-    is_posted_today: posting.posted_at >= day_began,
+    is_posted_today: posting.posted_at >= me.day_began,
     progress: access.progress(db, me, posting.id),
   })
 }
@@ -198,6 +197,16 @@ export mutation answer(edit db: State, edit tx: Tx, id: Text, choice: Text) {
   claim if succeeds {
     access.answer_today(db, caller, id)?.stage
       == if previous is none { :new } else if last_wait == 1 { :retry } else { :review }
+  }
+
+  // A worker's answer adds one to its own count, and no other count changes.
+  claim if succeeds {
+    worth = if access.is_worker(tx.role) { 1 } else { 0 }
+    access.answer_today(db, caller, id) is some(given)
+      and given.lesson_id == id
+      and given.day == caller.today
+      and db.tally(given.tally_key()) == (old db).tally(given.tally_key()) + worth
+      and db.tallies.differs_only_at((old db).tallies, given.tally_key())
   }
 
   me = access.learner_in(db, tx)

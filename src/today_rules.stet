@@ -70,7 +70,7 @@ spec fn is_overdue_critical(db: State, me: Learner, id: Text) -> Bool {
     and if access.progress(db, me, id) is some(last) {
       last.answered_on.day_number() + last.wait < me.today.day_number()
     } else {
-      saved.posted_at < db.calendar.start_of(me.today)
+      saved.posted_at < me.day_began
     }
 }
 
@@ -83,7 +83,7 @@ spec fn is_candidate(db: State, me: Learner, candidate: Candidate) -> Bool {
   db.lessons.row(candidate.lesson_id) is some(saved)
     and saved.withdrawal is none
     and candidate.is_critical == saved.bulletin.is_critical
-    and candidate.is_posted_today == (saved.posted_at >= db.calendar.start_of(me.today))
+    and candidate.is_posted_today == (saved.posted_at >= me.day_began)
     and candidate.progress == access.progress(db, me, candidate.lesson_id)
 }
 
