@@ -23,6 +23,9 @@ export query list(user: User, db: State, now: Now) -> List<Entry> {
 
 export query one(user: User, db: State, now: Now, id: Text) -> Reading {
   claim if succeeds { result.has_opened == withdrawals.has_read(db, user.id, id) }
+  claim if succeeds {
+    result.posted_on == db.calendar.day_of(result.entry.posting.posted_at)
+  }
 
   me = access.learner(db, user, now)
   posting = access.posting(db, me, id)

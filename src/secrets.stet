@@ -67,8 +67,12 @@ pub fn card_keeps_secrets(a: State, b: State, user: User, now: Now, id: Text) ->
   from_a = outcome(() => today.card(user, a, now, id))
   from_b = outcome(() => today.card(user, b, now, id))
 
-  // Without these two steps, the proof needs the longer search.
+  // Without these steps, the proof needs the longer search.
   prove if from_a is :replied(x) and from_b is :replied(y) { identical(x.step, y.step) }
+  prove if from_a is :refused(_) or from_b is :refused(_) {
+    not a.lessons.has(id) and not b.lessons.has(id)
+  }
+
   prove if from_a is :refused(x) and from_b is :refused(y) { identical(x, y) }
   proof_only(identical(from_a, from_b))
 }
@@ -117,8 +121,13 @@ pub fn notices_keep_secrets(a: State, b: State, user: User, now: Now) -> ProofOn
   prove identical(me, access.learner(b, user, now))
   proof same_postings(a, b, me)
   prove every id: Text { access.has_opened(a, me, id) == access.has_opened(b, me, id) }
+  prove every id: Text {
+    access.has_acknowledged(a, me, id) == access.has_acknowledged(b, me, id)
+  }
+
   from_a = outcome(() => withdrawals.unread(user, a, now))
   from_b = outcome(() => withdrawals.unread(user, b, now))
+  prove from_a is :replied(_) and from_b is :replied(_)
   proof_only(identical(from_a, from_b))
 }
 
