@@ -52,19 +52,19 @@ pub view WithdrawnAlert(withdrawal: Withdrawal) {
 // Stands in for a lesson's text until the server knows that this person has opened it. If the text
 // came first, a lost call would leave someone who had read it with no notice of its withdrawal.
 pub view RecordOpening(lesson_id: Text) {
-  var problem: Text? = none
+  var has_failed = false
 
   action record() {
     skip if running
 
-    @problem = none
-    await Server.withdrawals.record_opening(lesson_id) catch e { @problem = e.message }
+    @has_failed = false
+    await Server.withdrawals.record_opening(lesson_id) catch _ { @has_failed = true }
   }
 
   task record_at_once { record() }
 
-  if @problem is some(message) {
-    <p class="alert danger" role="alert">"This lesson couldn't be opened. {message}"</p>
+  if @has_failed {
+    <p class="alert danger" role="alert">"This lesson couldn't be opened. Check your signal, and try again."</p>
     <button on.click={record()}>"Try again"</button>
   } else {
     <p class="muted" role="status">"Opening…"</p>
