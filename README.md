@@ -1,11 +1,11 @@
 # Lamp Room
 
-A mine's safety board, where lessons come back. Safety officers post short lessons, each with a check question. Before a shift, a worker answers the few that are new or due. Each right answer lengthens the wait before that lesson returns, and a wrong one brings it back the next day. Officers see what's being forgotten and which wrong answers are common, and can withdraw a faulty lesson, which tells everyone who had answered it. NOTES.md has the rules.
+A mine's safety board, where lessons come back. Safety officers post short lessons, each with a check question. Before a shift, a worker answers the few that are new or due. Each right answer lengthens the wait before that lesson returns, and a wrong one brings it back the next day. Officers see what's being forgotten and which wrong answers are common, and can withdraw a faulty lesson, which tells everyone who had opened it. NOTES.md has the rules.
 
 ## Starting it
     ADMIN_EMAIL=you@example.com ADMIN_PASSWORD=a-long-password stet run --watch
 
-Open http://127.0.0.1:8081, and sign in with those. Set the mine's time zone, post a lesson, and invite the crew. `stet run` prints each invitation's link in place of mailing it. Admins give roles, and can demote or disable each other.
+Open http://127.0.0.1:8081, and sign in with those. Set the mine's time zone and the hour at which its day begins, post a lesson, and invite the crew. `stet run` prints each invitation's link in place of mailing it. Admins give roles, and can demote or disable each other.
 
     stet prove            # proves the claims
     stet test --scripts   # runs the tests, which need Node 22.15 or later, and Python 3.9 or later
@@ -17,21 +17,23 @@ These are proved of every change that the server can make (`State.rules` in src/
 - A person's first answer of the day to a lesson is never replaced or removed, and nobody answers for someone else.
 - Nobody answers more than the day's limit, or a lesson that isn't due or has been withdrawn.
 - Only officers post, change or withdraw lessons, change the settings, or set someone else's name. A posted question never changes, and a withdrawal is final.
+- An opening of a lesson is recorded only for the person who is signed in, only before a withdrawal, and is never removed.
 - Nobody dismisses someone else's notice of a withdrawal, and none is dismissed before its lesson is withdrawn.
 - A new setting doesn't change today's limit. Once anyone has answered, it doesn't change what day it is either.
 - Each worker's answer adds one to the count that the officers' figures come from, and nothing else changes those counts.
 
-These are proved of the calls that the page makes (src/lessons.stet, src/today.stet and src/withdrawals.stet):
+These are proved of the calls that the page makes (src/lessons.stet, src/library.stet, src/today.stet and src/withdrawals.stet):
 - A lesson that's posted or edited is saved as the officer wrote it, and a withdrawal with its reason.
 - The list that a worker is sent is picked from every lesson on the board. It has only lessons that are due, once each, and no more than the limit has room for. A due lesson is left off only when the list is full.
-- Overdue critical lessons are at the top, and are only left off for one another. No critical lesson that's due is left off for an ordinary one.
+- Overdue critical lessons are at the top, and are only left off for one another. That includes one that has never been answered and was posted before today began. One that was missed or never answered isn't left off for a lesson that was right last time. No critical lesson that's due is left off for an ordinary one.
 - An answer is accepted exactly when its lesson is on that list, and its words are one of the lesson's answers. The lesson is then off the list for the day.
 - It's marked right exactly when those words are the right answer. The wait then doubles, but grows by at most 30 days, or 7 for a critical lesson. Any other answer makes the lesson due the next day.
 - A lesson's question is asked only while it's on the list, with all of its answers. The right one is named only after that day's answer, with a verdict on the words that were chosen.
-- Everyone who answered a withdrawn lesson is sent the reason, until they acknowledge it. Acknowledging one notice leaves the others.
+- When the page reports that someone has opened a lesson on the board, that's recorded, and nothing else changes. The page is told truly whether it has been. That it reports each opening, and shows nothing but the title and topic until then, is only tested.
+- Everyone who answered a withdrawn lesson, or whose opening of it was recorded, is sent the reason until they acknowledge it, and nobody else is. Acknowledging one notice leaves the others.
 
-These are proved of a worker's list, questions, answers, library, notices and notes, including each refusal (src/secrets.stet):
-- Nothing that they're sent depends on anyone else's answers, due dates or notes, or on the officers' totals, from any day.
+These are proved of a worker's list, questions, answers, openings, library, notices and notes, including each refusal (src/secrets.stet):
+- Nothing that they're sent depends on anyone else's answers, due dates, openings or notes, or on the officers' totals, from any day.
 - Nothing that they're sent depends on which of a lesson's answers is right, until they've answered it that day. That goes for a returning lesson too, though they can still see whether they were right before.
 
 The compiler also checks that saved answers and due dates are opened only for the person who is signed in, or by the store's rules.
@@ -42,17 +44,19 @@ Where the proofs stop:
 - src/secrets.stet covers only the calls that it names, so add any new one to it. It says nothing of timing, and an open page refreshes whenever anyone saves something.
 
 The rest is only tested:
-- What day it is at the mine, and the order of the rest of a list. Random changes of zone, and two months of random use, are compared with plain models.
+- What day it is at the mine, when that day began, and that it never goes back, which takes the server's clock on trust. Every kind of clock change in 2027, at each hour that a day can begin, and random changes of zone and hour, are compared with plain models.
+- The order of the rest of a list, including the order within each group of critical lessons. Two months of random use are compared with a plain model.
 - The officers' figures, a worker's history, and their results so far that day. Ten weeks of a crew's answers are compared with a plain log.
 - That no route, even one that's added later, tells a worker another's results or gives away a right answer early, and that officers aren't told which of two workers missed a lesson that both answered. Each test plays a scene twice, with only the secret changed, for new lessons and for returning ones.
+- That officers aren't told what a worker has opened, and that a note shows its sender's address to officers alone.
 - That visitors see nothing, and that workers can't open the officers' screens or manage accounts.
 - That the right answer moves around from day to day, and all that the page shows.
 - Lost replies, races, crashes and failing disks, in simulation, and a board of 500 lessons on the built server.
 
-Results aren't anonymous: the server's files say who gave each answer, and NOTES.md says what an officer could work out from the totals. Every answer is kept, in memory.
+Results aren't anonymous: the server's files say who gave each answer and who opened each lesson, and a small total can show an officer one person's result. Every answer and first opening is kept, in memory.
 
 ## Finding your way
-- src/schedule.stet and src/day_list.stet decide when a lesson comes back, and src/figures.stet what counts as forgotten.
+- src/calendar.stet says what day it is. src/schedule.stet and src/day_list.stet decide when a lesson comes back, and src/figures.stet what counts as forgotten.
 - src/state.stet and src/rules.stet have the saved data and its rules. src/access.stet says who may see what.
 - src/today_rules.stet says what a fair list is, and src/look_alike.stet what a worker may know. Only proofs use them.
 - The files that src/routes.stet lists export what the page calls. The page starts in site/src/app.stet.
@@ -66,5 +70,6 @@ For a hosting service, run `stet release --verify --target x86_64-linux-gnu` and
 - HOST=0.0.0.0 serves other machines, and PORT is 8080 by default. HOSTS lists the names that people call it by, separated by commas, such as notes.example.com or a router's nas.lan or nas.fritz.box. The server refuses any other, apart from an address or a local name such as localhost.
 - STET_BEHIND_PROXY=https says that a proxy in front of it handles TLS. With no proxy, as on a local network, set it to `none`. Passwords and cookies then travel unencrypted.
 - DATA is the folder that it saves in, which has to be on a disk that lasts. After the first start, set DATA_THERE=1, so that it won't start empty if that disk is missing. Back it up with `out/backup --from FOLDER --to NEW_FOLDER`, and never with cp.
+- Back up before an upgrade too, since an earlier release may refuse the data that a later one has saved.
 - ADMIN_EMAIL and ADMIN_PASSWORD add an admin. Use an address that's yours, since its mail can reset the password. If no admin can sign in, a new address adds another.
 - SMTP is the mail relay's HOST:PORT, and SMTP_LOGIN is user:password@HOST if it needs a login. MAIL_FROM is the sender's address, and SITE_URL is where a mail's links lead. Nobody can be invited without these.

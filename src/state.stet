@@ -18,7 +18,7 @@ pub type UserName = Text
   where not it.is_blank() and it.char_count() <= 100, "Enter a name of up to 100 characters."
 
 pub type State {
-  // By user id. Show these to others, and not email addresses.
+  // By user id. Show these to others, and email addresses only to officers.
   pub names: store.Table<Text, UserName> = store.Table(),
   pub lessons: store.Table<Text, Lesson> = store.Table(),            // by id
   pub concerns: store.Table<(Text, Text), Concern> = store.Table(),  // by lesson and user
