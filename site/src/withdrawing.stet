@@ -64,7 +64,9 @@ pub view RecordOpening(lesson_id: Text) {
   task record_at_once { record() }
 
   if @has_failed {
-    <p class="alert danger" role="alert">"This lesson couldn't be opened. Check your signal, and try again."</p>
+    <p class="alert danger" role="alert">
+      "This lesson couldn't be opened. Check your signal, and try again."
+    </p>
     <button on.click={record()}>"Try again"</button>
   } else {
     <p class="muted" role="status">"Opening…"</p>
