@@ -74,10 +74,11 @@ test "a day keeps its limit, however often the limit is changed" {
 }
 
 data Change { half_hours_later: u8, zone: u8, start_hour: StartHour }
+type Changes = List<Change> where it.size <= 30  // Each one rechecks all that came before it.
 
 // Each change is made as the server makes it once someone has answered.
 test "whatever is changed later, a moment keeps its day, and that day keeps its start" (
-  changes: List<Change>,
+  changes: Changes,
 ) {
   zones = ["UTC", "America/Denver", "Australia/Perth", "Europe/Berlin"]
   var mine = Calendar {}, now = utc("2027-03-12T00:00:00Z"), past = List<(Moment, Date)>()
@@ -86,9 +87,11 @@ test "whatever is changed later, a moment keeps its day, and that day keeps its 
     past.push((now, mine.today(now)))
     changed = mine.changed(zones[change.zone % 4], change.start_hour, 5, now)
     if changed.today(now) == mine.today(now) { mine = changed }
+    today = mine.today(now)
+    day_began = mine.start_of(today)
     for (at, day) in past {
-      expect mine.day_of(at) == day and day <= mine.today(now)
-      expect (at >= mine.start_of(mine.today(now))) == (day == mine.today(now))
+      expect mine.day_of(at) == day and day <= today
+      expect (at >= day_began) == (day == today)
     }
   }
 }
