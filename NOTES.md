@@ -1,13 +1,13 @@
 # Notes
 
 ## Open questions
-- **Do the dates on a note and on a withdrawal follow the hour at which the day begins?** No. The ticket doesn't list them and nothing is counted from them, so they're still the date on the reader's own clock. At 02:00, one can be a day ahead of the list's. The alternative is to show the mine's day, as "Posted on" does.
+- **Should inviting someone again keep the areas that they already have?** It doesn't. The new invitation's areas replace them, as its name and role do, so one that's sent with none gives them every lesson. The alternative is to keep their areas when none are chosen.
 
 ## Rules that always hold
 Who may do what:
 - Nobody gets in without an invitation, and a visitor sees nothing.
-- A **worker** reads lessons, answers their own list, sees their own results, and can tell the officers that a lesson seems wrong.
-- An **officer** also posts, edits and withdraws lessons, sees the crew's totals, sets the daily limit, the time zone and the hour at which each day begins, and invites and disables workers.
+- A **worker** reads lessons, answers their own list, sees their own results and work areas, and can tell the officers that a lesson seems wrong.
+- An **officer** also posts, edits and withdraws lessons, sees the crew's totals, sets the daily limit, the time zone and the hour at which each day begins, and invites and disables workers. They add, rename and remove work areas, and set anyone's, including an admin's and their own.
 - An **admin** is an officer who also gives out roles.
 
 Answers:
@@ -15,7 +15,8 @@ Answers:
 - Each right answer makes the wait longer than the one before. There's no longest wait.
 - Only my first answer of the day counts for each lesson, and it's never changed or removed.
 - Nobody answers for me, and nobody else can open my results.
-- Officers see the crew's totals at once, however small, and never a result by name. So a total can be one person's.
+- Officers see the crew's totals at once, however small, and never a result by name. So a total can be one person's, and the names of those who have yet to answer can show whose.
+- Only officers learn who has yet to answer a lesson, or which areas someone else is in. Apart from "Reached" and those who have yet to answer, no figure takes account of areas.
 - I'm not shown which answer is right until I've given mine.
 
 The day's list:
@@ -23,7 +24,13 @@ The day's list:
 - My list never exceeds the day's limit, counting what I've already answered. The limit wins over a critical lesson, which can still be read in the library.
 - Overdue critical lessons come first, so no other lesson takes a place that one of them needs.
 - A lesson that I had right last time never takes the place of an overdue critical one that I missed or have never answered.
-- A lesson doesn't come back before it's due, and a lesson that's due is left off only when the list is full.
+- My list has only lessons that are for me, and no other is counted as waiting or can be answered. That goes for officers too.
+- A lesson doesn't come back before it's due, and one that's for me and due is left off only when the list is full.
+
+Work areas:
+- A lesson is for everyone, or names one or more areas. It's **for me** if it's for everyone, if I have no area, or if we share one.
+- No change of areas moves a due date, alters an answer, or gives me an extra answer that day.
+- Nobody is in an area that has been removed, even someone who is disabled or only invited, and no lesson on the board names one.
 
 Lessons:
 - A posted lesson's question and answers never change, so its totals always mean the same thing.
@@ -35,22 +42,28 @@ Lessons:
 
 ## Other rules that a user would notice
 - The first right answer brings a lesson back in 2 days. Each one after that doubles the wait, but adds at most 30 days, or 7 for a critical lesson. A wrong answer starts this again.
-- A critical lesson that someone has never answered is due on the day that it's posted, and overdue from the next, even if they joined later or it was marked critical later. Their list still calls it "New", with no count of days.
+- A critical lesson that someone has never answered is due on the day that it's posted, and overdue from the next, even if they joined later, or it was marked critical or became theirs later. Their list still calls it "New", with no count of days.
 - The overdue critical lessons are followed by those that are due today. Each group has those missed last time, then those never answered, then the rest. Ties go to the one that has been due longest, and then to the one that was posted first.
 - After the critical lessons, a list has those missed last time, then other returning ones, then new ones. Within each group, the one that has waited longest is first.
-- A day begins at a whole hour from 00:00 to 12:00 in the mine's time zone, which is 00:00 in UTC until an officer sets them. When the clocks change, it begins the first time that they reach or pass that hour. The hours before it belong to the day before, for lists, limits, due dates, the day that a lesson was posted, history and the officers' weeks.
+- A day begins at a whole hour from 00:00 to 12:00 in the mine's time zone, which is 00:00 in UTC until an officer sets them. When the clocks change, it begins the first time that they reach or pass that hour. The hours before it belong to the day before, for lists, limits, due dates, the day that a lesson was posted or withdrawn or a note was sent, history and the officers' weeks.
 - Once anyone has answered, a new zone or hour is refused while it would make it a different day, and the officer is told when to try again. If both are saved together, they're judged together. A move of a whole day or more takes two changes.
-- A new zone or hour doesn't change the day that a lesson was posted. The exception is one that changes what day it is before anyone has answered, which dates every lesson afresh.
+- A new zone or hour doesn't change the day that a lesson was posted or withdrawn, or a note was sent. The exception is one that changes what day it is before anyone has answered, which dates them all afresh.
 - The limit is from 1 to 20, and starts at 5. A new limit applies from the next day.
 - A question's answers have to differ in more than capitals, the kind or number of spaces between words, or characters that don't show.
 - The answers are shuffled each day. A lesson that was right last time is asked before its text is shown again.
 - Officers have a daily list too, but their answers aren't in the totals.
-- The officers' figures cover this week and the seven before it, from Monday. "Reached" is for all time, and counts only current workers.
+- The officers' figures cover this week and the seven before it, from Monday. "Reached" is for all time, and both of its numbers count only the current workers whom the lesson is for now.
+- The report of a critical lesson on the board names those of them who have never answered it, in order of name, with their email addresses. The overview lists each such lesson that has any, with how many, oldest first.
 - A lesson is **being forgotten** if, of the answers from workers who had it right the time before, at least 3 and at least a quarter were wrong.
 - A lesson **looks faulty** if, on first reading, at least 3 workers chose one wrong answer, and more than chose the right one.
 - The overview lists forgotten lessons with the critical ones first, and the five commonest wrong answers that were given more than once.
 - Withdrawing a lesson takes a reason. It frees the lesson's place on a list, unless it was already answered that day. Its answers leave the overview, and stay in its own report.
 - Everyone who had opened or answered a withdrawn lesson is shown the reason above their list, until they acknowledge it. An opening is one from their list or in the library. Seeing only the title doesn't count, and nor does an opening from before the app recorded them.
 - The first time that someone opens a lesson, its text and question are shown only once the opening has been saved. If that fails, they can try again.
-- An officer can edit a lesson's title, text, topic and critical mark. That moves no due date that an answer has set. A corrected version of a withdrawn lesson is a new lesson to everyone.
+- An officer can edit a lesson's title, text, topic, critical mark and areas. That moves no due date that an answer has set. A corrected version of a withdrawn lesson is a new lesson to everyone whom it's for, and its form starts with the same areas.
 - A person can have one open note to the officers about each lesson. It ends when an officer closes it or withdraws the lesson. Officers see the sender's email address beside their name, since anyone can change their name to anything. The box where a note is written says so.
+- An area's name has 1 to 40 characters, some of which show. Names have to differ as a question's answers do. If an area can't be removed, the officer is told how many people are in it, and how many lessons on the board name it.
+- A removed area's name isn't kept. A withdrawn lesson that named it shows "Removed area". So does a form on which it's chosen, such as that lesson's corrected version, which is refused until the officer takes it off.
+- Canceling an invitation takes that person out of their areas.
+- A change of areas applies at once. A lesson that stops being for me keeps my history and its due date. If I've answered it today, it stays on show with its verdict and still uses the limit, but no screen says when it comes back.
+- The library has every lesson on the board. Those that aren't for me come last, under "For other areas", and aren't counted in Known, Missed or To come. Notes and withdrawal notices take no account of areas.
