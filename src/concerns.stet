@@ -1,6 +1,7 @@
 // A worker's word to the officers that a lesson seems wrong. They're the ones who would notice that
 // it doesn't match how the job is done.
 import calls { Seen }
+import time { Date }
 import server/backend { Now, Staff, Tx, User }
 import ./access
 import ./account
@@ -15,7 +16,7 @@ pub data OpenConcern {
   name: Text,
   email: Text,
   text: Text,
-  raised_at: Moment,
+  raised_on: Date,
 }
 
 export query mine(user: User, db: State, now: Now, lesson_id: Text) -> Text? {
@@ -40,7 +41,8 @@ export mutation raise(edit db: State, edit tx: Tx, lesson_id: Text, text: Reason
 export query open(staff: Staff) -> List<OpenConcern> {
   db = database.state()
   var found = List<OpenConcern>()
-  for ((lesson_id, user_id), concern) in access.concerns(db, staff) {
+  for ((lesson_id, user_id), concern) in access.concerns(db, staff)
+      .sorted_by(it => it.1.raised_at) {
     saved = access.whole_lesson(db, staff, lesson_id)
     if saved.withdrawal is not none { continue }
     name = account.name_of(db, user_id)
@@ -51,11 +53,11 @@ export query open(staff: Staff) -> List<OpenConcern> {
       name,
       email: access.email_of(staff, user_id),
       text: concern.text,
-      raised_at: concern.raised_at,
+      raised_on: db.calendar.day_of(concern.raised_at),
     })
   }
 
-  found.sorted_by(it => it.raised_at)
+  found
 }
 
 // `seen` is the text that the officer read.

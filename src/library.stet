@@ -3,7 +3,7 @@ import time { Date }
 import server/backend { Now, User }
 import ./access { Learner, Posting }
 import ./state { State }
-import ./withdrawals
+import ./withdrawals { DatedWithdrawal }
 
 // `due_in` is a number of days, and is 0 for a lesson that's due or overdue.
 pub data Standing { was_missed: Bool, due_in: Int }
@@ -12,7 +12,14 @@ pub data Standing { was_missed: Bool, due_in: Int }
 pub data Entry { posting: Posting, standing: Standing? }
 
 pub data PastAnswer { day: Date, is_right: Bool }
-pub data Reading { entry: Entry, posted_on: Date, has_opened: Bool, history: List<PastAnswer> }
+
+pub data Reading {
+  entry: Entry,
+  posted_on: Date,
+  withdrawal: DatedWithdrawal?,
+  has_opened: Bool,
+  history: List<PastAnswer>,
+}
 
 // Gives the newest first.
 export query list(user: User, db: State, now: Now) -> List<Entry> {
@@ -32,6 +39,7 @@ export query one(user: User, db: State, now: Now, id: Text) -> Reading {
   Reading {
     entry: entry_for(db, me, posting),
     posted_on: db.calendar.day_of(posting.posted_at),
+    withdrawal: withdrawals.dated(posting.withdrawal, db.calendar),
     has_opened: access.has_opened(db, me, id),
     history: access.history(db, me, id)
       .map(it => PastAnswer { day: it.day, is_right: it.is_right() }),

@@ -8,6 +8,7 @@ import ./account
 import ./figures { Tally, Week }
 import ./lesson { Question }
 import ./state { database, State }
+import ./withdrawals { DatedWithdrawal }
 
 // `reviews` are the answers of those who had the lesson right the time before.
 pub data Summary {
@@ -26,6 +27,7 @@ pub data Report {
   question: Question,
   author: Text,
   posted_on: Date,
+  withdrawal: DatedWithdrawal?,
   first_readings: Score,
   picks: List<Pick>,
   weeks: List<Week>,
@@ -55,6 +57,7 @@ fn report_on(db: State, staff: Staff, crew: [Text], id: Str, today: Date) -> Rep
     question: saved.question,
     author: account.name_of(db, saved.author_id),
     posted_on: db.calendar.day_of(saved.posted_at),
+    withdrawal: withdrawals.dated(saved.withdrawal, db.calendar),
     first_readings: figures.score_at(tallies, :new),
     picks: picks_of(saved.question, tallies),
     weeks: figures.by_week(tallies, today),

@@ -10,7 +10,7 @@ import ./answer { Answer, Stage, stage_after }
 import ./day_list { Candidate }
 import ./schedule
 import ./state { State }
-import ./withdrawals
+import ./withdrawals { DatedWithdrawal }
 
 pub data ToDo { posting: Posting, stage: Stage, days_overdue: Int }
 pub data Done { posting: Posting, is_right: Bool, wait: Int }
@@ -92,6 +92,7 @@ pub type Step = asking(Stage, Quiz) | answered(Outcome) | closed(reason: Text)
 // One lesson, with how many of the day's are `done` and `left`, and which to open next.
 pub data Card {
   posting: Posting,
+  withdrawal: DatedWithdrawal?,
   has_opened: Bool,
   step: Step,
   done: Int,
@@ -108,8 +109,10 @@ export query card(user: User, db: State, now: Now, id: Text) -> Card {
   me = access.learner(db, user, now)
   prove identical(me, caller)
   left = left_to_answer(db, me)
+  posting = access.posting(db, me, id)
   Card {
-    posting: access.posting(db, me, id),
+    posting,
+    withdrawal: withdrawals.dated(posting.withdrawal, db.calendar),
     has_opened: access.has_opened(db, me, id),
     step: step_for(db, me, id),
     done: access.count_answered_today(db, me),

@@ -4,10 +4,11 @@ import test_server
 import test_tabs { css }
 import server/scenarios { TestClient, day, kill, start, wait }
 import ./account { joined, signed_in }
+import ./concerns
 import ./lessons { posted, right, withdraws }
 import ./main { play }
 import ./library
-import ./mine { change_settings }
+import ./mine { change_settings, wait_until }
 import ./overview
 import ./people
 import ./reports
@@ -203,5 +204,29 @@ test "when openings race with a withdrawal, whoever could have read the lesson i
         if last is some(late) and (late == i or late == 2) { expect were_shown[i] == (late == 2) }
       }
     })
+  })
+}
+
+// ## Dates
+
+test "a note and a withdrawal are dated by the mine's day, which a later setting doesn't move"
+    with scenarios, test_tabs {
+  play(() => {
+    (officer, bo) = (signed_in("admin"), joined("bo"))
+    change_settings(officer, 5, start_hour: 4)
+    (rock, gas) = (posted(officer, "Rock"), posted(officer, "Gas"))
+    wait_until(3, 1)
+    bo.send(Server.concerns.raise(gas, "Too vague."))
+    withdraws(officer, rock)
+    wait_until(3, 10)
+    for start_hour in [4, 0] {
+      change_settings(officer, 5, start_hour: start_hour)
+      expect officer.open_tab("/overview").texts(css(".concerns small"))
+        == ["bo, bo@example.com, Mar 2, about Gas"]
+      for (reader, screen) in [(officer, "lessons"), (bo, "library"), (bo, "today")] {
+        expect reader.open_tab("/{screen}/{rock}")
+          .is_visible("Withdrawn on Mar 2, 2027: The procedure has changed.")
+      }
+    }
   })
 }

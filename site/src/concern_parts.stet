@@ -62,7 +62,7 @@ view ConcernRow(item: OpenConcern) {
       <small>
         // A name can hold anything, so the address is set apart from it.
         <bdi>{item.name}</bdi> ", " <strong>{item.email}</strong>
-        ", {locale.moment_date(item.raised_at, :month_and_day)}, about "
+        ", {locale.date(item.raised_on, :month_and_day)}, about "
         <a href="/lessons/{item.lesson_id}">{item.title}</a>
       </small>
     </div>

@@ -77,7 +77,7 @@ view ReadingScreen(id: Text) at "/library/{id}" in Shell {
   <div class="stack reading">
     <BackLink to="/library" label="Library"/>
     <Sheet bulletin={@posting.bulletin}>
-      if @posting.withdrawal is some(withdrawal) {
+      if @reading.withdrawal is some(withdrawal) {
         <WithdrawnAlert withdrawal={withdrawal}/>
       } else if not @reading.has_opened {
         <RecordOpening lesson_id={id}/>

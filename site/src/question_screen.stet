@@ -22,7 +22,7 @@ view QuestionScreen(id: Text) at "/today/{id}" in Shell {
       <Lamps done={@card.done} left={@card.left}/>
     </div>
     <Sheet bulletin={@bulletin}>
-      if @card.posting.withdrawal is some(withdrawal) {
+      if @card.withdrawal is some(withdrawal) {
         <WithdrawnAlert withdrawal={withdrawal}/>
       } else if not @card.has_opened {
         <RecordOpening lesson_id={id}/>

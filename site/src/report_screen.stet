@@ -34,7 +34,7 @@ view ReportScreen(id: Text) at "/lessons/{id}" in Shell {
       }
     </div>
   </header>
-  if @posting.withdrawal is some(withdrawal) {
+  if @report.withdrawal is some(withdrawal) {
     <WithdrawnAlert withdrawal={withdrawal}/>
   } else {
     <Warnings summary={@report.summary}/>

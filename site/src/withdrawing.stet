@@ -4,9 +4,8 @@ import icons { Icon }
 import locale
 import widgets/dialog
 import ../../src/access { Posting }
-import ../../src/lesson { Withdrawal }
 import ../../src/lessons
-import ../../src/withdrawals
+import ../../src/withdrawals { DatedWithdrawal }
 
 pub view WithdrawButton(posting: Posting) {
   live decision = calls.deciding_on(posting)
@@ -43,10 +42,8 @@ view ReasonField() {
   </div>
 }
 
-pub view WithdrawnAlert(withdrawal: Withdrawal) {
-  <p class="alert danger">
-    "Withdrawn on {locale.moment_date(withdrawal.at)}: {withdrawal.reason}"
-  </p>
+pub view WithdrawnAlert(withdrawal: DatedWithdrawal) {
+  <p class="alert danger">"Withdrawn on {locale.date(withdrawal.day)}: {withdrawal.reason}"</p>
 }
 
 // Stands in for a lesson's text until the server knows that this person has opened it. If the text
