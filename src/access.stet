@@ -6,11 +6,13 @@ import time { Date }
 import server/backend { Staff, Tx, User }
 import server/private_rows { Reader }
 import ./answer { Answer, Stage }
+import ./area { Area }
 import ./figures { Tally }
 import ./lesson { Bulletin, Concern, Lesson, Withdrawal }
 import ./roles { Role }
 import ./schedule { Progress }
 import ./state { database, State }
+import ./wording
 
 pub fn is_worker(rank: Int) -> Bool { rank < Role.officer.rank() }
 
@@ -50,6 +52,18 @@ pub fn lesson_to_change(db: State, _: Staff, id: Str) -> Lesson {
 }
 
 pub fn whole_lessons(db: State, _: Staff) -> List<(Text, Lesson)> { db.lessons.all().to_list() }
+
+// ## Work areas
+
+// Gives them in order of name.
+pub fn areas(db: State, _: Staff) -> List<Area> {
+  unsorted = db.areas.all().to_list().map(((id, name)) => Area { id, name })
+  unsorted.sorted_by(it => wording.reading(it.name))
+}
+
+pub fn area_to_change(db: State, _: Staff, id: Str) -> Area {
+  Area { id, name: db.areas.get(id) else fail calls.not_found("That area has been removed.") }
+}
 
 // ## A person's own results
 

@@ -257,6 +257,7 @@ test "only officers can tell what a worker's email address is" with scenarios {
 
 const only_for_officers: List<Text> = [
   "/_calls/account/check_is_officer",
+  "/_calls/areas/*",
   "/_calls/concerns/close",
   "/_calls/concerns/open",
   "/_calls/lessons/*",

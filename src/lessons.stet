@@ -1,10 +1,10 @@
 // What officers do to lessons.
 import calls { Edit, Seen }
-import unicode
 import server/backend { Staff, Tx }
 import ./access { Posting }
 import ./lesson { Bulletin, Lesson, Question, Reason, Withdrawal }
 import ./state { State }
+import ./wording
 
 pub data NewLesson { bulletin: Bulletin, question: Question }
 
@@ -60,20 +60,10 @@ export mutation withdraw(
 
 // Two answers that read the same would mark someone wrong for picking the right words.
 fn check_choices_differ(question: Question) {
-  readings = question.choices().map(reading)
+  readings = question.choices().map(choice => wording.reading(choice))
   for i in 1..readings.size {
     if readings[..i].has(readings[i]) {
       fail calls.invalid("This is the same as another answer.", field: "question.wrong[{i - 1}]")
     }
   }
-}
-
-// Capitals, the kind or number of spaces, and characters that don't show make no difference.
-fn reading(choice: Text) -> Text {
-  var visible = ""
-  for char in choice.chars {
-    if not unicode.is_default_ignorable(char) { visible.push_char(char) }
-  }
-
-  unicode.words(unicode.name_key(visible)).join(" ")
 }

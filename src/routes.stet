@@ -3,6 +3,7 @@ import server/backend
 import server/http
 import ./account
 import ./account_mail
+import ./areas
 import ./concerns
 import ./lessons
 import ./library
@@ -25,6 +26,7 @@ pub fn config() -> http.Config {
 // A file's add_routes serves its queries and mutations.
 pub fn add(edit router: backend.Router) {
   account.add_routes(edit router)
+  areas.add_routes(edit router)
   concerns.add_routes(edit router)
   lessons.add_routes(edit router)
   library.add_routes(edit router)

@@ -8,6 +8,7 @@ import server/private_rows { Private, Reader }
 import server/saved_state
 import server/store
 import ./answer { Answer, TallyKey }
+import ./area { AreaName }
 import ./calendar { Calendar }
 import ./lesson { Concern, Lesson }
 import ./roles { Role }
@@ -23,6 +24,7 @@ pub type State {
   pub lessons: store.Table<Text, Lesson> = store.Table(),            // by id
   pub concerns: store.Table<(Text, Text), Concern> = store.Table(),  // by lesson and user
   pub calendar: Calendar = Calendar {},
+  pub areas: store.Table<Text, AreaName> = store.Table(),  // by id
 
   // By user, day and lesson, so there's no room for a second answer on one day.
   pub answers: store.Table<(Text, Date, Text), Private<Answer>> = store.Table(),
@@ -74,6 +76,7 @@ pub State is saved_state.Stored {
       lessons,
       concerns: _,
       calendar: _,
+      areas,
       answers,
       progress: _,
       opened,
@@ -107,6 +110,12 @@ pub State is saved_state.Stored {
         and answers_are_to_live_lessons(before, after),
     )
     proved require final_withdrawals
+
+    officers_areas = tx.keeps_rule(
+      "only an officer changes the areas",
+      areas.all_changes(before.areas, (_, _, _) => is_officer),
+    )
+    proved require officers_areas
 
     own_concerns = tx.keeps_rule(
       "a concern is in its author's words, and only an officer closes it",

@@ -3,11 +3,14 @@ import editing { Draft }
 import text_search
 import widgets/combobox
 import widgets/toasts
+import ../../src/areas
 import ../../src/mine
+import ./area_settings { AreaSettings }
 import ./layout { Field, Shell }
 
 view SettingsScreen() at "/settings" in Shell {
   live page = await Server.mine.settings()
+  live all_areas = await Server.areas.list()
   var draft = Draft.of(@page.settings)
 
   <title>"Settings"</title>
@@ -49,6 +52,7 @@ view SettingsScreen() at "/settings" in Shell {
     </div>
     <footer><button class="primary">"Save"</button></footer>
   </form>
+  <AreaSettings all_areas={@all_areas}/>
 }
 
 view ZoneField(edit zone: Draft<Text>, zones: List<Text>) {

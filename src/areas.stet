@@ -1,0 +1,38 @@
+// What officers do to work areas.
+import calls { Edit, Seen }
+import server/backend { Staff, Tx }
+import ./access
+import ./area { Area, AreaName }
+import ./state { State }
+import ./wording { reading }
+
+export query list(staff: Staff, db: State) -> List<Area> { access.areas(db, staff) }
+
+// Returns the new area's id.
+export mutation add(staff: Staff, edit db: State, edit tx: Tx, name: AreaName) -> Text {
+  id = tx.new_id()
+  check_name(access.areas(db, staff), Area { id, name })
+  db.areas.insert(id, name)
+  id
+}
+
+export mutation rename(staff: Staff, edit db: State, id: Text, change: Edit<AreaName>) -> AreaName {
+  name = change.over(access.area_to_change(db, staff, id).name)
+  check_name(access.areas(db, staff), Area { id, name })
+  db.areas.put(id, name)
+  name
+}
+
+export mutation remove(staff: Staff, edit db: State, seen: Seen<Area>) {
+  saved = access.area_to_change(db, staff, seen.value.id)
+  seen.check_unchanged(saved)
+  db.areas.remove(saved.id)
+}
+
+fn check_name(areas: [Area], named: Area) {
+  words = reading(named.name)
+  if words.is_empty() { fail calls.invalid("Enter a name that can be seen.") }
+  if areas.first_where(it => it.id != named.id and reading(it.name) == words) is some(other) {
+    fail calls.invalid("There's already an area called “{other.name}”.")
+  }
+}

@@ -1,0 +1,92 @@
+import test_tabs { css }
+import server/scenarios { TestClient }
+import ./account { joined, signed_in }
+import ./main { play }
+
+// Adds Pit, Plant and Office, and returns their ids.
+pub fn three_areas(officer: TestClient) -> (Text, Text, Text) {
+  (added(officer, "Pit"), added(officer, "Plant"), added(officer, "Office"))
+}
+
+fn added(officer: TestClient, name: Str) -> Text { officer.send(Server.areas.add(name)) }
+
+pub fn renames(officer: TestClient, id: Str, from: AreaName, to: AreaName) {
+  _ = officer.send(Server.areas.rename(id, Edit.of(from, to)))
+}
+
+pub fn removes(officer: TestClient, id: Str, name: Str) {
+  officer.send(Server.areas.remove(Seen.of(Area { id, name })))
+}
+
+fn area_names(officer: TestClient) -> List<Text> {
+  officer.send(Server.areas.list()).map(it => Text(it.name))
+}
+
+test "an officer adds, renames and removes areas" with scenarios, test_tabs {
+  play(() => {
+    tab = signed_in("admin").open_tab("/settings")
+    expect tab.is_visible("There are no areas yet, so everyone gets every lesson.")
+    for name in ["Plant", "Pit"] {
+      tab.type("New area", name)
+      tab.click("Add area")
+    }
+
+    expect tab.texts(css(".areas li > div")) == ["Pit", "Plant"]
+    tab.click("Rename Plant")
+    tab.type("Its name", "Mill")
+    tab.click("Rename it")
+    expect tab.texts(css(".areas li > div")) == ["Mill", "Pit"]
+    tab.click("Remove Pit")
+    tab.click("Remove it")
+    expect tab.texts(css(".areas li > div")) == ["Mill"]
+  })
+}
+
+test "a name has 1 to 40 characters, and can't read the same as another" with scenarios, test_tabs {
+  play(() => {
+    officer = signed_in("admin")
+    _ = (three_areas(officer), added(officer, "⛏".repeat(40)))
+    tab = officer.open_tab("/settings")
+    refusals: [(Text, Str)] = [
+      (" pit ", "There's already an area called “Pit”."),
+      (" ", "Enter a name of up to 40 characters."),
+      ("Pla\u{ad}nt\u{a0}", "There's already an area called “Plant”."),
+      ("x".repeat(41), "Enter a name of up to 40 characters."),
+      ("\u{ad}", "Enter a name that can be seen."),
+    ]
+
+    for (name, message) in refusals {
+      tab.type("New area", name)
+      tab.click("Add area")
+      expect tab.is_visible(message) and tab.value("New area") == name
+    }
+
+    expect area_names(officer) == ["Office", "Pit", "Plant", "⛏".repeat(40)]
+  })
+}
+
+test "an area can be respelled, but can't take another's name" with scenarios {
+  play(() => {
+    officer = signed_in("admin")
+    (pit, _, _) = three_areas(officer)
+    expect renames(officer, pit, "Pit", "PLANT") fails e and e.message.contains("already an area")
+    renames(officer, pit, "Pit", "PIT")
+    expect area_names(officer) == ["Office", "PIT", "Plant"]
+  })
+}
+
+test "an area isn't changed by a worker, or from an old screen" with scenarios {
+  play(() => {
+    (officer, ann) = (signed_in("admin"), joined("ann"))
+    (pit, _, _) = three_areas(officer)
+    expect added(ann, "Canteen") fails e and e.kind is :forbidden
+    expect renames(ann, pit, "Pit", "Hole") fails e and e.kind is :forbidden
+    expect removes(ann, pit, "Pit") fails e and e.kind is :forbidden
+
+    renames(officer, pit, "Pit", "Open pit")
+    expect renames(officer, pit, "Pit", "Hole") fails e and e.code == "changed_elsewhere"
+    expect removes(officer, pit, "Pit") fails e and e.code == "changed_elsewhere"
+    removes(officer, pit, "Open pit")
+    expect renames(officer, pit, "Open pit", "Pit") fails e and e.kind is :not_found
+  })
+}
