@@ -54,6 +54,7 @@ pub fn lesson_to_change(db: State, _: Staff, id: Str) -> Lesson {
 pub fn whole_lessons(db: State, _: Staff) -> List<(Text, Lesson)> { db.lessons.all().to_list() }
 
 // ## Work areas
+// Officers see everyone's, and anyone else sees only their own.
 
 // Gives them in order of name.
 pub fn areas(db: State, _: Staff) -> List<Area> {
@@ -63,6 +64,12 @@ pub fn areas(db: State, _: Staff) -> List<Area> {
 
 pub fn area_to_change(db: State, _: Staff, id: Str) -> Area {
   Area { id, name: db.areas.get(id) else fail calls.not_found("That area has been removed.") }
+}
+
+pub fn areas_of(db: State, _: Staff, user_id: Str) -> List<Text> { db.areas_of(user_id) }
+
+pub fn own_area_names(db: State, user: User) -> List<Text> {
+  db.areas_of(user.id).map(id => Text(db.areas.get(id) else panic("an area in use isn't removed")))
 }
 
 // ## A person's own results

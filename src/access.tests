@@ -1,10 +1,12 @@
+import calls { Edit }
 import server/access_test { Customer }
 import server/scenarios { Reply, TestClient, anonymous, day, wait }
 import server/two_worlds
 import ./account { joined, signed_in }
+import ./areas { three_areas }
 import ./lessons { NewLesson, also_wrong, new_lesson, posted, right, withdraws, wrong }
 import ./main { play }
-import ./people { invited }
+import ./people { invited, worker_in }
 import ./reports { crew_answers }
 import ./today { answers }
 import ./concerns
@@ -247,9 +249,23 @@ test "only officers can tell what a worker's email address is" with scenarios {
     _ = worlds.secretly_either(
       owner: admin,
       outsiders: [bo, anonymous()],
-      () => admin.post_call(Server.people.invite("Ann", "ann@example.com", :worker)),
-      () => admin.post_call(Server.people.invite("Ann", "amy@example.com", :worker)),
+      () => admin.post_call(Server.people.invite("Ann", "ann@example.com", :worker, [])),
+      () => admin.post_call(Server.people.invite("Ann", "amy@example.com", :worker, [])),
     )
+  })
+}
+
+test "a worker can't tell which areas another is in" with scenarios {
+  set_time_limit(5m)
+  two_worlds.run(play, worlds => {
+    officer = signed_in("admin")
+    (pit, _, _) = three_areas(officer)
+    ((_, ann_id), bo, rock) = (invited("ann"), worker_in("bo", [pit]), posted(officer, "Rock"))
+    _ = worlds.secretly(owner: officer, outsiders: [bo, anonymous()], () => {
+      officer.post_call(Server.people.set_areas(ann_id, Edit.of(List<Text>(), [pit])))
+    })
+
+    looks_around(bo, [rock])
   })
 }
 
@@ -275,7 +291,7 @@ const not_for_workers = """
 
 const only_for_admins = """
   /_calls/people/* except /_calls/people/list /_calls/people/invite /_calls/people/withdraw
-  /_calls/people/set_disabled
+  /_calls/people/set_disabled /_calls/people/set_areas
   """
 
 fn play_with_a_lesson(scene: fn()) {

@@ -2,6 +2,7 @@
 import calls { Edit }
 import server/backend { Password, Session, Staff, User }
 import ../share/joining { anyone_may_join }
+import ./access
 import ./account_mail
 import ./roles { Role }
 import ./state { database, State }
@@ -15,11 +16,12 @@ fn own_name(db: State, user: User) -> UserName {
 }
 
 // Who is signed in, and which parts of the app the page should offer them.
-pub data Me { name: UserName, is_officer: Bool, is_admin: Bool }
+pub data Me { name: UserName, areas: List<Text>, is_officer: Bool, is_admin: Bool }
 
 export query me(user: User, db: State) -> Me {
   Me {
     name: own_name(db, user),
+    areas: access.own_area_names(db, user),
     is_officer: user.role >= Role.officer.rank(),
     is_admin: user.role >= Role.admin.rank(),
   }

@@ -26,7 +26,21 @@ export mutation rename(staff: Staff, edit db: State, id: Text, change: Edit<Area
 export mutation remove(staff: Staff, edit db: State, seen: Seen<Area>) {
   saved = access.area_to_change(db, staff, seen.value.id)
   seen.check_unchanged(saved)
+  people = db.placements.all().values().count(ids => ids.has(saved.id))
+  if people > 0 {
+    fail calls.invalid(
+      "“{saved.name}” can't be removed, since it has {people.with_noun("person", "people")}."
+    )
+  }
+
   db.areas.remove(saved.id)
+}
+
+// An area can be removed while it's chosen on someone's form.
+pub fn check_exist(db: State, ids: [Text]) {
+  if not ids.all(id => db.areas.has(id)) {
+    fail calls.invalid("An area that you chose has been removed. Take it off, and try again.")
+  }
 }
 
 fn check_name(areas: [Area], named: Area) {

@@ -1,9 +1,10 @@
 // What officers and admins do to other people's accounts. Each can change those of a lower rank,
 // and admins can also demote or disable each other. Nobody can change their own, so an admin is
-// always left.
+// always left. Any officer can set anyone's work areas, including their own.
 //
 // Nothing here sets a password or an address, since whoever can do that can sign in as anyone, and
 // read what's private to them. People choose their own passwords, by a link that's mailed to them.
+import calls { Edit }
 import fields
 import time { Date }
 import server/backend { After, Staff, Tx }
@@ -13,6 +14,7 @@ import ./access
 import ./account
 import ./account { UserName }
 import ./account_mail
+import ./areas
 import ./roles
 import ./roles { Role }
 import ./state { database, State }
@@ -34,6 +36,7 @@ pub data Person {
   name: Text,
   email: Text,
   role: Role,
+  area_ids: List<Text>,
   is_invited: Bool,
   is_disabled: Bool,
   last_answered: Date?,
@@ -48,6 +51,7 @@ export query list(staff: Staff) -> List<Person> {
     name: account.name_of(database.state(), member.id),
     email: member.name,
     role: roles.with_rank(member.role),
+    area_ids: access.areas_of(database.state(), staff, member.id),
     is_invited: member.invited,
     is_disabled: member.disabled,
     last_answered: access.last_answered(database.state(), staff, member.id),
@@ -59,19 +63,27 @@ export query list(staff: Staff) -> List<Person> {
 // Adds a member, and mails them a link. Until they've used it, inviting them again sends a new one.
 // Checking the mail settings needs a port, which a transaction can't use. So this returns `After`,
 // and Invitation's `save` is the transaction.
-export mutation invite(_: Staff, name: UserName, email: Text, role: Role) -> After<Invitation, ()> {
+export mutation invite(
+  _: Staff,
+  name: UserName,
+  email: Text,
+  role: Role,
+  area_ids: List<Text>,
+) -> After<Invitation, ()> {
   account_mail.check_can_send()
-  After(Invitation { name, email, role })
+  After(Invitation { name, email, role, area_ids })
 }
 
-data Invitation { name: UserName, email: Text, role: Role }
+data Invitation { name: UserName, email: Text, role: Role, area_ids: List<Text> }
 
 Invitation is backend.Change {
   fn save(self, staff: Staff, edit db: State, edit tx: Tx) {
     if @role is not :worker { roles.check_at_least(staff.role, :admin) }
+    areas.check_exist(db, @area_ids)
     member = password_reset.invite(edit tx, @email, members.as_staff(staff), database)
     members.set_role(edit tx, member.id, @role.rank(), members.as_staff(staff), database)
     db.names.put(member.id, @name)
+    db.placements.put(member.id, @area_ids)
   }
 }
 
@@ -79,6 +91,20 @@ Invitation is backend.Change {
 export mutation withdraw(staff: Staff, edit db: State, edit tx: Tx, id: Text) {
   members.withdraw_invitation(edit tx, id, members.as_staff(staff), database)
   db.names.remove(id)
+  db.placements.remove(id)
+}
+
+export mutation set_areas(
+  staff: Staff,
+  edit db: State,
+  id: Text,
+  change: Edit<List<Text>>,
+) -> List<Text> {
+  if not db.names.has(id) { fail calls.not_found("There's no such person.") }
+  area_ids = change.over(access.areas_of(db, staff, id))
+  areas.check_exist(db, area_ids)
+  db.placements.put(id, area_ids)
+  area_ids
 }
 
 export mutation set_role(staff: Staff, edit _db: State, edit tx: Tx, id: Text, role: Role) {

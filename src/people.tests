@@ -1,6 +1,7 @@
-import test_tabs { css }
+import test_tabs { BrowserTab, css }
 import server/scenarios { TestClient, anonymous, checkpoint, day, wait }
 import ./account { mailed_code, signed_in }
+import ./areas { removes, renames, three_areas }
 import ./lessons { posted, wrong }
 import ./main { play }
 import ./people
@@ -9,9 +10,9 @@ import ./roles { Role }
 import ./today { answers }
 
 // Returns someone whom the admin has invited, and their account's id.
-pub fn invited(name: Str, role: Role = :worker) -> (TestClient, Text) {
+pub fn invited(name: Str, role: Role = :worker, area_ids: List<Text> = []) -> (TestClient, Text) {
   (admin, since) = (signed_in("admin"), checkpoint())
-  admin.send(Server.people.invite(name, "{name}@example.com", role))
+  admin.send(Server.people.invite(name, "{name}@example.com", role, area_ids))
   anonymous().send(Server.reset.set_password(mailed_code(name, since), "a-password"))
   (signed_in(name), id_of(admin, name))
 }
@@ -48,7 +49,7 @@ test "an admin invites someone as an officer, demotes them, and disables them"
 test "an officer can't give a role, or change their equals or an admin" with scenarios {
   play(() => {
     ((ann, _), _) = (invited("ann", :officer), invited("bo", :officer))
-    inviting = Server.people.invite("cy", "cy@example.com", :officer)
+    inviting = Server.people.invite("cy", "cy@example.com", :officer, [])
     expect ann.send(inviting) fails e and e.kind is :forbidden
     for person in ann.send(Server.people.list()) {
       expect ann.send(Server.people.set_disabled(person.id, true)) fails e and e.kind is :forbidden
@@ -73,15 +74,138 @@ test "an officer sees the last day on which each person answered" with scenarios
     answers(bo, rock, wrong)
     wait(day)
     answers(ann, rock, wrong)
-    olga.send(Server.people.invite("cy", "cy@example.com", :worker))
+    olga.send(Server.people.invite("cy", "cy@example.com", :worker, []))
 
     tab = olga.open_tab("/people")
     expect tab.texts(css(".cell-lines > span")) == ["Admin", "ann", "bo", "cy", "olga"]
     expect tab.texts(css("tbody td:nth-child(3)"))
       == ["Never", "Mar 2, 2027", "Mar 1, 2027", "Never", "Never"]
-    expect tab.texts(css("tbody .badge")) == ["Invited"] and tab.count(css("tbody button")) == 3
+    expect tab.texts(css("tbody .badge")) == ["Invited"]
+    for name in ["admin", "ann", "bo", "cy", "olga"] {
+      tab.click("Change {name}@example.com")
+      expect tab.is_visible("Disable") == (name != "admin" and name != "olga")
+      tab.press("escape")
+    }
+
     tab.click("Change cy@example.com")
     tab.click("Cancel the invitation")
     expect not tab.is_visible("cy")
+  })
+}
+
+// ## Work areas
+
+fn area_ids_of(officer: TestClient, name: Str) -> List<Text> {
+  id = id_of(officer, name)
+  officer.send(Server.people.list()).first_where(it => it.id == id)?.area_ids
+    else panic("not listed")
+}
+
+// Makes these the person's only areas.
+pub fn moves(officer: TestClient, name: Str, area_ids: List<Text>) {
+  change = Edit.of(area_ids_of(officer, name), area_ids)
+  _ = officer.send(Server.people.set_areas(id_of(officer, name), change))
+}
+
+pub fn worker_in(name: Str, area_ids: List<Text>) -> TestClient {
+  invited(name, area_ids: area_ids).0
+}
+
+pub fn pick_area(tab: BrowserTab, name: Str) {
+  tab.type("Work areas", name)
+  tab.click(css("[role=option]", text: name))
+}
+
+test "an officer sets areas on an invitation or later, and filters by one"
+    with scenarios, test_tabs {
+  play(() => {
+    officer = signed_in("admin")
+    (_, plant, _) = three_areas(officer)
+    _ = worker_in("cy", [plant])
+    tab = officer.open_tab("/people")
+    tab.click("Invite someone")
+    expect tab.is_visible("Someone with no area gets every lesson.")
+    for area_name in ["Pit", "Plant"] { pick_area(tab, area_name) }
+    for name in ["ann", "bo"] {
+      tab.type("Their name", name)
+      tab.type("Their email", "{name}@example.com")
+      tab.click("Invite")
+    }
+
+    tab.click("Done")
+    expect tab.texts(css("tbody td:nth-child(4)")) == ["No area", "Pit, Plant", "No area", "Plant"]
+
+    tab.click("Change bo@example.com")
+    tab.click("Set work areas")
+    expect tab.is_visible("Someone with no area gets every lesson.")
+    pick_area(tab, "Pit")
+    tab.click("Save")
+    expect tab.texts(css("tbody td:nth-child(4)")) == ["No area", "Pit, Plant", "Pit", "Plant"]
+
+    (filter, names) = each(("Pit", "ann, bo"), ("Plant", "ann, cy"))
+    tab.click(css("button", text: "Areas"))
+    tab.click(filter)
+    expect tab.texts(css(".cell-lines > span")).join(", ") == names
+  })
+}
+
+test "an officer can set anyone's areas, and a worker nobody's" with scenarios {
+  play(() => {
+    ((olga, _), (ann, ann_id)) = (invited("olga", :officer), invited("ann"))
+    (pit, plant, _) = three_areas(olga)
+    olga.send(Server.people.invite("bo", "bo@example.com", :worker, []))
+    moving = Server.people.set_areas(ann_id, Edit.of(List<Text>(), [plant]))
+    expect ann.send(moving) fails e and e.kind is :forbidden
+    olga.send(Server.people.set_disabled(ann_id, true))
+    for name in ["admin", "olga", "ann", "bo"] {
+      moves(olga, name, [pit])
+      expect area_ids_of(olga, name) == [pit]
+    }
+
+    expect olga.send(moving) fails e and e.code == "changed_elsewhere"
+  })
+}
+
+test "a worker sees their own areas" with scenarios, test_tabs {
+  play(() => {
+    officer = signed_in("admin")
+    (pit, plant, office) = three_areas(officer)
+    (tab, _) = (worker_in("ann", []).open_tab("/account"), worker_in("bo", [office]))
+    expect tab.texts(css(".own-areas p")) == ["You have no area, so you get every lesson."]
+    moves(officer, "ann", [pit, plant])
+    renames(officer, pit, "Pit", "Open pit")
+    wait(5s)
+    expect tab.texts(css(".own-areas p")) == ["Open pit, Plant"]
+  })
+}
+
+test "someone who is only invited holds their areas until the invitation is replaced or canceled"
+    with scenarios {
+  play(() => {
+    officer = signed_in("admin")
+    (pit, plant, office) = three_areas(officer)
+    officer.send(Server.people.invite("flo", "flo@example.com", :worker, [pit, plant]))
+    expect removes(officer, pit, "Pit") fails e and e.message.contains("1 person")
+    officer.send(Server.people.invite("flo", "flo@example.com", :worker, [plant]))
+    removes(officer, pit, "Pit")
+    flo_id = id_of(officer, "flo")
+    officer.send(Server.people.withdraw(flo_id))
+    removes(officer, plant, "Plant")
+
+    // Nobody could take her out of it again.
+    expect officer.send(Server.people.set_areas(flo_id, Edit.of(List<Text>(), [office]))) fails e
+      and e.kind is :not_found
+  })
+}
+
+test "nobody is put in an area that has been removed" with scenarios {
+  play(() => {
+    officer = signed_in("admin")
+    (pit, plant, _) = three_areas(officer)
+    removes(officer, pit, "Pit")
+    inviting = Server.people.invite("flo", "flo@example.com", :worker, [plant, pit])
+    expect officer.send(inviting) fails e and e.message.contains("has been removed")
+    expect moves(officer, "admin", [plant, pit]) fails e and e.message.contains("has been removed")
+    expect officer.send(Server.people.list()).map(it => it.area_ids.size) == [0]
   })
 }

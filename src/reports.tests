@@ -114,7 +114,7 @@ test "the crew leaves out officers, leavers and those who haven't joined yet" wi
     rock = posted(officer, "Rock")
     answers(bo, rock, right)
     officer.send(Server.people.set_disabled(bo_id, true))
-    officer.send(Server.people.invite("Cy", "cy@example.com", :worker))
+    officer.send(Server.people.invite("Cy", "cy@example.com", :worker, []))
     report = officer.send(Server.reports.lesson(rock))
     expect report.reached == 0 and report.crew_size == 1
   })

@@ -26,6 +26,9 @@ pub type State {
   pub calendar: Calendar = Calendar {},
   pub areas: store.Table<Text, AreaName> = store.Table(),  // by id
 
+  // The ids of each person's areas, by user id. Someone who has no row has no area.
+  pub placements: store.Table<Text, List<Text>> = store.Table(),
+
   // By user, day and lesson, so there's no room for a second answer on one day.
   pub answers: store.Table<(Text, Date, Text), Private<Answer>> = store.Table(),
   pub progress: store.Table<(Text, Text), Private<Progress>> = store.Table(),  // by user and lesson
@@ -47,6 +50,8 @@ pub fn State.progress_of(self, reader: Reader, lesson_id: Str) -> Progress? {
   stored = try @progress.get((reader.owner, lesson_id))
   copy try stored.read(reader)
 }
+
+pub fn State.areas_of(self, user_id: Str) -> List<Text> { @placements.get(user_id) else [] }
 
 pub fn State.tally(self, key: TallyKey) -> Size { @tallies.get(key) else 0 }
 
@@ -77,6 +82,7 @@ pub State is saved_state.Stored {
       concerns: _,
       calendar: _,
       areas,
+      placements,
       answers,
       progress: _,
       opened,
@@ -112,8 +118,9 @@ pub State is saved_state.Stored {
     proved require final_withdrawals
 
     officers_areas = tx.keeps_rule(
-      "only an officer changes the areas",
-      areas.all_changes(before.areas, (_, _, _) => is_officer),
+      "only an officer changes the areas, or who is in them",
+      areas.all_changes(before.areas, (_, _, _) => is_officer)
+        and placements.all_changes(before.placements, (_, _, _) => is_officer),
     )
     proved require officers_areas
 

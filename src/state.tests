@@ -19,6 +19,7 @@ fn sample_state() -> State {
   var sample = State { calendar: Calendar { limit: 2 } }
   for id in ["dust", "rock", "fans", "ladders"] { sample.lessons.insert(id, sample_lesson()) }
   for id in ["pit", "plant", "office"] { sample.areas.insert(id, id) }
+  sample.placements.insert("ann", ["pit"])
   withdrawal = lesson.Withdrawal { reason: "It was wrong.", at: Moment.epoch() }
   sample.lessons.insert("withdrawn", Lesson { ..sample_lesson(), withdrawal })
   sample.concerns.insert(("dust", "ann"), Concern { text: "Vague.", raised_at: Moment.epoch() })
@@ -75,12 +76,15 @@ test "a withdrawn lesson stays withdrawn, and takes no answers" {
   expect broken_rule("ann", db => force_answer(edit db, id, wait: 2)).contains("takes no answers")
 }
 
-test "only an officer changes the areas" {
+test "only an officer changes the areas, or who is in them" {
   id = each("pit", "canteen")
   expect broken_rule("olga", db => db.areas.put(id, "Canteen")) == ""
   expect broken_rule("ann", db => db.areas.put(id, "Canteen")).contains("only an officer")
   expect broken_rule("olga", db => db.areas.remove("office")) == ""
   expect broken_rule("ann", db => db.areas.remove("office")).contains("only an officer")
+  expect broken_rule("olga", db => db.placements.put("ann", ["plant"])) == ""
+  expect broken_rule("ann", db => db.placements.put("ann", ["plant"])).contains("only an officer")
+  expect broken_rule("ann", db => db.placements.remove("ann")).contains("only an officer")
 }
 
 test "a concern is in its author's words, and only an officer closes it" {

@@ -54,7 +54,7 @@ def signed_in(email):
 
 def hire(admin, number):
     email = f"worker{number}@example.com"
-    admin.call("people/invite", name=f"Worker {number}", email=email, role="worker")
+    admin.call("people/invite", name=f"Worker {number}", email=email, role="worker", area_ids=[])
     code = wait_for_log(r"/reset#([\w-]+)", number + 1)
     Client().call("reset/set_password", code=code, password=PASSWORD)
     return signed_in(email)

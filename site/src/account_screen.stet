@@ -9,6 +9,15 @@ view AccountScreen() at "/account" in Shell {
 
   <title>"Your account"</title>
   <h1>"Your account"</h1>
+  <div class="card stack form-card own-areas">
+    <h2>"Your work areas"</h2>
+    if @me.areas.is_empty() {
+      <p>"You have no area, so you get every lesson."</p>
+    } else {
+      <p>{@me.areas.join(", ")}</p>
+    }
+    <small class="muted">"The safety officers set these."</small>
+  </div>
   <NameForm name={@me.name}/>
   <form
     class="card form-card"
