@@ -4,7 +4,7 @@ import server/scenarios { Reply, TestClient, anonymous, day, wait }
 import server/two_worlds
 import ./account { joined, signed_in }
 import ./areas { three_areas }
-import ./lessons { NewLesson, also_wrong, new_lesson, posted, right, withdraws, wrong }
+import ./lessons { NewLesson, also_wrong, new_lesson, posted, posted_for, right, withdraws, wrong }
 import ./main { play }
 import ./people { invited, worker_in }
 import ./reports { crew_answers }
@@ -260,12 +260,16 @@ test "a worker can't tell which areas another is in" with scenarios {
   two_worlds.run(play, worlds => {
     officer = signed_in("admin")
     (pit, _, _) = three_areas(officer)
-    ((_, ann_id), bo, rock) = (invited("ann"), worker_in("bo", [pit]), posted(officer, "Rock"))
+    ((_, ann_id), bo, rock) =
+      (invited("ann"), worker_in("bo", [pit]), posted_for(officer, "Rock", [pit]))
     _ = worlds.secretly(owner: officer, outsiders: [bo, anonymous()], () => {
       officer.post_call(Server.people.set_areas(ann_id, Edit.of(List<Text>(), [pit])))
     })
 
     looks_around(bo, [rock])
+    gas = posted(officer, "Gas")
+    withdraws(officer, gas)
+    bo.send(Server.withdrawals.acknowledge(gas))
   })
 }
 

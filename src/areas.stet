@@ -1,12 +1,18 @@
 // What officers do to work areas.
 import calls { Edit, Seen }
-import server/backend { Staff, Tx }
+import server/backend { Request, Staff, Tx }
 import ./access
-import ./area { Area, AreaName }
-import ./state { State }
+import ./area { Area, AreaName, Audience }
+import ./state { database, State }
 import ./wording { reading }
 
 export query list(staff: Staff, db: State) -> List<Area> { access.areas(db, staff) }
+
+// How many current workers a lesson would be for.
+export query count_workers(staff: Staff, request: Request, audience: Audience) -> Int {
+  crew = access.crew(staff)
+  database.read(request, db => crew.count(id => audience.includes(access.areas_of(db, staff, id))))
+}
 
 // Returns the new area's id.
 export mutation add(staff: Staff, edit db: State, edit tx: Tx, name: AreaName) -> Text {
@@ -26,11 +32,10 @@ export mutation rename(staff: Staff, edit db: State, id: Text, change: Edit<Area
 export mutation remove(staff: Staff, edit db: State, seen: Seen<Area>) {
   saved = access.area_to_change(db, staff, seen.value.id)
   seen.check_unchanged(saved)
-  people = db.placements.all().values().count(ids => ids.has(saved.id))
-  if people > 0 {
-    fail calls.invalid(
-      "“{saved.name}” can't be removed, since it has {people.with_noun("person", "people")}."
-    )
+  (people, lessons) = (db.count_people_in(saved.id), db.count_lessons_naming(saved.id))
+  if people > 0 or lessons > 0 {
+    in_use = "{people.with_noun("person", "people")} and {lessons.with_noun("lesson", "lessons")}"
+    fail calls.invalid("“{saved.name}” can't be removed, since it still has {in_use}.")
   }
 
   db.areas.remove(saved.id)

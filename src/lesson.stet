@@ -1,5 +1,6 @@
 // What a lesson is made of. A form shows the message that follows each `where`.
 import ../share/topic { Topic }
+import ./area { Audience }
 
 pub type Title = Text
   where not it.is_blank() and it.char_count() <= 80, "Enter a title of up to 80 characters."
@@ -19,7 +20,13 @@ pub type WrongChoices = List<Choice> where 1 <= it.size <= 3, "Give one to three
 pub type Explanation = Text where it.char_count() <= 500, "Keep this to 500 characters."
 
 // The part of a lesson that anyone at the mine may read at any time.
-pub data Bulletin { title: Title, body: Body, topic: Topic, is_critical: Bool }
+pub data Bulletin {
+  title: Title,
+  body: Body,
+  topic: Topic,
+  is_critical: Bool,
+  audience: Audience = :everyone,
+}
 
 pub data Question { prompt: Prompt, right: Choice, wrong: WrongChoices, explanation: Explanation }
 

@@ -2,6 +2,7 @@
 import calls { Edit, Seen }
 import server/backend { Staff, Tx }
 import ./access { Posting }
+import ./areas
 import ./lesson { Bulletin, Lesson, Question, Reason, Withdrawal }
 import ./state { State }
 import ./wording
@@ -20,6 +21,7 @@ export mutation post(_: Staff, edit db: State, edit tx: Tx, new: NewLesson) -> T
 
   NewLesson { bulletin, question } = new
   check_choices_differ(question)
+  areas.check_exist(db, bulletin.audience.area_ids())
   id = tx.new_id()
   db.lessons.insert(id, Lesson { bulletin, question, author_id: tx.user_id, posted_at: tx.now })
   id
@@ -39,6 +41,7 @@ export mutation update(staff: Staff, edit db: State, id: Text, change: Edit<Bull
 
   saved = access.lesson_to_change(db, staff, id)
   bulletin = change.over(saved.bulletin)
+  areas.check_exist(db, bulletin.audience.area_ids())
   db.lessons.put(id, Lesson { ..saved, bulletin })
   bulletin
 }

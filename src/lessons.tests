@@ -1,7 +1,10 @@
 import test_tabs { BrowserTab, css }
 import server/scenarios { TestClient, anonymous, day, kill, start, wait }
 import ./account { joined, signed_in }
+import ./area { Audience }
+import ./areas { removes, renames, three_areas }
 import ./main { play }
+import ./people { invited, moves, pick_area, worker_in }
 import ./today { answer_by_form, answers, titles_to_do }
 import ./library
 import ./overview
@@ -27,6 +30,22 @@ pub fn new_lesson(title: Str, is_critical: Bool = false) -> NewLesson {
 // Returns the lesson's id.
 pub fn posted(officer: TestClient, title: Str, is_critical: Bool = false) -> Text {
   officer.send(Server.lessons.post(new_lesson(title, is_critical)))
+}
+
+pub fn posted_for(
+  officer: TestClient,
+  title: Str,
+  area_ids: List<Text>,
+  is_critical: Bool = false,
+) -> Text {
+  var new = new_lesson(title, is_critical)
+  new.bulletin.audience = :areas(area_ids)
+  officer.send(Server.lessons.post(new))
+}
+
+pub fn sets_audience(officer: TestClient, id: Str, audience: Audience) {
+  seen = officer.send(Server.lessons.as_written(id)).bulletin
+  _ = officer.send(Server.lessons.update(id, Edit.of(seen, Bulletin { ..seen, audience })))
 }
 
 pub fn withdraws(officer: TestClient, id: Str) {
@@ -293,5 +312,104 @@ test "an edit is refused from a worker, over a newer one, or after a withdrawal"
 
     withdraws(officer, rock)
     expect officer.send(renaming) fails e and e.message.contains("already been withdrawn")
+  })
+}
+
+// ## Work areas
+
+test "an officer chooses a lesson's areas, and is told how many workers it would be for"
+    with scenarios, test_tabs {
+  play(() => {
+    officer = signed_in("admin")
+    (pit, plant, office) = three_areas(officer)
+    _ = (worker_in("ann", [pit]), worker_in("bo", [pit, plant]), worker_in("cy", [office]))
+    _ = (joined("di"), posted(officer, "Rock"))
+    tab = officer.open_tab("/lessons/new")
+    fill_in_lesson(tab)
+    expect tab.value("Who it's for") == "everyone" and tab.is_visible("It would be for 4 workers.")
+    tab.type("Who it's for", "areas")
+    tab.click("Post lesson")
+    expect tab.texts(css(".field-error")) == ["Choose at least one area, or everyone."]
+
+    pick_area(tab, "Plant")
+    expect tab.is_visible("It would be for 2 workers.")
+    tab.click("Post lesson")
+    expect tab.is_visible("For: Plant")
+
+    tab.click("Edit")
+    pick_area(tab, "Pit")
+    expect tab.is_visible("It would be for 3 workers.")
+    tab.click("Save")
+    tab.visit("/lessons")
+    expect tab.texts(css("tbody td:nth-child(6)")) == ["Plant, Pit", "Everyone"]
+
+    tab.click("Misfires")
+    tab.click("Edit")
+    for name in ["Plant", "Pit"] { tab.click("Remove: {name}") }
+    tab.click("Save")
+    expect tab.texts(css(".field-error")) == ["Choose at least one area, or everyone."]
+    tab.type("Who it's for", "everyone")
+    tab.click("Save")
+    expect tab.is_visible("For: Everyone")
+  })
+}
+
+test "an area isn't removed while anyone is in it, or a lesson on the board names it"
+    with scenarios, test_tabs {
+  play(() => {
+    officer = signed_in("admin")
+    (pit, _, _) = three_areas(officer)
+    ((ann, ann_id), a) = (invited("ann", area_ids: [pit]), posted_for(officer, "A", [pit]))
+    renames(officer, pit, "Pit", "Open pit")
+    expect titles_to_do(ann) == ["A"]
+    officer.send(Server.people.set_disabled(ann_id, true))
+    tab = officer.open_tab("/settings")
+    tab.click("Remove Open pit")
+    tab.click("Remove it")
+    expect tab.has_text(css("body"), "can't be removed, since it still has 1 person and 1 lesson.")
+
+    if each(true, false) {
+      moves(officer, "ann", [])
+      expect removes(officer, pit, "Open pit") fails e
+        and e.message.contains("0 people and 1 lesson")
+      withdraws(officer, a)
+    } else {
+      withdraws(officer, a)
+      expect removes(officer, pit, "Open pit") fails e
+        and e.message.contains("1 person and 0 lessons")
+      moves(officer, "ann", [])
+    }
+
+    removes(officer, pit, "Open pit")
+    tab.visit("/lessons/{a}")
+    expect tab.texts(css("h1")) == ["A"] and tab.is_visible("For: Removed area")
+  })
+}
+
+test "a form that has a removed area is refused, and keeps what was typed"
+    with scenarios, test_tabs {
+  play(() => {
+    officer = signed_in("admin")
+    (pit, _, _) = three_areas(officer)
+    (rock, gas) = (posted(officer, "Rock"), posted_for(officer, "Gas", [pit]))
+    withdraws(officer, gas)
+    address = each("/lessons/new", "/lessons/{rock}/edit", "/lessons/{gas}/correct")
+    tab = officer.open_tab(address)
+    if address == "/lessons/new" { fill_in_lesson(tab) } else { tab.type("Title", "Misfires") }
+    if not address.ends_with("/correct") {
+      tab.type("Who it's for", "areas")
+      pick_area(tab, "Pit")
+    }
+
+    removes(officer, pit, "Pit")
+    wait(5s)
+    tab.click(css("form .primary"))
+    expect tab.is_visible("An area that you chose has been removed. Take it off, and try again.")
+    expect tab.value("Title") == "Misfires" and titles_on_board(officer) == ["Rock"]
+
+    tab.click("Remove: Removed area")
+    pick_area(tab, "Plant")
+    tab.click(css("form .primary"))
+    expect tab.texts(css("h1")) == ["Misfires"] and tab.is_visible("For: Plant")
   })
 }

@@ -35,6 +35,25 @@ fn limit_stays(before: State, after: State, now: Moment) -> Bool {
     == before.calendar.limit_on(before.calendar.today(now))
 }
 
+// ## Work areas
+
+fn chosen_areas_exist(before: State, after: State) -> Bool {
+  after.placements.all_changes(before.placements, (_, _, placement) => {
+    placement is not some(ids) or ids.all(id => after.areas.has(id))
+  })
+    and after.lessons.all_changes(before.lessons, (_, _, changed) => {
+      changed is not some(saved)
+        or saved.withdrawal is not none
+        or saved.bulletin.audience.area_ids().all(id => after.areas.has(id))
+    })
+}
+
+fn removed_areas_are_unused(before: State, after: State) -> Bool {
+  after.areas.all_changes(before.areas, (id, _, name) => {
+    name is not none or (after.count_people_in(id) == 0 and after.count_lessons_naming(id) == 0)
+  })
+}
+
 // ## Answers
 
 fn answers_are_own(before: State, after: State, user_id: Str, today: Date) -> Bool {

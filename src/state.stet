@@ -53,6 +53,18 @@ pub fn State.progress_of(self, reader: Reader, lesson_id: Str) -> Progress? {
 
 pub fn State.areas_of(self, user_id: Str) -> List<Text> { @placements.get(user_id) else [] }
 
+// This includes those who are disabled or only invited.
+pub fn State.count_people_in(self, area_id: Text) -> Int {
+  @placements.all().values().count(ids => ids.has(area_id))
+}
+
+// This leaves out those that have been withdrawn.
+pub fn State.count_lessons_naming(self, area_id: Text) -> Int {
+  @lessons.all().values().count(it => {
+    it.withdrawal is none and it.bulletin.audience.area_ids().has(area_id)
+  })
+}
+
 pub fn State.tally(self, key: TallyKey) -> Size { @tallies.get(key) else 0 }
 
 pub const database = saved_state.Database<State>.new()
@@ -123,6 +135,13 @@ pub State is saved_state.Stored {
         and placements.all_changes(before.placements, (_, _, _) => is_officer),
     )
     proved require officers_areas
+
+    // Otherwise a lesson could be left going to nobody, or a person getting none of their area's.
+    real_areas = tx.keeps_rule(
+      "no person, and no lesson on the board, has an area that's been removed",
+      chosen_areas_exist(before, after) and removed_areas_are_unused(before, after),
+    )
+    proved require real_areas
 
     own_concerns = tx.keeps_rule(
       "a concern is in its author's words, and only an officer closes it",

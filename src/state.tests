@@ -13,13 +13,21 @@ fn sample_lesson() -> Lesson {
   }
 }
 
+fn lesson_for(area_id: Str) -> Lesson {
+  var sample = sample_lesson()
+  sample.bulletin.audience = :areas([area_id])
+  sample
+}
+
 // It's 10:30 on the 10th, and the limit is 2. Ann has answered "dust" today. "rock" is due, after a
-// wait of 4 days, "fans" is new to her, and "ladders" isn't due until tomorrow.
+// wait of 4 days, "fans" is new to her, and "ladders" isn't due until tomorrow. She's in the pit,
+// and "belts" is for the plant.
 fn sample_state() -> State {
   var sample = State { calendar: Calendar { limit: 2 } }
   for id in ["dust", "rock", "fans", "ladders"] { sample.lessons.insert(id, sample_lesson()) }
   for id in ["pit", "plant", "office"] { sample.areas.insert(id, id) }
   sample.placements.insert("ann", ["pit"])
+  sample.lessons.insert("belts", lesson_for("plant"))
   withdrawal = lesson.Withdrawal { reason: "It was wrong.", at: Moment.epoch() }
   sample.lessons.insert("withdrawn", Lesson { ..sample_lesson(), withdrawal })
   sample.concerns.insert(("dust", "ann"), Concern { text: "Vague.", raised_at: Moment.epoch() })
@@ -85,6 +93,15 @@ test "only an officer changes the areas, or who is in them" {
   expect broken_rule("olga", db => db.placements.put("ann", ["plant"])) == ""
   expect broken_rule("ann", db => db.placements.put("ann", ["plant"])).contains("only an officer")
   expect broken_rule("ann", db => db.placements.remove("ann")).contains("only an officer")
+}
+
+test "no person, and no lesson on the board, has an area that's been removed" {
+  expect broken_rule("olga", db => db.areas.remove(each("pit", "plant"))).contains("been removed")
+  expect broken_rule("olga", db => db.placements.put("bo", ["pit", "gone"]))
+    .contains("been removed")
+  expect broken_rule("olga", db => db.lessons.put("rock", lesson_for("office"))) == ""
+  expect broken_rule("olga", db => db.lessons.put("rock", lesson_for("gone")))
+    .contains("been removed")
 }
 
 test "a concern is in its author's words, and only an officer closes it" {

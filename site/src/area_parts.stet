@@ -1,7 +1,7 @@
 // Showing and choosing work areas, on any of the officers' screens.
 import text_search
 import widgets/combobox { MultiSelect, Option }
-import ../../src/area { Area }
+import ../../src/area { Area, Audience }
 
 // A withdrawn lesson, or a form that's been left open, can name an area that has been removed.
 fn name_of(all_areas: [Area], id: Str) -> Text {
@@ -10,6 +10,13 @@ fn name_of(all_areas: [Area], id: Str) -> Text {
 
 pub fn names_of(all_areas: [Area], ids: [Text]) -> Text {
   ids.map(id => name_of(all_areas, id)).join(", ")
+}
+
+pub fn audience_text(all_areas: [Area], audience: Audience) -> Text {
+  match audience {
+    :everyone => "Everyone"
+    :areas(ids) => names_of(all_areas, ids)
+  }
 }
 
 // A removed area stays chosen until the officer takes it off, so that they decide what replaces it.

@@ -2,10 +2,13 @@
 import editing { Draft }
 import icons { Icon }
 import ../../share/topic { Topic }
+import ../../src/area { Area, Audience }
+import ../../src/areas
 import ../../src/lesson { Bulletin, Question }
+import ./area_parts { AreaPicker }
 import ./layout { Field }
 
-pub view BulletinFields(edit bulletin: Draft<Bulletin>) {
+pub view BulletinFields(edit bulletin: Draft<Bulletin>, all_areas: List<Area>) {
   <section class="card stack">
     <h2>"The lesson"</h2>
     <Field label="Title" value={edit @bulletin.title} autocomplete="off"/>
@@ -34,7 +37,41 @@ pub view BulletinFields(edit bulletin: Draft<Bulletin>) {
         "Critical lessons go to the top of each list, and return more often."
       </small>
     </div>
+    <AudienceFields audience={edit @bulletin.audience} all_areas={all_areas}/>
   </section>
+}
+
+view AudienceFields(edit audience: Draft<Audience>, all_areas: List<Area>) {
+  <label>
+    "Who it's for"
+    <select value={edit @audience}>
+      <option value="everyone">"Everyone"</option>
+      <option value="areas">"Some work areas"</option>
+    </select>
+  </label>
+  if @audience.areas.is_on() {
+    <div>
+      <AreaPicker
+        all_areas={all_areas}
+        ids={@audience.areas.value() else []}
+        form-part={edit @audience.areas}
+        on.choose={
+          // The draft may be empty for a while, though its value may not.
+          if value.is_empty() { @audience.areas.clear() } else { @audience.areas.set(value) }
+        }
+      />
+      <small class="muted">"It also goes to anyone who has no area."</small>
+    </div>
+  }
+  <p class="muted reach" role="status">
+    if @audience.value() is some(chosen) { <WorkerCount audience={chosen}/> }
+  </p>
+}
+
+view WorkerCount(audience: Audience) {
+  live count = Server.areas.count_workers(audience)
+
+  if @count is some(count) { "It would be for {count.with_noun("worker", "workers")}." }
 }
 
 pub view QuestionFields(edit question: Draft<Question>) {

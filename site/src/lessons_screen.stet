@@ -2,7 +2,10 @@
 import fields
 import icons { Icon }
 import extra/data_table { DataTable, FilterOption }
+import ../../src/area { Area }
+import ../../src/areas
 import ../../src/reports { Summary }
+import ./area_parts { audience_text }
 import ./charts { percent_text }
 import ./layout { Shell }
 import ./lesson_parts { CriticalBadge }
@@ -23,11 +26,12 @@ data Row {
   answers: Int,
   right: Int?,
   forgotten: Int?,
+  audience: Text,
 }
 
 Row is fields.Fields
 
-fn Row.new(summary: Summary) -> Row {
+fn Row.new(summary: Summary, all_areas: [Area]) -> Row {
   bulletin = summary.posting.bulletin
   Row {
     id: summary.posting.id,
@@ -38,6 +42,7 @@ fn Row.new(summary: Summary) -> Row {
     answers: summary.answers.total(),
     right: summary.answers.percent_right(),
     forgotten: summary.reviews.percent_missed(),
+    audience: audience_text(all_areas, bulletin.audience),
   }
 }
 
@@ -49,7 +54,8 @@ fn status_of(summary: Summary) -> Status {
 
 view LessonsScreen() at "/lessons" in Shell {
   live summaries = await Server.reports.lessons()
-  live rows = @summaries.map(summary => Row(summary))
+  live all_areas = await Server.areas.list()
+  live rows = @summaries.map(summary => Row(summary, @all_areas))
   live statuses = Status.all.map(status => FilterOption { value: status.name, label: status.label })
   live columns = [
     data_table.column("title", "Lesson", cell_class: "wrap", also_shows: ["topic"]),
@@ -57,6 +63,7 @@ view LessonsScreen() at "/lessons" in Shell {
     data_table.column("answers", "Answers"),
     data_table.column("right", "Right"),
     data_table.column("forgotten", "Forgotten"),
+    data_table.column("audience", "For", cell_class: "wrap"),
   ]
   live table = data_table.table(@rows, row => row.id, @columns)
 

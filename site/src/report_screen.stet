@@ -2,8 +2,10 @@
 import icons { Icon }
 import locale
 import ../../share/score { percent }
+import ../../src/areas
 import ../../src/concerns
 import ../../src/reports { Pick, Report, Summary }
+import ./area_parts { audience_text }
 import ./charts { Bar, Stat, WeeklyChart, percent_text }
 import ./concern_parts { ConcernList }
 import ./layout { BackLink, Shell }
@@ -13,6 +15,7 @@ import ./withdrawing { WithdrawButton, WithdrawnAlert }
 view ReportScreen(id: Text) at "/lessons/{id}" in Shell {
   live report = await Server.reports.lesson(id)
   live notes = await Server.concerns.open()
+  live all_areas = await Server.areas.list()
   live posting = @report.summary.posting
 
   <title>{@posting.bulletin.title}</title>
@@ -24,6 +27,7 @@ view ReportScreen(id: Text) at "/lessons/{id}" in Shell {
         if @posting.bulletin.is_critical { <CriticalBadge/> }
         "{@posting.bulletin.topic.label} · Posted by {@report.author} on {locale.date(@report.posted_on)}"
       </p>
+      <p class="audience">"For: {audience_text(@all_areas, @posting.bulletin.audience)}"</p>
     </hgroup>
     <div class="row">
       if @posting.withdrawal is none {

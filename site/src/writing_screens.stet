@@ -3,12 +3,15 @@ import editing { Draft }
 import router
 import widgets/toasts
 import ../../src/account
+import ../../src/area { Area }
+import ../../src/areas
 import ../../src/lessons { NewLesson }
 import ./layout { BackLink, Shell }
 import ./lesson_fields { BulletinFields, QuestionFields }
 
 view NewLessonScreen() at "/lessons/new" in Shell {
   live _officer = await Server.account.check_is_officer()
+  live all_areas = await Server.areas.list()
 
   <title>"New lesson"</title>
   <BackLink to="/lessons" label="Lessons"/>
@@ -16,22 +19,23 @@ view NewLessonScreen() at "/lessons/new" in Shell {
     <h1>"New lesson"</h1>
     <p>"Check the question before you post. It can be withdrawn later, but not changed."</p>
   </hgroup>
-  <PostingForm start={none}/>
+  <PostingForm start={none} all_areas={@all_areas}/>
 }
 
 view CorrectionScreen(id: Text) at "/lessons/{id}/correct" in Shell {
   live original = await Server.lessons.as_written(id)
+  live all_areas = await Server.areas.list()
 
   <title>"Corrected lesson"</title>
   <BackLink to="/lessons/{id}" label="The original"/>
   <hgroup>
     <h1>"Corrected lesson"</h1>
-    <p>"This goes to everyone as a new lesson, with figures of its own."</p>
+    <p>"This goes out as a new lesson, with figures of its own."</p>
   </hgroup>
-  <PostingForm start={@original}/>
+  <PostingForm start={@original} all_areas={@all_areas}/>
 }
 
-view PostingForm(start: NewLesson?) {
+view PostingForm(start: NewLesson?, all_areas: List<Area>) {
   var draft = Draft<NewLesson>.blank().preset((edit new) => {
     if start is some(original) {
       new.set(original)
@@ -53,7 +57,7 @@ view PostingForm(start: NewLesson?) {
     }
   >
     <div class="panels">
-      <BulletinFields bulletin={edit @draft.bulletin}/>
+      <BulletinFields bulletin={edit @draft.bulletin} all_areas={all_areas}/>
       <QuestionFields question={edit @draft.question}/>
     </div>
     <footer><button class="primary">"Post lesson"</button></footer>
@@ -62,6 +66,7 @@ view PostingForm(start: NewLesson?) {
 
 view EditScreen(id: Text) at "/lessons/{id}/edit" in Shell {
   live written = await Server.lessons.as_written(id)
+  live all_areas = await Server.areas.list()
   var draft = Draft.of(@written.bulletin)
 
   <title>"Edit lesson"</title>
@@ -77,7 +82,7 @@ view EditScreen(id: Text) at "/lessons/{id}/edit" in Shell {
       router.push("/lessons/{id}")
     }
   >
-    <BulletinFields bulletin={edit @draft}/>
+    <BulletinFields bulletin={edit @draft} all_areas={@all_areas}/>
     <footer>
       <button type="button" on.click={router.push("/lessons/{id}")}>"Cancel"</button>
       <button class="primary">"Save"</button>
