@@ -27,6 +27,10 @@ pub fn Posting.new(id: Str, saved: Lesson) -> Posting {
 
 pub fn Posting.is_on_board(self) -> Bool { @withdrawal is none }
 
+pub fn Posting.is_for(self, their_areas: [Text]) -> Bool {
+  @bulletin.audience.includes(their_areas)
+}
+
 fn saved_lesson(db: State, id: Str) -> Lesson {
   db.lessons.get(id) else fail calls.not_found("There's no such lesson.")
 }
@@ -67,6 +71,8 @@ pub fn area_to_change(db: State, _: Staff, id: Str) -> Area {
 }
 
 pub fn areas_of(db: State, _: Staff, user_id: Str) -> List<Text> { db.areas_of(user_id) }
+
+pub fn own_areas(db: State, me: Learner) -> List<Text> { db.areas_of(me.id()) }
 
 pub fn own_area_names(db: State, user: User) -> List<Text> {
   db.areas_of(user.id).map(id => Text(db.areas.get(id) else panic("an area in use isn't removed")))

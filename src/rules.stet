@@ -69,6 +69,13 @@ fn answers_are_to_live_lessons(before: State, after: State) -> Bool {
   )
 }
 
+fn answers_are_to_own_lessons(before: State, after: State) -> Bool {
+  after.answers.all_changes(before.answers, ((user_id, _, lesson_id), _, _) => {
+    before.lessons.get(lesson_id) is some(saved)
+      and saved.bulletin.audience.includes(before.areas_of(user_id))
+  })
+}
+
 fn answers_are_within_limit(before: State, after: State) -> Bool {
   after.answers.all_changes(before.answers, ((user_id, day, _), _, _) => {
     after.answers.count_under((user_id, day)) <= before.calendar.limit_on(day)

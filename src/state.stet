@@ -202,6 +202,12 @@ pub State is saved_state.Stored {
     )
     proved require within_limit
 
+    own_lessons = tx.keeps_rule(
+      "people answer only the lessons that are for them",
+      answers_are_to_own_lessons(before, after),
+    )
+    proved require own_lessons
+
     when_due = tx.keeps_rule(
       "a lesson is only answered when it's due",
       answers_were_due(before, after, reader, today),

@@ -184,6 +184,10 @@ test "nobody answers more than the day's limit" {
   expect broken.contains("the day's limit")
 }
 
+test "people answer only the lessons that are for them" {
+  expect broken_rule("ann", db => force_answer(edit db, "belts", wait: 2)).contains("are for them")
+}
+
 test "a lesson is only answered when it's due" {
   expect broken_rule("ann", db => force_answer(edit db, "ladders", wait: 4))
     .contains("when it's due")

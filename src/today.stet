@@ -13,7 +13,7 @@ import ./state { State }
 import ./withdrawals { DatedWithdrawal }
 
 pub data ToDo { posting: Posting, stage: Stage, days_overdue: Int }
-pub data Done { posting: Posting, is_right: Bool, wait: Int }
+pub data Done { posting: Posting, is_right: Bool, wait: Int, is_for_me: Bool }
 
 // `held_over` counts the lessons that are due, but that the limit leaves for another day.
 pub data DayList { date: Date, limit: Int, to_do: List<ToDo>, done: List<Done>, held_over: Int }
@@ -52,20 +52,24 @@ export query list(user: User, db: State, now: Now) -> DayList {
 fn done_today(db: State, me: Learner, posting: Posting) -> Done? {
   given = try access.answer_today(db, me, posting.id)
   progress = try access.progress(db, me, posting.id)
-  Done { posting, is_right: given.is_right(), wait: progress.wait }
+  is_for_me = posting.is_for(access.own_areas(db, me))
+  Done { posting, is_right: given.is_right(), wait: progress.wait, is_for_me }
 }
 
 pub fn candidates(db: State, me: Learner) -> List<Candidate> {
-  // These are all the lessons on the board, each with its critical mark and this person's progress.
+  // These are all the lessons on the board that are for this person, each with its critical mark
+  // and their progress.
   claim every it in result { is_candidate(db, me, it) }
   claim day_list.has_no_repeats(result)
   claim every id: Text {
-    if db.lessons.row(id) is some(saved) and saved.withdrawal is none {
+    if is_theirs(db, me, id) {
       any it in result { it.lesson_id == id }
     }
   }
 
-  access.postings(db, me).filter(posting => posting.is_on_board()).map(posting => Candidate {
+  my_areas = access.own_areas(db, me)
+  mine = access.postings(db, me).filter(it => it.is_on_board() and it.is_for(my_areas))
+  mine.map(posting => Candidate {
     lesson_id: posting.id,
     is_critical: posting.bulletin.is_critical,
     is_posted_today: posting.posted_at >= me.day_began,
@@ -93,6 +97,7 @@ pub type Step = asking(Stage, Quiz) | answered(Outcome) | closed(reason: Text)
 pub data Card {
   posting: Posting,
   withdrawal: DatedWithdrawal?,
+  is_for_me: Bool,
   has_opened: Bool,
   step: Step,
   done: Int,
@@ -113,6 +118,7 @@ export query card(user: User, db: State, now: Now, id: Text) -> Card {
   Card {
     posting,
     withdrawal: withdrawals.dated(posting.withdrawal, db.calendar),
+    is_for_me: posting.is_for(access.own_areas(db, me)),
     has_opened: access.has_opened(db, me, id),
     step: step_for(db, me, id),
     done: access.count_answered_today(db, me),
@@ -145,10 +151,13 @@ fn refusal(db: State, me: Learner, id: Str) -> Str? {
   claim succeeds == db.lessons.has(id)
   claim if succeeds { (result is none) == is_open(db, me, id) }
 
-  if not access.posting(db, me, id).is_on_board() {
+  posting = access.posting(db, me, id)
+  if not posting.is_on_board() {
     withdrawn
   } else if access.has_answered_today(db, me, id) {
     "You've already answered this today, and only your first answer counts."
+  } else if not posting.is_for(access.own_areas(db, me)) {
+    "This lesson isn't for your areas, so there's no need to answer it."
   } else if not schedule.is_due(access.progress(db, me, id), me.today) {
     "This lesson isn't due yet. It will come back to your list."
   } else if access.count_answered_today(db, me) >= db.calendar.limit_on(me.today) {

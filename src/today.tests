@@ -1,12 +1,16 @@
 import random
 import tasks
 import test_tabs { BrowserTab, css }
-import server/scenarios { TestClient, anonymous, day, hour, wait }
+import server/scenarios { TestClient, anonymous, day, hour, kill, start, wait }
 import ./account { joined, signed_in }
+import ./areas { three_areas }
 import ./lesson { Bulletin }
-import ./lessons { also_wrong, new_lesson, posted, right, withdraws, wrong }
+import ./lessons {
+  also_wrong, new_lesson, posted, posted_for, right, sets_audience, withdraws, wrong,
+}
 import ./main { play }
 import ./mine { change_settings, wait_until }
+import ./people { invited, moves, worker_in }
 import ./reports
 import ./library
 
@@ -277,27 +281,172 @@ test "the right answer isn't always in the same place, in a new lesson or a retu
   })
 }
 
+// ## Work areas
+
+fn waiting(worker: TestClient) -> Int { worker.send(Server.today.list()).held_over }
+
+test "a list has only the lessons that are for its owner, even an officer's" with scenarios {
+  play(() => {
+    officer = signed_in("admin")
+    (pit, plant, office) = three_areas(officer)
+    _ = (posted(officer, "A"), posted_for(officer, "B", [pit]))
+    (c, _) = (posted_for(officer, "C", [plant]), posted_for(officer, "D", [pit, plant]))
+    (ann, _) = invited("ann", each(:worker, :officer), [pit])
+    expect titles_to_do(ann) == ["A", "B", "D"] and waiting(ann) == 0
+    expect titles_to_do(worker_in("bo", [pit, plant])) == ["A", "B", "C", "D"]
+    expect titles_to_do(worker_in("cy", [office])) == ["A"]
+    expect titles_to_do(joined("di")) == ["A", "B", "C", "D"]
+    expect answers(ann, c, right) fails e and e.message.contains("isn't for your areas")
+  })
+}
+
+test "a move applies at once, but today's answers stay on show and still use the limit"
+    with scenarios, test_tabs {
+  play(() => {
+    officer = signed_in("admin")
+    change_settings(officer, 2)
+    wait(day)  // A limit applies from the next day.
+    (pit, plant, _) = three_areas(officer)
+    (a, b) = (posted_for(officer, "A", [pit]), posted_for(officer, "B", [pit]))
+    (c, ann) = (posted_for(officer, "C", [plant], is_critical: true), worker_in("ann", [pit]))
+    answers(ann, a, right)
+    tab = ann.open_tab("/today/{b}")
+    tab.set_network(:late_request(2s))
+    answer_by_form(tab, right)
+    moves(officer, "ann", [plant])
+    wait(10s)
+    tab.set_network(:ok)
+    expect tab.has_text(css("main"), "This lesson isn't for your areas")
+
+    tab.visit("/today")
+    expect tab.texts(css(".to-do a")) == ["C"]
+    expect tab.texts(css(".done :is(a, small, .badge)")) == ["A", "Not for your areas", "Right"]
+    tab.click(css(".done a"))
+    expect tab.is_visible("That's right")
+    expect tab.is_visible("This lesson is no longer for your areas.")
+
+    answers(ann, c, right)
+    moves(officer, "ann", [pit])
+    tab.visit("/today")
+    expect tab.texts(css(".done a")) == ["A", "C"]
+    expect titles_to_do(ann).is_empty() and waiting(ann) == 1
+    expect answers(ann, a, right) fails e and e.message.contains("only your first answer")
+    expect answers(ann, b, right) fails e and e.message.contains("finished today's list")
+  })
+}
+
+test "a lesson that's mine again is as overdue as if it had never left" with scenarios {
+  play(() => {
+    officer = signed_in("admin")
+    (pit, plant, _) = three_areas(officer)
+    (a, b) = (posted_for(officer, "A", [pit]), posted_for(officer, "B", [pit], is_critical: true))
+    ann = worker_in("ann", [pit])
+    answers(ann, a, right)
+    answers(ann, b, wrong)
+    moves(officer, "ann", [plant])
+    wait(day)
+    expect titles_to_do(ann).is_empty() and waiting(ann) == 0
+
+    wait_until(10, 9)
+    moves(officer, "ann", [pit])
+    expect titles_to_do(ann) == ["B", "A"]
+    expect ann.send(Server.today.list()).to_do.map(it => it.days_overdue) == [8, 7]
+    answers(ann, a, right)
+    expect ann.send(Server.today.list()).done.map(it => it.wait) == [4]
+  })
+}
+
+test "a critical lesson is overdue from the day after it was posted, however lately it became mine"
+    with scenarios, test_tabs {
+  play(() => {
+    officer = signed_in("admin")
+    change_settings(officer, 2)
+    (pit, plant, _) = three_areas(officer)
+    bo = worker_in("bo", [pit])
+    for title in ["A", "B"] {
+      answers(bo, posted_for(officer, title, [pit], is_critical: true), right)
+    }
+
+    c = posted_for(officer, "C", [plant], is_critical: true)
+    wait_until(8, 9)
+    expect titles_to_do(bo) == ["A", "B"] and waiting(bo) == 0
+    sets_audience(officer, c, :areas([plant, pit]))
+    expect titles_to_do(bo) == ["C", "A"] and waiting(bo) == 1
+    expect bo.open_tab("/today").texts(css(".to-do small"))[0] == "New"
+  })
+}
+
+test "a board that's in use changes only for those who are given an area" with scenarios {
+  play(() => {
+    (officer, ann, bo) = (signed_in("admin"), joined("ann"), joined("bo"))
+    (a, _) = (posted(officer, "A"), posted(officer, "B"))
+    answers(ann, a, wrong)
+    wait(day)
+    (pit, plant, _) = three_areas(officer)
+    sets_audience(officer, a, :areas([pit]))
+    expect titles_to_do(ann) == ["A", "B"] and titles_to_do(bo) == ["A", "B"]
+    moves(officer, "ann", [plant])
+    expect titles_to_do(ann) == ["B"] and titles_to_do(bo) == ["A", "B"]
+    kill()
+    start([])
+    expect titles_to_do(ann) == ["B"] and titles_to_do(bo) == ["A", "B"]
+  })
+}
+
+// The simulation tries only a few orders, so each call is also sent last.
+test "a move gives no extra answer, however the calls race" with scenarios {
+  last = each(none, some(0), some(1), some(2))
+  play(() => {
+    officer = signed_in("admin")
+    (pit, plant, _) = three_areas(officer)
+    (a, b) = (posted_for(officer, "A", [pit]), posted_for(officer, "B", [plant]))
+    (ann, ann_id) = invited("ann", area_ids: [pit])
+    change_settings(officer, 1)
+    wait(day)
+    move: calls.Edit<List<Text>> = calls.Edit.of([pit], [plant])
+    simulate(only: [], () => {
+      statuses = tasks.map_index(3, i => {
+        if i == last { _ = tasks.sleep(1s) }
+        match i {
+          0 => ann.post_call(Server.today.answer(a, right)).status()
+          1 => officer.post_call(Server.people.set_areas(ann_id, move)).status()
+          else => ann.post_call(Server.today.answer(b, right)).status()
+        }
+      })
+
+      expect statuses[1] < 300 and statuses.all(status => status < 500)
+      taken = [statuses[0], statuses[2]].count(status => status < 300)
+      list = ann.send(Server.today.list())
+      expect list.done.size == taken and taken + list.to_do.size == 1
+    })
+  })
+}
+
 // ## Against a plain model
 // The model is written from NOTES.md, and shares no code with the server. Days count from 0.
 
 // What one worker knows of one lesson. Until they've answered it, its `wait` is 0, and it's `due`
-// on the day that it was posted.
+// on the day that it was posted. One that has no `areas` is for everyone.
 data ModelLesson {
   id: Text,
   is_critical: Bool,
   is_withdrawn: Bool = false,
+  areas: List<Text> = [],
   wait: Int = 0,
   due: Int,
 }
 
-fn model_list(lessons: [ModelLesson], today: Int, room: Int) -> List<Text> {
-  open = lessons.filter(it => not it.is_withdrawn and it.due <= today).sorted_by(it => it.due)
-  in_order = critical_order(open.filter(it => it.is_critical and it.due < today))
+fn model_queue(lessons: [ModelLesson], my_areas: [Text], today: Int) -> List<ModelLesson> {
+  mine = lessons.filter(it => {
+    it.areas.is_empty() or my_areas.is_empty() or it.areas.count(id => my_areas.has(id)) > 0
+  })
+
+  open = mine.filter(it => not it.is_withdrawn and it.due <= today).sorted_by(it => it.due)
+  critical_order(open.filter(it => it.is_critical and it.due < today))
     + critical_order(open.filter(it => it.is_critical and it.due == today))
     + open.filter(it => not it.is_critical and it.wait == 1)
     + open.filter(it => not it.is_critical and it.wait > 1)
     + open.filter(it => not it.is_critical and it.wait == 0)
-  in_order[..min(room, in_order.size)].map(it => copy it.id)
 }
 
 fn critical_order(group: [ModelLesson]) -> List<ModelLesson> {
@@ -314,15 +463,25 @@ fn ModelLesson.answer(edit self, is_right: Bool, today: Int) {
 
 test "over two months of random steps, every list and refusal matches the model" with scenarios {
   set_time_limit(2m)
-  seed = each(1..=6)
+  (seed, has_areas) = (each(1..=6), each(false, true))
   play(() => {
     var ann = joined("ann"), officer = signed_in("admin"), rng = random.new(u64(seed))
     var lessons = List<ModelLesson>(), today = 0, room = 5, next_limit = 5
+    var my_areas = List<Text>()
+    (pit, plant, office) = three_areas(officer)
     while today < 60 {
-      expected = model_list(lessons, today, room)
-      expect ann.send(Server.today.list()).to_do.map(it => copy it.posting.id) == expected
+      queue = model_queue(lessons, my_areas, today)
+      expected = queue[..min(room, queue.size)].map(it => copy it.id)
+      sent = ann.send(Server.today.list())
+      expect sent.to_do.map(it => copy it.posting.id) == expected
+      expect sent.held_over == queue.size - expected.size
 
-      step = if lessons.size < 4 { 0 } else { rng.below(30) }
+      step = if lessons.size < 4 {
+        0
+      } else {
+        rng.below(if has_areas { 36 } else { 30 })
+      }
+
       at = rng.below(max(1, lessons.size))
       match step {
         0 | 1 => {
@@ -346,6 +505,19 @@ test "over two months of random steps, every list and refusal matches the model"
           marked = Bulletin { ..seen, is_critical: not lessons[at].is_critical }
           _ = officer.send(Server.lessons.update(lessons[at].id, calls.Edit.of(seen, marked)))
           lessons[at].is_critical = marked.is_critical
+        }
+        30 | 31 => {
+          my_areas = [pit, plant, office].filter(_ => rng.below(2) == 0)
+          moves(officer, "ann", my_areas)
+        }
+        32..=35 if not lessons[at].is_withdrawn => {
+          ids = [pit, plant, office].filter(_ => rng.below(2) == 0)
+          sets_audience(
+            officer,
+            lessons[at].id,
+            if ids.is_empty() { :everyone } else { :areas(ids) },
+          )
+          lessons[at].areas = ids
         }
         4..=6 => {
           days = rng.below(3) + 1

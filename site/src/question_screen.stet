@@ -38,7 +38,9 @@ view QuestionScreen(id: Text) at "/today/{id}" in Shell {
     match @card.step {
       :asking(_, quiz) => if @card.has_opened { <QuestionForm id={id} quiz={quiz}/> }
       :answered(outcome) => {
-        <Verdict outcome={outcome}><Onward next_id={@card.next_id}/></Verdict>
+        <Verdict outcome={outcome} is_for_me={@card.is_for_me}>
+          <Onward next_id={@card.next_id}/>
+        </Verdict>
         <RaiseConcern lesson_id={id} raised={@concern}/>
       }
       :closed(reason) => {
@@ -65,7 +67,7 @@ view QuestionForm(id: Text, quiz: Quiz) {
   </form>
 }
 
-view Verdict(outcome: Outcome, children: view()) {
+view Verdict(outcome: Outcome, is_for_me: Bool, children: view()) {
   live solution = outcome.solution
 
   <div class="card stack verdict" class.right={outcome.is_right}>
@@ -87,7 +89,11 @@ view Verdict(outcome: Outcome, children: view()) {
     </dl>
     if not @solution.explanation.is_blank() { <p>{@solution.explanation}</p> }
     <p class="muted">
-      "This lesson comes back {in_days(outcome.wait)}, on {locale.date(outcome.due_on, :month_and_day)}."
+      if is_for_me {
+        "This lesson comes back {in_days(outcome.wait)}, on {locale.date(outcome.due_on, :month_and_day)}."
+      } else {
+        "This lesson is no longer for your areas."
+      }
     </p>
     children()
   </div>

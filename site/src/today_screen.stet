@@ -87,15 +87,17 @@ fn why_listed(item: ToDo) -> Text {
   "{reason} · {item.days_overdue.with_noun("day", "days")} overdue"
 }
 
-// An answer keeps its place on the day's list even if its lesson is withdrawn afterward.
+// An answer keeps its place on the day's list even if its lesson is then withdrawn, or stops
+// being for this person.
 view DoneRow(item: Done) {
   live is_withdrawn = item.posting.withdrawal is not none
 
-  <LessonRow
-    to="/today/{item.posting.id}"
-    bulletin={item.posting.bulletin}
-    note={if @is_withdrawn { "Withdrawn" } else { "Comes back {in_days(item.wait)}" }}
-  >
+  <LessonRow to="/today/{item.posting.id}" bulletin={item.posting.bulletin} note={what_next(item)}>
     if not @is_withdrawn { <ResultBadge is_right={item.is_right}/> }
   </LessonRow>
+}
+
+fn what_next(item: Done) -> Text {
+  if item.posting.withdrawal is not none { return "Withdrawn" }
+  if item.is_for_me { "Comes back {in_days(item.wait)}" } else { "Not for your areas" }
 }
