@@ -5,11 +5,12 @@ import ./access { Learner, Posting }
 import ./state { State }
 import ./withdrawals { DatedWithdrawal }
 
-// `due_in` is a number of days, and is 0 for a lesson that's due or overdue.
-pub data Standing { was_missed: Bool, due_in: Int }
+// `due_in` is a number of days, and is 0 for a lesson that's due or overdue. It's none for one that
+// isn't for them, since that doesn't come back.
+pub data Standing { was_missed: Bool, due_in: Int? }
 
 // `standing` is none if they've never answered the lesson.
-pub data Entry { posting: Posting, standing: Standing? }
+pub data Entry { posting: Posting, is_for_me: Bool, standing: Standing? }
 
 pub data PastAnswer { day: Date, is_right: Bool }
 
@@ -47,10 +48,11 @@ export query one(user: User, db: State, now: Now, id: Text) -> Reading {
 }
 
 fn entry_for(db: State, me: Learner, posting: Posting) -> Entry {
+  is_for_me = posting.is_for(access.own_areas(db, me))
   standing = access.progress(db, me, posting.id).map(progress => Standing {
     was_missed: progress.was_missed(),
-    due_in: max(0, -progress.days_overdue(me.today)),
+    due_in: if is_for_me { max(0, -progress.days_overdue(me.today)) } else { none },
   })
 
-  Entry { posting, standing }
+  Entry { posting, is_for_me, standing }
 }

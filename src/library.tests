@@ -1,8 +1,10 @@
 import test_tabs { css }
 import server/scenarios { day, wait }
 import ./account { joined, signed_in }
-import ./lessons { posted, right, wrong }
+import ./areas { three_areas }
+import ./lessons { posted, posted_for, right, wrong }
 import ./main { play }
+import ./people { moves, worker_in }
 import ./today { answers }
 
 test "the library has every lesson, with the reader's own results" with scenarios, test_tabs {
@@ -51,5 +53,32 @@ test "a lesson shows the reader's own answers to it, and not its question"
 test "an empty library says so" with scenarios, test_tabs {
   play(() => {
     expect joined("ann").open_tab("/library").is_visible("No lessons have been posted yet.")
+  })
+}
+
+test "lessons for other areas come last, with their history but no return date, and aren't counted"
+    with scenarios, test_tabs {
+  play(() => {
+    officer = signed_in("admin")
+    (pit, plant, _) = three_areas(officer)
+    (a, b) = (posted_for(officer, "A", [pit]), posted_for(officer, "B", [pit], is_critical: true))
+    ann = worker_in("ann", [pit])
+    answers(ann, a, right)
+    answers(ann, b, wrong)
+    moves(officer, "ann", [plant])
+    wait(day)
+
+    tab = ann.open_tab("/library")
+    expect tab.texts(css("main :is(h2, li a)")) == ["For other areas", "B", "A"]
+    expect tab.texts(css("main li small")) == ["Not for your areas", "Not for your areas"]
+    expect tab.texts(css("main li > .badge")) == ["Missed", "Right"]
+    expect tab.texts(css(".stats dd")) == ["0", "0", "0"]
+    tab.visit("/library/{a}")
+    expect tab.texts(css(".history li")) == ["Right on Mar 1, 2027", "Not for your areas"]
+
+    _ = (posted(officer, "C"), posted_for(officer, "D", [plant]), posted_for(officer, "E", [pit]))
+    tab.visit("/library")
+    expect tab.texts(css("main :is(h2, li a)")) == ["D", "C", "For other areas", "E", "B", "A"]
+    expect tab.texts(css(".stats dd")) == ["0", "0", "2"]
   })
 }

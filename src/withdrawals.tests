@@ -4,13 +4,14 @@ import test_server
 import test_tabs { css }
 import server/scenarios { TestClient, day, kill, start, wait }
 import ./account { joined, signed_in }
+import ./areas { three_areas }
 import ./concerns
-import ./lessons { posted, right, withdraws }
+import ./lessons { posted, posted_for, right, withdraws }
 import ./main { play }
 import ./library
 import ./mine { change_settings, wait_until }
 import ./overview
-import ./people
+import ./people { moves, worker_in }
 import ./reports
 import ./today { answers }
 
@@ -228,5 +229,36 @@ test "a note and a withdrawal are dated by the mine's day, which a later setting
           .is_visible("Withdrawn on Mar 2, 2027: The procedure has changed.")
       }
     }
+  })
+}
+
+// ## Work areas
+
+test "notes and notices take no account of areas, and a correction keeps them"
+    with scenarios, test_tabs {
+  play(() => {
+    officer = signed_in("admin")
+    change_settings(officer, 5, start_hour: 4)
+    (pit, plant, _) = three_areas(officer)
+    a = posted_for(officer, "A", [pit])
+    (ann, bo, cy) = (worker_in("ann", [pit]), worker_in("bo", [plant]), worker_in("cy", [pit]))
+    answers(ann, a, right)
+    moves(officer, "ann", [plant])
+
+    wait_until(3, 1)
+    phone = bo.open_tab("/library/{a}")
+    phone.click("Something wrong with this lesson?")
+    phone.type("What seems wrong or unclear?", "We use mesh now.")
+    phone.click("Send")
+    phone.close()
+    expect officer.send(Server.concerns.open()).map(it => "{it.raised_on}") == ["2027-03-02"]
+
+    wait_until(3, 2)
+    withdraws(officer, a)
+    expect is_told(ann) and is_told(bo) and not is_told(cy)
+    tab = officer.open_tab("/lessons/{a}")
+    expect tab.is_visible("Withdrawn on Mar 2, 2027: The procedure has changed.")
+    tab.click("Post a corrected version")
+    expect tab.value("Who it's for") == "areas" and tab.texts(css(".chip")) == ["Pit ×"]
   })
 }

@@ -2,7 +2,7 @@
 import locale
 import text_search
 import ../../src/concerns
-import ../../src/library { Entry, PastAnswer, Standing }
+import ../../src/library { Entry, PastAnswer }
 import ./concern_parts { RaiseConcern }
 import ./layout { BackLink, Shell }
 import ./lesson_parts { LessonRow, LessonText, ResultBadge, Sheet, in_days }
@@ -11,6 +11,7 @@ import ./withdrawing { RecordOpening, WithdrawnAlert }
 view LibraryScreen(edit search: Text = "") at "/library" in Shell {
   live entries = await Server.library.list()
   live found = @entries.filter(entry => matches(entry, @search))
+  live others = @found.filter(entry => not entry.is_for_me)
 
   <title>"Library"</title>
   <div class="stack reading">
@@ -23,7 +24,7 @@ view LibraryScreen(edit search: Text = "") at "/library" in Shell {
     if @entries.is_empty() {
       <p class="empty">"No lessons have been posted yet."</p>
     } else {
-      <Totals entries={@entries}/>
+      <Totals entries={@entries.filter(it => it.is_for_me)}/>
       <input
         type="search"
         aria-label="Search"
@@ -32,18 +33,27 @@ view LibraryScreen(edit search: Text = "") at "/library" in Shell {
       />
       if @found.is_empty() { <p class="empty">"No lesson mentions that."</p> }
     }
-    <ul class="lesson-rows">
-      for entry in @found key entry.posting.id {
-        <LessonRow
-          to="/library/{entry.posting.id}"
-          bulletin={entry.posting.bulletin}
-          note={when_next(entry.standing)}
-        >
-          if entry.standing is some(standing) { <ResultBadge is_right={not standing.was_missed}/> }
-        </LessonRow>
-      }
-    </ul>
+    <Entries entries={@found.filter(it => it.is_for_me)}/>
+    if not @others.is_empty() {
+      <h2>"For other areas"</h2>
+      <Entries entries={@others}/>
+    }
   </div>
+}
+
+view Entries(entries: List<Entry>) {
+  if entries.is_empty() { return }
+  <ul class="lesson-rows">
+    for entry in entries key entry.posting.id {
+      <LessonRow
+        to="/library/{entry.posting.id}"
+        bulletin={entry.posting.bulletin}
+        note={when_next(entry)}
+      >
+        if entry.standing is some(standing) { <ResultBadge is_right={not standing.was_missed}/> }
+      </LessonRow>
+    }
+  </ul>
 }
 
 fn matches(entry: Entry, search: Str) -> Bool {
@@ -51,8 +61,9 @@ fn matches(entry: Entry, search: Str) -> Bool {
   text_search.contains("{bulletin.title} {bulletin.topic.label} {bulletin.body}", search.trim())
 }
 
-fn when_next(standing: Standing?) -> Text {
-  due_in = standing?.due_in else return "Not answered yet"
+fn when_next(entry: Entry) -> Text {
+  if not entry.is_for_me { return "Not for your areas" }
+  due_in = entry.standing?.due_in else return "Not answered yet"
   if due_in == 0 { "Due now" } else { "Comes back {in_days(due_in)}" }
 }
 
@@ -87,13 +98,13 @@ view ReadingScreen(id: Text) at "/library/{id}" in Shell {
       <small class="muted">"Posted on {locale.date(@reading.posted_on)}"</small>
     </Sheet>
     if @posting.withdrawal is none {
-      <History history={@reading.history} standing={@reading.entry.standing}/>
+      <History history={@reading.history} entry={@reading.entry}/>
       <RaiseConcern lesson_id={id} raised={@concern}/>
     }
   </div>
 }
 
-view History(history: List<PastAnswer>, standing: Standing?) {
+view History(history: List<PastAnswer>, entry: Entry) {
   <div class="card stack">
     <h2>"Your record"</h2>
     <ol class="history">
@@ -102,7 +113,7 @@ view History(history: List<PastAnswer>, standing: Standing?) {
           "{if past.is_right { "Right" } else { "Missed" }} on {locale.date(past.day)}"
         </li>
       }
-      <li class="muted">{when_next(standing)}</li>
+      <li class="muted">{when_next(entry)}</li>
     </ol>
   </div>
 }
