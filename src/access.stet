@@ -1,10 +1,12 @@
 // Who may see and do what. Queries and mutations get their rows from these functions, and don't
 // test the user themselves. One that takes `Staff` is only for officers.
 import calls
+import fields
 import sha256
 import time { Date }
 import server/backend { Staff, Tx, User }
 import server/private_rows { Reader }
+import ./account
 import ./answer { Answer, Stage }
 import ./area { Area }
 import ./figures { Tally }
@@ -199,12 +201,26 @@ pub fn concerns(db: State, _: Staff) -> List<((Text, Text), Concern)> {
 // ## The crew
 // Officers get totals, and can tell who has taken part. None of this opens anyone's results.
 
-// The ids of the workers who have joined, and haven't left.
-pub fn crew(_: Staff) -> List<Text> {
+pub data Account { id: Text, email: Text }
+pub data Worker { key id: Text, name: Text, email: Text, area_ids: List<Text> }
+
+pub Worker is fields.Fields
+
+// The workers who have joined, and haven't left.
+pub fn crew_accounts(_: Staff) -> List<Account> {
   database.members()
     .list().items
     .filter(member => is_worker(member.role) and not member.invited and not member.disabled)
-    .map(member => copy member.id)
+    .map(member => Account { id: member.id, email: member.name })
+}
+
+pub fn crew(db: State, _: Staff, accounts: [Account]) -> List<Worker> {
+  accounts.map(it => Worker {
+    id: it.id,
+    name: account.name_of(db, it.id),
+    email: it.email,
+    area_ids: db.areas_of(it.id),
+  })
 }
 
 // Only an invitation that was never accepted is ever removed.
@@ -212,8 +228,8 @@ pub fn email_of(_: Staff, user_id: Str) -> Text {
   database.members().get(user_id)?.name else panic("whoever has signed in keeps their account")
 }
 
-pub fn count_reached(db: State, _: Staff, user_ids: [Text], lesson_id: Str) -> Int {
-  user_ids.count(user_id => db.progress.has((user_id, lesson_id)))
+pub fn has_ever_answered(db: State, _: Staff, user_id: Str, lesson_id: Str) -> Bool {
+  db.progress.has((user_id, lesson_id))
 }
 
 pub fn last_answered(db: State, _: Staff, user_id: Str) -> Date? {

@@ -10,8 +10,9 @@ export query list(staff: Staff, db: State) -> List<Area> { access.areas(db, staf
 
 // How many current workers a lesson would be for.
 export query count_workers(staff: Staff, request: Request, audience: Audience) -> Int {
-  crew = access.crew(staff)
-  database.read(request, db => crew.count(id => audience.includes(access.areas_of(db, staff, id))))
+  accounts = access.crew_accounts(staff)
+  crew = database.read(request, db => access.crew(db, staff, accounts))
+  crew.count(worker => audience.includes(worker.area_ids))
 }
 
 // Returns the new area's id.

@@ -2,13 +2,16 @@
 import time { Date }
 import server/backend { Now, Request, Staff }
 import ../share/score { Score }
-import ./access { Posting }
+import ./access { Posting, Worker }
 import ./figures { Tally, Week }
 import ./reports { Summary }
 import ./state { database, State }
 
 // A wrong answer that was chosen `count` times, `out_of` all the answers to its lesson.
 pub data Mistake { lesson_id: Text, title: Text, choice: Text, count: Int, out_of: Int }
+
+// A critical lesson that `count` of its workers have yet to answer.
+pub data Unanswered { key lesson_id: Text, title: Text, count: Int }
 
 pub data Overview {
   today: Date,
@@ -19,6 +22,7 @@ pub data Overview {
   weeks: List<Week>,
   lesson_count: Int,
   critical_count: Int,
+  unanswered: List<Unanswered>,
   forgotten: List<Summary>,
   faulty: List<Summary>,
   mistakes: List<Mistake>,
@@ -27,11 +31,13 @@ pub data Overview {
 const most_mistakes = 5
 
 export query get(staff: Staff, request: Request, now: Now) -> Overview {
-  crew = access.crew(staff)
-  database.read(request, db => overview_of(db, staff, crew, db.calendar.today(now)))
+  accounts = access.crew_accounts(staff)
+  database.read(request, db => {
+    overview_of(db, staff, access.crew(db, staff, accounts), db.calendar.today(now))
+  })
 }
 
-fn overview_of(db: State, staff: Staff, crew: [Text], today: Date) -> Overview {
+fn overview_of(db: State, staff: Staff, crew: [Worker], today: Date) -> Overview {
   var summaries = List<Summary>(), mistakes = List<Mistake>(), all_tallies = List<Tally>()
   for (id, saved) in access.whole_lessons(db, staff) {
     if saved.withdrawal is not none { continue }
@@ -42,17 +48,24 @@ fn overview_of(db: State, staff: Staff, crew: [Text], today: Date) -> Overview {
     all_tallies.append(tallies)
   }
 
+  unanswered = summaries.map(it => Unanswered {
+    lesson_id: it.posting.id,
+    title: it.posting.bulletin.title,
+    count: crew.count(worker => reports.needs_chasing(db, staff, worker, it.posting)),
+  })
+
   mistakes.sort_by(mistake => -mistake.count)
   mistakes.truncate(most_mistakes)
   Overview {
     today,
     crew_size: crew.size,
-    answered_today: crew.count(id => access.last_answered(db, staff, id) == today),
+    answered_today: crew.count(it => access.last_answered(db, staff, it.id) == today),
     answers: figures.score_of(all_tallies),
     reviews: figures.score_at(all_tallies, :review),
     weeks: figures.by_week(all_tallies, today),
     lesson_count: summaries.size,
     critical_count: summaries.count(it => it.posting.bulletin.is_critical),
+    unanswered: unanswered.filter(it => it.count > 0),
     forgotten: summaries.filter(it => it.is_being_forgotten).sorted_by(worst_first),
     faulty: summaries.filter(it => it.looks_faulty),
     mistakes,

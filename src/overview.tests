@@ -45,6 +45,22 @@ test "critical lessons head the forgotten ones, and the five commonest mistakes 
   })
 }
 
+test "critical lessons that someone has yet to answer are listed oldest first"
+    with scenarios, test_tabs {
+  play(() => {
+    (officer, crew) = (signed_in("admin"), ["ann", "bo", "cy"].map(name => joined(name)))
+    ids = ["Gas", "Rock", "Fire", "Dust"].map(title => posted(officer, title, is_critical: true))
+    crew_answers(crew, ids[0], [wrong])
+    crew_answers(crew, ids[2], [right, wrong, right])
+    crew_answers(crew, ids[3], [right, right])
+    tab = officer.open_tab("/overview")
+    expect tab.texts(css(".unanswered :is(a, b)"))
+      == ["Gas", "2 yet to answer", "Rock", "3 yet to answer", "Dust", "1 yet to answer"]
+    tab.click("Dust")
+    expect tab.texts(css(".yet-to-answer td")) == ["cy", "cy@example.com"]
+  })
+}
+
 test "a new board says how to begin" with scenarios, test_tabs {
   play(() => {
     tab = signed_in("admin").open_tab("/")

@@ -3,7 +3,7 @@
 import time { Date }
 import server/backend { Now, Request, Staff }
 import ../share/score { Score }
-import ./access { Posting }
+import ./access { Posting, Worker }
 import ./account
 import ./figures { Tally, Week }
 import ./lesson { Question }
@@ -21,7 +21,8 @@ pub data Summary {
 
 pub data Pick { key choice: Text, is_right: Bool, count: Int }
 
-// `reached` is how many of the `crew_size` workers have ever answered the lesson.
+// The lesson is for `crew_size` workers, and `reached` is how many of them have ever answered it.
+// The rest are in `yet_to_answer`, if it's critical and on the board.
 pub data Report {
   summary: Summary,
   question: Question,
@@ -33,6 +34,7 @@ pub data Report {
   weeks: List<Week>,
   reached: Int,
   crew_size: Int,
+  yet_to_answer: List<Worker>,
 }
 
 // Gives the newest first.
@@ -45,15 +47,19 @@ export query lessons(staff: Staff, db: State, now: Now) -> List<Summary> {
 
 // The crew comes from the accounts, which a query that takes the State can't read.
 export query lesson(staff: Staff, request: Request, now: Now, id: Text) -> Report {
-  crew = access.crew(staff)
-  database.read(request, db => report_on(db, staff, crew, id, db.calendar.today(now)))
+  accounts = access.crew_accounts(staff)
+  database.read(request, db => {
+    report_on(db, staff, access.crew(db, staff, accounts), id, db.calendar.today(now))
+  })
 }
 
-fn report_on(db: State, staff: Staff, crew: [Text], id: Str, today: Date) -> Report {
+fn report_on(db: State, staff: Staff, crew: [Worker], id: Str, today: Date) -> Report {
   saved = access.whole_lesson(db, staff, id)
   tallies = access.tallies(db, staff, id, since: figures.first_day_shown(today))
+  posting = Posting(id, saved)
+  audience = crew.filter(it => posting.is_for(it.area_ids))
   Report {
-    summary: summarize(Posting(id, saved), tallies),
+    summary: summarize(posting, tallies),
     question: saved.question,
     author: account.name_of(db, saved.author_id),
     posted_on: db.calendar.day_of(saved.posted_at),
@@ -61,9 +67,17 @@ fn report_on(db: State, staff: Staff, crew: [Text], id: Str, today: Date) -> Rep
     first_readings: figures.score_at(tallies, :new),
     picks: picks_of(saved.question, tallies),
     weeks: figures.by_week(tallies, today),
-    reached: access.count_reached(db, staff, crew, id),
-    crew_size: crew.size,
+    reached: audience.count(it => access.has_ever_answered(db, staff, it.id, id)),
+    crew_size: audience.size,
+    yet_to_answer: crew.filter(it => needs_chasing(db, staff, it, posting)),
   }
+}
+
+pub fn needs_chasing(db: State, staff: Staff, worker: Worker, posting: Posting) -> Bool {
+  posting.bulletin.is_critical
+    and posting.is_on_board()
+    and posting.is_for(worker.area_ids)
+    and not access.has_ever_answered(db, staff, worker.id, posting.id)
 }
 
 pub fn summarize(posting: Posting, tallies: [Tally]) -> Summary {

@@ -1,10 +1,13 @@
 import test_tabs { css }
 import server/scenarios { TestClient, day, wait }
 import ./account { joined, signed_in }
-import ./lessons { also_wrong, posted, right, wrong }
+import ./areas { three_areas }
+import ./lessons { also_wrong, posted, posted_for, right, withdraws, wrong }
 import ./main { play }
-import ./people { invited }
+import ./overview
+import ./people { invited, moves, worker_in }
 import ./today { answers }
+import ./withdrawals
 
 // Has each of the crew give the answer at their position, or none where that's "".
 pub fn crew_answers(crew: [TestClient], id: Str, choices: [Str]) {
@@ -124,5 +127,57 @@ test "a worker can't open a report" with scenarios {
   play(() => {
     rock = posted(signed_in("admin"), "Rock")
     expect joined("ann").send(Server.reports.lesson(rock)) fails e and e.kind is :forbidden
+  })
+}
+
+// ## Who has yet to answer
+
+// What a lesson's report shows under "Reached", and then the names and addresses on it.
+fn reach_of(officer: TestClient, id: Str) -> List<Text> {
+  tab = officer.open_tab("/lessons/{id}")
+  shown = tab.texts(css(".stats > :first-child dt + dd, .yet-to-answer td"))
+  tab.close()
+  shown
+}
+
+test "a critical lesson's report names the current workers whom it's for, until they answer it"
+    with scenarios, test_tabs {
+  play(() => {
+    (pit, plant, _) = three_areas(signed_in("admin"))
+    ((gus, _), di, _) = (invited("gus", :officer, [pit]), joined("di"), worker_in("ed", [plant]))
+    (ann, bo) = (worker_in("ann", [pit]), worker_in("bo", [pit]))
+    (cy, cy_id) = invited("cy", area_ids: [pit])
+    gus.send(Server.people.invite("flo", "flo@example.com", :worker, [pit]))
+    a = posted_for(gus, "A", [pit], is_critical: true)
+    answers(ann, a, right)
+    answers(bo, a, wrong)
+    cy.send(Server.withdrawals.record_opening(a))
+    expect gus.send(Server.areas.count_workers(:areas([pit]))) == 4
+    expect reach_of(gus, a) == ["2 of 4", "cy", "cy@example.com", "di", "di@example.com"]
+    expect gus.open_tab("/overview").texts(css(".unanswered :is(a, b)")) == ["A", "2 yet to answer"]
+
+    moves(gus, "bo", [plant])
+    expect reach_of(gus, a) == ["1 of 3", "cy", "cy@example.com", "di", "di@example.com"]
+    expect gus.send(Server.reports.lesson(a)).summary.answers == Score { right: 1, missed: 1 }
+
+    gus.send(Server.people.set_disabled(cy_id, true))
+    answers(di, a, wrong)
+    expect reach_of(gus, a) == ["2 of 2"]
+    expect gus.open_tab("/overview").count(css(".unanswered")) == 0
+    expect ann.send(Server.reports.lesson(a)) fails e and e.kind is :forbidden
+    expect ann.send(Server.overview.get()) fails e and e.kind is :forbidden
+  })
+}
+
+test "an ordinary or a withdrawn lesson names nobody" with scenarios, test_tabs {
+  play(() => {
+    officer = signed_in("admin")
+    (pit, plant, office) = three_areas(officer)
+    _ = (worker_in("ann", [pit]), worker_in("bo", [pit, plant]), worker_in("cy", [office]))
+    (_, is_critical) = (joined("di"), each(false, true))
+    c = posted_for(officer, "C", [plant], is_critical)
+    if is_critical { withdraws(officer, c) }
+    expect reach_of(officer, c) == ["0 of 2"]
+    expect officer.send(Server.overview.get()).unanswered.is_empty()
   })
 }

@@ -1,7 +1,7 @@
 // The officers' first screen.
 import locale
 import ../../src/concerns
-import ../../src/overview { Mistake, Overview }
+import ../../src/overview { Mistake, Overview, Unanswered }
 import ../../src/reports { Summary }
 import ./charts { Bar, Stat, WeeklyChart, percent_text }
 import ./concern_parts { ConcernList }
@@ -28,6 +28,7 @@ view OverviewScreen() at "/overview" in Shell {
     </p>
   }
   <Figures page={@page}/>
+  if not @page.unanswered.is_empty() { <UnansweredLessons lessons={@page.unanswered}/> }
   <ConcernList items={@notes}/>
   <div class="panels">
     <Forgotten summaries={@page.forgotten}/>
@@ -74,6 +75,23 @@ view Figures(page: Overview) {
       note="{page.critical_count} critical"
     />
   </dl>
+}
+
+view UnansweredLessons(lessons: List<Unanswered>) {
+  <div class="card stack">
+    <hgroup>
+      <h2>"Critical lessons still to be answered"</h2>
+      <p>"Oldest first. Open one to see whom to chase."</p>
+    </hgroup>
+    <ul class="ranked unanswered">
+      for item in lessons {
+        <li>
+          <p><a href="/lessons/{item.lesson_id}">{item.title}</a></p>
+          <b>"{item.count} yet to answer"</b>
+        </li>
+      }
+    </ul>
+  </div>
 }
 
 view Forgotten(summaries: List<Summary>) {

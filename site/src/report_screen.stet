@@ -1,7 +1,9 @@
 // How the crew is doing with one lesson.
 import icons { Icon }
 import locale
+import extra/data_table { DataTable }
 import ../../share/score { percent }
+import ../../src/access { Worker }
 import ../../src/areas
 import ../../src/concerns
 import ../../src/reports { Pick, Report, Summary }
@@ -44,6 +46,7 @@ view ReportScreen(id: Text) at "/lessons/{id}" in Shell {
     <Warnings summary={@report.summary}/>
   }
   <Figures report={@report}/>
+  if not @report.yet_to_answer.is_empty() { <YetToAnswer workers={@report.yet_to_answer}/> }
   <ConcernList items={@notes.filter(note => note.lesson_id == id)}/>
   <div class="panels">
     <div class="card stack">
@@ -103,6 +106,22 @@ view Figures(report: Report) {
       note="{@reviews.missed} of {@reviews.total()} in the last 8 weeks"
     />
   </dl>
+}
+
+// Anyone can take any name, so it's the address that says who they are.
+view YetToAnswer(workers: List<Worker>) {
+  live columns = [
+    data_table.column("name", "Name", cell_class: "wrap"),
+    data_table.column("email", "Email", cell_class: "wrap"),
+  ]
+  live table = data_table.table(workers, worker => worker.id, @columns, default_sort: "name")
+
+  <div class="card stack yet-to-answer">
+    <hgroup>
+      <h2>"Yet to answer"</h2><p>"This lesson is for these workers, who have never answered it."</p>
+    </hgroup>
+    <DataTable table={@table} label="Workers"/>
+  </div>
 }
 
 view PickRow(pick: Pick, total: Int) {
