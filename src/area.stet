@@ -11,6 +11,12 @@ pub type Audience = everyone | areas(AreaIds)
 
 // Someone who has no area gets every lesson, so that an oversight hides nothing.
 pub fn Audience.includes(self, their_areas: [Text]) -> Bool {
+  // Every claim about whom a lesson is for rests on this.
+  claim result
+    == (self is not :areas(named)
+      or their_areas.size == 0
+      or any id: Text { named.has(id) and their_areas.has(id) })
+
   match self {
     :everyone => true
     :areas(ids) => their_areas.is_empty() or their_areas.any(id => ids.has(id))

@@ -17,6 +17,8 @@ export query count_workers(staff: Staff, request: Request, audience: Audience) -
 
 // Returns the new area's id.
 export mutation add(staff: Staff, edit db: State, edit tx: Tx, name: AreaName) -> Text {
+  claim identical(db, State { ..old db, areas: db.areas })
+
   id = tx.new_id()
   check_name(access.areas(db, staff), Area { id, name })
   db.areas.insert(id, name)
@@ -24,6 +26,8 @@ export mutation add(staff: Staff, edit db: State, edit tx: Tx, name: AreaName) -
 }
 
 export mutation rename(staff: Staff, edit db: State, id: Text, change: Edit<AreaName>) -> AreaName {
+  claim identical(db, State { ..old db, areas: db.areas })
+
   name = change.over(access.area_to_change(db, staff, id).name)
   check_name(access.areas(db, staff), Area { id, name })
   db.areas.put(id, name)
@@ -31,6 +35,8 @@ export mutation rename(staff: Staff, edit db: State, id: Text, change: Edit<Area
 }
 
 export mutation remove(staff: Staff, edit db: State, seen: Seen<Area>) {
+  claim identical(db, State { ..old db, areas: db.areas })
+
   saved = access.area_to_change(db, staff, seen.value.id)
   seen.check_unchanged(saved)
   (people, lessons) = (db.count_people_in(saved.id), db.count_lessons_naming(saved.id))

@@ -10,6 +10,8 @@ import ./today
 pub spec fn look_alike(a: State, b: State, user_id: Text, day: Date) -> Bool {
   identical(a.calendar, b.calendar)
     and identical(a.names.row(user_id), b.names.row(user_id))
+    and identical(a.placements.row(user_id), b.placements.row(user_id))
+    and identical(a.areas, b.areas)
     and every id: Text {
       is_answered = a.answers.row((user_id, day, id)) is not none
       lessons_look_alike(a.lessons.row(id), b.lessons.row(id), is_answered)

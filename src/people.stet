@@ -100,6 +100,14 @@ export mutation set_areas(
   id: Text,
   change: Edit<List<Text>>,
 ) -> List<Text> {
+  claim if succeeds {
+    change.over((old db).areas_of(id)) returns chosen and db.areas_of(id) == chosen
+  }
+
+  // Nothing else changes, so no due date moves, and today's answers still use the limit.
+  claim identical(db, State { ..old db, placements: db.placements })
+  claim db.placements.differs_only_at((old db).placements, id)
+
   if not db.names.has(id) { fail calls.not_found("There's no such person.") }
   area_ids = change.over(access.areas_of(db, staff, id))
   areas.check_exist(db, area_ids)

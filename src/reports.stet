@@ -54,6 +54,18 @@ export query lesson(staff: Staff, request: Request, now: Now, id: Text) -> Repor
 }
 
 fn report_on(db: State, staff: Staff, crew: [Worker], id: Str, today: Date) -> Report {
+  // Nobody who needs chasing is left out, and nobody else is named. No result has a bearing on it.
+  claim if succeeds {
+    db.lessons.row(id) is some(posted) and every worker: Worker {
+      result.yet_to_answer.has(worker)
+        == (crew.has(worker)
+          and posted.bulletin.is_critical
+          and posted.withdrawal is none
+          and posted.bulletin.audience.includes(worker.area_ids)
+          and db.progress.row((worker.id, id)) is none)
+    }
+  }
+
   saved = access.whole_lesson(db, staff, id)
   tallies = access.tallies(db, staff, id, since: figures.first_day_shown(today))
   posting = Posting(id, saved)

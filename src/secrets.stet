@@ -1,6 +1,6 @@
-// Proves that a worker's calls give away neither anyone else's results nor a right answer. Each
-// function makes a call on two States that `look_alike`, and shows that the replies or refusals are
-// the same. Nothing calls these. Add one for each new export that a worker may use.
+// Proves that a worker's calls give away neither anyone else's results or areas, nor a right
+// answer. Each function makes a call on two States that `look_alike`, and shows that the replies or
+// refusals are the same. Nothing calls these. Add one for each new export that a worker may use.
 import time { Date }
 import server/backend { Now, Tx, User }
 import ./access
@@ -64,6 +64,10 @@ pub fn card_keeps_secrets(a: State, b: State, user: User, now: Now, id: Text) ->
   prove identical(me, access.learner(b, user, now))
   proof same_list(a, b, me)
   proof same_quiz(a, b, me, id)
+  prove if access.posting(a, me, id) returns x and access.posting(b, me, id) returns y {
+    x.is_for(access.own_areas(a, me)) == y.is_for(access.own_areas(b, me))
+  }
+
   from_a = outcome(() => today.card(user, a, now, id))
   from_b = outcome(() => today.card(user, b, now, id))
 

@@ -26,6 +26,18 @@ export query list(user: User, db: State, now: Now) -> DayList {
     and result.to_do.map(it => it.posting.id) == left_to_answer(db, caller).map(it => it.lesson_id)
   claim succeeds and is_fair_list(db, caller, result.to_do.map(it => it.posting.id))
 
+  // Someone who has no area misses nothing: any lesson that's due is only left off a full list.
+  claim if succeeds and db.areas_of(user.id).is_empty() {
+    every id: Text {
+      if db.lessons.row(id) is some(saved)
+          and saved.withdrawal is none
+          and schedule.is_due(access.progress(db, caller, id), caller.today) {
+        result.to_do.map(it => it.posting.id).has(id)
+          or result.to_do.size + db.answers.count_under((user.id, caller.today)) >= result.limit
+      }
+    }
+  }
+
   // Nothing on it has been answered today, so `answer` takes all that it offers.
   claim if succeeds and db.waits_follow_answers() {
     every item in result.to_do { is_open(db, caller, item.posting.id) }

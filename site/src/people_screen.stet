@@ -149,6 +149,7 @@ view InviteDialog(all_areas: List<Area>, is_admin: Bool, on.close) {
     <form
       on.submit={
         @is_sent = false
+        // allow(unchecked-edit): an invitation's areas start empty, and never from saved ones.
         await Server.people.invite(form)
         form.reset()
         @area_ids = []
