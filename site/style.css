@@ -28,6 +28,7 @@ h1 { font-weight: 700; letter-spacing: -0.02em }
 .panels > * { align-content: start; min-width: 0; overflow-wrap: anywhere }
 .cell-lines { display: grid; gap: 0.1rem; padding-block: 0.4rem; overflow-wrap: anywhere }
 .cell-lines > :first-child { font-weight: 600 }
+td.wrap, .areas, .own-areas, .audience { overflow-wrap: anywhere }
 .mishap { display: grid; gap: 1rem; justify-items: center; padding: 20vh 1rem; text-align: center }
 .wide-form { max-width: none }
 

@@ -7,7 +7,7 @@ import ../../src/areas
 import ./layout { Field }
 
 pub view AreaSettings(all_areas: List<Area>) {
-  <div class="card stack areas">
+  <div class="card stack form-card areas">
     <hgroup>
       <h2>"Work areas"</h2>
       <p>"Such as Pit and Plant. A lesson can go to just the areas that need it."</p>
