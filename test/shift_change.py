@@ -8,7 +8,7 @@ import time
 import urllib.request
 from concurrent.futures import ThreadPoolExecutor
 
-LESSONS, WORKERS, LIMIT = 500, 12, 5
+LESSONS, WORKERS, LIMIT, AREAS = 500, 12, 5, 40
 URL, PASSWORD = os.environ["URL"], "a-password"
 SETTINGS = {
     "ADMIN_EMAIL": "admin@example.com",
@@ -52,18 +52,19 @@ def signed_in(email):
     return client
 
 
-def hire(admin, number):
+def hire(admin, number, area_ids):
     email = f"worker{number}@example.com"
-    admin.call("people/invite", name=f"Worker {number}", email=email, role="worker", area_ids=[])
+    admin.call("people/invite", name=f"Worker {number}", email=email, role="worker", area_ids=area_ids)
     code = wait_for_log(r"/reset#([\w-]+)", number + 1)
     Client().call("reset/set_password", code=code, password=PASSWORD)
     return signed_in(email)
 
 
-def longest_lesson(is_critical):
+def longest_lesson(is_critical, audience):
     choices = [letter * 160 for letter in "ABCD"]
     return {
-        "bulletin": {"title": "⛏" * 80, "body": "⛏" * 1000, "topic": "ground", "is_critical": is_critical},
+        "bulletin": {"title": "⛏" * 80, "body": "⛏" * 1000, "topic": "ground", "is_critical": is_critical,
+                     "audience": audience},
         "question": {"prompt": "⛏" * 300, "right": choices[0], "wrong": choices[1:], "explanation": "⛏" * 500},
     }
 
@@ -82,9 +83,11 @@ def go_through_list(worker):
 
 def change_shift():
     admin = signed_in(SETTINGS["ADMIN_EMAIL"])
+    office, *areas = [admin.call("areas/add", name=f"{number:⛏>40}") for number in range(AREAS)]
     for number in range(LESSONS):
-        admin.call("lessons/post", new=longest_lesson(is_critical=number == LESSONS - 1))
-    crew = [hire(admin, number) for number in range(WORKERS)]
+        audience = {"areas": areas} if number % 2 else "everyone"
+        admin.call("lessons/post", new=longest_lesson(number == LESSONS - 1, audience))
+    crew = [hire(admin, number, areas[:number]) for number in range(WORKERS)]
     with ThreadPoolExecutor(WORKERS) as pool:
         list(pool.map(go_through_list, crew))
 
@@ -92,6 +95,14 @@ def change_shift():
     assert overview["answered_today"] == WORKERS
     assert overview["answers"] == {"right": WORKERS * (LIMIT - 1), "missed": WORKERS}
     assert len(admin.call("reports/lessons")) == LESSONS
+
+    # Half of the lessons aren't for the office, and the critical one is among those.
+    clerk = hire(admin, WORKERS, [office])
+    hire(admin, WORKERS + 1, areas)
+    assert clerk.call("today/list")["held_over"] == LESSONS // 2 - LIMIT
+    [unanswered] = admin.call("overview/get")["unanswered"]
+    report = admin.call("reports/lesson", id=unanswered["lesson_id"])
+    assert [worker["name"] for worker in report["yet_to_answer"]] == [f"Worker {WORKERS + 1}"]
 
 
 with open("server.log", "w") as log:
