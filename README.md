@@ -1,11 +1,11 @@
 # Lamp Room
 
-A mine's safety board, where lessons come back. Safety officers post short lessons, each with a check question. Before a shift, a worker answers the few that are new or due. Each right answer lengthens the wait before that lesson returns, and a wrong one brings it back the next day. Officers see what's being forgotten and which wrong answers are common, and can withdraw a faulty lesson, which tells everyone who had opened it. NOTES.md has the rules.
+A mine's safety board, where lessons come back. Safety officers post short lessons, each with a check question, for everyone or for the work areas that need them. Before a shift, a worker answers the few that are new or due. Each right answer lengthens the wait before that lesson returns, and a wrong one brings it back the next day. Officers see what's being forgotten, which wrong answers are common and who has yet to answer a critical lesson. They can withdraw a faulty lesson, which tells everyone who had opened it. NOTES.md has the rules.
 
 ## Starting it
     ADMIN_EMAIL=you@example.com ADMIN_PASSWORD=a-long-password stet run --watch
 
-Open http://127.0.0.1:8081, and sign in with those. Set the mine's time zone and the hour at which its day begins, post a lesson, and invite the crew. `stet run` prints each invitation's link in place of mailing it. Admins give roles, and can demote or disable each other.
+Open http://127.0.0.1:8081, and sign in with those. Set the mine's time zone and the hour at which its day begins, add any work areas in Settings, post a lesson, and invite the crew. `stet run` prints each invitation's link in place of mailing it. Officers set each person's areas in People, and everyone sees their own in their account. Admins give roles, and can demote or disable each other.
 
     stet prove            # proves the claims
     stet test --scripts   # runs the tests, which need Node 22.15 or later, and Python 3.9 or later
@@ -15,25 +15,28 @@ Open http://127.0.0.1:8081, and sign in with those. Set the mine's time zone and
 These are proved of every change that the server can make (`State.rules` in src/state.stet), and are also checked as each one is saved:
 - An answer that's marked wrong makes the lesson due the next day, and one that's marked right makes the wait longer. Nothing else moves a due date.
 - A person's first answer of the day to a lesson is never replaced or removed, and nobody answers for someone else.
-- Nobody answers more than the day's limit, or a lesson that isn't due or has been withdrawn.
+- Nobody answers more than the day's limit, or a lesson that isn't for them, isn't due or has been withdrawn. No change of areas gets round any of these.
 - Only officers post, change or withdraw lessons, change the settings, or set someone else's name. A posted question never changes, and a withdrawal is final.
+- Only officers change the work areas, or who is in them. Nobody is put in an area that doesn't exist, no lesson on the board is given one, and an area isn't removed while either has it.
 - An opening of a lesson is recorded only for the person who is signed in, only before a withdrawal, and is never removed.
 - Nobody dismisses someone else's notice of a withdrawal, and none is dismissed before its lesson is withdrawn.
 - A new setting doesn't change today's limit. Once anyone has answered, it doesn't change what day it is either.
 - Each worker's answer adds one to the count that the officers' figures come from, and nothing else changes those counts.
 
-These are proved of the calls that the page makes (src/lessons.stet, src/library.stet, src/today.stet and src/withdrawals.stet):
-- A lesson that's posted or edited is saved as the officer wrote it, and a withdrawal with its reason.
-- The list that a worker is sent is picked from every lesson on the board. It has only lessons that are due, once each, and no more than the limit has room for. A due lesson is left off only when the list is full.
+These are proved of the calls that the page makes (src/lessons.stet, src/library.stet, src/people.stet, src/reports.stet, src/today.stet and src/withdrawals.stet):
+- A lesson that's posted or edited is saved as the officer wrote it, with the areas that they chose, and a withdrawal with its reason.
+- Changing a person's areas saves what the officer chose, and changes nothing else. Setting them on an invitation is only tested.
+- The list that a worker is sent is picked from every lesson on the board that's for them, which is all of them if they have no area. It has only such lessons that are due, once each, and no more than the limit has room for. One that's for them and due is left off only when the list is full.
 - Overdue critical lessons are at the top, and are only left off for one another. That includes one that has never been answered and was posted before today began. One that was missed or never answered isn't left off for a lesson that was right last time. No critical lesson that's due is left off for an ordinary one.
 - An answer is accepted exactly when its lesson is on that list, and its words are one of the lesson's answers. The lesson is then off the list for the day.
 - It's marked right exactly when those words are the right answer. The wait then doubles, but grows by at most 30 days, or 7 for a critical lesson. Any other answer makes the lesson due the next day.
 - A lesson's question is asked only while it's on the list, with all of its answers. The right one is named only after that day's answer, with a verdict on the words that were chosen.
 - When the page reports that someone has opened a lesson on the board, that's recorded, and nothing else changes. The page is told truly whether it has been. That it reports each opening, and shows nothing but the title and topic until then, is only tested.
 - Everyone who answered a withdrawn lesson, or whose opening of it was recorded, is sent the reason until they acknowledge it, and nobody else is. Acknowledging one notice leaves the others.
+- Of the workers that it's given, a report names exactly those whom the lesson is for and who have never answered it, and only if it's critical and on the board. Finding the current workers and their areas is only tested.
 
 These are proved of a worker's list, questions, answers, openings, library, notices and notes, including each refusal (src/secrets.stet):
-- Nothing that they're sent depends on anyone else's answers, due dates, openings or notes, or on the officers' totals, from any day.
+- Nothing that they're sent depends on anyone else's answers, due dates, openings, notes or areas, or on the officers' totals, from any day.
 - Nothing that they're sent depends on which of a lesson's answers is right, until they've answered it that day. That goes for a returning lesson too, though they can still see whether they were right before.
 
 The compiler also checks that saved answers and due dates are opened only for the person who is signed in, or by the store's rules.
@@ -45,23 +48,25 @@ Where the proofs stop:
 
 The rest is only tested:
 - What day it is at the mine, when that day began, and that it never goes back, which takes the server's clock on trust. Every kind of clock change in 2027, at each hour that a day can begin, and random changes of zone and hour, are compared with plain models.
-- The order of the rest of a list, including the order within each group of critical lessons. Two months of random use are compared with a plain model.
+- The order of the rest of a list, including the order within each group of critical lessons. So is the count of those that are waiting. Two months of random use, with and without changes of areas, are compared with a plain model.
 - The officers' figures, a worker's history, and their results so far that day. Ten weeks of a crew's answers are compared with a plain log.
+- The rules for an area's name, and how areas affect "Reached", the overview's counts of those yet to answer, a form's count of workers and the library. Also the dates on notes and withdrawals.
 - That no route, even one that's added later, tells a worker another's results or gives away a right answer early, and that officers aren't told which of two workers missed a lesson that both answered. Each test plays a scene twice, with only the secret changed, for new lessons and for returning ones.
 - That officers aren't told what a worker has opened, and that a note shows its sender's address to officers alone.
 - That visitors see nothing, and that workers can't open the officers' screens or manage accounts.
 - That the right answer moves around from day to day, and all that the page shows.
-- Lost replies, races, crashes and failing disks, in simulation, and a board of 500 lessons on the built server.
+- Lost replies, races, crashes and failing disks, in simulation, and a board of 500 lessons and 40 areas on the built server.
 
-Results aren't anonymous: the server's files say who gave each answer and who opened each lesson, and a small total can show an officer one person's result. Every answer and first opening is kept, in memory.
+Results aren't anonymous: the server's files say who gave each answer and who opened each lesson, and a small total can show an officer one person's result, the more so beside the names of those who have yet to answer. Every answer and first opening is kept, in memory.
 
 ## Finding your way
 - src/calendar.stet says what day it is. src/schedule.stet and src/day_list.stet decide when a lesson comes back, and src/figures.stet what counts as forgotten.
+- src/area.stet says whom a lesson is for.
 - src/state.stet and src/rules.stet have the saved data and its rules. src/access.stet says who may see what.
 - src/today_rules.stet says what a fair list is, and src/look_alike.stet what a worker may know. Only proofs use them.
 - The files that src/routes.stet lists export what the page calls. The page starts in site/src/app.stet.
 
-The page uses Stet's look, icons, data tables, dialogs, menus, toasts, tooltips and combobox. The bars and the weekly chart are drawn by hand, since there's no part for charts. A worker's lessons are large links and not a data table, so that they can be tapped on a phone with gloves on.
+The page uses Stet's look, icons, data tables, dialogs, menus, toasts, tooltips and combobox, whose MultiSelect picks areas. The bars and the weekly chart are drawn by hand, since there's no part for charts. A worker's lessons are large links and not a data table, so that they can be tapped on a phone with gloves on.
 
 ## Putting it online
 Stet's pages are experimental.
