@@ -65,6 +65,13 @@ pub proof fn same_list(a: State, b: State, me: Learner) {
   prove identical(today.candidates(a, me), today.candidates(b, me))
 }
 
+pub proof fn same_audience(a: State, b: State, me: Learner, id: Text) {
+  require look_alike(a, b, me.id(), me.today)
+  claim if access.posting(a, me, id) returns ours and access.posting(b, me, id) returns theirs {
+    ours.is_for(access.own_areas(a, me)) == theirs.is_for(access.own_areas(b, me))
+  }
+}
+
 pub proof fn same_quiz(a: State, b: State, me: Learner, id: Text) {
   require look_alike(a, b, me.id(), me.today)
   claim if access.quiz(a, me, id) returns ours and access.quiz(b, me, id) returns theirs {

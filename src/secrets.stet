@@ -9,7 +9,8 @@ import ./concerns
 import ./lesson { Reason }
 import ./library
 import ./look_alike {
-  look_alike, same_count, same_history, same_list, same_offers, same_postings, same_quiz,
+  look_alike, same_audience, same_count, same_history, same_list, same_offers, same_postings,
+  same_quiz,
 }
 import ./state { State }
 import ./today
@@ -64,10 +65,7 @@ pub fn card_keeps_secrets(a: State, b: State, user: User, now: Now, id: Text) ->
   prove identical(me, access.learner(b, user, now))
   proof same_list(a, b, me)
   proof same_quiz(a, b, me, id)
-  prove if access.posting(a, me, id) returns x and access.posting(b, me, id) returns y {
-    x.is_for(access.own_areas(a, me)) == y.is_for(access.own_areas(b, me))
-  }
-
+  proof same_audience(a, b, me, id)
   from_a = outcome(() => today.card(user, a, now, id))
   from_b = outcome(() => today.card(user, b, now, id))
 
@@ -174,6 +172,7 @@ pub fn answering_keeps_secrets(
   prove identical(me, access.learner_in(b, tx))
   proof same_list(a, b, me)
   proof same_offers(a, b, me, id, choice)
+  proof same_audience(a, b, me, id)
   from_a = outcome(() => today.answer(edit a, edit tx, id, choice))
   from_b = outcome(() => today.answer(edit b, edit tx, id, choice))
   prove identical(from_a, from_b)

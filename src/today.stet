@@ -8,6 +8,7 @@ import server/private_rows { Private }
 import ./access { Learner, Posting, Quiz, Solution }
 import ./answer { Answer, Stage, stage_after }
 import ./day_list { Candidate }
+import ./lesson { Lesson }
 import ./schedule
 import ./state { State }
 import ./withdrawals { DatedWithdrawal }
@@ -74,7 +75,7 @@ pub fn candidates(db: State, me: Learner) -> List<Candidate> {
   claim every it in result { is_candidate(db, me, it) }
   claim day_list.has_no_repeats(result)
   claim every id: Text {
-    if is_theirs(db, me, id) {
+    if db.lessons.row(id) is some(saved) and is_theirs(db, me, saved) {
       any it in result { it.lesson_id == id }
     }
   }

@@ -58,19 +58,19 @@ spec fn is_true_step(db: State, me: Learner, id: Text, step: Step) -> Bool {
 }
 
 // Whether this lesson is on the board, and is for this person.
-spec fn is_theirs(db: State, me: Learner, id: Text) -> Bool {
-  db.lessons.row(id) is some(saved)
-    and saved.withdrawal is none
-    and saved.bulletin.audience.includes(db.areas_of(me.id()))
+spec fn is_theirs(db: State, me: Learner, saved: Lesson) -> Bool {
+  saved.withdrawal is none and saved.bulletin.audience.includes(db.areas_of(me.id()))
 }
 
 spec fn is_waiting(db: State, me: Learner, id: Text) -> Bool {
-  is_theirs(db, me, id) and schedule.is_due(access.progress(db, me, id), me.today)
+  db.lessons.row(id) is some(saved)
+    and is_theirs(db, me, saved)
+    and schedule.is_due(access.progress(db, me, id), me.today)
 }
 
 spec fn is_overdue_critical(db: State, me: Learner, id: Text) -> Bool {
   db.lessons.row(id) is some(saved)
-    and is_theirs(db, me, id)
+    and is_theirs(db, me, saved)
     and saved.bulletin.is_critical
     and if access.progress(db, me, id) is some(last) {
       last.answered_on.day_number() + last.wait < me.today.day_number()
@@ -86,7 +86,7 @@ spec fn was_right(db: State, me: Learner, id: Text) -> Bool {
 
 spec fn is_candidate(db: State, me: Learner, candidate: Candidate) -> Bool {
   db.lessons.row(candidate.lesson_id) is some(saved)
-    and is_theirs(db, me, candidate.lesson_id)
+    and is_theirs(db, me, saved)
     and candidate.is_critical == saved.bulletin.is_critical
     and candidate.is_posted_today == (saved.posted_at >= me.day_began)
     and candidate.progress == access.progress(db, me, candidate.lesson_id)
