@@ -1,17 +1,18 @@
 # Notes
 
 ## Open questions
-- **Should inviting someone again keep the areas that they already have?** It doesn't. The new invitation's areas replace them, as its name and role do, so one that's sent with none gives them every lesson. The alternative is to keep their areas when none are chosen.
+- **When is a lesson due for someone who answered it earlier on the day that it's brought back?** The ticket says that same day, for everyone, but only the first answer of the day counts. So for them it's due the next day, with the mark, and overdue from the day after. The alternative is to let that day's answer stand for it, so that they aren't asked again.
 
 ## Rules that always hold
 Who may do what:
 - Nobody gets in without an invitation, and a visitor sees nothing.
 - A **worker** reads lessons, answers their own list, sees their own results and work areas, and can tell the officers that a lesson seems wrong.
-- An **officer** also posts, edits and withdraws lessons, sees the crew's totals, sets the daily limit, the time zone and the hour at which each day begins, and invites and disables workers. They add, rename and remove work areas, and set anyone's, including an admin's and their own.
+- An **officer** also posts, edits, withdraws and brings back lessons, sees the crew's totals, sets the daily limit, the time zone and the hour at which each day begins, and invites and disables workers. They add, rename and remove work areas, and set anyone's, including an admin's and their own.
 - An **admin** is an officer who also gives out roles.
 
 Answers:
 - A wrong answer makes the lesson due the next day.
+- Only an answer, or bringing a lesson back, moves a due date.
 - Each right answer makes the wait longer than the one before. There's no longest wait.
 - Only my first answer of the day counts for each lesson, and it's never changed or removed.
 - Nobody answers for me, and nobody else can open my results.
@@ -40,14 +41,24 @@ Lessons:
 - Marking a lesson critical doesn't shorten a wait.
 - The officers' totals are exactly the answers that workers gave.
 
+Bringing a lesson back:
+- Only officers can bring a lesson back, and only one that's on the board.
+- Once a lesson that was brought back is due for me, it stays due until I answer it or it's withdrawn.
+- It never makes a due date later, and changes nobody's history and none of the officers' figures.
+- It gives nobody a second answer that day, or a place beyond the limit.
+
 ## Other rules that a user would notice
 - The first right answer brings a lesson back in 2 days. Each one after that doubles the wait, but adds at most 30 days, or 7 for a critical lesson. A wrong answer starts this again.
 - A critical lesson that someone has never answered is due on the day that it's posted, and overdue from the next, even if they joined later, or it was marked critical or became theirs later. Their list still calls it "New", with no count of days.
 - The overdue critical lessons are followed by those that are due today. Each group has those missed last time, then those never answered, then the rest. Ties go to the one that has been due longest, and then to the one that was posted first.
-- After the critical lessons, a list has those missed last time, then other returning ones, then new ones. Within each group, the one that has waited longest is first.
-- A day begins at a whole hour from 00:00 to 12:00 in the mine's time zone, which is 00:00 in UTC until an officer sets them. When the clocks change, it begins the first time that they reach or pass that hour. The hours before it belong to the day before, for lists, limits, due dates, the day that a lesson was posted or withdrawn or a note was sent, history and the officers' weeks.
+- After the critical lessons, a list has the ordinary ones that are marked "Brought back", and then the rest. Each of those has the ones missed last time, then other returning ones, then new ones. Within each group, the one that has waited longest is first.
+- An officer can bring a lesson back from its report, as often as they like, and is asked to confirm. The report shows the day on which that was last done.
+- A lesson that's brought back is due that day for everyone, and overdue from the next. Anyone for whom it was already due keeps that earlier date, and areas still decide whose list it's on. For anyone who has already answered it that day, it's due the next day, and their screens say that it comes back tomorrow.
+- My list marks it "Brought back" until I next answer it, even if I've never answered it or I joined later. One that I've never answered is still "New", with no count of days. The mark doesn't change a critical lesson's place.
+- My answer to it is like any other. A right one lengthens the whole wait that I had earned, counting from that day.
+- A day begins at a whole hour from 00:00 to 12:00 in the mine's time zone, which is 00:00 in UTC until an officer sets them. When the clocks change, it begins the first time that they reach or pass that hour. The hours before it belong to the day before, for lists, limits, due dates, the day that a lesson was posted, brought back or withdrawn or a note was sent, history and the officers' weeks.
 - Once anyone has answered, a new zone or hour is refused while it would make it a different day, and the officer is told when to try again. If both are saved together, they're judged together. A move of a whole day or more takes two changes.
-- A new zone or hour doesn't change the day that a lesson was posted or withdrawn, or a note was sent. The exception is one that changes what day it is before anyone has answered, which dates them all afresh.
+- A new zone or hour doesn't change the day that a lesson was posted, brought back or withdrawn, or a note was sent. The exception is one that changes what day it is before anyone has answered, which dates them all afresh.
 - The limit is from 1 to 20, and starts at 5. A new limit applies from the next day.
 - A question's answers have to differ in more than capitals, the kind or number of spaces between words, or characters that don't show.
 - The answers are shuffled each day. A lesson that was right last time is asked before its text is shown again.
@@ -64,6 +75,6 @@ Lessons:
 - A person can have one open note to the officers about each lesson. It ends when an officer closes it or withdraws the lesson. Officers see the sender's email address beside their name, since anyone can change their name to anything. The box where a note is written says so.
 - An area's name has 1 to 40 characters, some of which show. Names have to differ as a question's answers do. If an area can't be removed, the officer is told how many people are in it, and how many lessons on the board name it.
 - A removed area's name isn't kept. A withdrawn lesson that named it shows "Removed area". So does a form on which it's chosen, such as that lesson's corrected version, which is refused until the officer takes it off.
-- Canceling an invitation takes that person out of their areas.
+- Inviting someone again replaces their areas, as it does their name and role. Canceling an invitation takes them out of their areas.
 - A change of areas applies at once. A lesson that stops being for me keeps my history and its due date. If I've answered it today, it stays on show with its verdict and still uses the limit, but no screen says when it comes back.
 - The library has every lesson on the board. Those that aren't for me come last, under "For other areas", and aren't counted in Known, Missed or To come. Notes and withdrawal notices take no account of areas.
