@@ -1,5 +1,5 @@
 import random
-import test_tabs { css }
+import test_tabs { browser_only, css }
 import server/scenarios { TestClient, day, hour, minute, wait }
 import ./account { joined, signed_in }
 import ./lessons { posted, right, wrong }
@@ -37,6 +37,16 @@ test "an officer sets the zone, and a limit that applies from tomorrow" with sce
     tab.close()
     wait(day)
     expect officer.send(Server.mine.settings()).limit_today == 3
+  })
+}
+
+test "the two cards in Settings are the same width" with scenarios, test_tabs {
+  browser_only()
+  play(() => {
+    tab = signed_in("admin").open_tab("/settings")
+    tab.resize(each(390, 1_280), 800)
+    [settings, areas] = tab.bounding_boxes(css("main > .card")) else panic("there are two")
+    expect settings.width == areas.width
   })
 }
 

@@ -16,7 +16,7 @@ view SettingsScreen() at "/settings" in Shell {
   <title>"Settings"</title>
   <h1>"Settings"</h1>
   <form
-    class="card"
+    class="card form-card"
     edits={edit @draft}
     key={1}
     on.submit={
