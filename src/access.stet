@@ -113,6 +113,14 @@ pub fn progress(db: State, me: Learner, lesson_id: Str) -> Progress? {
   db.progress_of(me.reader, lesson_id)
 }
 
+pub fn brought_back_on(db: State, me: Learner, lesson_id: Str) -> Date? {
+  db.brought_back_on(me.reader, lesson_id)
+}
+
+pub fn is_due(db: State, me: Learner, lesson_id: Str) -> Bool {
+  db.is_due(me.reader, lesson_id, me.today)
+}
+
 pub fn answer_today(db: State, me: Learner, lesson_id: Str) -> Answer? {
   stored = try db.answers.get((me.id(), me.today, lesson_id))
   copy try stored.read(me.reader)

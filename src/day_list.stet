@@ -1,7 +1,7 @@
 // Which lessons are on a worker's list for a day, and in what order.
 import time { Date }
 import ./answer { Stage, stage_after }
-import ./schedule { Progress, is_due }
+import ./schedule { Progress }
 
 // A lesson on the board, and where one worker stands with it.
 pub data Candidate {
@@ -9,6 +9,11 @@ pub data Candidate {
   is_critical: Bool,
   is_posted_today: Bool,
   progress: Progress?,
+  brought_back_on: Date?,
+}
+
+pub fn Candidate.is_due(self, today: Date) -> Bool {
+  schedule.is_due(@progress, @brought_back_on, today)
 }
 
 // The lowest goes first.
@@ -28,14 +33,14 @@ table urgency(is_critical: Bool, is_overdue: Bool, stage: Stage) -> Int {
 // have never been answered, that's the one that was posted first.
 fn Candidate.sort_key(self, today: Date) -> (Int, Int) {
   last = @progress else return (urgency(@is_critical, not @is_posted_today, :new), 0)
-  days_overdue = last.days_overdue(today)
+  days_overdue = last.days_overdue(@brought_back_on, today)
   (urgency(@is_critical, days_overdue > 0, stage_after(last)), -days_overdue)
 }
 
 pub spec fn is_overdue_critical(candidate: Candidate, today: Date) -> Bool {
   candidate.is_critical
     and if candidate.progress is some(last) {
-      last.answered_on.day_number() + last.wait < today.day_number()
+      last.is_due_by(candidate.brought_back_on, today.day_number() - 1)
     } else {
       not candidate.is_posted_today
     }
@@ -55,14 +60,13 @@ pub spec fn has_no_repeats(candidates: [Candidate]) -> Bool {
 // stay in the order of `candidates`, which has the oldest first.
 pub fn pick(candidates: [Candidate], answered: Size, limit: Size, today: Date) -> List<Candidate> {
   // The list is as long as the limit allows, and no longer. All that's on it is due.
-  claim result.size
-    == min(max(0, limit - answered), candidates.count(it => is_due(it.progress, today)))
-  claim every picked in result { candidates.has(picked) and is_due(picked.progress, today) }
+  claim result.size == min(max(0, limit - answered), candidates.count(it => it.is_due(today)))
+  claim every picked in result { candidates.has(picked) and picked.is_due(today) }
   claim if has_no_repeats(candidates) { has_no_repeats(result) }
 
   // A lesson that's due is only left off a full list.
   claim every left in candidates {
-    if is_due(left.progress, today) and not result.has(left) { answered + result.size >= limit }
+    if left.is_due(today) and not result.has(left) { answered + result.size >= limit }
   }
 
   // Overdue critical lessons are at the top.
@@ -86,12 +90,12 @@ pub fn pick(candidates: [Candidate], answered: Size, limit: Size, today: Date) -
 
   // No critical lesson that's due, even a new one, is left off for an ordinary one.
   claim every left in candidates {
-    if left.is_critical and is_due(left.progress, today) and not result.has(left) {
+    if left.is_critical and left.is_due(today) and not result.has(left) {
       every picked in result { picked.is_critical }
     }
   }
 
-  var due = candidates.filter(it => is_due(it.progress, today))
+  var due = candidates.filter(it => it.is_due(today))
   due.sort_by(it => it.sort_key(today))
   due.truncate(max(0, limit - answered))
   due

@@ -1,12 +1,12 @@
 import ./schedule { march }
 
 fn new(lesson_id: Str, is_critical: Bool = false, is_posted_today: Bool = false) -> Candidate {
-  Candidate { lesson_id, is_critical, is_posted_today, progress: none }
+  Candidate { lesson_id, is_critical, is_posted_today, progress: none, brought_back_on: none }
 }
 
 fn due(lesson_id: Str, on: Int, wait: Int = 2, is_critical: Bool = false) -> Candidate {
   progress = Progress { answered_on: march(on - wait), wait }
-  Candidate { lesson_id, is_critical, is_posted_today: false, progress }
+  Candidate { lesson_id, is_critical, is_posted_today: false, progress, brought_back_on: none }
 }
 
 fn list_on_the_20th(candidates: [Candidate], answered: Size, limit: Size) -> List<Text> {

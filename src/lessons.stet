@@ -4,6 +4,7 @@ import server/backend { Staff, Tx }
 import ./access { Posting }
 import ./areas
 import ./lesson { Bulletin, Lesson, Question, Reason, Withdrawal }
+import ./schedule { BringBack }
 import ./state { State }
 import ./wording
 
@@ -59,6 +60,14 @@ export mutation withdraw(
   saved = access.lesson_to_change(db, staff, id)
   seen.check_unchanged(Posting(id, saved))
   db.lessons.put(id, Lesson { ..saved, withdrawal: Withdrawal { reason, at: tx.now } })
+}
+
+// Makes a lesson due for everyone, however long their waits had to run.
+export mutation bring_back(staff: Staff, edit db: State, edit tx: Tx, id: Text) {
+  _ = access.lesson_to_change(db, staff, id)
+  var all = db.bring_backs_of(id)
+  all.push(BringBack { day: db.calendar.today(tx.now), at: tx.now })
+  db.bring_backs.put(id, all)
 }
 
 // Two answers that read the same would mark someone wrong for picking the right words.

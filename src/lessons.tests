@@ -53,6 +53,8 @@ pub fn withdraws(officer: TestClient, id: Str) {
   officer.send(Server.lessons.withdraw(Seen.of(seen), "The procedure has changed."))
 }
 
+pub fn brings_back(officer: TestClient, id: Str) { officer.send(Server.lessons.bring_back(id)) }
+
 fn titles_on_board(reader: TestClient) -> List<Text> {
   reader.send(Server.library.list()).map(it => Text(it.posting.bulletin.title))
 }

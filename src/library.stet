@@ -49,9 +49,14 @@ export query one(user: User, db: State, now: Now, id: Text) -> Reading {
 
 fn entry_for(db: State, me: Learner, posting: Posting) -> Entry {
   is_for_me = posting.is_for(access.own_areas(db, me))
+  brought_back_on = access.brought_back_on(db, me, posting.id)
   standing = access.progress(db, me, posting.id).map(progress => Standing {
     was_missed: progress.was_missed(),
-    due_in: if is_for_me { max(0, -progress.days_overdue(me.today)) } else { none },
+    due_in: if is_for_me {
+      max(0, -progress.days_overdue(brought_back_on, me.today))
+    } else {
+      none
+    },
   })
 
   Entry { posting, is_for_me, standing }

@@ -12,6 +12,7 @@ pub spec fn look_alike(a: State, b: State, user_id: Text, day: Date) -> Bool {
     and identical(a.names.row(user_id), b.names.row(user_id))
     and identical(a.placements.row(user_id), b.placements.row(user_id))
     and identical(a.areas, b.areas)
+    and identical(a.bring_backs, b.bring_backs)
     and every id: Text {
       is_answered = a.answers.row((user_id, day, id)) is not none
       lessons_look_alike(a.lessons.row(id), b.lessons.row(id), is_answered)

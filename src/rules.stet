@@ -18,6 +18,13 @@ fn State.is_withdrawn(self, lesson_id: Str) -> Bool {
   @lessons.get(lesson_id)?.withdrawal is not none
 }
 
+fn bring_backs_are_added(before: State, after: State, latest: BringBack) -> Bool {
+  after.bring_backs.all_changes(before.bring_backs, (lesson_id, _, _) => {
+    before.is_on_board(lesson_id)
+      and after.bring_backs_of(lesson_id) == before.bring_backs_of(lesson_id) + [latest]
+  })
+}
+
 fn concerns_are_genuine(before: State, after: State, user_id: Str, is_officer: Bool) -> Bool {
   after.concerns.all_changes(before.concerns, ((_, author_id), _, concern) => {
     if concern is none { is_officer } else { author_id == user_id }
@@ -87,7 +94,7 @@ fn answers_are_within_limit(before: State, after: State) -> Bool {
 
 fn answers_were_due(before: State, after: State, reader: Reader, today: Date) -> Bool {
   after.answers.all_changes(before.answers, ((_, _, lesson_id), _, _) => {
-    schedule.is_due(before.progress_of(reader, lesson_id), today)
+    before.is_due(reader, lesson_id, today)
   })
 }
 
@@ -97,11 +104,13 @@ fn answers_set_waits(before: State, after: State, reader: Reader, today: Date) -
     next = after.progress_of(reader, lesson_id) else return false
     last_wait = before.progress_of(reader, lesson_id)?.wait else 1
     is_fair_wait = if given.is_right() { next.wait > last_wait } else { next.wait == 1 }
-    next.answered_on == today and is_fair_wait
+    next.answered_on == today
+      and next.bring_backs == before.bring_backs_of(lesson_id).size
+      and is_fair_wait
   })
 }
 
-fn only_answers_move_due_dates(before: State, after: State, today: Date) -> Bool {
+fn only_answers_change_waits(before: State, after: State, today: Date) -> Bool {
   after.progress.all_changes(before.progress, ((user_id, lesson_id), _, _) => {
     answer_key = (user_id, today, lesson_id)
     after.answers.has(answer_key) and not before.answers.has(answer_key)

@@ -4,7 +4,8 @@ pub fn march(day: Int) -> Date { Date.of(2027, 3, day) else panic("March has no 
 fn waits(answers: [Bool], is_critical: Bool) -> List<Int> {
   var progress: Progress? = none, found = List<Int>()
   for is_right in answers {
-    next = after_answer(progress, is_right, is_critical, progress?.due_on() else march(1))
+    today = progress?.due_on(none) else march(1)
+    next = after_answer(progress, is_right, is_critical, today, bring_backs: 0)
     found.push(next.wait)
     progress = next
   }
@@ -23,13 +24,20 @@ test "a wrong answer starts the waits again" {
 
 test "the wait grows even if the lesson has just been made critical" {
   previous = Progress { answered_on: march(1), wait: 92 }
-  expect after_answer(previous, is_right: true, is_critical: true, march(31)).wait == 99
+  expect after_answer(previous, is_right: true, is_critical: true, march(31), 0).wait == 99
 }
 
 test "a lesson is due from its due date on" {
   progress = Progress { answered_on: march(30), wait: 4 }
-  expect "{progress.due_on()}" == "2027-04-03"
-  expect not is_due(progress, progress.due_on().plus_days(each(-1, -4, -40)) else never)
-  expect is_due(progress, progress.due_on().plus_days(each(0, 1, 4_000)) else never)
-  expect is_due(none, march(1))
+  expect "{progress.due_on(none)}" == "2027-04-03"
+  expect not is_due(progress, none, progress.due_on(none).plus_days(each(-1, -4, -40)) else never)
+  expect is_due(progress, none, progress.due_on(none).plus_days(each(0, 1, 4_000)) else never)
+  expect is_due(none, none, march(1))
+}
+
+test "bringing a lesson back makes it due that day, but no later, and not on the day of its answer" {
+  progress = Progress { answered_on: march(7), wait: 8 }
+  (brought_back, due) = each((7, 8), (8, 8), (10, 10), (15, 15), (20, 15))
+  expect progress.due_on(march(brought_back)) == march(due)
+  expect progress.days_overdue(march(brought_back), march(25)) == 25 - due
 }

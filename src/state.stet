@@ -12,7 +12,7 @@ import ./area { AreaName }
 import ./calendar { Calendar }
 import ./lesson { Concern, Lesson }
 import ./roles { Role }
-import ./schedule { Progress }
+import ./schedule { BringBack, Progress }
 
 // A form shows the message that follows each `where`.
 pub type UserName = Text
@@ -33,6 +33,9 @@ pub type State {
   pub answers: store.Table<(Text, Date, Text), Private<Answer>> = store.Table(),
   pub progress: store.Table<(Text, Text), Private<Progress>> = store.Table(),  // by user and lesson
 
+  // By lesson, oldest first. Nobody's `progress` is touched, so an officer never opens one.
+  pub bring_backs: store.Table<Text, List<BringBack>> = store.Table(),
+
   // When each person first opened a lesson that they hadn't answered, by user and lesson.
   pub opened: store.Table<(Text, Text), Moment> = store.Table(),
 
@@ -49,6 +52,20 @@ pub State is store.Tables
 pub fn State.progress_of(self, reader: Reader, lesson_id: Str) -> Progress? {
   stored = try @progress.get((reader.owner, lesson_id))
   copy try stored.read(reader)
+}
+
+pub fn State.bring_backs_of(self, lesson_id: Str) -> List<BringBack> {
+  @bring_backs.get(lesson_id) else []
+}
+
+// The first day on which this lesson was brought back since the reader last answered it, if any.
+pub fn State.brought_back_on(self, reader: Reader, lesson_id: Str) -> Date? {
+  all = try @bring_backs.get(lesson_id)
+  all.get(@progress_of(reader, lesson_id)?.bring_backs else 0)?.day
+}
+
+pub fn State.is_due(self, reader: Reader, lesson_id: Str, day: Date) -> Bool {
+  schedule.is_due(@progress_of(reader, lesson_id), @brought_back_on(reader, lesson_id), day)
 }
 
 pub fn State.areas_of(self, user_id: Str) -> List<Text> { @placements.get(user_id) else [] }
@@ -97,6 +114,7 @@ pub State is saved_state.Stored {
       placements,
       answers,
       progress: _,
+      bring_backs,
       opened,
       acknowledged,
       tallies: _,
@@ -128,6 +146,18 @@ pub State is saved_state.Stored {
         and answers_are_to_live_lessons(before, after),
     )
     proved require final_withdrawals
+
+    officers_bring_backs = tx.keeps_rule(
+      "only an officer brings a lesson back",
+      bring_backs.all_changes(before.bring_backs, (_, _, _) => is_officer),
+    )
+    proved require officers_bring_backs
+
+    lasting_bring_backs = tx.keeps_rule(
+      "a lesson is brought back from today, while it's on the board, and that's never undone",
+      bring_backs_are_added(before, after, BringBack { day: today, at: tx.now }),
+    )
+    proved require lasting_bring_backs
 
     officers_areas = tx.keeps_rule(
       "only an officer changes the areas, or who is in them",
@@ -220,11 +250,11 @@ pub State is saved_state.Stored {
     )
     proved require fair_waits
 
-    fixed_due_dates = tx.keeps_rule(
-      "only an answer moves a due date",
-      only_answers_move_due_dates(before, after, today),
+    fixed_waits = tx.keeps_rule(
+      "only an answer changes a wait",
+      only_answers_change_waits(before, after, today),
     )
-    proved require fixed_due_dates
+    proved require fixed_waits
 
     // This is about every row, so it's proved and never run. Only tests may skip a proof.
     if not tx.skips_proof {

@@ -21,10 +21,13 @@ fn lesson_for(area_id: Str) -> Lesson {
 
 // It's 10:30 on the 10th, and the limit is 2. Ann has answered "dust" today. "rock" is due, after a
 // wait of 4 days, "fans" is new to her, and "ladders" isn't due until tomorrow. She's in the pit,
-// and "belts" is for the plant.
+// and "belts" is for the plant. "gas" wasn't due until the 14th, but was brought back on the 9th.
 fn sample_state() -> State {
   var sample = State { calendar: Calendar { limit: 2 } }
-  for id in ["dust", "rock", "fans", "ladders"] { sample.lessons.insert(id, sample_lesson()) }
+  for id in ["dust", "rock", "fans", "ladders", "gas"] {
+    sample.lessons.insert(id, sample_lesson())
+  }
+
   for id in ["pit", "plant", "office"] { sample.areas.insert(id, id) }
   sample.placements.insert("ann", ["pit"])
   sample.lessons.insert("belts", lesson_for("plant"))
@@ -35,7 +38,14 @@ fn sample_state() -> State {
   force_answer(edit sample, "dust", wait: 2)
   force_answer(edit sample, "rock", wait: 4, on: 6)
   force_answer(edit sample, "ladders", wait: 2, on: 9)
+  force_answer(edit sample, "gas", wait: 8, on: 6)
+  force_bring_back(edit sample, "gas", on: 9)
   sample
+}
+
+fn force_bring_back(edit db: State, lesson_id: Str, on: Int = 10) {
+  latest = BringBack { day: march(on), at: march(on).start_of_day() + 10h + 30m }
+  db.bring_backs.put(lesson_id, db.bring_backs_of(lesson_id) + [latest])
 }
 
 // Saves an answer of Ann's, with none of the mutation's checks.
@@ -43,7 +53,8 @@ fn force_answer(edit db: State, lesson_id: Str, wait: Int, choice: Size = 0, on:
   given = Answer { lesson_id, day: march(on), choice, stage: :new }
   db.answers.put(("ann", march(on), lesson_id), Private("ann", given))
   db.tallies.put(given.tally_key(), 1)
-  db.progress.put(("ann", lesson_id), Private("ann", Progress { answered_on: march(on), wait }))
+  next = Progress { answered_on: march(on), wait, bring_backs: db.bring_backs_of(lesson_id).size }
+  db.progress.put(("ann", lesson_id), Private("ann", next))
 }
 
 // Returns the name of the first rule that this edit breaks, or "" if it's allowed. Olga is the only
@@ -65,7 +76,7 @@ test "only an officer can set someone else's name" {
 test "only an officer can post or change a lesson" {
   var changed = sample_lesson()
   changed.bulletin.is_critical = true
-  id = each("rock", "gas")
+  id = each("rock", "not yet posted")
   expect broken_rule("olga", db => db.lessons.put(id, changed)) == ""
   expect broken_rule("ann", db => db.lessons.put(id, changed)).contains("only an officer")
 }
@@ -82,6 +93,25 @@ test "a withdrawn lesson stays withdrawn, and takes no answers" {
     .contains("stays withdrawn")
   id = each("withdrawn", "no such lesson")
   expect broken_rule("ann", db => force_answer(edit db, id, wait: 2)).contains("takes no answers")
+}
+
+test "only an officer brings a lesson back" {
+  id = each("rock", "gas")
+  expect broken_rule("olga", db => force_bring_back(edit db, id)) == ""
+  expect broken_rule("ann", db => force_bring_back(edit db, id)).contains("only an officer")
+}
+
+test "a lesson is brought back from today, while it's on the board, and that's never undone" {
+  (id, on) = each(("withdrawn", 10), ("no such lesson", 10), ("rock", 9), ("rock", 11))
+  expect broken_rule("olga", db => force_bring_back(edit db, id, on)).contains("brought back")
+  expect broken_rule("olga", db => db.bring_backs.remove("gas")).contains("never undone")
+
+  replaced = broken_rule("olga", db => {
+    db.bring_backs.remove("gas")
+    force_bring_back(edit db, "gas")
+  })
+
+  expect replaced.contains("never undone")
 }
 
 test "only an officer changes the areas, or who is in them" {
@@ -191,6 +221,7 @@ test "people answer only the lessons that are for them" {
 test "a lesson is only answered when it's due" {
   expect broken_rule("ann", db => force_answer(edit db, "ladders", wait: 4))
     .contains("when it's due")
+  expect broken_rule("ann", db => force_answer(edit db, "gas", wait: 16)) == ""
 }
 
 test "a miss is due the next day, and a right answer waits longer" {
@@ -210,9 +241,19 @@ test "a wait is saved with its answer, and runs from that day" {
   expect broken.contains("a miss")
 }
 
-test "only an answer moves a due date" {
+test "an answer settles the times that its lesson has been brought back, and no later one" {
+  next = Progress { answered_on: march(10), wait: 16, bring_backs: each(0, 2) }
+  broken = broken_rule("ann", db => {
+    force_answer(edit db, "gas", wait: 16)
+    db.progress.put(("ann", "gas"), Private("ann", next))
+  })
+
+  expect broken.contains("a miss")
+}
+
+test "only an answer changes a wait" {
   id = each("dust", "rock")
-  expect broken_rule("ann", db => db.progress.remove(("ann", id))).contains("moves a due date")
+  expect broken_rule("ann", db => db.progress.remove(("ann", id))).contains("changes a wait")
 }
 
 test "the totals are the answers that workers gave" {

@@ -14,6 +14,8 @@ import ./state { State }
 import ./withdrawals { DatedWithdrawal }
 
 pub data ToDo { posting: Posting, stage: Stage, days_overdue: Int }
+
+// Its `wait` is the days until it's due, which is 1 if it has been brought back since the answer.
 pub data Done { posting: Posting, is_right: Bool, wait: Int, is_for_me: Bool }
 
 // `held_over` counts the lessons that are due, but that the limit leaves for another day.
@@ -32,7 +34,7 @@ export query list(user: User, db: State, now: Now) -> DayList {
     every id: Text {
       if db.lessons.row(id) is some(saved)
           and saved.withdrawal is none
-          and schedule.is_due(access.progress(db, caller, id), caller.today) {
+          and access.is_due(db, caller, id) {
         result.to_do.map(it => it.posting.id).has(id)
           or result.to_do.size + db.answers.count_under((user.id, caller.today)) >= result.limit
       }
@@ -47,14 +49,14 @@ export query list(user: User, db: State, now: Now) -> DayList {
   me = access.learner(db, user, now)
   prove identical(me, caller)
   picked = left_to_answer(db, me)
-  due_count = candidates(db, me).count(it => schedule.is_due(it.progress, me.today))
+  due_count = candidates(db, me).count(it => it.is_due(me.today))
   DayList {
     date: me.today,
     limit: db.calendar.limit_on(me.today),
     to_do: picked.map(it => ToDo {
       posting: access.posting(db, me, it.lesson_id),
       stage: stage_after(it.progress),
-      days_overdue: it.progress?.days_overdue(me.today) else 0,
+      days_overdue: it.progress?.days_overdue(it.brought_back_on, me.today) else 0,
     }),
     // secrets.stet can follow a table that's read inside `map`, but not inside `filter_map`.
     done: access.postings(db, me).map(it => done_today(db, me, it)).filter_map(it => it),
@@ -66,7 +68,8 @@ fn done_today(db: State, me: Learner, posting: Posting) -> Done? {
   given = try access.answer_today(db, me, posting.id)
   progress = try access.progress(db, me, posting.id)
   is_for_me = posting.is_for(access.own_areas(db, me))
-  Done { posting, is_right: given.is_right(), wait: progress.wait, is_for_me }
+  wait = progress.days_away(access.brought_back_on(db, me, posting.id))
+  Done { posting, is_right: given.is_right(), wait, is_for_me }
 }
 
 pub fn candidates(db: State, me: Learner) -> List<Candidate> {
@@ -87,6 +90,7 @@ pub fn candidates(db: State, me: Learner) -> List<Candidate> {
     is_critical: posting.bulletin.is_critical,
     is_posted_today: posting.posted_at >= me.day_began,
     progress: access.progress(db, me, posting.id),
+    brought_back_on: access.brought_back_on(db, me, posting.id),
   })
 }
 
@@ -150,7 +154,9 @@ fn step_for(db: State, me: Learner, id: Str) -> Step {
   progress = access.progress(db, me, id)
   if access.solution(db, me, id) is some(solution) and progress is some(next) {
     is_right = solution.chosen == solution.right
-    return :answered(Outcome { solution, is_right, wait: next.wait, due_on: next.due_on() })
+    brought_back_on = access.brought_back_on(db, me, id)
+    (wait, due_on) = (next.days_away(brought_back_on), next.due_on(brought_back_on))
+    return :answered(Outcome { solution, is_right, wait, due_on })
   }
 
   if refusal(db, me, id) is some(reason) { return :closed(reason) }
@@ -171,7 +177,7 @@ fn refusal(db: State, me: Learner, id: Str) -> Str? {
     "You've already answered this today, and only your first answer counts."
   } else if not posting.is_for(access.own_areas(db, me)) {
     "This lesson isn't for your areas, so there's no need to answer it."
-  } else if not schedule.is_due(access.progress(db, me, id), me.today) {
+  } else if not access.is_due(db, me, id) {
     "This lesson isn't due yet. It will come back to your list."
   } else if access.count_answered_today(db, me) >= db.calendar.limit_on(me.today) {
     "You've finished today's list, so this lesson will wait for another day."
@@ -247,7 +253,8 @@ export mutation answer(edit db: State, edit tx: Tx, id: Text, choice: Text) {
     stage: stage_after(last),
   }
 
-  next = schedule.after_answer(last, given.is_right(), is_critical, me.today)
+  bring_backs = db.bring_backs_of(id).size
+  next = schedule.after_answer(last, given.is_right(), is_critical, me.today, bring_backs)
   db.answers.insert((me.id(), me.today, id), Private(me.id(), given))
   db.progress.put((me.id(), id), Private(me.id(), next))
   if access.is_worker(tx.role) {

@@ -63,9 +63,7 @@ spec fn is_theirs(db: State, me: Learner, saved: Lesson) -> Bool {
 }
 
 spec fn is_waiting(db: State, me: Learner, id: Text) -> Bool {
-  db.lessons.row(id) is some(saved)
-    and is_theirs(db, me, saved)
-    and schedule.is_due(access.progress(db, me, id), me.today)
+  db.lessons.row(id) is some(saved) and is_theirs(db, me, saved) and access.is_due(db, me, id)
 }
 
 spec fn is_overdue_critical(db: State, me: Learner, id: Text) -> Bool {
@@ -73,7 +71,7 @@ spec fn is_overdue_critical(db: State, me: Learner, id: Text) -> Bool {
     and is_theirs(db, me, saved)
     and saved.bulletin.is_critical
     and if access.progress(db, me, id) is some(last) {
-      last.answered_on.day_number() + last.wait < me.today.day_number()
+      last.is_due_by(access.brought_back_on(db, me, id), me.today.day_number() - 1)
     } else {
       saved.posted_at < me.day_began
     }
@@ -90,6 +88,7 @@ spec fn is_candidate(db: State, me: Learner, candidate: Candidate) -> Bool {
     and candidate.is_critical == saved.bulletin.is_critical
     and candidate.is_posted_today == (saved.posted_at >= me.day_began)
     and candidate.progress == access.progress(db, me, candidate.lesson_id)
+    and candidate.brought_back_on == access.brought_back_on(db, me, candidate.lesson_id)
 }
 
 // Carries `pick`'s claims from the candidates over to the saved lessons.
@@ -104,7 +103,7 @@ proof fn picks_fairly(db: State, me: Learner, board: [Candidate], picked: [Candi
 
   ids = picked.map(it => it.lesson_id)
   prove every it in board {
-    is_waiting(db, me, it.lesson_id) == schedule.is_due(it.progress, me.today)
+    is_waiting(db, me, it.lesson_id) == it.is_due(me.today)
       and is_overdue_critical(db, me, it.lesson_id) == day_list.is_overdue_critical(it, me.today)
   }
 
