@@ -16,25 +16,31 @@ pub fn Candidate.is_due(self, today: Date) -> Bool {
   schedule.is_due(@progress, @brought_back_on, today)
 }
 
+pub fn Candidate.is_brought_back(self) -> Bool { @brought_back_on is not none }
+
 // The lowest goes first.
-table urgency(is_critical: Bool, is_overdue: Bool, stage: Stage) -> Int {
-  true  | true  | :retry  => 0
-  true  | true  | :new    => 1
-  true  | true  | :review => 2
-  true  | false | :retry  => 3
-  true  | false | :new    => 4
-  true  | false | :review => 5
-  false | _     | :retry  => 6
-  false | _     | :review => 7
-  false | _     | :new    => 8
+table urgency(is_critical: Bool, is_overdue: Bool, is_brought_back: Bool, stage: Stage) -> Int {
+  true  | true  | _     | :retry  => 0
+  true  | true  | _     | :new    => 1
+  true  | true  | _     | :review => 2
+  true  | false | _     | :retry  => 3
+  true  | false | _     | :new    => 4
+  true  | false | _     | :review => 5
+  false | _     | true  | :retry  => 6
+  false | _     | true  | :review => 7
+  false | _     | true  | :new    => 8
+  false | _     | false | :retry  => 9
+  false | _     | false | :review => 10
+  false | _     | false | :new    => 11
 }
 
 // Of two lessons that are equally urgent, the one that has been due longer goes first. For two that
 // have never been answered, that's the one that was posted first.
 fn Candidate.sort_key(self, today: Date) -> (Int, Int) {
-  last = @progress else return (urgency(@is_critical, not @is_posted_today, :new), 0)
+  last =
+    @progress else return (urgency(@is_critical, not @is_posted_today, @is_brought_back(), :new), 0)
   days_overdue = last.days_overdue(@brought_back_on, today)
-  (urgency(@is_critical, days_overdue > 0, stage_after(last)), -days_overdue)
+  (urgency(@is_critical, days_overdue > 0, @is_brought_back(), stage_after(last)), -days_overdue)
 }
 
 pub spec fn is_overdue_critical(candidate: Candidate, today: Date) -> Bool {

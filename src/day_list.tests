@@ -9,6 +9,10 @@ fn due(lesson_id: Str, on: Int, wait: Int = 2, is_critical: Bool = false) -> Can
   Candidate { lesson_id, is_critical, is_posted_today: false, progress, brought_back_on: none }
 }
 
+fn brought_back(candidate: Candidate, on: Int) -> Candidate {
+  Candidate { ..candidate, brought_back_on: march(on) }
+}
+
 fn list_on_the_20th(candidates: [Candidate], answered: Size, limit: Size) -> List<Text> {
   pick(candidates, answered, limit, march(20)).map(it => copy it.lesson_id)
 }
@@ -48,6 +52,34 @@ test "a list goes from overdue critical lessons down to new ordinary ones" {
     "due today",
     "new, posted first",
     "new, posted last",
+  ]
+}
+
+test "the mark puts an ordinary lesson ahead of the others, and a critical one goes by its due date" {
+  candidates = [
+    due("missed", on: 15, wait: 1),
+    brought_back(new("new, marked"), on: 10),
+    brought_back(due("marked today", on: 25, wait: 8), on: 20),
+    brought_back(due("marked yesterday", on: 25, wait: 8), on: 19),
+    brought_back(due("overdue, marked today", on: 18), on: 20),
+    brought_back(due("missed, marked", on: 20, wait: 1), on: 20),
+    due("critical, due today", on: 20, is_critical: true),
+    brought_back(due("critical, marked today", on: 25, wait: 8, is_critical: true), on: 20),
+    brought_back(due("critical, marked yesterday", on: 25, wait: 8, is_critical: true), on: 19),
+    due("critical, two days overdue", on: 18, is_critical: true),
+  ]
+
+  expect list_on_the_20th(candidates, answered: 0, limit: 20) == [
+    "critical, two days overdue",
+    "critical, marked yesterday",
+    "critical, due today",
+    "critical, marked today",
+    "missed, marked",
+    "overdue, marked today",
+    "marked yesterday",
+    "marked today",
+    "new, marked",
+    "missed",
   ]
 }
 

@@ -13,10 +13,16 @@ import ./schedule
 import ./state { State }
 import ./withdrawals { DatedWithdrawal }
 
-pub data ToDo { posting: Posting, stage: Stage, days_overdue: Int }
+pub data ToDo { posting: Posting, stage: Stage, days_overdue: Int, is_brought_back: Bool }
 
 // Its `wait` is the days until it's due, which is 1 if it has been brought back since the answer.
-pub data Done { posting: Posting, is_right: Bool, wait: Int, is_for_me: Bool }
+pub data Done {
+  posting: Posting,
+  is_right: Bool,
+  wait: Int,
+  is_for_me: Bool,
+  is_brought_back: Bool,
+}
 
 // `held_over` counts the lessons that are due, but that the limit leaves for another day.
 pub data DayList { date: Date, limit: Int, to_do: List<ToDo>, done: List<Done>, held_over: Int }
@@ -57,6 +63,7 @@ export query list(user: User, db: State, now: Now) -> DayList {
       posting: access.posting(db, me, it.lesson_id),
       stage: stage_after(it.progress),
       days_overdue: it.progress?.days_overdue(it.brought_back_on, me.today) else 0,
+      is_brought_back: it.is_brought_back(),
     }),
     // secrets.stet can follow a table that's read inside `map`, but not inside `filter_map`.
     done: access.postings(db, me).map(it => done_today(db, me, it)).filter_map(it => it),
@@ -68,8 +75,14 @@ fn done_today(db: State, me: Learner, posting: Posting) -> Done? {
   given = try access.answer_today(db, me, posting.id)
   progress = try access.progress(db, me, posting.id)
   is_for_me = posting.is_for(access.own_areas(db, me))
-  wait = progress.days_away(access.brought_back_on(db, me, posting.id))
-  Done { posting, is_right: given.is_right(), wait, is_for_me }
+  brought_back_on = access.brought_back_on(db, me, posting.id)
+  Done {
+    posting,
+    is_right: given.is_right(),
+    wait: progress.days_away(brought_back_on),
+    is_for_me,
+    is_brought_back: brought_back_on is not none and is_for_me and posting.is_on_board(),
+  }
 }
 
 pub fn candidates(db: State, me: Learner) -> List<Candidate> {

@@ -6,7 +6,7 @@ import ./account { joined, signed_in }
 import ./areas { three_areas }
 import ./lesson { Bulletin }
 import ./lessons {
-  also_wrong, new_lesson, posted, posted_for, right, sets_audience, withdraws, wrong,
+  also_wrong, brings_back, new_lesson, posted, posted_for, right, sets_audience, withdraws, wrong,
 }
 import ./main { play }
 import ./mine { change_settings, wait_until }
@@ -434,6 +434,8 @@ data ModelLesson {
   areas: List<Text> = [],
   wait: Int = 0,
   due: Int,
+  answered_on: Int? = none,
+  is_marked: Bool = false,
 }
 
 fn model_queue(lessons: [ModelLesson], my_areas: [Text], today: Int) -> List<ModelLesson> {
@@ -444,9 +446,8 @@ fn model_queue(lessons: [ModelLesson], my_areas: [Text], today: Int) -> List<Mod
   open = mine.filter(it => not it.is_withdrawn and it.due <= today).sorted_by(it => it.due)
   critical_order(open.filter(it => it.is_critical and it.due < today))
     + critical_order(open.filter(it => it.is_critical and it.due == today))
-    + open.filter(it => not it.is_critical and it.wait == 1)
-    + open.filter(it => not it.is_critical and it.wait > 1)
-    + open.filter(it => not it.is_critical and it.wait == 0)
+    + ordinary_order(open.filter(it => not it.is_critical and it.is_marked))
+    + ordinary_order(open.filter(it => not it.is_critical and not it.is_marked))
 }
 
 fn critical_order(group: [ModelLesson]) -> List<ModelLesson> {
@@ -455,15 +456,28 @@ fn critical_order(group: [ModelLesson]) -> List<ModelLesson> {
     + group.filter(it => it.wait > 1)
 }
 
+fn ordinary_order(group: [ModelLesson]) -> List<ModelLesson> {
+  group.filter(it => it.wait == 1)
+    + group.filter(it => it.wait > 1)
+    + group.filter(it => it.wait == 0)
+}
+
 fn ModelLesson.answer(edit self, is_right: Bool, today: Int) {
   longest = @wait + (if @is_critical { 7 } else { 30 })
   @wait = if is_right { min(max(2, 2 * @wait), longest) } else { 1 }
   @due = today + @wait
+  @answered_on = today
+  @is_marked = false
+}
+
+fn ModelLesson.bring_back(edit self, today: Int) {
+  @due = min(@due, if @answered_on == today { today + 1 } else { today })
+  @is_marked = true
 }
 
 test "over two months of random steps, every list and refusal matches the model" with scenarios {
-  set_time_limit(2m)
-  (seed, has_areas) = (each(1..=6), each(false, true))
+  set_time_limit(5m)
+  (seed, has_areas, has_incidents) = (each(1..=6), each(false, true), each(false, true))
   play(() => {
     var ann = joined("ann"), officer = signed_in("admin"), rng = random.new(u64(seed))
     var lessons = List<ModelLesson>(), today = 0, room = 5, next_limit = 5
@@ -475,6 +489,15 @@ test "over two months of random steps, every list and refusal matches the model"
       sent = ann.send(Server.today.list())
       expect sent.to_do.map(it => copy it.posting.id) == expected
       expect sent.held_over == queue.size - expected.size
+      for i, item in sent.to_do {
+        expect item.is_brought_back == queue[i].is_marked
+        expect item.days_overdue == if queue[i].wait == 0 { 0 } else { today - queue[i].due }
+      }
+
+      for item in sent.done {
+        known = lessons.first_where(it => it.id == item.posting.id) else panic("it was posted")
+        expect item.wait == known.due - today
+      }
 
       step = if lessons.size < 4 {
         0
@@ -505,6 +528,10 @@ test "over two months of random steps, every list and refusal matches the model"
           marked = Bulletin { ..seen, is_critical: not lessons[at].is_critical }
           _ = officer.send(Server.lessons.update(lessons[at].id, calls.Edit.of(seen, marked)))
           lessons[at].is_critical = marked.is_critical
+        }
+        8..=10 if has_incidents => {
+          expect (brings_back(officer, lessons[at].id) fails _) == lessons[at].is_withdrawn
+          if not lessons[at].is_withdrawn { lessons[at].bring_back(today) }
         }
         30 | 31 => {
           my_areas = [pit, plant, office].filter(_ => rng.below(2) == 0)

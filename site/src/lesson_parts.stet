@@ -31,13 +31,14 @@ pub view ResultBadge(is_right: Bool) {
 }
 
 // A link to a lesson, as a row of a `ul.lesson-rows`. The children go at its end.
-pub view LessonRow(to: Href, bulletin: Bulletin, note: Str, children: view()) {
+pub view LessonRow(to: Href, bulletin: Bulletin, note: Str, is_brought_back: Bool = false, children: view()) {
   <li>
     <TopicTile topic={bulletin.topic}/>
     <div>
       <a href={to}>{bulletin.title}</a>
       <p>
         if bulletin.is_critical { <CriticalBadge/> }
+        if is_brought_back { <span class="badge primary">"Brought back"</span> }
         <small>{note}</small>
       </p>
     </div>
