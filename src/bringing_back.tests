@@ -1,14 +1,18 @@
 // Bringing a lesson back after an incident. A scene starts on March 1.
 import tasks
 import test_tabs { css }
-import server/scenarios { TestClient }
+import server/scenarios { TestClient, kill, start, wait }
 import ./account { joined, signed_in }
 import ./areas { three_areas }
 import ./lessons { brings_back, posted, posted_for, right, withdraws, wrong }
 import ./main { play }
-import ./mine { wait_until }
-import ./people { moves, worker_in }
-import ./today { answers, titles_to_do }
+import ./mine { change_settings, wait_until }
+import ./people { invited, moves, worker_in }
+import ./schedule { march }
+import ./today { answer_by_form, answers, titles_to_do }
+import ./library
+import ./overview
+import ./reports
 
 // Each of the crew gets these right on March 1, 3 and 7, so their wait is 8 days, until the 15th.
 fn learn(crew: [TestClient], ids: [Text]) {
@@ -188,5 +192,173 @@ test "bringing a lesson back gives no second answer, and isn't lost, however the
       expect list.to_do.is_empty() and list.done.size == 1
       if last == 0 { expect list.done[0].wait == 1 }
     })
+  })
+}
+
+// ## From the report
+
+fn last_brought_back(officer: TestClient, id: Str) -> List<Text> {
+  shown(officer, "/lessons/{id}", ".brought-back")
+}
+
+test "an officer brings a lesson back, and a right answer lengthens the whole wait"
+    with scenarios, test_tabs {
+  play(() => {
+    (ann, officer) = (joined("ann"), signed_in("admin"))
+    a = posted(officer, "A")
+    learn([copy ann], [copy a])
+    wait_until(10, 9)
+    (report, page) = (officer.send(Server.reports.lesson(a)), officer.send(Server.overview.get()))
+    history = ann.send(Server.library.one(a)).history
+
+    tab = officer.open_tab("/lessons/{a}")
+    tab.click("Bring it back")
+    tab.click("Cancel")
+    expect titles_to_do(ann).is_empty() and tab.count(css(".brought-back")) == 0
+    tab.click("Bring it back")
+    tab.click("Bring it back now")
+    expect tab.is_visible("Last brought back on Mar 10, 2027")
+    expect officer.send(Server.reports.lesson(a))
+      == reports.Report { ..report, last_brought_back_on: march(10) }
+    expect officer.send(Server.overview.get()) == page
+    expect ann.send(Server.library.one(a)).history == history
+
+    expect to_do(ann) == ["Brought back Back for a check"]
+    expect shown(ann, "/library", ".lesson-rows small") == ["Due now"]
+    expect shown(ann, "/library", ".stats :is(dt, dd)")
+      == ["Known", "1", "Missed", "0", "To come", "0"]
+    phone = ann.open_tab("/today/{a}")
+    expect not phone.is_visible("All about A.")
+    answer_by_form(phone, right)
+    expect phone.is_visible("This lesson comes back in 16 days, on Mar 26.")
+    phone.close()
+    tab.close()
+
+    wait_until(25, 9)
+    expect titles_to_do(signed_in("ann")).is_empty()
+    wait_until(26, 9)
+    expect to_do(signed_in("ann")) == ["Back for a check"]
+  })
+}
+
+test "it stays due while I'm away, and a miss counts as forgetting" with scenarios, test_tabs {
+  play(() => {
+    (ann, officer) = (joined("ann"), signed_in("admin"))
+    a = posted(officer, "A")
+    learn([copy ann], [copy a])
+    wait_until(10, 9)
+    brings_back(officer, a)
+    wait_until(13, 9)
+    expect to_do(ann) == ["Brought back Back for a check · 3 days overdue"]
+    forgotten = ".stats > :last-child dd"
+    expect shown(officer, "/lessons/{a}", forgotten) == ["0%", "0 of 2 in the last 8 weeks"]
+    answers(ann, a, wrong)
+    expect shown(officer, "/lessons/{a}", forgotten) == ["33%", "1 of 3 in the last 8 weeks"]
+
+    wait_until(14, 9)
+    expect to_do(ann) == ["Missed last time"]
+    answers(ann, a, right)
+    expect shown(ann, "/today", ".done p") == ["Comes back in 2 days"]
+  })
+}
+
+test "it can be brought back again, and whoever was away keeps the first date"
+    with scenarios, test_tabs {
+  play(() => {
+    (ann, bo, officer) = (joined("ann"), joined("bo"), signed_in("admin"))
+    a = posted(officer, "A")
+    learn([copy ann, copy bo], [copy a])
+    wait_until(10, 9)
+    brings_back(officer, a)
+    answers(ann, a, right)
+    wait_until(12, 9)
+    brings_back(officer, a)
+    expect last_brought_back(officer, a) == ["Last brought back on Mar 12, 2027"]
+    expect to_do(ann) == ["Brought back Back for a check"]
+    expect to_do(bo) == ["Brought back Back for a check · 2 days overdue"]
+    answers(ann, a, right)
+    expect shown(ann, "/today", ".done p") == ["Comes back in 32 days"]
+  })
+}
+
+test "it goes by the mine's day, which a restart or a later setting doesn't move"
+    with scenarios, test_tabs {
+  play(() => {
+    (ann, officer) = (joined("ann"), signed_in("admin"))
+    change_settings(officer, 5, start_hour: 4)
+    a = posted(officer, "A")
+    learn([copy ann], [copy a])
+    wait_until(11, 1)
+    brings_back(officer, a)
+    expect last_brought_back(officer, a) == ["Last brought back on Mar 10, 2027"]
+    expect to_do(ann) == ["Brought back Back for a check"]
+
+    wait_until(11, 6)
+    for step in 0..3 {
+      if step == 1 {
+        kill()
+        start([])
+      }
+
+      if step == 2 { change_settings(officer, 5, start_hour: 0) }
+      expect last_brought_back(officer, a) == ["Last brought back on Mar 10, 2027"]
+      expect to_do(ann) == ["Brought back Back for a check · 1 day overdue"]
+    }
+  })
+}
+
+test "one that's brought back before the zone is first set isn't dated tomorrow"
+    with scenarios, test_tabs {
+  play(() => {
+    (ann, officer) = (joined("ann"), signed_in("admin"))
+    a = posted(officer, "A")
+    wait_until(2, 1)  // It's 18:00 on March 1 in Denver.
+    brings_back(officer, a)
+    change_settings(officer, 5, zone: "America/Denver")
+    expect last_brought_back(officer, a) == ["Last brought back on Mar 1, 2027"]
+    expect to_do(ann) == ["Brought back New"]
+    answers(ann, a, right)
+    expect shown(ann, "/today", ".done p") == ["Comes back in 2 days"]
+  })
+}
+
+test "an officer is told if another has withdrawn the lesson meanwhile" with scenarios, test_tabs {
+  play(() => {
+    (officer, (gus, _)) = (signed_in("admin"), invited("gus", :officer))
+    b = posted(officer, "B")
+    tab = officer.open_tab("/lessons/{b}")
+    tab.click("Bring it back")
+    hears_before_confirming = each(false, true)
+    if hears_before_confirming {
+      withdraws(gus, b)
+      wait(5s)
+      expect tab.has_text(css("body"), "This page changed before you could answer")
+    } else {
+      tab.set_network(:late_request(2s))
+      tab.click("Bring it back now")
+      withdraws(gus, b)
+      wait(5s)
+      expect tab.has_text(css("body"), "This lesson has already been withdrawn.")
+    }
+
+    expect tab.is_visible("Withdrawn on Mar 1, 2027: The procedure has changed.")
+    expect not tab.is_visible("The lesson has been brought back.")
+    expect not tab.is_visible("Bring it back") and last_brought_back(officer, b).is_empty()
+  })
+}
+
+test "a call that's repeated after I've answered doesn't bring the lesson back again"
+    with scenarios, test_tabs {
+  play(() => {
+    (ann, officer) = (joined("ann"), signed_in("admin"))
+    a = posted(officer, "A")
+    tab = officer.open_tab("/lessons/{a}")
+    tab.click("Bring it back")
+    tab.set_network(:repeat(5s))
+    tab.click("Bring it back now")
+    expect to_do(ann) == ["Brought back New"]
+    answers(ann, a, right)
+    wait(45s)
+    expect shown(ann, "/today", ".done p") == ["Comes back in 2 days"]
   })
 }

@@ -4,7 +4,8 @@ import time { Date }
 // A number of days. Only a wrong answer leaves a wait of one.
 pub type Wait = Int where it >= 1
 
-// One time that an officer brought a lesson back, on this `day` at the mine.
+// One time that an officer brought a lesson back, on this `day` at the mine. A report goes by `at`,
+// since a new setting can change what day it is until someone has answered.
 pub data BringBack { day: Date, at: Moment }
 
 // Where one worker stands with one lesson, since their latest answer. `bring_backs` is how many

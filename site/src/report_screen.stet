@@ -2,10 +2,13 @@
 import icons { Icon }
 import locale
 import extra/data_table { DataTable }
+import widgets/dialog
+import widgets/toasts
 import ../../share/score { percent }
-import ../../src/access { Worker }
+import ../../src/access { Posting, Worker }
 import ../../src/areas
 import ../../src/concerns
+import ../../src/lessons
 import ../../src/reports { Pick, Report, Summary }
 import ./area_parts { audience_text }
 import ./charts { Bar, Stat, WeeklyChart, percent_text }
@@ -30,9 +33,13 @@ view ReportScreen(id: Text) at "/lessons/{id}" in Shell {
         "{@posting.bulletin.topic.label} · Posted by {@report.author} on {locale.date(@report.posted_on)}"
       </p>
       <p class="audience">"For: {audience_text(@all_areas, @posting.bulletin.audience)}"</p>
+      if @report.last_brought_back_on is some(day) {
+        <p class="brought-back">"Last brought back on {locale.date(day)}"</p>
+      }
     </hgroup>
     <div class="row">
       if @posting.withdrawal is none {
+        <BringBackButton posting={@posting}/>
         <a class="button" href="/lessons/{id}/edit"><Icon name={icons.pencil}/>"Edit"</a>
         <WithdrawButton posting={@posting}/>
       } else {
@@ -70,6 +77,23 @@ view ReportScreen(id: Text) at "/lessons/{id}" in Shell {
     <h2>"What they read"</h2>
     <LessonText bulletin={@posting.bulletin}/>
   </div>
+}
+
+view BringBackButton(posting: Posting) {
+  <button
+    on.click={
+      if await dialog.confirm(
+        "Bring back “{posting.bulletin.title}”?",
+        detail: "It will be due today for everyone it's for, or tomorrow for anyone who has already answered it today. This can't be undone.",
+        accept: "Bring it back now",
+      ) {
+        await Server.lessons.bring_back(posting.id)
+        toasts.show("The lesson has been brought back.", kind: :success)
+      }
+    }
+  >
+    <Icon name={icons.rotate_ccw}/>"Bring it back"
+  </button>
 }
 
 view Warnings(summary: Summary) {
