@@ -8,7 +8,7 @@ import time
 import urllib.request
 from concurrent.futures import ThreadPoolExecutor
 
-LESSONS, WORKERS, LIMIT, AREAS = 500, 12, 5, 40
+LESSONS, WORKERS, LIMIT, AREAS, INCIDENTS = 500, 12, 5, 40, 100
 URL, PASSWORD = os.environ["URL"], "a-password"
 SETTINGS = {
     "ADMIN_EMAIL": "admin@example.com",
@@ -103,6 +103,16 @@ def change_shift():
     [unanswered] = admin.call("overview/get")["unanswered"]
     report = admin.call("reports/lesson", id=unanswered["lesson_id"])
     assert [worker["name"] for worker in report["yet_to_answer"]] == [f"Worker {WORKERS + 1}"]
+
+    # Every lesson is brought back, and the critical one very often, by several calls at once.
+    ids = [summary["posting"]["id"] for summary in admin.call("reports/lessons")]
+    overview = admin.call("overview/get")
+    with ThreadPoolExecutor(4) as pool:
+        list(pool.map(lambda id: admin.call("lessons/bring_back", id=id), ids + [unanswered["lesson_id"]] * INCIDENTS))
+    assert admin.call("overview/get") == overview
+    assert admin.call("reports/lesson", id=unanswered["lesson_id"])["last_brought_back_on"] == overview["today"]
+    assert [item["is_brought_back"] for item in clerk.call("today/list")["to_do"]] == [True] * LIMIT
+    assert [item["wait"] for item in crew[0].call("today/list")["done"]] == [1] * LIMIT
 
 
 with open("server.log", "w") as log:
