@@ -37,10 +37,15 @@ table urgency(is_critical: Bool, is_overdue: Bool, is_brought_back: Bool, stage:
 // Of two lessons that are equally urgent, the one that has been due longer goes first. For two that
 // have never been answered, that's the one that was posted first.
 fn Candidate.sort_key(self, today: Date) -> (Int, Int) {
-  last =
-    @progress else return (urgency(@is_critical, not @is_posted_today, @is_brought_back(), :new), 0)
+  claim (result.0 <= 1) == (is_overdue_critical(self, today) and not was_right(self))
+  claim (result.0 <= 2) == is_overdue_critical(self, today)
+  claim (result.0 <= 5) == @is_critical
+  claim (result.0 <= 8) == (@is_critical or @is_brought_back())
+
+  is_marked = @is_brought_back()
+  last = @progress else return (urgency(@is_critical, not @is_posted_today, is_marked, :new), 0)
   days_overdue = last.days_overdue(@brought_back_on, today)
-  (urgency(@is_critical, days_overdue > 0, @is_brought_back(), stage_after(last)), -days_overdue)
+  (urgency(@is_critical, days_overdue > 0, is_marked, stage_after(last)), -days_overdue)
 }
 
 pub spec fn is_overdue_critical(candidate: Candidate, today: Date) -> Bool {
@@ -98,6 +103,17 @@ pub fn pick(candidates: [Candidate], answered: Size, limit: Size, today: Date) -
   claim every left in candidates {
     if left.is_critical and left.is_due(today) and not result.has(left) {
       every picked in result { picked.is_critical }
+    }
+  }
+
+  // A marked lesson is never behind an ordinary one that has no mark, or left off for one.
+  claim every i in 1..result.size {
+    if result[i].is_brought_back() { result[i - 1].is_critical or result[i - 1].is_brought_back() }
+  }
+
+  claim every left in candidates {
+    if left.is_brought_back() and left.is_due(today) and not result.has(left) {
+      every picked in result { picked.is_critical or picked.is_brought_back() }
     }
   }
 

@@ -1,6 +1,8 @@
 // What officers do to lessons.
 import calls { Edit, Seen }
+import time { Date }
 import server/backend { Staff, Tx }
+import server/private_rows
 import ./access { Posting }
 import ./areas
 import ./lesson { Bulletin, Lesson, Question, Reason, Withdrawal }
@@ -64,10 +66,41 @@ export mutation withdraw(
 
 // Makes a lesson due for everyone, however long their waits had to run.
 export mutation bring_back(staff: Staff, edit db: State, edit tx: Tx, id: Text) {
+  spec today = (old db).calendar.today((old tx).now)
+  claim succeeds == ((old db).lessons.row(id) is some(saved) and saved.withdrawal is none)
+
+  // No other lesson changes, and nor does anyone's history or wait, or the officers' counts.
+  claim identical(db, State { ..old db, bring_backs: db.bring_backs })
+  claim db.bring_backs.differs_only_at((old db).bring_backs, id)
+
+  claim if succeeds and (old db).bring_backs_reach_everyone() {
+    every user_id: Text { is_brought_back_for(old db, db, user_id, id, today) }
+  }
+
   _ = access.lesson_to_change(db, staff, id)
   var all = db.bring_backs_of(id)
   all.push(BringBack { day: db.calendar.today(tx.now), at: tx.now })
   db.bring_backs.put(id, all)
+}
+
+// The lesson is marked, and is due from today, or from tomorrow after an answer today, unless it
+// was due sooner. Someone who had the mark already keeps the date that it gave them.
+spec fn is_brought_back_for(
+  before: State,
+  after: State,
+  user_id: Text,
+  id: Text,
+  today: Date,
+) -> Bool {
+  reader = private_rows.read_as(user_id)
+  first_day = before.brought_back_on(reader, id) else today
+  after.brought_back_on(reader, id) == first_day and every day: Date {
+    is_cut_short = before.progress_of(reader, id) is some(last)
+      and day.day_number() >= first_day.day_number()
+      and day.day_number() > last.answered_on.day_number()
+
+    after.is_due(reader, id, day) == (before.is_due(reader, id, day) or is_cut_short)
+  }
 }
 
 // Two answers that read the same would mark someone wrong for picking the right words.

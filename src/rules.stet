@@ -130,6 +130,36 @@ pub spec fn State.waits_follow_answers(self) -> Bool {
 
 pub proof fn a_new_server_has_no_early_waits() { claim State {}.waits_follow_answers() }
 
+// No answer counts for a bring-back that's still to come.
+pub spec fn State.bring_backs_reach_everyone(self) -> Bool {
+  every key: (Text, Text) {
+    (user_id, lesson_id) = key
+    if @progress_of(private_rows.read_as(user_id), lesson_id) is some(last) {
+      last.bring_backs <= @bring_backs_of(lesson_id).size
+    }
+  }
+}
+
+pub proof fn a_new_server_can_reach_everyone() { claim State {}.bring_backs_reach_everyone() }
+
+// Nothing but a person's own answer makes their due date later, or takes the mark away.
+spec fn lessons_stay_due(before: State, after: State, today: Date) -> Bool {
+  every key: (Text, Text) {
+    (user_id, lesson_id) = key
+    reader = private_rows.read_as(user_id)
+    is_answered = before.answers.row((user_id, today, lesson_id)) is none
+      and after.answers.row((user_id, today, lesson_id)) is not none
+
+    is_answered
+      or (every day: Int {
+        if before.is_due_by(reader, lesson_id, day) { after.is_due_by(reader, lesson_id, day) }
+      }
+        and if before.brought_back_on(reader, lesson_id) is some(first) {
+          after.brought_back_on(reader, lesson_id) == first
+        })
+  }
+}
+
 // ## The officers' totals
 
 fn answers_are_tallied(before: State, after: State, reader: Reader, worth: Int) -> Bool {

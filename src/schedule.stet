@@ -9,8 +9,8 @@ pub type Wait = Int where it >= 1
 pub data BringBack { day: Date, at: Moment }
 
 // Where one worker stands with one lesson, since their latest answer. `bring_backs` is how many
-// times it had been brought back by then, which tells an answer from before one apart from an
-// answer later that day. Wherever there's a `brought_back_on`, it's the day of the first one since.
+// times it had been brought back by then, since dates can't say which came first within a day.
+// Below, `brought_back_on` is the first day on which it has been brought back since that answer.
 pub data Progress { answered_on: Date, wait: Wait, bring_backs: Size = 0 }
 
 pub fn Progress.was_missed(self) -> Bool { @wait == 1 }
@@ -92,5 +92,17 @@ pub proof fn a_miss_is_due_from_the_next_day(
   claim if day.day_number() <= today.day_number() { not is_due(next, brought_back_on, day) }
   claim if not is_right and day.day_number() > today.day_number() {
     is_due(next, brought_back_on, day)
+  }
+}
+
+// A lesson that was brought back waits for someone who is away, however long that is.
+pub proof fn a_due_lesson_is_due_on_every_later_day(
+  progress: Progress?,
+  brought_back_on: Date?,
+  day: Date,
+  later: Date,
+) {
+  claim if is_due(progress, brought_back_on, day) and later.day_number() >= day.day_number() {
+    is_due(progress, brought_back_on, later)
   }
 }

@@ -42,6 +42,10 @@ pub fn list_keeps_secrets(a: State, b: State, user: User, now: Now) -> ProofOnly
   }
 
   prove every id: Text {
+    identical(access.brought_back_on(a, me, id), access.brought_back_on(b, me, id))
+  }
+
+  prove every id: Text {
     if access.posting(a, me, id) returns x and access.posting(b, me, id) returns y {
       identical(x, y)
     }
@@ -101,6 +105,8 @@ pub fn reading_keeps_secrets(a: State, b: State, user: User, now: Now, id: Text)
   prove identical(me, access.learner(b, user, now))
   proof same_history(a, b, me, id)
   prove identical(access.progress(a, me, id), access.progress(b, me, id))
+  prove identical(access.brought_back_on(a, me, id), access.brought_back_on(b, me, id))
+  proof same_audience(a, b, me, id)
   prove if access.posting(a, me, id) returns x and access.posting(b, me, id) returns y {
     identical(x, y)
   }

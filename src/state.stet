@@ -65,7 +65,14 @@ pub fn State.brought_back_on(self, reader: Reader, lesson_id: Str) -> Date? {
 }
 
 pub fn State.is_due(self, reader: Reader, lesson_id: Str, day: Date) -> Bool {
+  claim result == @is_due_by(reader, lesson_id, day.day_number())
+
   schedule.is_due(@progress_of(reader, lesson_id), @brought_back_on(reader, lesson_id), day)
+}
+
+pub spec fn State.is_due_by(self, reader: Reader, lesson_id: Str, day_number: Int) -> Bool {
+  @progress_of(reader, lesson_id) is not some(last)
+    or last.is_due_by(@brought_back_on(reader, lesson_id), day_number)
 }
 
 pub fn State.areas_of(self, user_id: Str) -> List<Text> { @placements.get(user_id) else [] }
@@ -256,9 +263,11 @@ pub State is saved_state.Stored {
     )
     proved require fixed_waits
 
-    // This is about every row, so it's proved and never run. Only tests may skip a proof.
+    // These are about every row, so they're proved and never run. Only tests may skip a proof.
     if not tx.skips_proof {
       proved require if before.waits_follow_answers() { after.waits_follow_answers() }
+      proved require if before.bring_backs_reach_everyone() { after.bring_backs_reach_everyone() }
+      proved require lessons_stay_due(before, after, today)
     }
 
     true_totals = tx.keeps_rule(

@@ -47,6 +47,11 @@ export query list(user: User, db: State, now: Now) -> DayList {
     }
   }
 
+  // A lesson is marked exactly if it has been brought back since they last answered it.
+  claim succeeds and every item in result.to_do {
+    item.is_brought_back == (access.brought_back_on(db, caller, item.posting.id) is not none)
+  }
+
   // Nothing on it has been answered today, so `answer` takes all that it offers.
   claim if succeeds and db.waits_follow_answers() {
     every item in result.to_do { is_open(db, caller, item.posting.id) }
@@ -213,6 +218,12 @@ export mutation answer(edit db: State, edit tx: Tx, id: Text, choice: Text) {
 
   // From then on the lesson is off that day's list.
   claim if succeeds { not is_waiting(db, caller, id) }
+
+  // It loses any mark, so its whole wait runs, until it's next brought back.
+  claim if succeeds {
+    access.brought_back_on(db, caller, id) is none
+      and access.progress(db, caller, id)?.bring_backs == db.bring_backs_of(id).size
+  }
 
   // The words that were chosen are saved, and are marked right exactly if they're the right answer.
   claim if succeeds {

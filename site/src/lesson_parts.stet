@@ -31,7 +31,13 @@ pub view ResultBadge(is_right: Bool) {
 }
 
 // A link to a lesson, as a row of a `ul.lesson-rows`. The children go at its end.
-pub view LessonRow(to: Href, bulletin: Bulletin, note: Str, is_brought_back: Bool = false, children: view()) {
+pub view LessonRow(
+  to: Href,
+  bulletin: Bulletin,
+  note: Str,
+  is_brought_back: Bool = false,
+  children: view(),
+) {
   <li>
     <TopicTile topic={bulletin.topic}/>
     <div>

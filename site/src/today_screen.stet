@@ -71,7 +71,12 @@ pub view Lamps(done: Int, left: Int) {
 }
 
 view ToDoRow(item: ToDo) {
-  <LessonRow to="/today/{item.posting.id}" bulletin={item.posting.bulletin} note={why_listed(item)} is_brought_back={item.is_brought_back}>
+  <LessonRow
+    to="/today/{item.posting.id}"
+    bulletin={item.posting.bulletin}
+    note={why_listed(item)}
+    is_brought_back={item.is_brought_back}
+  >
     <Icon name={icons.chevron_right} class="muted"/>
   </LessonRow>
 }
@@ -92,7 +97,12 @@ fn why_listed(item: ToDo) -> Text {
 view DoneRow(item: Done) {
   live is_withdrawn = item.posting.withdrawal is not none
 
-  <LessonRow to="/today/{item.posting.id}" bulletin={item.posting.bulletin} note={what_next(item)} is_brought_back={item.is_brought_back}>
+  <LessonRow
+    to="/today/{item.posting.id}"
+    bulletin={item.posting.bulletin}
+    note={what_next(item)}
+    is_brought_back={item.is_brought_back}
+  >
     if not @is_withdrawn { <ResultBadge is_right={item.is_right}/> }
   </LessonRow>
 }
