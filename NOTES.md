@@ -52,8 +52,8 @@ Bringing a lesson back:
 - A critical lesson that someone has never answered is due on the day that it's posted, and overdue from the next, even if they joined later, or it was marked critical or became theirs later. Their list still calls it "New", with no count of days.
 - The overdue critical lessons are followed by those that are due today. Each group has those missed last time, then those never answered, then the rest. Ties go to the one that has been due longest, and then to the one that was posted first.
 - After the critical lessons, a list has the ordinary ones that are marked "Brought back", and then the rest. Each of those has the ones missed last time, then other returning ones, then new ones. Within each group, the one that has waited longest is first.
-- An officer can bring a lesson back from its report, as often as they like, and is asked to confirm. The report shows the day on which that was last done.
-- A lesson that's brought back is due that day for everyone, and overdue from the next. Anyone for whom it was already due keeps that earlier date, and areas still decide whose list it's on. For anyone who has already answered it that day, it's due the next day, and their screens say that it comes back tomorrow.
+- An officer can bring a lesson back from its report, as often as they like, and is asked to confirm. It can't be undone. The report shows the day on which that was last done.
+- A lesson that's brought back is due that day for everyone, and overdue from the next. Anyone for whom it was already due keeps that earlier date, and areas still decide whose list it's on. For anyone who has already answered it that day, it's due the next day, so that day it's marked under "Done today", and their screens say that it comes back tomorrow.
 - My list marks it "Brought back" until I next answer it, even if I've never answered it or I joined later. One that I've never answered is still "New", with no count of days. The mark doesn't change a critical lesson's place.
 - My answer to it is like any other. A right one lengthens the whole wait that I had earned, counting from that day.
 - A day begins at a whole hour from 00:00 to 12:00 in the mine's time zone, which is 00:00 in UTC until an officer sets them. When the clocks change, it begins the first time that they reach or pass that hour. The hours before it belong to the day before, for lists, limits, due dates, the day that a lesson was posted, brought back or withdrawn or a note was sent, history and the officers' weeks.

@@ -1,6 +1,6 @@
 # Lamp Room
 
-A mine's safety board, where lessons come back. Safety officers post short lessons, each with a check question, for everyone or for the work areas that need them. Before a shift, a worker answers the few that are new or due. Each right answer lengthens the wait before that lesson returns, and a wrong one brings it back the next day. Officers see what's being forgotten, which wrong answers are common and who has yet to answer a critical lesson. They can withdraw a faulty lesson, which tells everyone who had opened it. NOTES.md has the rules.
+A mine's safety board, where lessons come back. Safety officers post short lessons, each with a check question, for everyone or for the work areas that need them. Before a shift, a worker answers the few that are new or due. Each right answer lengthens the wait before that lesson returns, and a wrong one brings it back the next day. Officers see what's being forgotten, which wrong answers are common and who has yet to answer a critical lesson. After an incident they can bring a lesson back for everyone. They can withdraw a faulty lesson, which tells everyone who had opened it. NOTES.md has the rules.
 
 ## Starting it
     ADMIN_EMAIL=you@example.com ADMIN_PASSWORD=a-long-password stet run --watch
@@ -13,7 +13,8 @@ Open http://127.0.0.1:8081, and sign in with those. Set the mine's time zone and
 
 ## What's proved, and what's only tested
 These are proved of every change that the server can make (`State.rules` in src/state.stet), and are also checked as each one is saved:
-- An answer that's marked wrong makes the lesson due the next day, and one that's marked right makes the wait longer. Nothing else moves a due date.
+- An answer that's marked wrong makes the lesson due the next day, and one that's marked right makes the wait longer. Nothing else moves a due date, apart from bringing a lesson back.
+- Only officers bring a lesson back, only while it's on the board, and that's never undone.
 - A person's first answer of the day to a lesson is never replaced or removed, and nobody answers for someone else.
 - Nobody answers more than the day's limit, or a lesson that isn't for them, isn't due or has been withdrawn. No change of areas gets round any of these.
 - Only officers post, change or withdraw lessons, change the settings, or set someone else's name. A posted question never changes, and a withdrawal is final.
@@ -23,12 +24,16 @@ These are proved of every change that the server can make (`State.rules` in src/
 - A new setting doesn't change today's limit. Once anyone has answered, it doesn't change what day it is either.
 - Each worker's answer adds one to the count that the officers' figures come from, and nothing else changes those counts.
 
+It's also proved of every change, but not checked again, that only a person's own answer makes a lesson's due date later for them, or takes away its "Brought back" mark. So one that's due stays due until they answer it, though a withdrawal, their areas or the limit can keep it off their list.
+
 These are proved of the calls that the page makes (src/lessons.stet, src/library.stet, src/people.stet, src/reports.stet, src/today.stet and src/withdrawals.stet):
 - A lesson that's posted or edited is saved as the officer wrote it, with the areas that they chose, and a withdrawal with its reason.
+- Any lesson on the board can be brought back. It's then marked for everyone, and due from that day unless it was due sooner. For someone who has answered it that day it's due the next, and someone who had the mark already keeps their date. Nothing else that's saved changes, including answers, waits and the officers' counts.
 - Changing a person's areas saves what the officer chose, and changes nothing else. Setting them on an invitation is only tested.
 - The list that a worker is sent is picked from every lesson on the board that's for them, which is all of them if they have no area. It has only such lessons that are due, once each, and no more than the limit has room for. One that's for them and due is left off only when the list is full.
 - Overdue critical lessons are at the top, and are only left off for one another. That includes one that has never been answered and was posted before today began. One that was missed or never answered isn't left off for a lesson that was right last time. No critical lesson that's due is left off for an ordinary one.
-- An answer is accepted exactly when its lesson is on that list, and its words are one of the lesson's answers. The lesson is then off the list for the day.
+- A lesson that's left to answer is marked exactly when it has been brought back since that person last answered it. A marked one is never behind an ordinary one that has no mark, or left off for one.
+- An answer is accepted exactly when its lesson is on that list, and its words are one of the lesson's answers. The lesson is then off the list for the day, and loses any mark.
 - It's marked right exactly when those words are the right answer. The wait then doubles, but grows by at most 30 days, or 7 for a critical lesson. Any other answer makes the lesson due the next day.
 - A lesson's question is asked only while it's on the list, with all of its answers. The right one is named only after that day's answer, with a verdict on the words that were chosen.
 - When the page reports that someone has opened a lesson on the board, that's recorded, and nothing else changes. The page is told truly whether it has been. That it reports each opening, and shows nothing but the title and topic until then, is only tested.
@@ -48,16 +53,17 @@ Where the proofs stop:
 
 The rest is only tested:
 - What day it is at the mine, when that day began, and that it never goes back, which takes the server's clock on trust. Every kind of clock change in 2027, at each hour that a day can begin, and random changes of zone and hour, are compared with plain models.
-- The order of the rest of a list, including the order within each group of critical lessons. So is the count of those that are waiting. Two months of random use, with and without changes of areas, are compared with a plain model.
+- The order of the rest of a list, including the order within each group of critical lessons. So is the count of those that are waiting. Two months of random use, with and without changes of areas and lessons brought back, are compared with a plain model.
 - The officers' figures, a worker's history, and their results so far that day. Ten weeks of a crew's answers are compared with a plain log.
 - The rules for an area's name, and how areas affect "Reached", the overview's counts of those yet to answer, a form's count of workers and the library. Also the dates on notes and withdrawals.
+- For a lesson that's brought back: the day on its report, the days overdue, what the library and that day's results say, and that the officers' screens show the same figures.
 - That no route, even one that's added later, tells a worker another's results or gives away a right answer early, and that officers aren't told which of two workers missed a lesson that both answered. Each test plays a scene twice, with only the secret changed, for new lessons and for returning ones.
 - That officers aren't told what a worker has opened, and that a note shows its sender's address to officers alone.
 - That visitors see nothing, and that workers can't open the officers' screens or manage accounts.
-- That the right answer moves around from day to day, and all that the page shows.
+- That the right answer moves around from day to day, and all that the page shows. The width of the cards in Settings is only measured by `stet test src/mine.tests --browser`.
 - Lost replies, races, crashes and failing disks, in simulation, and a board of 500 lessons and 40 areas on the built server.
 
-Results aren't anonymous: the server's files say who gave each answer and who opened each lesson, and a small total can show an officer one person's result, the more so beside the names of those who have yet to answer. Every answer and first opening is kept, in memory.
+Results aren't anonymous: the server's files say who gave each answer and who opened each lesson, and a small total can show an officer one person's result, the more so beside the names of those who have yet to answer. Every answer, first opening and bringing back is kept, in memory.
 
 ## Finding your way
 - src/calendar.stet says what day it is. src/schedule.stet and src/day_list.stet decide when a lesson comes back, and src/figures.stet what counts as forgotten.
