@@ -16,29 +16,33 @@ These are proved of every change that the server can make (`State.rules` in src/
 - An answer that's marked wrong makes the lesson due the next day, and one that's marked right makes the wait longer. Nothing else moves a due date, apart from bringing a lesson back.
 - Only officers bring a lesson back, only while it's on the board, and that's never undone.
 - A person's first answer of the day to a lesson is never replaced or removed, and nobody answers for someone else.
-- Nobody answers more than the day's limit, or a lesson that isn't for them, isn't due or has been withdrawn. No change of areas gets round any of these.
+- Nobody answers more than the day's limit, even after a change of areas. Nobody answers a lesson that isn't for them, isn't due or has been withdrawn.
 - Only officers post, change or withdraw lessons, change the settings, or set someone else's name. A posted question never changes, and a withdrawal is final.
 - Only officers change the work areas, or who is in them. Nobody is put in an area that doesn't exist, no lesson on the board is given one, and an area isn't removed while either has it.
 - An opening of a lesson is recorded only for the person who is signed in, only before a withdrawal, and is never removed.
 - Nobody dismisses someone else's notice of a withdrawal, and none is dismissed before its lesson is withdrawn.
-- A new setting doesn't change today's limit. Once anyone has answered, it doesn't change what day it is either.
+- A new setting doesn't change today's limit. Once anyone has answered, it doesn't change what day it is either. That the limit, zone and hour are saved as the officer chose them is only tested.
 - Each worker's answer adds one to the count that the officers' figures come from, and nothing else changes those counts.
 
-It's also proved of every change, but not checked again, that only a person's own answer makes a lesson's due date later for them, or takes away its "Brought back" mark. So one that's due stays due until they answer it, though a withdrawal, their areas or the limit can keep it off their list.
+One more is proved of every change, but isn't checked as it's saved. Only a person's own answer makes a lesson's due date later for them, or takes away its "Brought back" mark. So a lesson that's due stays due until they answer it, though a withdrawal, their areas or the limit can keep it off their list.
 
 These are proved of the calls that the page makes (src/lessons.stet, src/library.stet, src/people.stet, src/reports.stet, src/today.stet and src/withdrawals.stet):
 - A lesson that's posted or edited is saved as the officer wrote it, with the areas that they chose, and a withdrawal with its reason.
-- Any lesson on the board can be brought back. It's then marked for everyone, and due from that day unless it was due sooner. For someone who has answered it that day it's due the next, and someone who had the mark already keeps their date. Nothing else that's saved changes, including answers, waits and the officers' counts.
+- Any lesson on the board can be brought back. It then has the "Brought back" mark for everyone, and is due from that day unless it was due sooner. For someone who has answered it that day, it's due the next day. Someone who had the mark already keeps their date. Nothing else that's saved changes, including answers, waits and the officers' counts.
 - Changing a person's areas saves what the officer chose, and changes nothing else. Setting them on an invitation is only tested.
-- The list that a worker is sent is picked from every lesson on the board that's for them, which is all of them if they have no area. It has only such lessons that are due, once each, and no more than the limit has room for. One that's for them and due is left off only when the list is full.
-- Overdue critical lessons are at the top, and are only left off for one another. That includes one that has never been answered and was posted before today began. One that was missed or never answered isn't left off for a lesson that was right last time. No critical lesson that's due is left off for an ordinary one.
-- A lesson that's left to answer is marked exactly when it has been brought back since that person last answered it. A marked one is never behind an ordinary one that has no mark, or left off for one.
-- An answer is accepted exactly when its lesson is on that list, and its words are one of the lesson's answers. The lesson is then off the list for the day, and loses any mark.
-- It's marked right exactly when those words are the right answer. The wait then doubles, but grows by at most 30 days, or 7 for a critical lesson. Any other answer makes the lesson due the next day.
+- A worker's list has only lessons that are on the board, are for them and are due, once each. It leaves one of those off only when it's full. Every lesson is for someone who has no area.
+- A list never has more than the limit has room for. Answers already given that day keep their places, so a lesson that's posted or brought back later may have to wait, even if it's critical. The places that are left go by these rules:
+  - Overdue critical lessons are at the top, and are only left off for one another. One that has never been answered is overdue if it was posted before today began.
+  - An overdue critical lesson that was missed or never answered isn't left off for a lesson that was right last time.
+  - No critical lesson that's due is left off for an ordinary one.
+  - A lesson with the "Brought back" mark is never behind an ordinary one without it, or left off for one. It can still be left off for critical lessons, or for others with the mark.
+- A lesson that's left to answer has that mark exactly when it has been brought back since the person last answered it.
+- An answer is accepted exactly when its lesson is on the person's list, and its words are one of the lesson's answers. The lesson is then off the list for the day, and loses any "Brought back" mark.
+- An answer is marked right exactly when its words are the right answer. The wait then doubles, but grows by at most 30 days, or 7 for a critical lesson. Any other answer makes the lesson due the next day.
 - A lesson's question is asked only while it's on the list, with all of its answers. The right one is named only after that day's answer, with a verdict on the words that were chosen.
-- When the page reports that someone has opened a lesson on the board, that's recorded, and nothing else changes. The page is told truly whether it has been. That it reports each opening, and shows nothing but the title and topic until then, is only tested.
-- Everyone who answered a withdrawn lesson, or whose opening of it was recorded, is sent the reason until they acknowledge it, and nobody else is. Acknowledging one notice leaves the others.
-- Of the workers that it's given, a report names exactly those whom the lesson is for and who have never answered it, and only if it's critical and on the board. Finding the current workers and their areas is only tested.
+- When the page reports that someone has opened a lesson on the board, that's recorded, and nothing else changes. The page is told correctly whether an opening has been recorded. That it reports each opening, and shows nothing but the title and topic until then, is only tested.
+- Everyone who answered a withdrawn lesson, or whose opening of it was recorded, is sent a notice with the reason until they acknowledge it. Nobody else gets a notice, though anyone who is signed in can read the reason at the lesson's address. Acknowledging one notice leaves the others.
+- The report of a critical lesson on the board names exactly the workers whom it's for and who have never answered it. No other report names any. Finding the current workers and their areas is only tested.
 
 These are proved of a worker's list, questions, answers, openings, library, notices and notes, including each refusal (src/secrets.stet):
 - Nothing that they're sent depends on anyone else's answers, due dates, openings, notes or areas, or on the officers' totals, from any day.
@@ -48,12 +52,14 @@ The compiler also checks that saved answers and due dates are opened only for th
 
 Where the proofs stop:
 - They take Stet's store and sign-in on trust, and say nothing of a call that panics or can't be saved.
+- They go by the role that each account has. Who may give a role, or invite or disable someone, is only tested.
 - They cover data that this app saved. Rows aren't checked again at startup.
 - src/secrets.stet covers only the calls that it names, so add any new one to it. It says nothing of timing, and an open page refreshes whenever anyone saves something.
 
 The rest is only tested:
 - What day it is at the mine, when that day began, and that it never goes back, which takes the server's clock on trust. Every kind of clock change in 2027, at each hour that a day can begin, and random changes of zone and hour, are compared with plain models.
 - The order of the rest of a list, including the order within each group of critical lessons. So is the count of those that are waiting. Two months of random use, with and without changes of areas and lessons brought back, are compared with a plain model.
+- What a worker is told about when a lesson comes back. The proofs cover the wait that's saved.
 - The officers' figures, a worker's history, and their results so far that day. Ten weeks of a crew's answers are compared with a plain log.
 - The rules for an area's name, and how areas affect "Reached", the overview's counts of those yet to answer, a form's count of workers and the library. Also the dates on notes and withdrawals.
 - For a lesson that's brought back: the day on its report, the days overdue, what the library and that day's results say, and that the officers' screens show the same figures.
@@ -63,7 +69,7 @@ The rest is only tested:
 - That the right answer moves around from day to day, and all that the page shows. The width of the cards in Settings is only measured by `stet test src/mine.tests --browser`.
 - Lost replies, races, crashes and failing disks, in simulation, and a board of 500 lessons and 40 areas on the built server.
 
-Results aren't anonymous: the server's files say who gave each answer and who opened each lesson, and a small total can show an officer one person's result, the more so beside the names of those who have yet to answer. Every answer, first opening and bringing back is kept, in memory.
+Results aren't anonymous. The server's files say who gave each answer and who opened each lesson. A small total can show an officer one person's result. So can a large one, if they watch it change as a name leaves the list of those who have yet to answer. Every answer, first opening and bringing back is kept, in memory.
 
 ## Finding your way
 - src/calendar.stet says what day it is. src/schedule.stet and src/day_list.stet decide when a lesson comes back, and src/figures.stet what counts as forgotten.
