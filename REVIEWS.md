@@ -20,3 +20,25 @@ Worst first. Each starts from a new board with a limit of 5.
 4. **If the server's clock was ever ahead, lessons answered meanwhile stay away, and bringing them back doesn't help.** README.md takes the clock on trust. With the clock a year ahead, Ann misses a critical lesson, and the clock is then put right. Two days later, after a restart, an officer brings it back, and that's accepted. Her list says "Nothing is due today", and her library says "Comes back in 364 days". Nobody is warned. A clock that's put back a day also takes the mine's day back, with the earlier day's list.
 5. **A half-written lesson isn't put back in its form once an area has been picked or a third wrong answer added.** After a reload, or a look at Settings and then Back, every field is empty, and the Critical switch and the areas are reset. The text is quoted in one notice, from which it has to be copied a field at a time. Without either of those steps, the form is restored.
 6. **A long link in a lesson runs off the officers' report.** With one of about 115 characters, the report is 1,040 pixels wide on a 390-pixel phone. The workers' screens wrap it.
+
+## 9 January 2027, of 3f54661
+**I found no bug.** I looked where the review above didn't. The first two things below could keep a lesson from someone who needs it. I saw each of them happen.
+
+### What I tried
+- Upgrades: data saved by each of the three earlier layouts, and by all three in turn, with sessions and an invitation still open. The figures, lists and waits were kept, and older builds refused the newer data. A question that was open during an upgrade could still be answered.
+- Mail: a relay that refuses one address, defers one and hangs on one among good ones, and one that's down until after a restart. The good ones all went. Also odd addresses, and invitations whose role is changed, or that are disabled and enabled.
+- Two admins demoting each other at once, 150 times. One was always left.
+- In Chromium: the area picker by keyboard, two officers setting one person's areas, the correction form, sorting, searching and paging the tables, and answers that look like markup. Also signing out in another tab or with no signal, and a release build on plain http with ten tabs open.
+- In scenes: a year of one worker's shifts, posting again after a lost reply, and a note that's being written as the day turns over.
+- I couldn't try `stet deploy docker`, out/backup or `stet release`'s `--verify`, since this machine lacks Stet's extra tools.
+
+### For the owner to decide
+Worst first. Each starts from a new board with a limit of 5.
+
+1. **An area that's typed in full but not picked is dropped with no message.** Ann is in Pit, and Bo is in Plant. An officer writes a critical lesson, picks Plant, types "Pit", presses Tab and fills in the question. The field still shows "Pit" beside Plant, and "Post lesson" is accepted. The lesson is for Plant alone, so Ann never gets it and isn't under "Yet to answer". The only signs are the form's count of workers, and "For: Plant" on the report. Should the form take the name, or refuse it?
+   - Editing a lesson, "Set work areas" and invitations do the same. With Ann in Pit, typing "Plant" and pressing Save closes the dialog, and she's still only in Pit.
+   - If there's also a "North pit", typing "Pit" and pressing Enter picks North pit.
+2. **As the board grows, new ordinary lessons wait for months, and so do their corrections.** NOTES.md puts them behind every returning lesson. Two lessons are posted each week, and every fourth is critical. Ann finishes her list on 14 days in every 21, and misses one answer in seven. After a year, 22 of the 79 ordinary lessons have never been on her list, and the oldest of those is 99 days old. The first lesson is then withdrawn and a replacement is posted. She's told not to rely on the old one, but 60 days later she still hasn't been given the new one, though nothing else has been posted. Officers see this only as "Reached", a report at a time. Should each list keep a place for a new lesson, or a correction go first?
+3. **Officers aren't told when an invitation can't be used, and that worker is in no figure.** If the relay refuses the address with a 550, the invitation is accepted as usual, and only the server's log says that it gave up. Disabling and enabling someone who is invited ends their link too. People just says "Invited", as it does after the link has expired. With Ann joined and Flo invited ten days ago, a critical lesson that Ann has answered has reached "1 of 1", and names nobody to chase.
+4. **A question, an explanation and a withdrawal's reason lose their line breaks,** though their boxes take several lines and a lesson's text keeps them. A question written as the four lines "Methane reads:", "1.0% at the face", "2.5% at the roof" and "What now?" is shown as "Methane reads: 1.0% at the face 2.5% at the roof What now?". There's no preview, and a posted question can't be edited.
+5. **A withdrawn lesson's report doesn't say that it has been corrected.** It goes on offering "Post a corrected version". Using that twice, as two officers might, puts the same lesson on each list twice.
