@@ -8,7 +8,7 @@ pub fn three_areas(officer: TestClient) -> (Text, Text, Text) {
   (added(officer, "Pit"), added(officer, "Plant"), added(officer, "Office"))
 }
 
-fn added(officer: TestClient, name: Str) -> Text { officer.send(Server.areas.add(name)) }
+pub fn added(officer: TestClient, name: Str) -> Text { officer.send(Server.areas.add(name)) }
 
 pub fn renames(officer: TestClient, id: Str, from: AreaName, to: AreaName) {
   _ = officer.send(Server.areas.rename(id, Edit.of(from, to)))

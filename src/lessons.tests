@@ -163,7 +163,7 @@ test "a withdrawn lesson gives up its place on a list, unless it was answered" w
 
 // ## Through the page
 
-fn fill_in_lesson(tab: BrowserTab) {
+pub fn fill_in_lesson(tab: BrowserTab) {
   tab.type("Title", "Misfires")
   tab.type("What to remember", "Never pull on a lead.")
   tab.type("Question", "You find a misfire. What next?")

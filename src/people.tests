@@ -95,7 +95,7 @@ test "an officer sees the last day on which each person answered" with scenarios
 
 // ## Work areas
 
-fn area_ids_of(officer: TestClient, name: Str) -> List<Text> {
+pub fn area_ids_of(officer: TestClient, name: Str) -> List<Text> {
   id = id_of(officer, name)
   officer.send(Server.people.list()).first_where(it => it.id == id)?.area_ids
     else panic("not listed")
