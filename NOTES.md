@@ -30,6 +30,7 @@ The day's list:
 
 Work areas:
 - A lesson is for everyone, or names one or more areas. It's **for me** if it's for everyone, if I have no area, or if we share one.
+- No form is saved while its "Work areas" field shows text that would be ignored.
 - No change of areas moves a due date, alters an answer, or gives me an extra answer that day.
 - Nobody is in an area that has been removed, even someone who is disabled or only invited, and no lesson on the board names one.
 
@@ -74,6 +75,7 @@ Bringing a lesson back:
 - An officer can edit a lesson's title, text, topic, critical mark and areas. That moves no due date that an answer has set. A corrected version of a withdrawn lesson is a new lesson to everyone whom it's for, and its form starts with the same areas.
 - A person can have one open note to the officers about each lesson. It ends when an officer closes it or withdraws the lesson. Officers see the sender's email address beside their name, since anyone can change their name to anything. The box where a note is written says so.
 - An area's name has 1 to 40 characters, some of which show. Names have to differ as a question's answers do. If an area can't be removed, the officer is told how many people are in it, and how many lessons on the board name it.
+- A form with anything but spaces left in its "Work areas" field is refused at that field, and keeps all that was written. An area whose whole name is typed is offered first, with names compared as above, so Enter picks it. One that's already chosen isn't offered.
 - A removed area's name isn't kept. A withdrawn lesson that named it shows "Removed area". So does a form on which it's chosen, such as that lesson's corrected version, which is refused until the officer takes it off.
 - Inviting someone again replaces their areas, as it does their name and role. Canceling an invitation takes them out of their areas.
 - A change of areas applies at once. A lesson that stops being for me keeps my history and its due date. If I've answered it today, it stays on show with its verdict and still uses the limit, but no screen says when it comes back.

@@ -14,7 +14,7 @@ import ./lesson { Bulletin, Concern, Lesson, Withdrawal }
 import ./roles { Role }
 import ./schedule { Progress }
 import ./state { database, State }
-import ./wording
+import ../share/wording
 
 pub fn is_worker(rank: Int) -> Bool { rank < Role.officer.rank() }
 

@@ -4,7 +4,7 @@ import server/backend { Request, Staff, Tx }
 import ./access
 import ./area { Area, AreaName, Audience }
 import ./state { database, State }
-import ./wording { reading }
+import ../share/wording { reading }
 
 export query list(staff: Staff, db: State) -> List<Area> { access.areas(db, staff) }
 

@@ -8,7 +8,7 @@ import ./areas
 import ./lesson { Bulletin, Lesson, Question, Reason, Withdrawal }
 import ./schedule { BringBack }
 import ./state { State }
-import ./wording
+import ../share/wording
 
 pub data NewLesson { bulletin: Bulletin, question: Question }
 

@@ -143,16 +143,16 @@ view AreasDialog(person: Person, all_areas: List<Area>, on.close) {
 // This stays open after each invitation, since a crew is invited in one sitting.
 view InviteDialog(all_areas: List<Area>, is_admin: Bool, on.close) {
   var is_sent = false
-  var area_ids: List<Text> = []
+  var area_ids = Draft<List<Text>>.blank()
 
   <dialog.Dialog aria-label="Invitation" on.close={on.close()}>
     <form
+      edits={edit @area_ids}
+      key={1}
       on.submit={
         @is_sent = false
-        // allow(unchecked-edit): an invitation's areas start empty, and never from saved ones.
         await Server.people.invite(form)
         form.reset()
-        @area_ids = []
         @is_sent = true
       }
     >
@@ -173,9 +173,9 @@ view InviteDialog(all_areas: List<Area>, is_admin: Bool, on.close) {
       <div>
         <AreaPicker
           all_areas={all_areas}
-          ids={@area_ids}
-          name="area_ids"
-          on.choose={@area_ids = value}
+          ids={@area_ids.value() else []}
+          form-part={edit @area_ids}
+          on.choose={@area_ids.set(value)}
         />
         <small class="muted">{no_area_hint}</small>
       </div>
