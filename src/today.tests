@@ -281,9 +281,46 @@ test "the right answer isn't always in the same place, in a new lesson or a retu
   })
 }
 
-// ## Work areas
+// ## The day's new lesson
 
-fn waiting(worker: TestClient) -> Int { worker.send(Server.today.list()).held_over }
+pub fn waiting(worker: TestClient) -> Int { worker.send(Server.today.list()).held_over }
+
+test "one new lesson a day goes ahead of the routine checks" with scenarios {
+  play(() => {
+    (ann, officer) = (joined("ann"), signed_in("admin"))
+    ids = ["A", "B", "C", "D", "E"].map(title => posted(officer, title))
+    for id in ids { answers(ann, id, right) }
+    wait_until(2, 9)
+    (f, _) = (posted(officer, "F"), posted(officer, "G"))
+    wait_until(3, 9)
+    expect titles_to_do(ann) == ["F", "A", "B", "C", "D"] and waiting(ann) == 2
+    answers(ann, f, right)
+    expect titles_to_do(ann) == ["A", "B", "C", "D"] and waiting(ann) == 2
+    for id in ids[..4] { answers(ann, id, right) }
+    wait_until(4, 9)
+    expect titles_to_do(ann) == ["G", "E"]
+  })
+}
+
+test "the day's new lesson is behind critical, marked and missed ones" with scenarios {
+  play(() => {
+    (ann, officer) = (joined("ann"), signed_in("admin"))
+    ids = ["A", "B", "C", "D", "E"].map(title => posted(officer, title, is_critical: title == "A"))
+    for i, id in ids {
+      answers(ann, id, if i == 1 { wrong } else { right })
+    }
+
+    wait_until(2, 9)
+    _ = (posted(officer, "F"), posted(officer, "G"))
+    (limit, titles, left) = each((5, "A, C, B, F, D", 2), (3, "A, C, B", 4))
+    change_settings(officer, limit)
+    wait_until(3, 9)
+    brings_back(officer, ids[2])
+    expect titles_to_do(ann).join(", ") == titles and waiting(ann) == left
+  })
+}
+
+// ## Work areas
 
 test "a list has only the lessons that are for its owner, even an officer's" with scenarios {
   play(() => {
