@@ -34,6 +34,7 @@ export query list(user: User, db: State, now: Now) -> DayList {
   claim succeeds
     and result.to_do.map(it => it.posting.id) == left_to_answer(db, caller).map(it => it.lesson_id)
   claim succeeds and is_fair_list(db, caller, result.to_do.map(it => it.posting.id))
+  claim succeeds and is_in_order(db, caller, result.to_do.map(it => it.posting.id))
 
   // Someone who has no area misses nothing: any lesson that's due is only left off a full list.
   claim if succeeds and db.areas_of(user.id).is_empty() {

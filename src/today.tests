@@ -471,6 +471,7 @@ data ModelLesson {
   areas: List<Text> = [],
   wait: Int = 0,
   due: Int,
+  first_answered_on: Int? = none,
   answered_on: Int? = none,
   is_marked: Bool = false,
 }
@@ -480,11 +481,19 @@ fn model_queue(lessons: [ModelLesson], my_areas: [Text], today: Int) -> List<Mod
     it.areas.is_empty() or my_areas.is_empty() or it.areas.count(id => my_areas.has(id)) > 0
   })
 
+  days_new_id = mine.first_where(it => {
+    not it.is_withdrawn and not it.is_critical and (it.first_answered_on else today) == today
+  })?.id
+
   open = mine.filter(it => not it.is_withdrawn and it.due <= today).sorted_by(it => it.due)
+  unmarked = open.filter(it => not it.is_critical and not it.is_marked)
   critical_order(open.filter(it => it.is_critical and it.due < today))
     + critical_order(open.filter(it => it.is_critical and it.due == today))
     + ordinary_order(open.filter(it => not it.is_critical and it.is_marked))
-    + ordinary_order(open.filter(it => not it.is_critical and not it.is_marked))
+    + unmarked.filter(it => it.wait == 1)
+    + unmarked.filter(it => it.id == days_new_id)
+    + unmarked.filter(it => it.wait > 1)
+    + unmarked.filter(it => it.wait == 0 and it.id != days_new_id)
 }
 
 fn critical_order(group: [ModelLesson]) -> List<ModelLesson> {
@@ -503,6 +512,7 @@ fn ModelLesson.answer(edit self, is_right: Bool, today: Int) {
   longest = @wait + (if @is_critical { 7 } else { 30 })
   @wait = if is_right { min(max(2, 2 * @wait), longest) } else { 1 }
   @due = today + @wait
+  @first_answered_on = @first_answered_on else today
   @answered_on = today
   @is_marked = false
 }

@@ -33,6 +33,53 @@ spec fn is_fair_list(db: State, me: Learner, ids: [Text]) -> Bool {
     }
 }
 
+// No lesson is behind one that it should go ahead of, or is left off for one.
+spec fn is_in_order(db: State, me: Learner, ids: [Text]) -> Bool {
+  every j in 0..ids.size {
+    every i in 0..j { not goes_ahead(db, me, ids[j], ids[i]) }
+  }
+    and every id: Text {
+      if is_waiting(db, me, id) and not ids.has(id) {
+        every listed in ids { not goes_ahead(db, me, id, listed) }
+      }
+    }
+}
+
+// The day's new lesson goes ahead of routine checks, and other unmarked new ones stay behind them.
+spec fn goes_ahead(db: State, me: Learner, id: Text, other: Text) -> Bool {
+  (is_days_new_lesson(db, me, id) and is_routine(db, me, other))
+    or (is_routine(db, me, id)
+      and is_new_and_ordinary(db, me, other)
+      and access.progress(db, me, other) is none
+      and not is_marked(db, me, other)
+      and not is_days_new_lesson(db, me, other))
+}
+
+// A lesson's id sorts after those of the ones that were posted before it.
+spec fn is_days_new_lesson(db: State, me: Learner, id: Text) -> Bool {
+  is_new_and_ordinary(db, me, id) and every other: Text {
+    if is_new_and_ordinary(db, me, other) { id <= other }
+  }
+}
+
+// A lesson is new all day if they had never answered it when the day began.
+spec fn is_new_and_ordinary(db: State, me: Learner, id: Text) -> Bool {
+  is_ordinary(db, me, id)
+    and (access.progress(db, me, id) is none or access.answer_today(db, me, id)?.stage == :new)
+}
+
+spec fn is_routine(db: State, me: Learner, id: Text) -> Bool {
+  is_ordinary(db, me, id) and was_right(db, me, id) and not is_marked(db, me, id)
+}
+
+spec fn is_ordinary(db: State, me: Learner, id: Text) -> Bool {
+  db.lessons.row(id) is some(saved) and is_theirs(db, me, saved) and not saved.bulletin.is_critical
+}
+
+spec fn is_marked(db: State, me: Learner, id: Text) -> Bool {
+  access.brought_back_on(db, me, id) is not none
+}
+
 // Whether this lesson is on the list that `list` sends, and hasn't been answered today.
 spec fn is_open(db: State, me: Learner, id: Text) -> Bool {
   any listed in left_to_answer(db, me) { listed.lesson_id == id }
