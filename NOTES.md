@@ -25,6 +25,7 @@ The day's list:
 - My list never exceeds the day's limit, counting what I've already answered. The limit wins over a critical lesson, which can still be read in the library.
 - Overdue critical lessons come first, so no other lesson takes a place that one of them needs.
 - A lesson that I had right last time never takes the place of an overdue critical one that I missed or have never answered.
+- The day's one new lesson is never left off my list for an unmarked ordinary lesson that I had right last time and haven't answered today.
 - My list has only lessons that are for me, and no other is counted as waiting or can be answered. That goes for officers too.
 - A lesson doesn't come back before it's due, and one that's for me and due is left off only when the list is full.
 
@@ -53,6 +54,7 @@ Bringing a lesson back:
 - A critical lesson that someone has never answered is due on the day that it's posted, and overdue from the next, even if they joined later, or it was marked critical or became theirs later. Their list still calls it "New", with no count of days.
 - The overdue critical lessons are followed by those that are due today. Each group has those missed last time, then those never answered, then the rest. Ties go to the one that has been due longest, and then to the one that was posted first.
 - After the critical lessons, a list has the ordinary ones that are marked "Brought back", and then the rest. Each of those has the ones missed last time, then other returning ones, then new ones. Within each group, the one that has waited longest is first.
+- The exception is **the day's one new lesson**, which goes ahead of the unmarked ordinary lessons that I had right last time. It's the first that was posted of the ordinary lessons on the board that are for me, and that I had never answered when the day began. No other takes its turn when I answer it, or if it's marked. The next one does if it's withdrawn, is made critical or stops being for me.
 - An officer can bring a lesson back from its report, as often as they like, and is asked to confirm. It can't be undone. The report shows the day on which that was last done.
 - A lesson that's brought back is due that day for everyone, and overdue from the next. Anyone for whom it was already due keeps that earlier date, and areas still decide whose list it's on. For anyone who has already answered it that day, it's due the next day, so that day it's marked under "Done today", and their screens say that it comes back tomorrow.
 - My list marks it "Brought back" until I next answer it, even if I've never answered it or I joined later. One that I've never answered is still "New", with no count of days. The mark doesn't change a critical lesson's place.

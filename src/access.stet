@@ -130,6 +130,11 @@ pub fn has_answered_today(db: State, me: Learner, lesson_id: Str) -> Bool {
   db.answers.has((me.id(), me.today, lesson_id))
 }
 
+// Whether they had never answered this lesson when the day began.
+pub fn was_new(db: State, me: Learner, lesson_id: Str) -> Bool {
+  progress(db, me, lesson_id) is none or answer_today(db, me, lesson_id)?.stage == :new
+}
+
 pub fn count_answered_today(db: State, me: Learner) -> Int {
   db.answers.count_under((me.id(), me.today))
 }

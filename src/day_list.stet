@@ -3,11 +3,13 @@ import time { Date }
 import ./answer { Stage, stage_after }
 import ./schedule { Progress }
 
-// A lesson on the board, and where one worker stands with it.
+// A lesson on the board, and where one worker stands with it. It `was_new` if they had never
+// answered it when the day began.
 pub data Candidate {
   lesson_id: Text,
   is_critical: Bool,
   is_posted_today: Bool,
+  was_new: Bool,
   progress: Progress?,
   brought_back_on: Date?,
 }
@@ -18,34 +20,50 @@ pub fn Candidate.is_due(self, today: Date) -> Bool {
 
 pub fn Candidate.is_brought_back(self) -> Bool { @brought_back_on is not none }
 
+// The id of the one new lesson that goes ahead of routine checks. It's still this one once it has
+// been answered, so that no other follows it that day.
+pub fn days_new_lesson(candidates: [Candidate]) -> Text? {
+  candidates.first_where(it => it.was_new and not it.is_critical)?.lesson_id
+}
+
 // The lowest goes first.
-table urgency(is_critical: Bool, is_overdue: Bool, is_brought_back: Bool, stage: Stage) -> Int {
-  true  | true  | _     | :retry  => 0
-  true  | true  | _     | :new    => 1
-  true  | true  | _     | :review => 2
-  true  | false | _     | :retry  => 3
-  true  | false | _     | :new    => 4
-  true  | false | _     | :review => 5
-  false | _     | true  | :retry  => 6
-  false | _     | true  | :review => 7
-  false | _     | true  | :new    => 8
-  false | _     | false | :retry  => 9
-  false | _     | false | :review => 10
-  false | _     | false | :new    => 11
+table urgency(
+  is_critical: Bool,
+  is_overdue: Bool,
+  is_brought_back: Bool,
+  stage: Stage,
+  is_days_new: Bool,
+) -> Int {
+  true  | true  | _     | :retry  | _     => 0
+  true  | true  | _     | :new    | _     => 1
+  true  | true  | _     | :review | _     => 2
+  true  | false | _     | :retry  | _     => 3
+  true  | false | _     | :new    | _     => 4
+  true  | false | _     | :review | _     => 5
+  false | _     | true  | :retry  | _     => 6
+  false | _     | true  | :review | _     => 7
+  false | _     | true  | :new    | _     => 8
+  false | _     | false | :retry  | _     => 9
+  false | _     | false | :new    | true  => 10
+  false | _     | false | :review | _     => 11
+  false | _     | false | :new    | false => 12
 }
 
 // Of two lessons that are equally urgent, the one that has been due longer goes first. For two that
 // have never been answered, that's the one that was posted first.
-fn Candidate.sort_key(self, today: Date) -> (Int, Int) {
+pub fn Candidate.sort_key(self, days_new_id: Text?, today: Date) -> (Int, Int) {
   claim (result.0 <= 1) == (is_overdue_critical(self, today) and not was_right(self))
   claim (result.0 <= 2) == is_overdue_critical(self, today)
   claim (result.0 <= 5) == @is_critical
   claim (result.0 <= 8) == (@is_critical or @is_brought_back())
 
-  is_marked = @is_brought_back()
-  last = @progress else return (urgency(@is_critical, not @is_posted_today, is_marked, :new), 0)
-  days_overdue = last.days_overdue(@brought_back_on, today)
-  (urgency(@is_critical, days_overdue > 0, is_marked, stage_after(last)), -days_overdue)
+  days_overdue = @progress?.days_overdue(@brought_back_on, today) else 0
+  is_overdue = if @progress is none { not @is_posted_today } else { days_overdue > 0 }
+  stage = stage_after(@progress)
+  (
+    urgency(@is_critical, is_overdue, @is_brought_back(), stage, days_new_id == @lesson_id),
+    -days_overdue,
+  )
 }
 
 pub spec fn is_overdue_critical(candidate: Candidate, today: Date) -> Bool {
@@ -117,8 +135,9 @@ pub fn pick(candidates: [Candidate], answered: Size, limit: Size, today: Date) -
     }
   }
 
+  days_new_id = days_new_lesson(candidates)
   var due = candidates.filter(it => it.is_due(today))
-  due.sort_by(it => it.sort_key(today))
+  due.sort_by(it => it.sort_key(days_new_id, today))
   due.truncate(max(0, limit - answered))
   due
 }

@@ -1,12 +1,26 @@
 import ./schedule { march }
 
 fn new(lesson_id: Str, is_critical: Bool = false, is_posted_today: Bool = false) -> Candidate {
-  Candidate { lesson_id, is_critical, is_posted_today, progress: none, brought_back_on: none }
+  Candidate {
+    lesson_id,
+    is_critical,
+    is_posted_today,
+    was_new: true,
+    progress: none,
+    brought_back_on: none,
+  }
 }
 
 fn due(lesson_id: Str, on: Int, wait: Int = 2, is_critical: Bool = false) -> Candidate {
   progress = Progress { answered_on: march(on - wait), wait }
-  Candidate { lesson_id, is_critical, is_posted_today: false, progress, brought_back_on: none }
+  Candidate {
+    lesson_id,
+    is_critical,
+    is_posted_today: false,
+    was_new: false,
+    progress,
+    brought_back_on: none,
+  }
 }
 
 fn brought_back(candidate: Candidate, on: Int) -> Candidate {
@@ -48,9 +62,9 @@ test "a list goes from overdue critical lessons down to new ordinary ones" {
     "critical, new, posted today",
     "critical, right, due today",
     "missed",
+    "new, posted first",
     "long overdue",
     "due today",
-    "new, posted first",
     "new, posted last",
   ]
 }

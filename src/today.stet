@@ -108,6 +108,7 @@ pub fn candidates(db: State, me: Learner) -> List<Candidate> {
     lesson_id: posting.id,
     is_critical: posting.bulletin.is_critical,
     is_posted_today: posting.posted_at >= me.day_began,
+    was_new: access.was_new(db, me, posting.id),
     progress: access.progress(db, me, posting.id),
     brought_back_on: access.brought_back_on(db, me, posting.id),
   })

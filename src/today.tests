@@ -320,6 +320,27 @@ test "the day's new lesson is behind critical, marked and missed ones" with scen
   })
 }
 
+test "the day's new lesson is the first that's ordinary, on the board and for me" with scenarios {
+  play(() => {
+    officer = signed_in("admin")
+    (pit, plant, _) = three_areas(officer)
+    ann = worker_in("ann", [pit])
+    answers(ann, posted(officer, "A"), right)
+    _ = (posted_for(officer, "B", [plant]), posted(officer, "C", is_critical: true))
+    (d, e, _) = (posted(officer, "D"), posted(officer, "E"), posted(officer, "F"))
+    wait_until(3, 9)
+    expect titles_to_do(ann) == ["C", "D", "A", "E", "F"]
+    brings_back(officer, d)
+    expect titles_to_do(ann) == ["C", "D", "A", "E", "F"]
+    answers(ann, d, each(right, wrong))
+    expect titles_to_do(ann) == ["C", "A", "E", "F"]
+    withdraws(officer, d)
+    expect titles_to_do(ann) == ["C", "E", "A", "F"]
+    sets_audience(officer, e, :areas([plant]))
+    expect titles_to_do(ann) == ["C", "F", "A"]
+  })
+}
+
 // ## Work areas
 
 test "a list has only the lessons that are for its owner, even an officer's" with scenarios {
@@ -673,7 +694,7 @@ test "a returning lesson is asked from memory, unless it was missed" with scenar
 
     tab = ann.open_tab("/today")
     expect tab.texts(css(".to-do small"))
-      == ["Missed last time · 1 day overdue", "Back for a check", "New"]
+      == ["Missed last time · 1 day overdue", "New", "Back for a check"]
     expect tab.is_visible(
       "2 more lessons are waiting for another day, since today's list stops at 3."
     )
