@@ -9,7 +9,7 @@ import ./main { play }
 import ./mine { change_settings, wait_until }
 import ./people { invited, moves, worker_in }
 import ./schedule { march }
-import ./today { answer_by_form, answers, titles_to_do }
+import ./today { answer_by_form, answers, titles_to_do, waiting }
 import ./library
 import ./overview
 import ./reports
@@ -90,6 +90,42 @@ test "an ordinary lesson goes ahead of the other ordinary ones" with scenarios {
     expect titles_to_do(ann) == ["D", "A", "C", "B"]
     answers(ann, d, right)
     expect ann.send(Server.today.list()).done.map(it => it.wait) == [15]
+  })
+}
+
+test "a critical lesson goes ahead of the others in its group, but stays in that group"
+    with scenarios {
+  play(() => {
+    (ann, officer) = (joined("ann"), signed_in("admin"))
+    a = posted(officer, "A", is_critical: true)
+    learn([copy ann], [copy a])
+    wait_until(8, 9)
+    for title in ["B", "C", "D", "E", "F"] {
+      answers(ann, posted(officer, title, is_critical: true), right)
+    }
+
+    wait_until(11, 9)
+    brings_back(officer, a)
+    expect titles_to_do(ann) == ["B", "C", "D", "E", "F"] and waiting(ann) == 1
+    wait_until(12, 9)
+    expect titles_to_do(ann) == ["A", "B", "C", "D", "E"] and waiting(ann) == 1
+  })
+}
+
+test "the one that was brought back on the latest day goes first" with scenarios {
+  is_critical = each(false, true)
+  play(() => {
+    ids = ["A", "B", "C", "D", "E", "F"].map(
+      title => posted(signed_in("admin"), title, is_critical)
+    )
+    for id in ids[..5] { brings_back(signed_in("admin"), id) }
+    wait_until(21, 9)
+    (ed, officer) = (joined("ed"), signed_in("admin"))
+    brings_back(officer, ids[5])
+    expect titles_to_do(ed) == ["F", "A", "B", "C", "D"] and waiting(ed) == 1
+    wait_until(22, 9)
+    brings_back(officer, ids[2])
+    expect titles_to_do(ed) == ["C", "F", "A", "B", "D"]
   })
 }
 
