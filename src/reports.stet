@@ -76,7 +76,7 @@ fn report_on(db: State, staff: Staff, crew: [Worker], id: Str, today: Date) -> R
     question: saved.question,
     author: account.name_of(db, saved.author_id),
     posted_on: db.calendar.day_of(saved.posted_at),
-    last_brought_back_on: db.bring_backs_of(id).last().map(it => db.calendar.day_of(it.at)),
+    last_brought_back_on: db.last_brought_back_on(id),
     withdrawal: withdrawals.dated(saved.withdrawal, db.calendar),
     first_readings: figures.score_at(tallies, :new),
     picks: picks_of(saved.question, tallies),

@@ -58,6 +58,10 @@ pub fn State.bring_backs_of(self, lesson_id: Str) -> List<BringBack> {
   @bring_backs.get(lesson_id) else []
 }
 
+pub fn State.last_brought_back_on(self, lesson_id: Str) -> Date? {
+  @calendar.day_of((try @bring_backs_of(lesson_id).last()).at)
+}
+
 // The first day on which this lesson was brought back since the reader last answered it, if any.
 pub fn State.brought_back_on(self, reader: Reader, lesson_id: Str) -> Date? {
   all = try @bring_backs.get(lesson_id)

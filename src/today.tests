@@ -495,6 +495,7 @@ data ModelLesson {
   first_answered_on: Int? = none,
   answered_on: Int? = none,
   is_marked: Bool = false,
+  last_brought_back: Int = 0,
 }
 
 fn model_queue(lessons: [ModelLesson], my_areas: [Text], today: Int) -> List<ModelLesson> {
@@ -510,7 +511,7 @@ fn model_queue(lessons: [ModelLesson], my_areas: [Text], today: Int) -> List<Mod
   unmarked = open.filter(it => not it.is_critical and not it.is_marked)
   critical_order(open.filter(it => it.is_critical and it.due < today))
     + critical_order(open.filter(it => it.is_critical and it.due == today))
-    + ordinary_order(open.filter(it => not it.is_critical and it.is_marked))
+    + latest_first(ordinary_order(open.filter(it => not it.is_critical and it.is_marked)))
     + unmarked.filter(it => it.wait == 1)
     + unmarked.filter(it => it.id == days_new_id)
     + unmarked.filter(it => it.wait > 1)
@@ -518,9 +519,14 @@ fn model_queue(lessons: [ModelLesson], my_areas: [Text], today: Int) -> List<Mod
 }
 
 fn critical_order(group: [ModelLesson]) -> List<ModelLesson> {
-  group.filter(it => it.wait == 1)
-    + group.filter(it => it.wait == 0)
-    + group.filter(it => it.wait > 1)
+  latest_first(group.filter(it => it.wait == 1))
+    + latest_first(group.filter(it => it.wait == 0))
+    + latest_first(group.filter(it => it.wait > 1))
+}
+
+fn latest_first(group: [ModelLesson]) -> List<ModelLesson> {
+  group.filter(it => it.is_marked).sorted_by(it => -it.last_brought_back)
+    + group.filter(it => not it.is_marked)
 }
 
 fn ordinary_order(group: [ModelLesson]) -> List<ModelLesson> {
@@ -541,6 +547,7 @@ fn ModelLesson.answer(edit self, is_right: Bool, today: Int) {
 fn ModelLesson.bring_back(edit self, today: Int) {
   @due = min(@due, if @answered_on == today { today + 1 } else { today })
   @is_marked = true
+  @last_brought_back = today
 }
 
 test "over two months of random steps, every list and refusal matches the model" with scenarios {

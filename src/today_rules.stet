@@ -45,8 +45,32 @@ spec fn is_in_order(db: State, me: Learner, ids: [Text]) -> Bool {
     }
 }
 
-// The day's new lesson goes ahead of routine checks, and other unmarked new ones stay behind them.
 spec fn goes_ahead(db: State, me: Learner, id: Text, other: Text) -> Bool {
+  leads_by_mark(db, me, id, other) or leads_by_turn(db, me, id, other)
+}
+
+// In its group, a marked lesson is ahead of unmarked ones, and of those from an earlier day.
+spec fn leads_by_mark(db: State, me: Learner, id: Text, other: Text) -> Bool {
+  is_marked(db, me, id)
+    and share_a_group(db, me, id, other)
+    and (not is_marked(db, me, other)
+      or (db.last_brought_back_on(id) is some(day)
+        and db.last_brought_back_on(other) is some(other_day)
+        and day.day_number() > other_day.day_number()))
+}
+
+// The ordinary lessons are one group. The critical ones are overdue or not, and are missed, never
+// answered or right.
+spec fn share_a_group(db: State, me: Learner, id: Text, other: Text) -> Bool {
+  if is_ordinary(db, me, id) { return is_ordinary(db, me, other) }
+  not is_ordinary(db, me, other)
+    and is_overdue_critical(db, me, id) == is_overdue_critical(db, me, other)
+    and (access.progress(db, me, id) is none) == (access.progress(db, me, other) is none)
+    and was_right(db, me, id) == was_right(db, me, other)
+}
+
+// The day's new lesson goes ahead of routine checks, and other unmarked new ones stay behind them.
+spec fn leads_by_turn(db: State, me: Learner, id: Text, other: Text) -> Bool {
   (is_days_new_lesson(db, me, id) and is_routine(db, me, other))
     or (is_routine(db, me, id)
       and is_new_and_ordinary(db, me, other)
