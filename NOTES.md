@@ -1,7 +1,7 @@
 # Notes
 
 ## Open questions
-- **When is a lesson due for someone who answered it earlier on the day that it's brought back?** The ticket says that same day, for everyone, but only the first answer of the day counts. So for them it's due the next day, with the mark, and overdue from the day after. The alternative is to let that day's answer stand for it, so that they aren't asked again.
+None.
 
 ## Rules that always hold
 Who may do what:
@@ -52,12 +52,13 @@ Bringing a lesson back:
 ## Other rules that a user would notice
 - The first right answer brings a lesson back in 2 days. Each one after that doubles the wait, but adds at most 30 days, or 7 for a critical lesson. A wrong answer starts this again.
 - A critical lesson that someone has never answered is due on the day that it's posted, and overdue from the next, even if they joined later, or it was marked critical or became theirs later. Their list still calls it "New", with no count of days.
-- The overdue critical lessons are followed by those that are due today. Each group has those missed last time, then those never answered, then the rest. Ties go to the one that has been due longest, and then to the one that was posted first.
+- The overdue critical lessons are followed by those that are due today. Each of those has three groups: missed last time, then never answered, then the rest. In each group the ones that are marked "Brought back" go first. Other ties go to the one that has been due longest, and then to the one that was posted first.
 - After the critical lessons, a list has the ordinary ones that are marked "Brought back", and then the rest. Each of those has the ones missed last time, then other returning ones, then new ones. Within each group, the one that has waited longest is first.
-- The exception is **the day's one new lesson**, which goes ahead of the unmarked ordinary lessons that I had right last time. It's the first that was posted of the ordinary lessons on the board that are for me, and that I had never answered when the day began. No other takes its turn when I answer it, or if it's marked. The next one does if it's withdrawn, is made critical or stops being for me.
+- Among marked lessons, whether they're ordinary or in one critical group, the one that was last brought back on the latest day goes first. That's the day on its report, and those of the same day keep the order above.
+- **The day's one new lesson** goes ahead of the unmarked ordinary lessons that I had right last time. It's the first that was posted of the ordinary lessons on the board that are for me, and that I had never answered when the day began. No other takes its turn when I answer it, or if it's marked. The next one does if it's withdrawn, is made critical or stops being for me.
 - An officer can bring a lesson back from its report, as often as they like, and is asked to confirm. It can't be undone. The report shows the day on which that was last done.
 - A lesson that's brought back is due that day for everyone, and overdue from the next. Anyone for whom it was already due keeps that earlier date, and areas still decide whose list it's on. For anyone who has already answered it that day, it's due the next day, so that day it's marked under "Done today", and their screens say that it comes back tomorrow.
-- My list marks it "Brought back" until I next answer it, even if I've never answered it or I joined later. One that I've never answered is still "New", with no count of days. The mark doesn't change a critical lesson's place.
+- My list marks it "Brought back" until I next answer it, even if I've never answered it or I joined later. One that I've never answered is still "New", with no count of days. The mark doesn't move a critical lesson out of its group.
 - My answer to it is like any other. A right one lengthens the whole wait that I had earned, counting from that day.
 - A day begins at a whole hour from 00:00 to 12:00 in the mine's time zone, which is 00:00 in UTC until an officer sets them. When the clocks change, it begins the first time that they reach or pass that hour. The hours before it belong to the day before, for lists, limits, due dates, the day that a lesson was posted, brought back or withdrawn or a note was sent, history and the officers' weeks.
 - Once anyone has answered, a new zone or hour is refused while it would make it a different day, and the officer is told when to try again. If both are saved together, they're judged together. A move of a whole day or more takes two changes.

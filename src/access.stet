@@ -117,6 +117,12 @@ pub fn brought_back_on(db: State, me: Learner, lesson_id: Str) -> Date? {
   db.brought_back_on(me.reader, lesson_id)
 }
 
+// Returns none if they've answered it since then.
+pub fn last_brought_back_on(db: State, me: Learner, lesson_id: Str) -> Date? {
+  if brought_back_on(db, me, lesson_id) is none { return none }
+  db.last_brought_back_on(lesson_id)
+}
+
 pub fn is_due(db: State, me: Learner, lesson_id: Str) -> Bool {
   db.is_due(me.reader, lesson_id, me.today)
 }

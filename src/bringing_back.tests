@@ -358,6 +358,21 @@ test "one that's brought back before the zone is first set isn't dated tomorrow"
   })
 }
 
+test "a list goes by the days on the reports, even if the zone was set after one" with scenarios {
+  play(() => {
+    (ann, officer) = (joined("ann"), signed_in("admin"))
+    (a, b) = (posted(officer, "A"), posted(officer, "B"))
+    wait_until(2, 1)  // It's 18:00 on March 1 in Denver.
+    brings_back(officer, b)
+    change_settings(officer, 5, zone: "America/Denver")
+    brings_back(officer, a)
+    expect titles_to_do(ann) == ["A", "B"]
+    wait_until(2, 9)
+    brings_back(officer, b)
+    expect titles_to_do(ann) == ["B", "A"]
+  })
+}
+
 test "an officer is told if another has withdrawn the lesson meanwhile" with scenarios, test_tabs {
   play(() => {
     (officer, (gus, _)) = (signed_in("admin"), invited("gus", :officer))

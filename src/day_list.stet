@@ -4,7 +4,8 @@ import ./answer { Stage, stage_after }
 import ./schedule { Progress }
 
 // A lesson on the board, and where one worker stands with it. It `was_new` if they had never
-// answered it when the day began.
+// answered it when the day began. The dates are the first and last days on which it has been
+// brought back since their last answer.
 pub data Candidate {
   lesson_id: Text,
   is_critical: Bool,
@@ -12,6 +13,7 @@ pub data Candidate {
   was_new: Bool,
   progress: Progress?,
   brought_back_on: Date?,
+  last_brought_back_on: Date?,
 }
 
 pub fn Candidate.is_due(self, today: Date) -> Bool {
@@ -26,44 +28,41 @@ pub fn days_new_lesson(candidates: [Candidate]) -> Text? {
   candidates.first_where(it => it.was_new and not it.is_critical)?.lesson_id
 }
 
-// The lowest goes first.
+// A lesson's group, and its usual place in that. The lowest goes first.
 table urgency(
   is_critical: Bool,
   is_overdue: Bool,
   is_brought_back: Bool,
   stage: Stage,
   is_days_new: Bool,
-) -> Int {
-  true  | true  | _     | :retry  | _     => 0
-  true  | true  | _     | :new    | _     => 1
-  true  | true  | _     | :review | _     => 2
-  true  | false | _     | :retry  | _     => 3
-  true  | false | _     | :new    | _     => 4
-  true  | false | _     | :review | _     => 5
-  false | _     | true  | :retry  | _     => 6
-  false | _     | true  | :review | _     => 7
-  false | _     | true  | :new    | _     => 8
-  false | _     | false | :retry  | _     => 9
-  false | _     | false | :new    | true  => 10
-  false | _     | false | :review | _     => 11
-  false | _     | false | :new    | false => 12
+) -> (Int, Int) {
+  true  | true  | _     | :retry  | _     => (0, 0)
+  true  | true  | _     | :new    | _     => (1, 0)
+  true  | true  | _     | :review | _     => (2, 0)
+  true  | false | _     | :retry  | _     => (3, 0)
+  true  | false | _     | :new    | _     => (4, 0)
+  true  | false | _     | :review | _     => (5, 0)
+  false | _     | true  | :retry  | _     => (6, 0)
+  false | _     | true  | :review | _     => (6, 1)
+  false | _     | true  | :new    | _     => (6, 2)
+  false | _     | false | :retry  | _     => (6, 0)
+  false | _     | false | :new    | true  => (6, 1)
+  false | _     | false | :review | _     => (6, 2)
+  false | _     | false | :new    | false => (6, 3)
 }
 
-// Of two lessons that are equally urgent, the one that has been due longer goes first. For two that
-// have never been answered, that's the one that was posted first.
-pub fn Candidate.sort_key(self, days_new_id: Text?, today: Date) -> (Int, Int) {
+// In each group the marked lessons go first, from the latest day back. Of two that have the same
+// place, the one that has been due longer goes first, or if they're new, the one posted first.
+pub fn Candidate.sort_key(self, days_new_id: Text?, today: Date) -> (Int, Bool, Int, Int, Int) {
   claim (result.0 <= 1) == (is_overdue_critical(self, today) and not was_right(self))
   claim (result.0 <= 2) == is_overdue_critical(self, today)
   claim (result.0 <= 5) == @is_critical
-  claim (result.0 <= 8) == (@is_critical or @is_brought_back())
 
   days_overdue = @progress?.days_overdue(@brought_back_on, today) else 0
   is_overdue = if @progress is none { not @is_posted_today } else { days_overdue > 0 }
-  stage = stage_after(@progress)
-  (
-    urgency(@is_critical, is_overdue, @is_brought_back(), stage, days_new_id == @lesson_id),
-    -days_overdue,
-  )
+  (is_marked, is_days_new) = (@is_brought_back(), days_new_id == @lesson_id)
+  (group, place) = urgency(@is_critical, is_overdue, is_marked, stage_after(@progress), is_days_new)
+  (group, not is_marked, -(@last_brought_back_on?.day_number() else 0), place, -days_overdue)
 }
 
 pub spec fn is_overdue_critical(candidate: Candidate, today: Date) -> Bool {

@@ -8,6 +8,7 @@ fn new(lesson_id: Str, is_critical: Bool = false, is_posted_today: Bool = false)
     was_new: true,
     progress: none,
     brought_back_on: none,
+    last_brought_back_on: none,
   }
 }
 
@@ -20,11 +21,12 @@ fn due(lesson_id: Str, on: Int, wait: Int = 2, is_critical: Bool = false) -> Can
     was_new: false,
     progress,
     brought_back_on: none,
+    last_brought_back_on: none,
   }
 }
 
 fn brought_back(candidate: Candidate, on: Int) -> Candidate {
-  Candidate { ..candidate, brought_back_on: march(on) }
+  Candidate { ..candidate, brought_back_on: march(on), last_brought_back_on: march(on) }
 }
 
 fn list_on_the_20th(candidates: [Candidate], answered: Size, limit: Size) -> List<Text> {
@@ -69,7 +71,7 @@ test "a list goes from overdue critical lessons down to new ordinary ones" {
   ]
 }
 
-test "the mark puts an ordinary lesson ahead of the others, and a critical one goes by its due date" {
+test "the mark puts a lesson ahead of the others in its group, from the latest day back" {
   candidates = [
     due("missed", on: 15, wait: 1),
     brought_back(new("new, marked"), on: 10),
@@ -84,14 +86,14 @@ test "the mark puts an ordinary lesson ahead of the others, and a critical one g
   ]
 
   expect list_on_the_20th(candidates, answered: 0, limit: 20) == [
-    "critical, two days overdue",
     "critical, marked yesterday",
-    "critical, due today",
+    "critical, two days overdue",
     "critical, marked today",
+    "critical, due today",
     "missed, marked",
     "overdue, marked today",
-    "marked yesterday",
     "marked today",
+    "marked yesterday",
     "new, marked",
     "missed",
   ]

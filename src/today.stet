@@ -111,6 +111,7 @@ pub fn candidates(db: State, me: Learner) -> List<Candidate> {
     was_new: access.was_new(db, me, posting.id),
     progress: access.progress(db, me, posting.id),
     brought_back_on: access.brought_back_on(db, me, posting.id),
+    last_brought_back_on: access.last_brought_back_on(db, me, posting.id),
   })
 }
 
