@@ -74,6 +74,14 @@ pub spec fn is_overdue_critical(candidate: Candidate, today: Date) -> Bool {
     }
 }
 
+pub spec fn key_of(
+  candidate: Candidate,
+  board: [Candidate],
+  today: Date,
+) -> (Int, Bool, Int, Int, Int) {
+  candidate.sort_key(days_new_lesson(board), today)
+}
+
 pub spec fn was_right(candidate: Candidate) -> Bool {
   candidate.progress is some(last) and last.wait > 1
 }
@@ -134,9 +142,36 @@ pub fn pick(candidates: [Candidate], answered: Size, limit: Size, today: Date) -
     }
   }
 
+  // The list is in order of `sort_key`, and nothing that's left off comes earlier by it.
+  claim every j in 0..result.size {
+    every i in 0..j {
+      key_of(result[i], candidates, today) <= key_of(result[j], candidates, today)
+    }
+  }
+
+  claim every left in candidates {
+    if left.is_due(today) and not result.has(left) {
+      every picked in result {
+        key_of(picked, candidates, today) <= key_of(left, candidates, today)
+      }
+    }
+  }
+
   days_new_id = days_new_lesson(candidates)
   var due = candidates.filter(it => it.is_due(today))
   due.sort_by(it => it.sort_key(days_new_id, today))
+  prove every j in 0..due.size {
+    every i in 0..j {
+      due[i].sort_key(days_new_id, today).0 <= due[j].sort_key(days_new_id, today).0
+    }
+  }
+
+  prove every j in 0..due.size {
+    every i in 0..j {
+      due[i].sort_key(days_new_id, today) <= due[j].sort_key(days_new_id, today)
+    }
+  }
+
   due.truncate(max(0, limit - answered))
   due
 }

@@ -59,11 +59,21 @@ pub proof fn same_postings(a: State, b: State, me: Learner) {
 
 pub proof fn same_list(a: State, b: State, me: Learner) {
   require look_alike(a, b, me.id(), me.today)
-  claim identical(today.candidates(a, me), today.candidates(b, me))
-  claim identical(today.left_to_answer(a, me), today.left_to_answer(b, me))
+  claim if today.candidates(a, me) returns ours and today.candidates(b, me) returns theirs {
+    identical(ours, theirs)
+  }
+
+  claim if today.left_to_answer(a, me) returns ours and today.left_to_answer(b, me) returns theirs {
+    identical(ours, theirs)
+  }
 
   same_postings(a, b, me)
-  prove identical(today.candidates(a, me), today.candidates(b, me))
+  if today.candidates(a, me) returns ours and today.candidates(b, me) returns theirs {
+    prove ours.size == theirs.size
+    prove every i in 0..ours.size { identical(ours[i].lesson_id, theirs[i].lesson_id) }
+    prove every i in 0..ours.size { identical(ours[i], theirs[i]) }
+    prove identical(ours, theirs)
+  }
 }
 
 pub proof fn same_audience(a: State, b: State, me: Learner, id: Text) {

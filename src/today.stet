@@ -62,15 +62,19 @@ export query list(user: User, db: State, now: Now) -> DayList {
   prove identical(me, caller)
   picked = left_to_answer(db, me)
   due_count = candidates(db, me).count(it => it.is_due(me.today))
+  to_do = picked.map(it => ToDo {
+    posting: access.posting(db, me, it.lesson_id),
+    stage: stage_after(it.progress),
+    days_overdue: it.progress?.days_overdue(it.brought_back_on, me.today) else 0,
+    is_brought_back: it.is_brought_back(),
+  })
+
+  prove identical(to_do.map(it => it.posting.id), picked.map(it => it.lesson_id))
+  prove every id in to_do.map(it => it.posting.id) { id.size <= Size.max_items() }
   DayList {
     date: me.today,
     limit: db.calendar.limit_on(me.today),
-    to_do: picked.map(it => ToDo {
-      posting: access.posting(db, me, it.lesson_id),
-      stage: stage_after(it.progress),
-      days_overdue: it.progress?.days_overdue(it.brought_back_on, me.today) else 0,
-      is_brought_back: it.is_brought_back(),
-    }),
+    to_do,
     // secrets.stet can follow a table that's read inside `map`, but not inside `filter_map`.
     done: access.postings(db, me).map(it => done_today(db, me, it)).filter_map(it => it),
     held_over: due_count - picked.size,
@@ -96,6 +100,10 @@ pub fn candidates(db: State, me: Learner) -> List<Candidate> {
   // and their progress.
   claim every it in result { is_candidate(db, me, it) }
   claim day_list.has_no_repeats(result)
+  claim every j in 0..result.size {
+    every i in 0..j { result[i].lesson_id < result[j].lesson_id }
+  }
+
   claim every id: Text {
     if db.lessons.row(id) is some(saved) and is_theirs(db, me, saved) {
       any it in result { it.lesson_id == id }
@@ -120,11 +128,13 @@ pub fn left_to_answer(db: State, me: Learner) -> List<Candidate> {
   spec limit = db.calendar.limit_on(me.today)
   claim result == day_list.pick(candidates(db, me), done, limit, me.today)
   claim is_fair_list(db, me, result.map(it => it.lesson_id))
+  claim is_in_order(db, me, result.map(it => it.lesson_id))
 
   answered = access.count_answered_today(db, me)
   board = candidates(db, me)
   picked = day_list.pick(board, answered, db.calendar.limit_on(me.today), me.today)
   proof picks_fairly(db, me, board, picked)
+  proof picks_in_order(db, me, board, picked)
   picked
 }
 

@@ -35,6 +35,8 @@ spec fn is_fair_list(db: State, me: Learner, ids: [Text]) -> Bool {
 
 // No lesson is behind one that it should go ahead of, or is left off for one.
 spec fn is_in_order(db: State, me: Learner, ids: [Text]) -> Bool {
+  opaque
+
   every j in 0..ids.size {
     every i in 0..j { not goes_ahead(db, me, ids[j], ids[i]) }
   }
@@ -46,6 +48,8 @@ spec fn is_in_order(db: State, me: Learner, ids: [Text]) -> Bool {
 }
 
 spec fn goes_ahead(db: State, me: Learner, id: Text, other: Text) -> Bool {
+  opaque
+
   leads_by_mark(db, me, id, other) or leads_by_turn(db, me, id, other)
 }
 
@@ -71,7 +75,9 @@ spec fn share_a_group(db: State, me: Learner, id: Text, other: Text) -> Bool {
 
 // The day's new lesson goes ahead of routine checks, and other unmarked new ones stay behind them.
 spec fn leads_by_turn(db: State, me: Learner, id: Text, other: Text) -> Bool {
-  (is_days_new_lesson(db, me, id) and is_routine(db, me, other))
+  (is_days_new_lesson(db, me, id)
+      and access.progress(db, me, id) is none
+      and is_routine(db, me, other))
     or (is_routine(db, me, id)
       and is_new_and_ordinary(db, me, other)
       and access.progress(db, me, other) is none
@@ -158,8 +164,10 @@ spec fn is_candidate(db: State, me: Learner, candidate: Candidate) -> Bool {
     and is_theirs(db, me, saved)
     and candidate.is_critical == saved.bulletin.is_critical
     and candidate.is_posted_today == (saved.posted_at >= me.day_began)
+    and candidate.was_new == access.was_new(db, me, candidate.lesson_id)
     and candidate.progress == access.progress(db, me, candidate.lesson_id)
     and candidate.brought_back_on == access.brought_back_on(db, me, candidate.lesson_id)
+    and candidate.last_brought_back_on == access.last_brought_back_on(db, me, candidate.lesson_id)
 }
 
 // Carries `pick`'s claims from the candidates over to the saved lessons.
@@ -199,6 +207,76 @@ proof fn picks_fairly(db: State, me: Learner, board: [Candidate], picked: [Candi
   prove every id: Text {
     if is_overdue_critical(db, me, id) and not ids.has(id) {
       every listed in ids { is_overdue_critical(db, me, listed) }
+    }
+  }
+}
+
+// These three carry the order of `sort_key` over to the saved lessons.
+proof fn finds_the_days_new_lesson(db: State, me: Learner, board: [Candidate]) {
+  require identical(board, candidates(db, me))
+
+  claim every it in board {
+    is_days_new_lesson(db, me, it.lesson_id) == (day_list.days_new_lesson(board) == it.lesson_id)
+  }
+}
+
+proof fn keys_follow_the_rules(
+  db: State,
+  me: Learner,
+  first: Candidate,
+  later: Candidate,
+  days_new_id: Text?,
+) {
+  require is_candidate(db, me, first) and is_candidate(db, me, later)
+  require is_days_new_lesson(db, me, first.lesson_id) == (days_new_id == first.lesson_id)
+  require is_days_new_lesson(db, me, later.lesson_id) == (days_new_id == later.lesson_id)
+  require first.sort_key(days_new_id, me.today) <= later.sort_key(days_new_id, me.today)
+
+  claim not goes_ahead(db, me, later.lesson_id, first.lesson_id)
+}
+
+proof fn picks_in_order(db: State, me: Learner, board: [Candidate], picked: [Candidate]) {
+  spec done = db.answers.count_under((me.id(), me.today))
+  spec limit = db.calendar.limit_on(me.today)
+
+  require identical(board, candidates(db, me))
+  require identical(picked, day_list.pick(board, done, limit, me.today))
+
+  claim is_in_order(db, me, picked.map(it => it.lesson_id))
+
+  ids = picked.map(it => it.lesson_id)
+  days_new_id = day_list.days_new_lesson(board)
+  finds_the_days_new_lesson(db, me, board)
+  prove every j in 0..picked.size {
+    every i in 0..j {
+      not goes_ahead(db, me, picked[j].lesson_id, picked[i].lesson_id)
+    }
+  } by {
+    keys_follow_the_rules(db, me, picked[i], picked[j], days_new_id)
+  }
+
+  prove every left in board {
+    every it in picked {
+      if left.is_due(me.today) and not picked.has(left) {
+        not goes_ahead(db, me, left.lesson_id, it.lesson_id)
+      }
+    }
+  } by {
+    if left.is_due(me.today) and not picked.has(left) {
+      keys_follow_the_rules(db, me, it, left, days_new_id)
+    }
+  }
+
+  prove every it in board { is_waiting(db, me, it.lesson_id) == it.is_due(me.today) }
+  prove every it in board {
+    if picked.has(it) { ids.has(it.lesson_id) }
+  }
+
+  prove every id: Text {
+    if is_waiting(db, me, id) and not ids.has(id) {
+      any left in board {
+        left.lesson_id == id and left.is_due(me.today) and not picked.has(left)
+      }
     }
   }
 }
