@@ -1,17 +1,21 @@
 // What's written in several lines is shown in several lines. A test's questions about text all turn
 // a line break into a space, so these measure heights, which has them run in Chromium.
+import calls
 import test_tabs { BrowserTab, css }
 import server/scenarios { TestClient }
 import ./account { joined, signed_in }
 import ./lessons { new_lesson, right }
 import ./main { play }
-import ./today { answer_by_form }
+import ./today { answer_by_form, answers }
+import ./concerns
+import ./library
 
 data Writing { prompt: Text, explanation: Text, note: Text, reason: Text }
 
 // The heights of all the elements that show this text's first line, with the innermost last.
 fn heights(tab: BrowserTab, text: Str) -> List<F64> {
-  tab.bounding_boxes(css("body *", showing: text.cut('\n').0)).map(it => it.height)
+  target = css("body *", showing: text.cut('\n').0)
+  if tab.count(target) == 0 { [] } else { tab.bounding_boxes(target).map(it => it.height) }
 }
 
 fn height(tab: BrowserTab, text: Str) -> F64 {
@@ -48,11 +52,18 @@ test "a question, its explanation, a note and a reason keep their lines" with sc
   set_time_limit(2m)
   play(() => {
     (ann, officer) = (joined("ann"), signed_in("admin"))
-    one_line = heights_as_shown(ann, officer, Writing {
-      prompt: "Why?",
-      explanation: "Because.",
-      note: "Vague.",
-      reason: "Wrong.",
+    one = heights_as_shown(ann, officer, Writing {
+      prompt: "P1",
+      explanation: "E1",
+      note: "N1",
+      reason: "R1",
+    })
+
+    two = heights_as_shown(ann, officer, Writing {
+      prompt: "P2\n.",
+      explanation: "E2\n.",
+      note: "N2\n.",
+      reason: "R2\n.",
     })
 
     several = heights_as_shown(ann, officer, Writing {
@@ -62,7 +73,63 @@ test "a question, its explanation, a note and a reason keep their lines" with sc
       reason: "It's out of date.\nAsk first.",
     })
 
-    expect List.filled_by(several.size, i => (several[i] / one_line[i]).round())
-      == [4.0, 4.0, 2.0, 2.0, 4.0, 2.0, 2.0, 2.0, 2.0]
+    // A box may have padding, so a line's height is what the second one adds.
+    expect List.filled_by(
+      several.size,
+      i => 1.0 + ((several[i] - one[i]) / (two[i] - one[i])).round(),
+    ) == [4.0, 4.0, 2.0, 2.0, 4.0, 2.0, 2.0, 2.0, 2.0]
+  })
+}
+
+type Stage = asked | answered | withdrawn
+
+// Twenty lines that would fit on one if they were run together.
+fn column(word: Str) -> Text { "{word}{"\n.".repeat(19)}" }
+
+// Add any new screen, or any new box for several lines, to this.
+test "no screen runs together the lines of anything that's written in a box"
+    with scenarios, test_tabs {
+  set_time_limit(2m)
+  texts = ["BODY", "PROMPT", "EXPLANATION", "NOTE", "REASON"].map(word => column(word))
+  play(() => {
+    (ann, officer) = (joined("ann"), signed_in("admin"))
+    var new = new_lesson("A")
+    new.bulletin.body = texts[0]
+    new.question.prompt = texts[1]
+    new.question.explanation = texts[2]
+    id = officer.send(Server.lessons.post(new))
+    (phone, office) = (ann.open_tab("/"), officer.open_tab("/"))
+    screens: [(BrowserTab, Text)] = [
+      (copy phone, "/today"),
+      (copy phone, "/today/{id}"),
+      (copy phone, "/library"),
+      (copy phone, "/library/{id}"),
+      (copy office, "/overview"),
+      (copy office, "/lessons"),
+      (copy office, "/lessons/{id}"),
+    ]
+
+    var seen = Set<Text>()
+    for stage in Stage.all {
+      if stage is :answered {
+        answers(ann, id, right)
+        ann.send(Server.concerns.raise(id, texts[3]))
+      } else if stage is :withdrawn {
+        posting = officer.send(Server.library.one(id)).entry.posting
+        officer.send(Server.lessons.withdraw(calls.Seen.of(posting), texts[4]))
+      }
+
+      for (tab, address) in screens {
+        tab.visit(address)
+        for text in texts {
+          for pixels in heights(tab, text) {
+            expect pixels >= 20.0 * 16.0
+            seen.add(text)
+          }
+        }
+      }
+    }
+
+    expect seen.size == texts.size
   })
 }
