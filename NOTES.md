@@ -65,6 +65,7 @@ Bringing a lesson back:
 - A new zone or hour doesn't change the day that a lesson was posted, brought back or withdrawn, or a note was sent. The exception is one that changes what day it is before anyone has answered, which dates them all afresh.
 - The limit is from 1 to 20, and starts at 5. A new limit applies from the next day.
 - A question's answers have to differ in more than capitals, the kind or number of spaces between words, or characters that don't show.
+- A lesson's text, its question and explanation, a withdrawal's reason and a note to the officers keep their lines wherever they're shown.
 - The answers are shuffled each day. A lesson that was right last time is asked before its text is shown again.
 - Officers have a daily list too, but their answers aren't in the totals.
 - The officers' figures cover this week and the seven before it, from Monday. "Reached" is for all time, and both of its numbers count only the current workers whom the lesson is for now.

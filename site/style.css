@@ -32,6 +32,9 @@ td.wrap, .areas, .own-areas, .audience { overflow-wrap: anywhere }
 .mishap { display: grid; gap: 1rem; justify-items: center; padding: 20vh 1rem; text-align: center }
 .wide-form { max-width: none }
 
+/* For any text that was written in a box of several lines. */
+.lines { white-space: pre-line }
+
 /* Rows that each have some words, a figure beside them, and a bar or a note below. */
 .ranked { display: grid; gap: 1rem; padding: 0; list-style: none }
 .ranked > li { display: grid; grid-template-columns: 1fr auto; gap: 0.25rem 1rem; margin: 0 }

@@ -10,7 +10,7 @@ pub view RaiseConcern(lesson_id: Text, raised: Text?) {
   var is_writing = false
 
   if raised is some(text) {
-    <p class="muted note" role="status">"The safety officers have your note: “{text}”"</p>
+    <p class="muted note lines" role="status">"The safety officers have your note: “{text}”"</p>
   } else {
     <button class="ghost" on.click={@is_writing = true}>
       <Icon name={icons.flag}/>
@@ -58,7 +58,7 @@ view ConcernRow(item: OpenConcern) {
 
   <li>
     <div class="note">
-      <p>"“{item.text}”"</p>
+      <p class="lines">"“{item.text}”"</p>
       <small>
         // A name can hold anything, so the address is set apart from it.
         <bdi>{item.name}</bdi> ", " <strong>{item.email}</strong>

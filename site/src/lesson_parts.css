@@ -21,4 +21,4 @@ li p { display: flex; flex-wrap: wrap; gap: 0.1rem 0.5rem; align-items: center; 
 .sheet.critical { padding-top: 2rem }
 .sheet.critical::before { content: ""; position: absolute; inset: 0 0 auto; height: 10px; background: var(--hazard-stripes) }
 .sheet h1 { font-size: 1.6rem }
-.lesson-text { font-size: 1.1rem; line-height: 1.55; white-space: pre-line }
+.lesson-text { font-size: 1.1rem; line-height: 1.55 }

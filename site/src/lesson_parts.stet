@@ -65,7 +65,7 @@ pub view Sheet(bulletin: Bulletin, children: view()) {
   </article>
 }
 
-pub view LessonText(bulletin: Bulletin) { <p class="lesson-text">{bulletin.body}</p> }
+pub view LessonText(bulletin: Bulletin) { <p class="lesson-text lines">{bulletin.body}</p> }
 
 // Gives "tomorrow" or "in 4 days".
 pub fn in_days(days: Int) -> Text {

@@ -56,7 +56,7 @@ view QuestionScreen(id: Text) at "/today/{id}" in Shell {
 view QuestionForm(id: Text, quiz: Quiz) {
   <form data-never-store="" on.submit={await Server.today.answer(id, form)}>
     <fieldset name="choice">
-      <legend>{quiz.prompt}</legend>
+      <legend class="lines">{quiz.prompt}</legend>
       for choice in quiz.choices {
         <label class="choice">
           <input type="radio" name="choice" value={choice} required/>{choice}
@@ -80,14 +80,14 @@ view Verdict(outcome: Outcome, is_for_me: Bool, children: view()) {
         "Not this time"
       }
     </h2>
-    <p class="prompt">{@solution.prompt}</p>
+    <p class="prompt lines">{@solution.prompt}</p>
     <dl>
       if not outcome.is_right {
         <div><dt>"You chose"</dt><dd>{@solution.chosen}</dd></div>
       }
       <div class="right"><dt>"The right answer"</dt><dd>{@solution.right}</dd></div>
     </dl>
-    if not @solution.explanation.is_blank() { <p>{@solution.explanation}</p> }
+    if not @solution.explanation.is_blank() { <p class="lines">{@solution.explanation}</p> }
     <p class="muted">
       if is_for_me {
         "This lesson comes back {in_days(outcome.wait)}, on {locale.date(outcome.due_on, :month_and_day)}."

@@ -58,14 +58,14 @@ view ReportScreen(id: Text) at "/lessons/{id}" in Shell {
   <div class="panels">
     <div class="card stack">
       <h2>"What workers answered"</h2>
-      <p>{@report.question.prompt}</p>
+      <p class="lines">{@report.question.prompt}</p>
       <ul class="ranked picks">
         for pick in @report.picks {
           <PickRow pick={pick} total={@report.summary.answers.total()}/>
         }
       </ul>
       if not @report.question.explanation.is_blank() {
-        <p class="muted">{@report.question.explanation}</p>
+        <p class="muted lines">{@report.question.explanation}</p>
       }
     </div>
     <div class="card stack">

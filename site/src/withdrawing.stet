@@ -43,7 +43,9 @@ view ReasonField() {
 }
 
 pub view WithdrawnAlert(withdrawal: DatedWithdrawal) {
-  <p class="alert danger">"Withdrawn on {locale.date(withdrawal.day)}: {withdrawal.reason}"</p>
+  <p class="alert danger lines">
+    "Withdrawn on {locale.date(withdrawal.day)}: {withdrawal.reason}"
+  </p>
 }
 
 // Stands in for a lesson's text until the server knows that this person has opened it. If the text
@@ -75,7 +77,7 @@ pub view WithdrawalNotice(posting: Posting) {
   <div class="card row notice">
     <div>
       <h2>"Don't rely on “{posting.bulletin.title}”"</h2>
-      <p>"The safety officers have withdrawn it: {posting.withdrawal?.reason else ""}"</p>
+      <p class="lines">"The safety officers have withdrawn it: {posting.withdrawal?.reason else ""}"</p>
     </div>
     <button on.click={await Server.withdrawals.acknowledge(posting.id)}>"Got it"</button>
   </div>
