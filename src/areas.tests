@@ -75,6 +75,42 @@ test "an area can be respelled, but can't take another's name" with scenarios {
   })
 }
 
+const for_everyone =
+  "An area can't be called “Everyone”, since that's shown for a lesson that goes to all."
+
+test "an area can't be called Everyone, No area or Removed area" with scenarios, test_tabs {
+  play(() => {
+    officer = signed_in("admin")
+    _ = added(officer, "Pit")
+    tab = officer.open_tab("/settings")
+    refusals: [(Str, Str)] = [
+      ("Everyone", for_everyone),
+      (" EVERYONE ", for_everyone),
+      (
+        "no  area",
+        "An area can't be called “No area”, since that's shown for a person who has none.",
+      ),
+      (
+        "Removed area",
+        "An area can't be called “Removed area”, since that's shown for one that has been removed.",
+      ),
+    ]
+
+    for (name, message) in refusals {
+      tab.type("New area", name)
+      tab.click("Add area")
+      expect tab.is_visible(message) and tab.value("New area") == name
+    }
+
+    tab.type("New area", "Everyone underground")
+    tab.click("Add area")
+    tab.click("Rename Pit")
+    tab.type("Its name", "everyone")
+    tab.click("Rename it")
+    expect tab.is_visible(for_everyone) and area_names(officer) == ["Everyone underground", "Pit"]
+  })
+}
+
 test "an area isn't changed by a worker, or from an old screen" with scenarios {
   play(() => {
     (officer, ann) = (signed_in("admin"), joined("ann"))
