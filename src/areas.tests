@@ -1,6 +1,8 @@
 import test_tabs { css }
+import unicode
 import server/scenarios { TestClient }
 import ./account { joined, signed_in }
+import ./lessons { posted, posted_for, withdraws }
 import ./main { play }
 
 // Adds Pit, Plant and Office, and returns their ids.
@@ -108,6 +110,35 @@ test "an area can't be called Everyone, No area or Removed area" with scenarios,
     tab.type("Its name", "everyone")
     tab.click("Rename it")
     expect tab.is_visible(for_everyone) and area_names(officer) == ["Everyone underground", "Pit"]
+  })
+}
+
+// The words are read off the screens, so this follows any change to them.
+test "no area can read as the words that a screen shows in place of one" with scenarios, test_tabs {
+  play(() => {
+    officer = signed_in("admin")
+    (pit, plant, _) = three_areas(officer)
+    _ = posted(officer, "A")
+    withdraws(officer, posted_for(officer, "B", [plant]))
+    removes(officer, plant, "Plant")
+    tab = officer.open_tab("/lessons")
+    var shown = tab.texts(css("tbody td:nth-child(6)"))
+    tab.visit("/people")
+    shown += tab.texts(css("tbody td:nth-child(4)"))
+    expect Set.of(shown).size == 3
+
+    for words in shown {
+      for name in [
+        copy words,
+        unicode.upper(words),
+        "\u{200b} {words.replace(" ", "\u{a0} ")}\u{ad} ",
+      ] {
+        expect added(officer, name) fails e and e.message.contains("“{words}”")
+        expect renames(officer, pit, "Pit", name) fails e and e.message.contains("“{words}”")
+      }
+
+      _ = added(officer, "{words} yet")
+    }
   })
 }
 
