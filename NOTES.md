@@ -78,7 +78,7 @@ Bringing a lesson back:
 - The first time that someone opens a lesson, its text and question are shown only once the opening has been saved. If that fails, they can try again.
 - An officer can edit a lesson's title, text, topic, critical mark and areas. That moves no due date that an answer has set. A corrected version of a withdrawn lesson is a new lesson to everyone whom it's for, and its form starts with the same areas.
 - A person can have one open note to the officers about each lesson. It ends when an officer closes it or withdraws the lesson. Officers see the sender's email address beside their name, since anyone can change their name to anything. The box where a note is written says so.
-- An area's name has 1 to 40 characters, some of which show. Names have to differ as a question's answers do. If an area can't be removed, the officer is told how many people are in it, and how many lessons on the board name it.
+- An area's name has 1 to 40 characters, some of which show. Names have to differ as a question's answers do, from each other and from "Everyone", "No area" and "Removed area". An area that already has one of those names keeps it until it's renamed. If an area can't be removed, the officer is told how many people are in it, and how many lessons on the board name it.
 - A form with anything but spaces left in its "Work areas" field is refused at that field, and keeps all that was written. An area whose whole name is typed is offered first, with names compared as above, so Enter picks it. One that's already chosen isn't offered.
 - A removed area's name isn't kept. A withdrawn lesson that named it shows "Removed area". So does a form on which it's chosen, such as that lesson's corrected version, which is refused until the officer takes it off.
 - Inviting someone again replaces their areas, as it does their name and role. Canceling an invitation takes them out of their areas.

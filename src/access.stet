@@ -6,6 +6,7 @@ import sha256
 import time { Date }
 import server/backend { Staff, Tx, User }
 import server/private_rows { Reader }
+import ../share/wording
 import ./account
 import ./answer { Answer, Stage }
 import ./area { Area }
@@ -14,7 +15,6 @@ import ./lesson { Bulletin, Concern, Lesson, Withdrawal }
 import ./roles { Role }
 import ./schedule { Progress }
 import ./state { database, State }
-import ../share/wording
 
 pub fn is_worker(rank: Int) -> Bool { rank < Role.officer.rank() }
 

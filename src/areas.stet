@@ -1,10 +1,11 @@
 // What officers do to work areas.
 import calls { Edit, Seen }
 import server/backend { Request, Staff, Tx }
+import ../share/stand_in { StandIn }
+import ../share/wording { reading }
 import ./access
 import ./area { Area, AreaName, Audience }
 import ./state { database, State }
-import ../share/wording { reading }
 
 export query list(staff: Staff, db: State) -> List<Area> { access.areas(db, staff) }
 
@@ -55,9 +56,16 @@ pub fn check_exist(db: State, ids: [Text]) {
   }
 }
 
+// These rules aren't on `AreaName`, since a saved board may have a name that breaks one.
 fn check_name(areas: [Area], named: Area) {
   words = reading(named.name)
   if words.is_empty() { fail calls.invalid("Enter a name that can be seen.") }
+  if StandIn.all.first_where(it => reading(it.label) == words) is some(taken) {
+    fail calls.invalid(
+      "An area can't be called “{taken.label}”, since that's shown for {taken.shown_for}."
+    )
+  }
+
   if areas.first_where(it => it.id != named.id and reading(it.name) == words) is some(other) {
     fail calls.invalid("There's already an area called “{other.name}”.")
   }

@@ -142,6 +142,13 @@ test "no area can read as the words that a screen shows in place of one" with sc
   })
 }
 
+test "an area that was saved under such a name can be read and renamed, and blocks no other" {
+  name = AreaName.of(each("Everyone", "No area", "Removed area")) else panic("it wouldn't be read")
+  saved = [Area { id: "old", name }]
+  check_name(saved, Area { id: "old", name: "Surface" })
+  check_name(saved, Area { id: "new", name: "Pit" })
+}
+
 test "an area isn't changed by a worker, or from an old screen" with scenarios {
   play(() => {
     (officer, ann) = (signed_in("admin"), joined("ann"))

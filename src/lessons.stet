@@ -3,12 +3,12 @@ import calls { Edit, Seen }
 import time { Date }
 import server/backend { Staff, Tx }
 import server/private_rows
+import ../share/wording
 import ./access { Posting }
 import ./areas
 import ./lesson { Bulletin, Lesson, Question, Reason, Withdrawal }
 import ./schedule { BringBack }
 import ./state { State }
-import ../share/wording
 
 pub data NewLesson { bulletin: Bulletin, question: Question }
 

@@ -1,12 +1,13 @@
 // Showing and choosing work areas, on any of the officers' screens.
 import text_search
 import widgets/combobox { MultiSelect, Option }
+import ../../share/stand_in { StandIn }
 import ../../share/wording { reading }
 import ../../src/area { Area, Audience }
 
 // A withdrawn lesson, or a form that's been left open, can name an area that has been removed.
 fn name_of(all_areas: [Area], id: Str) -> Text {
-  all_areas.first_where(it => it.id == id)?.name else "Removed area"
+  all_areas.first_where(it => it.id == id)?.name else StandIn.removed.label
 }
 
 pub fn names_of(all_areas: [Area], ids: [Text]) -> Text {
@@ -15,7 +16,7 @@ pub fn names_of(all_areas: [Area], ids: [Text]) -> Text {
 
 pub fn audience_text(all_areas: [Area], audience: Audience) -> Text {
   match audience {
-    :everyone => "Everyone"
+    :everyone => StandIn.everyone.label
     :areas(ids) => names_of(all_areas, ids)
   }
 }

@@ -5,6 +5,7 @@ import locale
 import extra/data_table { DataTable, FilterOption }
 import widgets/dialog
 import widgets/menus { Menu, MenuItem }
+import ../../share/stand_in { StandIn }
 import ../../src/account
 import ../../src/area { Area }
 import ../../src/areas
@@ -56,7 +57,7 @@ view PeopleScreen() at "/people" in Shell {
         "role" => <RoleCell person={person}/>
         "last_answered" => "{person.last_answered.map(day => locale.date(day)) else "Never"}"
         "area_ids" => if person.area_ids.is_empty() {
-          <span class="muted">"No area"</span>
+          <span class="muted">{StandIn.no_area.label}</span>
         } else {
           "{names_of(@all_areas, person.area_ids)}"
         }

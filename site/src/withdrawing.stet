@@ -77,7 +77,9 @@ pub view WithdrawalNotice(posting: Posting) {
   <div class="card row notice">
     <div>
       <h2>"Don't rely on “{posting.bulletin.title}”"</h2>
-      <p class="lines">"The safety officers have withdrawn it: {posting.withdrawal?.reason else ""}"</p>
+      <p class="lines">
+        "The safety officers have withdrawn it: {posting.withdrawal?.reason else ""}"
+      </p>
     </div>
     <button on.click={await Server.withdrawals.acknowledge(posting.id)}>"Got it"</button>
   </div>
