@@ -57,6 +57,7 @@ pub fn Candidate.sort_key(self, days_new_id: Text?, today: Date) -> (Int, Bool, 
   claim (result.0 <= 1) == (is_overdue_critical(self, today) and not was_right(self))
   claim (result.0 <= 2) == is_overdue_critical(self, today)
   claim (result.0 <= 5) == @is_critical
+  claim ((result.0, result.1) <= (6, false)) == (@is_critical or @is_brought_back())
 
   days_overdue = @progress?.days_overdue(@brought_back_on, today) else 0
   is_overdue = if @progress is none { not @is_posted_today } else { days_overdue > 0 }
