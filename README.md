@@ -8,7 +8,7 @@ A mine's safety board, where lessons come back. Safety officers post short lesso
 Open http://127.0.0.1:8081, and sign in with those. Set the mine's time zone and the hour at which its day begins, add any work areas in Settings, post a lesson, and invite the crew. `stet run` prints each invitation's link in place of mailing it. Officers set each person's areas in People, and everyone sees their own in their account. Admins give roles, and can demote or disable each other.
 
     stet prove            # proves the claims
-    stet test --scripts   # runs the tests, which need Node 22.15 or later, and Python 3.9 or later
+    stet test --scripts   # runs the tests, which need Node 22.15 or later, Python 3.9 or later, and Chromium
     stet accept           # records the stored types, after they change
 
 ## What's proved, and what's only tested
@@ -36,6 +36,8 @@ These are proved of the calls that the page makes (src/lessons.stet, src/library
   - An overdue critical lesson that was missed or never answered isn't left off for a lesson that was right last time.
   - No critical lesson that's due is left off for an ordinary one.
   - A lesson with the "Brought back" mark is never behind an ordinary one without it, or left off for one. It can still be left off for critical lessons, or for others with the mark.
+  - A marked critical lesson is never behind an unmarked one of its own group, or left off for one. There, and among ordinary lessons, a marked one is never behind one that was last brought back on an earlier day, or left off for it. Working out that day is only tested.
+  - The day's one new lesson is never behind a routine check, or left off for one. That's the first of the person's ordinary lessons that they had never answered when the day began, and a routine check is an unmarked ordinary lesson that was right last time. No other new ordinary lesson goes ahead of a routine check, unless it's marked. The proof takes the order of lessons' ids for the order in which they were posted.
 - A lesson that's left to answer has that mark exactly when it has been brought back since the person last answered it.
 - An answer is accepted exactly when its lesson is on the person's list, and its words are one of the lesson's answers. The lesson is then off the list for the day, and loses any "Brought back" mark.
 - An answer is marked right exactly when its words are the right answer. The wait then doubles, but grows by at most 30 days, or 7 for a critical lesson. Any other answer makes the lesson due the next day.
@@ -58,9 +60,11 @@ Where the proofs stop:
 
 The rest is only tested:
 - What day it is at the mine, when that day began, and that it never goes back, which takes the server's clock on trust. Every kind of clock change in 2027, at each hour that a day can begin, and random changes of zone and hour, are compared with plain models.
-- The order of the rest of a list, including the order within each group of critical lessons. So is the count of those that are waiting. Two months of random use, with and without changes of areas and lessons brought back, are compared with a plain model.
+- The order of the rest of a list, including ties, and that missed ordinary lessons go ahead of the day's new one. So is the count of those that are waiting. Two months of random use, with and without changes of areas and lessons brought back, are compared with a plain model.
 - What a worker is told about when a lesson comes back. The proofs cover the wait that's saved.
 - The officers' figures, a worker's history, and their results so far that day. Ten weeks of a crew's answers are compared with a plain log.
+- That a form is refused while text is left in "Work areas", and otherwise saves just the areas that it shows, and which area Enter picks. Each of the five forms is tried with random steps.
+- That questions, explanations, reasons and notes keep their lines, which is measured in Chromium.
 - The rules for an area's name, and how areas affect "Reached", the overview's counts of those yet to answer, a form's count of workers and the library. Also the dates on notes and withdrawals.
 - For a lesson that's brought back: the day on its report, the days overdue, what the library and that day's results say, and that the officers' screens show the same figures.
 - That no route, even one that's added later, tells a worker another's results or gives away a right answer early, and that officers aren't told which of two workers missed a lesson that both answered. Each test plays a scene twice, with only the secret changed, for new lessons and for returning ones.
@@ -73,7 +77,7 @@ Results aren't anonymous. The server's files say who gave each answer and who op
 
 ## Finding your way
 - src/calendar.stet says what day it is. src/schedule.stet and src/day_list.stet decide when a lesson comes back, and src/figures.stet what counts as forgotten.
-- src/area.stet says whom a lesson is for.
+- src/area.stet says whom a lesson is for, and share/stand_in.stet has the words that no area may be called.
 - src/state.stet and src/rules.stet have the saved data and its rules. src/access.stet says who may see what.
 - src/today_rules.stet says what a fair list is, and src/look_alike.stet what a worker may know. Only proofs use them.
 - The files that src/routes.stet lists export what the page calls. The page starts in site/src/app.stet.
