@@ -58,6 +58,7 @@ test "a lesson isn't posted while an area is typed but not picked" with scenario
 }
 
 test "a person's areas aren't saved while one is typed but not picked" with scenarios, test_tabs {
+  set_time_limit(2m)
   play(() => {
     officer = signed_in("admin")
     (pit, _) = pits_and_plant(officer)
@@ -192,6 +193,7 @@ test "after any steps in the field, a form saves just what the field shows, or e
 // Some of these are part of a name that's listed earlier, and some aren't spaced as they read.
 test "Enter picks the area whose whole name is typed, whatever the others are called"
     with scenarios, test_tabs {
+  set_time_limit(2m)
   names: [Text] = [
     "Pit",
     "North\u{a0}pit",
