@@ -2,15 +2,16 @@ import calls { Edit }
 import server/access_test { Customer }
 import server/scenarios { Reply, TestClient, anonymous, day, wait }
 import server/two_worlds
-import ./account { joined, signed_in }
-import ./areas { three_areas }
-import ./lessons { NewLesson, also_wrong, new_lesson, posted, posted_for, right, withdraws, wrong }
-import ./main { play }
-import ./people { invited, worker_in }
-import ./reports { crew_answers }
-import ./today { answers }
 import ./concerns
+import ./helpers {
+  also_wrong, answers, crew_answers, invited, joined, new_lesson, posted, posted_for, right,
+  signed_in, three_areas, withdraws, worker_in, wrong,
+}
+import ./lessons { NewLesson }
 import ./library
+import ./main { play }
+import ./people
+import ./today
 import ./withdrawals
 
 // This fails if a user can see or change what's another's, or use what's only for staff. It finds

@@ -1,24 +1,10 @@
 import test_tabs { css }
 import unicode
 import server/scenarios { TestClient }
-import ./account { joined, signed_in }
-import ./lessons { posted, posted_for, withdraws }
+import ./helpers {
+  added, joined, posted, posted_for, removes, renames, signed_in, three_areas, withdraws,
+}
 import ./main { play }
-
-// Adds Pit, Plant and Office, and returns their ids.
-pub fn three_areas(officer: TestClient) -> (Text, Text, Text) {
-  (added(officer, "Pit"), added(officer, "Plant"), added(officer, "Office"))
-}
-
-pub fn added(officer: TestClient, name: Str) -> Text { officer.send(Server.areas.add(name)) }
-
-pub fn renames(officer: TestClient, id: Str, from: AreaName, to: AreaName) {
-  _ = officer.send(Server.areas.rename(id, Edit.of(from, to)))
-}
-
-pub fn removes(officer: TestClient, id: Str, name: Str) {
-  officer.send(Server.areas.remove(Seen.of(Area { id, name })))
-}
 
 fn area_names(officer: TestClient) -> List<Text> {
   officer.send(Server.areas.list()).map(it => Text(it.name))

@@ -2,17 +2,17 @@
 import tasks
 import test_tabs { css }
 import server/scenarios { TestClient, kill, start, wait }
-import ./account { joined, signed_in }
-import ./areas { three_areas }
-import ./lessons { brings_back, posted, posted_for, right, withdraws, wrong }
-import ./main { play }
-import ./mine { change_settings, wait_until }
-import ./people { invited, moves, worker_in }
-import ./schedule { march }
-import ./today { answer_by_form, answers, titles_to_do, waiting }
+import ./helpers {
+  answer_by_form, answers, brings_back, change_settings, invited, joined, march, moves, posted,
+  posted_for, right, shown, signed_in, three_areas, titles_to_do, wait_until, waiting, withdraws,
+  worker_in, wrong,
+}
+import ./lessons
 import ./library
+import ./main { play }
 import ./overview
 import ./reports
+import ./today
 
 // Each of the crew gets these right on March 1, 3 and 7, so their wait is 8 days, until the 15th.
 fn learn(crew: [TestClient], ids: [Text]) {
@@ -22,14 +22,6 @@ fn learn(crew: [TestClient], ids: [Text]) {
       for id in ids { answers(worker, id, right) }
     }
   }
-}
-
-// What a person's screen at this address shows in these elements.
-fn shown(person: TestClient, address: Str, selector: Str) -> List<Text> {
-  tab = person.open_tab(address)
-  texts = tab.texts(css(selector))
-  tab.close()
-  texts
 }
 
 fn to_do(person: TestClient) -> List<Text> { shown(person, "/today", ".to-do p") }

@@ -1,4 +1,4 @@
-import ./schedule { march }
+import ./helpers { march }
 
 fn utc(text: Str) -> Moment { time.parse(text) else panic("that isn't a time") }
 

@@ -1,11 +1,10 @@
 import calls { Edit }
 import test_tabs { css }
 import server/scenarios
-import ./account { joined, signed_in }
-import ./lessons { posted, right, withdraws }
+import ./account
+import ./helpers { answer_by_form, invited, joined, posted, right, signed_in, withdraws }
 import ./main { play }
-import ./people { invited }
-import ./today { answer_by_form }
+import ./people
 
 test "a worker raises a concern, and an officer closes it" with scenarios, test_tabs {
   play(() => {

@@ -3,13 +3,12 @@
 import random
 import server/scenarios { TestClient, day, kill, start, wait }
 import ../share/score { Score }
-import ./account { joined, signed_in }
-import ./lessons { also_wrong, posted, right, withdraws, wrong }
-import ./main { play }
-import ./today { answers }
+import ./helpers { also_wrong, answers, joined, posted, right, signed_in, withdraws, wrong }
 import ./library
+import ./main { play }
 import ./overview
 import ./reports
+import ./today
 
 // The last of these is an officer.
 const names: List<Text> = ["ann", "bo", "cy", "di", "ed", "admin"]

@@ -1,4 +1,4 @@
-import ./schedule { march }
+import ./helpers { march }
 
 fn new(lesson_id: Str, is_critical: Bool = false, is_posted_today: Bool = false) -> Candidate {
   Candidate {

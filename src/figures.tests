@@ -1,4 +1,4 @@
-import ./schedule { march }
+import ./helpers { march }
 
 fn tally(stage: Stage, choice: Int, count: Int, on: Int = 1) -> Tally {
   Tally { day: march(on), stage, choice, count }

@@ -1,63 +1,16 @@
-import test_tabs { BrowserTab, css }
-import server/scenarios { TestClient, anonymous, day, kill, start, wait }
-import ./account { joined, signed_in }
-import ./area { Audience }
-import ./areas { removes, renames, three_areas }
-import ./main { play }
-import ./people { invited, moves, pick_area, worker_in }
-import ./today { answer_by_form, answers, titles_to_do }
+import test_tabs { css }
+import server/scenarios { anonymous, day, kill, start, wait }
+import ./helpers {
+  also_wrong, answer_by_form, answers, fill_in_lesson, invited, joined, moves, new_lesson,
+  pick_area, posted, posted_for, removes, renames, right, signed_in, three_areas, titles_on_board,
+  titles_to_do, withdraws, worker_in, wrong,
+}
 import ./library
+import ./main { play }
 import ./overview
+import ./people
 import ./reports
-
-// Every test lesson has the same three answers.
-pub const right = "Stop and report it"
-pub const wrong = "Carry on carefully"
-pub const also_wrong = "Leave it for the next shift"
-
-pub fn new_lesson(title: Str, is_critical: Bool = false) -> NewLesson {
-  NewLesson {
-    bulletin: Bulletin { title, body: "All about {title}.", topic: :ground, is_critical },
-    question: Question {
-      prompt: "What do you do about {title}?",
-      right,
-      wrong: [wrong, also_wrong],
-      explanation: "It won't fix itself.",
-    },
-  }
-}
-
-// Returns the lesson's id.
-pub fn posted(officer: TestClient, title: Str, is_critical: Bool = false) -> Text {
-  officer.send(Server.lessons.post(new_lesson(title, is_critical)))
-}
-
-pub fn posted_for(
-  officer: TestClient,
-  title: Str,
-  area_ids: List<Text>,
-  is_critical: Bool = false,
-) -> Text {
-  var new = new_lesson(title, is_critical)
-  new.bulletin.audience = :areas(area_ids)
-  officer.send(Server.lessons.post(new))
-}
-
-pub fn sets_audience(officer: TestClient, id: Str, audience: Audience) {
-  seen = officer.send(Server.lessons.as_written(id)).bulletin
-  _ = officer.send(Server.lessons.update(id, Edit.of(seen, Bulletin { ..seen, audience })))
-}
-
-pub fn withdraws(officer: TestClient, id: Str) {
-  seen = officer.send(Server.library.one(id)).entry.posting
-  officer.send(Server.lessons.withdraw(Seen.of(seen), "The procedure has changed."))
-}
-
-pub fn brings_back(officer: TestClient, id: Str) { officer.send(Server.lessons.bring_back(id)) }
-
-fn titles_on_board(reader: TestClient) -> List<Text> {
-  reader.send(Server.library.list()).map(it => Text(it.posting.bulletin.title))
-}
+import ./today
 
 test "only an officer can post a lesson, and only the crew can read it" with scenarios {
   play(() => {
@@ -162,15 +115,6 @@ test "a withdrawn lesson gives up its place on a list, unless it was answered" w
 }
 
 // ## Through the page
-
-pub fn fill_in_lesson(tab: BrowserTab) {
-  tab.type("Title", "Misfires")
-  tab.type("What to remember", "Never pull on a lead.")
-  tab.type("Question", "You find a misfire. What next?")
-  tab.type("Right answer", "Barricade it")
-  tab.type("Wrong answer 1", "Pull it out")
-  tab.type("Wrong answer 2", "Drill beside it")
-}
 
 test "an officer posts a lesson" with scenarios, test_tabs {
   play(() => {

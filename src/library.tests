@@ -1,11 +1,9 @@
 import test_tabs { css }
 import server/scenarios { day, wait }
-import ./account { joined, signed_in }
-import ./areas { three_areas }
-import ./lessons { posted, posted_for, right, wrong }
+import ./helpers {
+  answers, joined, moves, posted, posted_for, right, signed_in, three_areas, worker_in, wrong,
+}
 import ./main { play }
-import ./people { moves, worker_in }
-import ./today { answers }
 
 test "the library has every lesson, with the reader's own results" with scenarios, test_tabs {
   play(() => {

@@ -3,12 +3,11 @@
 import calls
 import test_tabs { BrowserTab, css }
 import server/scenarios { TestClient }
-import ./account { joined, signed_in }
-import ./lessons { new_lesson, right }
-import ./main { play }
-import ./today { answer_by_form, answers }
 import ./concerns
+import ./helpers { answer_by_form, answers, joined, new_lesson, right, signed_in }
+import ./lessons
 import ./library
+import ./main { play }
 
 data Writing { prompt: Text, explanation: Text, note: Text, reason: Text }
 

@@ -2,10 +2,9 @@
 import tasks
 import test_tabs { css }
 import server/scenarios { kill, start, wait }
-import ./account { joined, signed_in }
-import ./lessons { posted, right, wrong }
+import ./helpers { answer_by_form, answers, joined, posted, right, signed_in, titles_to_do, wrong }
 import ./reports
-import ./today { answer_by_form, answers, titles_to_do }
+import ./today
 
 // Starts the server and runs a scene. Put any settings that the server needs here, as in "LIMIT=5".
 pub fn play(scene: fn()) {

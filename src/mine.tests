@@ -1,23 +1,14 @@
 import random
 import test_tabs { browser_only, css }
-import server/scenarios { TestClient, day, hour, minute, wait }
-import ./account { joined, signed_in }
-import ./lessons { posted, right, wrong }
-import ./main { play }
-import ./library
-import ./overview
-import ./schedule { march }
-import ./today { answer_by_form, answers, titles_to_do }
-
-pub fn change_settings(
-  officer: TestClient,
-  limit: Limit,
-  zone: Str = "UTC",
-  start_hour: StartHour = 0,
-) {
-  seen = officer.send(Server.mine.settings()).settings
-  _ = officer.send(Server.mine.save(Edit.of(seen, Settings { limit, zone, start_hour })))
+import server/scenarios { day, hour, minute, wait }
+import ./helpers {
+  answer_by_form, answers, change_settings, joined, march, posted, right, signed_in, titles_to_do,
+  wait_until, wrong,
 }
+import ./library
+import ./main { play }
+import ./overview
+import ./today
 
 test "an officer sets the zone, and a limit that applies from tomorrow" with scenarios, test_tabs {
   play(() => {
@@ -114,12 +105,6 @@ test "an officer is told when to try a zone again, and it's then saved" with sce
 }
 
 // ## The hour at which a day begins
-
-// Waits until just after this time in UTC.
-pub fn wait_until(day_of_march: Int, hours: Int, minutes: Int = 0) {
-  target = march(day_of_march).start_of_day() + hour * hours + minute * minutes + 1s
-  wait(target - Clock.now())
-}
 
 test "the hours before the day begins belong to the day before" with scenarios, test_tabs {
   play(() => {

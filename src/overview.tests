@@ -1,9 +1,7 @@
 import test_tabs { css }
 import server/scenarios { day, wait }
-import ./account { joined, signed_in }
-import ./lessons { also_wrong, posted, right, wrong }
+import ./helpers { also_wrong, crew_answers, eight_days, joined, posted, right, signed_in, wrong }
 import ./main { play }
-import ./reports { crew_answers, eight_days }
 
 test "an officer lands on the crew's figures" with scenarios, test_tabs {
   play(() => {

@@ -1,26 +1,11 @@
-import test_tabs { BrowserTab, css }
-import server/scenarios { TestClient, anonymous, checkpoint, day, wait }
-import ./account { mailed_code, signed_in }
-import ./areas { removes, renames, three_areas }
-import ./lessons { posted, wrong }
+import test_tabs { css }
+import server/scenarios { anonymous, checkpoint, day, wait }
+import ./helpers {
+  answers, area_ids_of, id_of, invited, mailed_code, moves, pick_area, posted, removes, renames,
+  signed_in, three_areas, worker_in, wrong,
+}
 import ./main { play }
-import ./people
 import ./reset
-import ./roles { Role }
-import ./today { answers }
-
-// Returns someone whom the admin has invited, and their account's id.
-pub fn invited(name: Str, role: Role = :worker, area_ids: List<Text> = []) -> (TestClient, Text) {
-  (admin, since) = (signed_in("admin"), checkpoint())
-  admin.send(Server.people.invite(name, "{name}@example.com", role, area_ids))
-  anonymous().send(Server.reset.set_password(mailed_code(name, since), "a-password"))
-  (signed_in(name), id_of(admin, name))
-}
-
-fn id_of(staff: TestClient, name: Str) -> Text {
-  everyone = staff.send(Server.people.list())
-  copy (everyone.first_where(it => it.email == "{name}@example.com") else panic("not listed")).id
-}
 
 test "an admin invites someone as an officer, demotes them, and disables them"
     with scenarios, test_tabs {
@@ -94,27 +79,6 @@ test "an officer sees the last day on which each person answered" with scenarios
 }
 
 // ## Work areas
-
-pub fn area_ids_of(officer: TestClient, name: Str) -> List<Text> {
-  id = id_of(officer, name)
-  officer.send(Server.people.list()).first_where(it => it.id == id)?.area_ids
-    else panic("not listed")
-}
-
-// Makes these the person's only areas.
-pub fn moves(officer: TestClient, name: Str, area_ids: List<Text>) {
-  change = Edit.of(area_ids_of(officer, name), area_ids)
-  _ = officer.send(Server.people.set_areas(id_of(officer, name), change))
-}
-
-pub fn worker_in(name: Str, area_ids: List<Text>) -> TestClient {
-  invited(name, area_ids: area_ids).0
-}
-
-pub fn pick_area(tab: BrowserTab, name: Str) {
-  tab.type("Work areas", name)
-  tab.click(css("[role=option]", text: name))
-}
 
 test "an officer sets areas on an invitation or later, and filters by one"
     with scenarios, test_tabs {

@@ -3,12 +3,13 @@ import random
 import test_tabs { BrowserTab, css }
 import unicode
 import server/scenarios { TestClient }
-import ./account { signed_in }
-import ./areas { added }
-import ./lessons { fill_in_lesson, posted_for, withdraws }
+import ./areas
+import ./helpers {
+  added, area_ids_of, fill_in_lesson, pick_area, posted_for, signed_in, titles_to_do, withdraws,
+  worker_in,
+}
 import ./main { play }
-import ./people { area_ids_of, pick_area, worker_in }
-import ./today { titles_to_do }
+import ./people
 import ./reports
 
 const not_picked = "Pick an area from the list, or clear what you've typed."

@@ -1,40 +1,14 @@
 import test_tabs { css }
 import server/scenarios { TestClient, day, wait }
-import ./account { joined, signed_in }
-import ./areas { three_areas }
-import ./lessons { also_wrong, posted, posted_for, right, withdraws, wrong }
+import ./areas
+import ./helpers {
+  also_wrong, answers, crew_answers, eight_days, invited, joined, moves, posted, posted_for, right,
+  signed_in, three_areas, withdraws, worker_in, wrong,
+}
 import ./main { play }
 import ./overview
-import ./people { invited, moves, worker_in }
-import ./today { answers }
+import ./people
 import ./withdrawals
-
-// Has each of the crew give the answer at their position, or none where that's "".
-pub fn crew_answers(crew: [TestClient], id: Str, choices: [Str]) {
-  for i, choice in choices {
-    if not choice.is_empty() { answers(crew[i], id, choice) }
-  }
-}
-
-// Plays eight days, and returns the lessons' ids. Ed never answers.
-// - Gas is critical, and is forgotten: 3 of its 4 reviews are missed.
-// - Rock is known: 1 of its 4 reviews is missed.
-// - Dust looks faulty: 3 of its 4 first readings chose the same wrong answer.
-pub fn eight_days(officer: TestClient) -> (Text, Text, Text) {
-  crew = ["ann", "bo", "cy", "di", "ed"].map(name => joined(name))
-  (gas, rock, dust) =
-    (posted(officer, "Gas", is_critical: true), posted(officer, "Rock"), posted(officer, "Dust"))
-  crew_answers(crew, gas, [right, right, right, right])
-  crew_answers(crew, rock, [right, right, right, right])
-  crew_answers(crew, dust, [wrong, wrong, wrong, right])
-  answers(officer, gas, wrong)
-  wait(day * 6)
-  crew_answers(crew, gas, [also_wrong, also_wrong, wrong, right])
-  crew_answers(crew, rock, [right, right, right, wrong])
-  wait(day)
-  crew_answers(crew, gas, [right, also_wrong])
-  (gas, rock, dust)
-}
 
 test "a lesson's report has the crew's figures, and not the officer's own answer"
     with scenarios, test_tabs {

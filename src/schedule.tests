@@ -1,4 +1,4 @@
-pub fn march(day: Int) -> Date { Date.of(2027, 3, day) else panic("March has no such day") }
+import ./helpers { march }
 
 // Returns the wait after each answer, for a worker who always answers on the due date.
 fn waits(answers: [Bool], is_critical: Bool) -> List<Int> {

@@ -1,7 +1,6 @@
 // These tests break each rule in `State.rules` on purpose. The mutations never do, so nothing else
 // would notice if a rule were weakened or removed.
-import ./lessons { new_lesson }
-import ./schedule { march }
+import ./helpers { march, new_lesson }
 
 fn sample_lesson() -> Lesson {
   new = new_lesson("Loose rock")

@@ -1,26 +1,18 @@
 import random
 import tasks
-import test_tabs { BrowserTab, css }
-import server/scenarios { TestClient, anonymous, day, hour, kill, start, wait }
-import ./account { joined, signed_in }
-import ./areas { three_areas }
+import test_tabs { css }
+import server/scenarios { anonymous, day, hour, kill, start, wait }
+import ./helpers {
+  also_wrong, answer_by_form, answers, brings_back, change_settings, invited, joined, moves,
+  new_lesson, posted, posted_for, right, sets_audience, signed_in, three_areas, titles_to_do,
+  wait_until, waiting, withdraws, worker_in, wrong,
+}
 import ./lesson { Bulletin }
-import ./lessons {
-  also_wrong, brings_back, new_lesson, posted, posted_for, right, sets_audience, withdraws, wrong,
-}
-import ./main { play }
-import ./mine { change_settings, wait_until }
-import ./people { invited, moves, worker_in }
-import ./reports
+import ./lessons
 import ./library
-
-pub fn titles_to_do(worker: TestClient) -> List<Text> {
-  worker.send(Server.today.list()).to_do.map(it => Text(it.posting.bulletin.title))
-}
-
-pub fn answers(worker: TestClient, id: Str, choice: Str) {
-  worker.send(Server.today.answer(id, choice))
-}
+import ./main { play }
+import ./people
+import ./reports
 
 test "a lesson comes back after 2 days and then 4, and the day after a miss" with scenarios {
   play(() => {
@@ -282,8 +274,6 @@ test "the right answer isn't always in the same place, in a new lesson or a retu
 }
 
 // ## The day's new lesson
-
-pub fn waiting(worker: TestClient) -> Int { worker.send(Server.today.list()).held_over }
 
 test "one new lesson a day goes ahead of the routine checks" with scenarios {
   play(() => {
@@ -642,11 +632,6 @@ test "over two months of random steps, every list and refusal matches the model"
 }
 
 // ## Through the page
-
-pub fn answer_by_form(tab: BrowserTab, choice: Str) {
-  tab.click(choice)
-  tab.click("Check my answer")
-}
 
 test "a worker goes through their list" with scenarios, test_tabs {
   play(() => {

@@ -3,17 +3,18 @@ import tasks
 import test_server
 import test_tabs { css }
 import server/scenarios { TestClient, day, kill, start, wait }
-import ./account { joined, signed_in }
-import ./areas { three_areas }
 import ./concerns
-import ./lessons { posted, posted_for, right, withdraws }
-import ./main { play }
+import ./helpers {
+  answers, change_settings, joined, moves, posted, posted_for, right, signed_in, three_areas,
+  wait_until, withdraws, worker_in,
+}
+import ./lessons
 import ./library
-import ./mine { change_settings, wait_until }
+import ./main { play }
 import ./overview
-import ./people { moves, worker_in }
+import ./people
 import ./reports
-import ./today { answers }
+import ./today
 
 test "each person who answered a withdrawn lesson is told, until they acknowledge it"
     with scenarios, test_tabs {
