@@ -1,11 +1,10 @@
 // Bringing a lesson back after an incident. A scene starts on March 1.
-import tasks
 import test_tabs { css }
 import server/scenarios { TestClient, kill, start, wait }
 import ./helpers {
   answer_by_form, answers, brings_back, change_settings, invited, joined, march, moves, posted,
-  posted_for, right, shown, signed_in, three_areas, titles_to_do, wait_until, waiting, withdraws,
-  worker_in, wrong,
+  posted_for, race_of_three, right, shown, signed_in, three_areas, titles_to_do, wait_until,
+  waiting, withdraws, worker_in, wrong,
 }
 import ./lessons
 import ./library
@@ -131,7 +130,7 @@ test "areas still decide whose list it's on" with scenarios, test_tabs {
     moves(officer, "ann", [plant])
     wait_until(10, 9)
     brings_back(officer, a)
-    expect titles_to_do(ann).is_empty() and ann.send(Server.today.list()).held_over == 0
+    expect titles_to_do(ann).is_empty() and waiting(ann) == 0
     wait_until(12, 9)
     moves(officer, "ann", [pit])
     expect to_do(ann) == ["Brought back Back for a check · 2 days overdue"]
@@ -146,7 +145,7 @@ test "it waits if the day's list is finished, and is then overdue" with scenario
     wait_until(10, 9)
     for title in ["B", "C", "D", "E", "F"] { answers(ann, posted(officer, title), right) }
     brings_back(officer, a)
-    expect titles_to_do(ann).is_empty() and ann.send(Server.today.list()).held_over == 1
+    expect titles_to_do(ann).is_empty() and waiting(ann) == 1
     expect answers(ann, a, right) fails e and e.message.contains("finished today's list")
     wait_until(11, 9)
     expect to_do(ann) == ["Brought back Back for a check · 1 day overdue"]
@@ -181,7 +180,7 @@ test "whoever has already answered it that day gets it the next day, and is told
       each((right, "Back for a check", 32), (wrong, "Missed last time", 2))
     answers(ann, a, choice)
     brings_back(officer, a)
-    expect titles_to_do(ann).is_empty() and ann.send(Server.today.list()).held_over == 0
+    expect titles_to_do(ann).is_empty() and waiting(ann) == 0
     expect answers(ann, a, right) fails e and e.message.contains("only your first answer")
     expect shown(ann, "/today", ".done p") == ["Brought back Comes back tomorrow"]
     expect shown(ann, "/library", ".lesson-rows small") == ["Comes back tomorrow"]
@@ -197,29 +196,24 @@ test "whoever has already answered it that day gets it the next day, and is told
   })
 }
 
-// The simulation tries only a few orders, so each call is also sent last.
 test "bringing a lesson back gives no second answer, and isn't lost, however the calls race"
     with scenarios {
-  last = each(none, some(0), some(1), some(2))
   play(() => {
     (ann, officer) = (joined("ann"), signed_in("admin"))
     a = posted(officer, "A")
-    simulate(only: [], () => {
-      statuses = tasks.map_index(3, i => {
-        if i == last { _ = tasks.sleep(1s) }
-        if i == 0 {
-          return officer.post_call(Server.lessons.bring_back(a)).status()
-        }
-
-        ann.post_call(Server.today.answer(a, right)).status()
-      })
-
-      expect statuses[0] < 300 and statuses.all(status => status < 500)
-      expect statuses[1..].count(status => status < 300) == 1
-      list = ann.send(Server.today.list())
-      expect list.to_do.is_empty() and list.done.size == 1
-      if last == 0 { expect list.done[0].wait == 1 }
-    })
+    race_of_three(
+      i => match i {
+        0 => officer.post_call(Server.lessons.bring_back(a)).status()
+        else => ann.post_call(Server.today.answer(a, right)).status()
+      },
+      (statuses, last) => {
+        expect statuses[0] < 300 and statuses.all(status => status < 500)
+        expect statuses[1..].count(status => status < 300) == 1
+        list = ann.send(Server.today.list())
+        expect list.to_do.is_empty() and list.done.size == 1
+        if last == 0 { expect list.done[0].wait == 1 }
+      },
+    )
   })
 }
 

@@ -2,7 +2,9 @@ import calls { Edit }
 import test_tabs { css }
 import server/scenarios
 import ./account
-import ./helpers { answer_by_form, invited, joined, posted, right, signed_in, withdraws }
+import ./helpers {
+  answer_by_form, invited, joined, posted, right, send_note_by_form, signed_in, withdraws,
+}
 import ./main { play }
 import ./people
 
@@ -13,9 +15,7 @@ test "a worker raises a concern, and an officer closes it" with scenarios, test_
     joined("bo").send(Server.concerns.raise(gas, "Too vague."))
     phone = ann.open_tab("/today/{rock}")
     answer_by_form(phone, right)
-    phone.click("Something wrong with this lesson?")
-    phone.type("What seems wrong or unclear?", "We use mesh now.")
-    phone.click("Send")
+    send_note_by_form(phone, "We use mesh now.")
     expect phone.is_visible("The safety officers have your note: “We use mesh now.”")
 
     office = officer.open_tab("/overview")
@@ -70,8 +70,8 @@ test "a note shows its sender's address, whatever name they take" with scenarios
     phone = bo.open_tab("/library/{rock}")
     phone.click("Something wrong with this lesson?")
     expect phone.has_text(css("dialog"), "They'll see your name and email address with it.")
-    phone.type("What seems wrong or unclear?", "We use mesh now.")
-    phone.click("Send")
+    phone.click("Cancel")
+    send_note_by_form(phone, "We use mesh now.")
     phone.close()
     if each(false, true) { officer.send(Server.people.set_disabled(bo_id, true)) }
 

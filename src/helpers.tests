@@ -3,12 +3,14 @@
 // `Server.FILE.NAME(…)` makes the call that the page would. A client's `send` sends it and returns
 // the result, or fails as it would on the page. `post_call` returns the whole reply.
 import calls { Edit, Seen }
+import tasks
 import test_tabs { BrowserTab, css }
 import time { Date }
 import server/scenarios {
   Checkpoint, TestClient, anonymous, as_user, becomes_true, checkpoint, day, hour, last_as_reply,
   minute, wait,
 }
+import ./access { Posting }
 import ./account
 import ./area { Area, AreaName, Audience }
 import ./areas
@@ -148,9 +150,13 @@ pub fn sets_audience(officer: TestClient, id: Str, audience: Audience) {
   _ = officer.send(Server.lessons.update(id, Edit.of(seen, Bulletin { ..seen, audience })))
 }
 
-pub fn withdraws(officer: TestClient, id: Str) {
-  seen = officer.send(Server.library.one(id)).entry.posting
-  officer.send(Server.lessons.withdraw(Seen.of(seen), "The procedure has changed."))
+// What a screen that shows this lesson would send to withdraw it.
+pub fn as_seen(officer: TestClient, id: Str) -> Seen<Posting> {
+  Seen.of(officer.send(Server.library.one(id)).entry.posting)
+}
+
+pub fn withdraws(officer: TestClient, id: Str, reason: Str = "The procedure has changed.") {
+  officer.send(Server.lessons.withdraw(as_seen(officer, id), reason))
 }
 
 pub fn brings_back(officer: TestClient, id: Str) { officer.send(Server.lessons.bring_back(id)) }
@@ -220,6 +226,12 @@ pub fn answer_by_form(tab: BrowserTab, choice: Str) {
   tab.click("Check my answer")
 }
 
+pub fn send_note_by_form(tab: BrowserTab, text: Str) {
+  tab.click("Something wrong with this lesson?")
+  tab.type("What seems wrong or unclear?", text)
+  tab.click("Send")
+}
+
 pub fn fill_in_lesson(tab: BrowserTab) {
   tab.type("Title", "Misfires")
   tab.type("What to remember", "Never pull on a lead.")
@@ -232,4 +244,23 @@ pub fn fill_in_lesson(tab: BrowserTab) {
 pub fn pick_area(tab: BrowserTab, name: Str) {
   tab.type("Work areas", name)
   tab.click(css("[role=option]", text: name))
+}
+
+// ## Races
+
+// Makes calls 0, 1 and 2 at once, and checks their results. The simulation tries only a few orders,
+// so each call is also sent last, and `check_results` is told which one was.
+pub fn race_of_three<T>(
+  call: concurrent fn(Int) -> T fails calls.CallError,
+  check_results: fn([T], Int?) fails calls.CallError,
+) {
+  last = each(none, some(0), some(1), some(2))
+  simulate(only: [], () => {
+    results = tasks.map_index(3, i => {
+      if i == last { _ = tasks.sleep(1s) }
+      call(i)
+    })
+
+    check_results(results, last)
+  })
 }

@@ -1,7 +1,7 @@
 import test_tabs { css }
 import server/scenarios { anonymous, day, kill, start, wait }
 import ./helpers {
-  also_wrong, answer_by_form, answers, fill_in_lesson, invited, joined, moves, new_lesson,
+  also_wrong, answer_by_form, answers, as_seen, fill_in_lesson, invited, joined, moves, new_lesson,
   pick_area, posted, posted_for, removes, renames, right, signed_in, three_areas, titles_on_board,
   titles_to_do, withdraws, worker_in, wrong,
 }
@@ -245,15 +245,13 @@ test "an edit is refused from a worker, over a newer one, or after a withdrawal"
   play(() => {
     officer = signed_in("admin")
     rock = posted(officer, "Rock")
-    seen = officer.send(Server.library.one(rock)).entry.posting
-    renaming = Server.lessons.update(rock, Edit.of(seen.bulletin, new_lesson("Slabs").bulletin))
+    (seen, as_posted) = (as_seen(officer, rock), new_lesson("Rock").bulletin)
+    renaming = Server.lessons.update(rock, Edit.of(as_posted, new_lesson("Slabs").bulletin))
     expect joined("ann").send(renaming) fails e and e.kind is :forbidden
 
-    _ = officer.send(
-      Server.lessons.update(rock, Edit.of(seen.bulletin, new_lesson("Scats").bulletin))
-    )
+    _ = officer.send(Server.lessons.update(rock, Edit.of(as_posted, new_lesson("Scats").bulletin)))
     expect officer.send(renaming) fails e and e.code == "changed_elsewhere"
-    expect officer.send(Server.lessons.withdraw(Seen.of(seen), "A typo.")) fails e
+    expect officer.send(Server.lessons.withdraw(seen, "A typo.")) fails e
       and e.code == "changed_elsewhere"
 
     withdraws(officer, rock)

@@ -1,12 +1,12 @@
 // What's written in several lines is shown in several lines. A test's questions about text all turn
 // a line break into a space, so these measure heights, which has them run in Chromium.
-import calls
 import test_tabs { BrowserTab, css }
 import server/scenarios { TestClient }
 import ./concerns
-import ./helpers { answer_by_form, answers, joined, new_lesson, right, signed_in }
+import ./helpers {
+  answer_by_form, answers, joined, new_lesson, right, send_note_by_form, signed_in, withdraws,
+}
 import ./lessons
-import ./library
 import ./main { play }
 
 data Writing { prompt: Text, explanation: Text, note: Text, reason: Text }
@@ -32,9 +32,7 @@ fn heights_as_shown(ann: TestClient, officer: TestClient, writing: Writing) -> L
   phone = ann.open_tab("/today/{id}")
   var found: List<F64> = [height(phone, prompt)]
   answer_by_form(phone, right)
-  phone.click("Something wrong with this lesson?")
-  phone.type("What seems wrong or unclear?", note)
-  phone.click("Send")
+  send_note_by_form(phone, note)
   report = officer.open_tab("/lessons/{id}")
   for tab in [copy phone, copy report] {
     found += [height(tab, prompt), height(tab, explanation), height(tab, note)]
@@ -114,8 +112,7 @@ test "no screen runs together the lines of anything that's written in a box"
         answers(ann, id, right)
         ann.send(Server.concerns.raise(id, texts[3]))
       } else if stage is :withdrawn {
-        posting = officer.send(Server.library.one(id)).entry.posting
-        officer.send(Server.lessons.withdraw(calls.Seen.of(posting), texts[4]))
+        withdraws(officer, id, reason: texts[4])
       }
 
       for (tab, address) in screens {

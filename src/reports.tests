@@ -3,7 +3,7 @@ import server/scenarios { TestClient, day, wait }
 import ./areas
 import ./helpers {
   also_wrong, answers, crew_answers, eight_days, invited, joined, moves, posted, posted_for, right,
-  signed_in, three_areas, withdraws, worker_in, wrong,
+  shown, signed_in, three_areas, withdraws, worker_in, wrong,
 }
 import ./main { play }
 import ./overview
@@ -108,10 +108,7 @@ test "a worker can't open a report" with scenarios {
 
 // What a lesson's report shows under "Reached", and then the names and addresses on it.
 fn reach_of(officer: TestClient, id: Str) -> List<Text> {
-  tab = officer.open_tab("/lessons/{id}")
-  shown = tab.texts(css(".stats > :first-child dt + dd, .yet-to-answer td"))
-  tab.close()
-  shown
+  shown(officer, "/lessons/{id}", ".stats > :first-child dt + dd, .yet-to-answer td")
 }
 
 test "a critical lesson's report names the current workers whom it's for, until they answer it"

@@ -3,13 +3,12 @@ import tasks
 import test_tabs { css }
 import server/scenarios { anonymous, day, hour, kill, start, wait }
 import ./helpers {
-  also_wrong, answer_by_form, answers, brings_back, change_settings, invited, joined, moves,
-  new_lesson, posted, posted_for, right, sets_audience, signed_in, three_areas, titles_to_do,
-  wait_until, waiting, withdraws, worker_in, wrong,
+  also_wrong, answer_by_form, answers, as_seen, brings_back, change_settings, invited, joined,
+  moves, new_lesson, posted, posted_for, race_of_three, right, sets_audience, signed_in,
+  three_areas, titles_to_do, wait_until, waiting, withdraws, worker_in, wrong,
 }
 import ./lesson { Bulletin }
 import ./lessons
-import ./library
 import ./main { play }
 import ./people
 import ./reports
@@ -94,7 +93,7 @@ test "a list isn't topped up past its limit, even by a critical lesson" with sce
     for id in ids[..5] { answers(ann, id, right) }
     change_settings(officer, 20)
     fire = posted(officer, "Fire", is_critical: true)
-    expect titles_to_do(ann).is_empty() and ann.send(Server.today.list()).held_over == 2
+    expect titles_to_do(ann).is_empty() and waiting(ann) == 2
     expect answers(ann, fire, right) fails e and e.message.contains("finished today's list")
 
     wait(day)
@@ -167,7 +166,7 @@ test "the critical lessons from before a new hire joined are overdue" with scena
     answers(cy, ids[0], wrong)
     answers(cy, ids[1], right)
     wait(day)
-    expect titles_to_do(cy) == ["C", "D"] and cy.send(Server.today.list()).held_over == 1
+    expect titles_to_do(cy) == ["C", "D"] and waiting(cy) == 1
     for id in ids[2..] { answers(cy, id, right) }
     wait(day)
     expect titles_to_do(cy) == ["A", "B"]
@@ -220,35 +219,31 @@ test "of answers that race from several devices, one for each place on the list 
   })
 }
 
-// An officer has a list too. The simulation tries only a few orders, so each call is also sent
-// last.
+// An officer has a list too.
 test "a place that a withdrawal frees is filled only once, however the calls race" with scenarios {
-  last = each(none, some(0), some(1), some(2))
   play(() => {
     officer = signed_in("admin")
     (rock, gas) = (posted(officer, "Rock"), posted(officer, "Gas"))
     change_settings(officer, 1)
     wait(day)
-    seen = calls.Seen.of(officer.send(Server.library.one(rock)).entry.posting)
-    simulate(only: [], () => {
-      statuses = tasks.map_index(3, i => {
-        if i == last { _ = tasks.sleep(1s) }
-        match i {
-          0 => officer.post_call(Server.today.answer(rock, wrong)).status()
-          1 => officer.post_call(Server.lessons.withdraw(seen, "Out of date.")).status()
-          else => officer.post_call(Server.today.answer(gas, right)).status()
-        }
-      })
+    seen = as_seen(officer, rock)
+    race_of_three(
+      i => match i {
+        0 => officer.post_call(Server.today.answer(rock, wrong)).status()
+        1 => officer.post_call(Server.lessons.withdraw(seen, "Out of date.")).status()
+        else => officer.post_call(Server.today.answer(gas, right)).status()
+      },
+      (statuses, _) => {
+        expect statuses[1] < 300 and statuses.all(status => status < 500)
+        (took_rock, took_gas) = (statuses[0] < 300, statuses[2] < 300)
+        expect not (took_rock and took_gas)
 
-      expect statuses[1] < 300 and statuses.all(status => status < 500)
-      (took_rock, took_gas) = (statuses[0] < 300, statuses[2] < 300)
-      expect not (took_rock and took_gas)
-
-      list = officer.send(Server.today.list())
-      done: List<Text> = if took_rock { [rock] } else if took_gas { [gas] } else { [] }
-      expect list.done.map(it => copy it.posting.id) == done
-      expect list.to_do.map(it => copy it.posting.id) == if done.is_empty() { [gas] } else { [] }
-    })
+        list = officer.send(Server.today.list())
+        done: List<Text> = if took_rock { [rock] } else if took_gas { [gas] } else { [] }
+        expect list.done.map(it => copy it.posting.id) == done
+        expect list.to_do.map(it => copy it.posting.id) == if done.is_empty() { [gas] } else { [] }
+      },
+    )
   })
 }
 
@@ -441,9 +436,7 @@ test "a board that's in use changes only for those who are given an area" with s
   })
 }
 
-// The simulation tries only a few orders, so each call is also sent last.
 test "a move gives no extra answer, however the calls race" with scenarios {
-  last = each(none, some(0), some(1), some(2))
   play(() => {
     officer = signed_in("admin")
     (pit, plant, _) = three_areas(officer)
@@ -452,21 +445,19 @@ test "a move gives no extra answer, however the calls race" with scenarios {
     change_settings(officer, 1)
     wait(day)
     move: calls.Edit<List<Text>> = calls.Edit.of([pit], [plant])
-    simulate(only: [], () => {
-      statuses = tasks.map_index(3, i => {
-        if i == last { _ = tasks.sleep(1s) }
-        match i {
-          0 => ann.post_call(Server.today.answer(a, right)).status()
-          1 => officer.post_call(Server.people.set_areas(ann_id, move)).status()
-          else => ann.post_call(Server.today.answer(b, right)).status()
-        }
-      })
-
-      expect statuses[1] < 300 and statuses.all(status => status < 500)
-      taken = [statuses[0], statuses[2]].count(status => status < 300)
-      list = ann.send(Server.today.list())
-      expect list.done.size == taken and taken + list.to_do.size == 1
-    })
+    race_of_three(
+      i => match i {
+        0 => ann.post_call(Server.today.answer(a, right)).status()
+        1 => officer.post_call(Server.people.set_areas(ann_id, move)).status()
+        else => ann.post_call(Server.today.answer(b, right)).status()
+      },
+      (statuses, _) => {
+        expect statuses[1] < 300 and statuses.all(status => status < 500)
+        taken = [statuses[0], statuses[2]].count(status => status < 300)
+        list = ann.send(Server.today.list())
+        expect list.done.size == taken and taken + list.to_do.size == 1
+      },
+    )
   })
 }
 

@@ -1,12 +1,10 @@
-import calls { Seen }
-import tasks
 import test_server
 import test_tabs { css }
 import server/scenarios { TestClient, day, kill, start, wait }
 import ./concerns
 import ./helpers {
-  answers, change_settings, joined, moves, posted, posted_for, right, signed_in, three_areas,
-  wait_until, withdraws, worker_in,
+  answers, as_seen, change_settings, joined, moves, posted, posted_for, race_of_three, right,
+  send_note_by_form, signed_in, three_areas, wait_until, withdraws, worker_in,
 }
 import ./lessons
 import ./library
@@ -181,17 +179,14 @@ test "an opening that arrives after the withdrawal shows the reason, and never t
   })
 }
 
-// The simulation tries only a few orders, so each call is also sent last.
 test "when openings race with a withdrawal, whoever could have read the lesson is told"
     with scenarios {
-  last = each(none, some(0), some(1), some(2))
   play(() => {
     (officer, crew) = (signed_in("admin"), [joined("ann"), joined("bo")])
     rock = posted(officer, "Rock")
-    seen = Seen.of(officer.send(Server.library.one(rock)).entry.posting)
-    simulate(only: [], () => {
-      were_shown = tasks.map_index(3, i => {
-        if i == last { _ = tasks.sleep(1s) }
+    seen = as_seen(officer, rock)
+    race_of_three(
+      i => {
         if i == 2 {
           officer.send(Server.lessons.withdraw(seen, "Out of date."))
           return false
@@ -199,13 +194,14 @@ test "when openings race with a withdrawal, whoever could have read the lesson i
 
         crew[i].send(Server.withdrawals.record_opening(rock))
         crew[i].send(Server.library.one(rock)).has_opened
-      })
-
-      for i, reader in crew {
-        expect is_told(reader) == were_shown[i]
-        if last is some(late) and (late == i or late == 2) { expect were_shown[i] == (late == 2) }
-      }
-    })
+      },
+      (were_shown, last) => {
+        for i, reader in crew {
+          expect is_told(reader) == were_shown[i]
+          if last is some(late) and (late == i or late == 2) { expect were_shown[i] == (late == 2) }
+        }
+      },
+    )
   })
 }
 
@@ -248,9 +244,7 @@ test "notes and notices take no account of areas, and a correction keeps them"
 
     wait_until(3, 1)
     phone = bo.open_tab("/library/{a}")
-    phone.click("Something wrong with this lesson?")
-    phone.type("What seems wrong or unclear?", "We use mesh now.")
-    phone.click("Send")
+    send_note_by_form(phone, "We use mesh now.")
     phone.close()
     expect officer.send(Server.concerns.open()).map(it => "{it.raised_on}") == ["2027-03-02"]
 
