@@ -150,6 +150,11 @@ pub fn sets_audience(officer: TestClient, id: Str, audience: Audience) {
   _ = officer.send(Server.lessons.update(id, Edit.of(seen, Bulletin { ..seen, audience })))
 }
 
+pub fn sets_critical(officer: TestClient, id: Str, is_critical: Bool) {
+  seen = officer.send(Server.lessons.as_written(id)).bulletin
+  _ = officer.send(Server.lessons.update(id, Edit.of(seen, Bulletin { ..seen, is_critical })))
+}
+
 // What a screen that shows this lesson would send to withdraw it.
 pub fn as_seen(officer: TestClient, id: Str) -> Seen<Posting> {
   Seen.of(officer.send(Server.library.one(id)).entry.posting)

@@ -1,4 +1,3 @@
-import random
 import tasks
 import test_tabs { css }
 import server/scenarios { anonymous, day, hour, kill, start, wait }
@@ -7,7 +6,6 @@ import ./helpers {
   moves, new_lesson, posted, posted_for, race_of_three, right, sets_audience, signed_in,
   three_areas, titles_to_do, wait_until, waiting, withdraws, worker_in, wrong,
 }
-import ./lesson { Bulletin }
 import ./lessons
 import ./main { play }
 import ./people
@@ -458,167 +456,6 @@ test "a move gives no extra answer, however the calls race" with scenarios {
         expect list.done.size == taken and taken + list.to_do.size == 1
       },
     )
-  })
-}
-
-// ## Against a plain model
-// The model is written from NOTES.md, and shares no code with the server. Days count from 0.
-
-// What one worker knows of one lesson. Until they've answered it, its `wait` is 0, and it's `due`
-// on the day that it was posted. One that has no `areas` is for everyone.
-data ModelLesson {
-  id: Text,
-  is_critical: Bool,
-  is_withdrawn: Bool = false,
-  areas: List<Text> = [],
-  wait: Int = 0,
-  due: Int,
-  first_answered_on: Int? = none,
-  answered_on: Int? = none,
-  is_marked: Bool = false,
-  last_brought_back: Int = 0,
-}
-
-fn model_queue(lessons: [ModelLesson], my_areas: [Text], today: Int) -> List<ModelLesson> {
-  mine = lessons.filter(it => {
-    it.areas.is_empty() or my_areas.is_empty() or it.areas.count(id => my_areas.has(id)) > 0
-  })
-
-  days_new_id = mine.first_where(it => {
-    not it.is_withdrawn and not it.is_critical and (it.first_answered_on else today) == today
-  })?.id
-
-  open = mine.filter(it => not it.is_withdrawn and it.due <= today).sorted_by(it => it.due)
-  unmarked = open.filter(it => not it.is_critical and not it.is_marked)
-  critical_order(open.filter(it => it.is_critical and it.due < today))
-    + critical_order(open.filter(it => it.is_critical and it.due == today))
-    + latest_first(ordinary_order(open.filter(it => not it.is_critical and it.is_marked)))
-    + unmarked.filter(it => it.wait == 1)
-    + unmarked.filter(it => it.id == days_new_id)
-    + unmarked.filter(it => it.wait > 1)
-    + unmarked.filter(it => it.wait == 0 and it.id != days_new_id)
-}
-
-fn critical_order(group: [ModelLesson]) -> List<ModelLesson> {
-  latest_first(group.filter(it => it.wait == 1))
-    + latest_first(group.filter(it => it.wait == 0))
-    + latest_first(group.filter(it => it.wait > 1))
-}
-
-fn latest_first(group: [ModelLesson]) -> List<ModelLesson> {
-  group.filter(it => it.is_marked).sorted_by(it => -it.last_brought_back)
-    + group.filter(it => not it.is_marked)
-}
-
-fn ordinary_order(group: [ModelLesson]) -> List<ModelLesson> {
-  group.filter(it => it.wait == 1)
-    + group.filter(it => it.wait > 1)
-    + group.filter(it => it.wait == 0)
-}
-
-fn ModelLesson.answer(edit self, is_right: Bool, today: Int) {
-  longest = @wait + (if @is_critical { 7 } else { 30 })
-  @wait = if is_right { min(max(2, 2 * @wait), longest) } else { 1 }
-  @due = today + @wait
-  @first_answered_on = @first_answered_on else today
-  @answered_on = today
-  @is_marked = false
-}
-
-fn ModelLesson.bring_back(edit self, today: Int) {
-  @due = min(@due, if @answered_on == today { today + 1 } else { today })
-  @is_marked = true
-  @last_brought_back = today
-}
-
-test "over two months of random steps, every list and refusal matches the model" with scenarios {
-  set_time_limit(5m)
-  (seed, has_areas, has_incidents) = (each(1..=6), each(false, true), each(false, true))
-  play(() => {
-    var ann = joined("ann"), officer = signed_in("admin"), rng = random.new(u64(seed))
-    var lessons = List<ModelLesson>(), today = 0, room = 5, next_limit = 5
-    var my_areas = List<Text>()
-    (pit, plant, office) = three_areas(officer)
-    while today < 60 {
-      queue = model_queue(lessons, my_areas, today)
-      expected = queue[..min(room, queue.size)].map(it => copy it.id)
-      sent = ann.send(Server.today.list())
-      expect sent.to_do.map(it => copy it.posting.id) == expected
-      expect sent.held_over == queue.size - expected.size
-      for i, item in sent.to_do {
-        expect item.is_brought_back == queue[i].is_marked
-        expect item.days_overdue == if queue[i].wait == 0 { 0 } else { today - queue[i].due }
-      }
-
-      for item in sent.done {
-        known = lessons.first_where(it => it.id == item.posting.id) else panic("it was posted")
-        expect item.wait == known.due - today
-      }
-
-      step = if lessons.size < 4 {
-        0
-      } else {
-        rng.below(if has_areas { 36 } else { 30 })
-      }
-
-      at = rng.below(max(1, lessons.size))
-      match step {
-        0 | 1 => {
-          is_critical = rng.below(3) == 0
-          lessons.push(ModelLesson {
-            id: posted(officer, "Rock", is_critical),
-            is_critical,
-            due: today,
-          })
-        }
-        2 if not lessons[at].is_withdrawn => {
-          withdraws(officer, lessons[at].id)
-          lessons[at].is_withdrawn = true
-        }
-        3 => {
-          next_limit = rng.below(5) + 1
-          change_settings(officer, next_limit)
-        }
-        7 if not lessons[at].is_withdrawn => {
-          seen = officer.send(Server.lessons.as_written(lessons[at].id)).bulletin
-          marked = Bulletin { ..seen, is_critical: not lessons[at].is_critical }
-          _ = officer.send(Server.lessons.update(lessons[at].id, calls.Edit.of(seen, marked)))
-          lessons[at].is_critical = marked.is_critical
-        }
-        8..=10 if has_incidents => {
-          expect (brings_back(officer, lessons[at].id) fails _) == lessons[at].is_withdrawn
-          if not lessons[at].is_withdrawn { lessons[at].bring_back(today) }
-        }
-        30 | 31 => {
-          my_areas = [pit, plant, office].filter(_ => rng.below(2) == 0)
-          moves(officer, "ann", my_areas)
-        }
-        32..=35 if not lessons[at].is_withdrawn => {
-          ids = [pit, plant, office].filter(_ => rng.below(2) == 0)
-          sets_audience(
-            officer,
-            lessons[at].id,
-            if ids.is_empty() { :everyone } else { :areas(ids) },
-          )
-          lessons[at].areas = ids
-        }
-        4..=6 => {
-          days = rng.below(3) + 1
-          wait(day * days)
-          (ann, officer, today, room) =
-            (signed_in("ann"), signed_in("admin"), today + days, next_limit)
-        }
-        else => {
-          is_right = rng.below(4) > 0
-          is_refused = answers(ann, lessons[at].id, if is_right { right } else { wrong }) fails _
-          expect is_refused == not expected.has(lessons[at].id)
-          if not is_refused {
-            lessons[at].answer(is_right, today)
-            room -= 1
-          }
-        }
-      }
-    }
   })
 }
 
