@@ -1,10 +1,12 @@
 import test_tabs { css }
 import unicode
-import server/scenarios { TestClient }
+import server/scenarios { TestClient, wait }
 import ./helpers {
-  added, joined, posted, posted_for, removes, renames, signed_in, three_areas, withdraws,
+  added, fill_in_lesson, invited, joined, moves, pick_area, posted, posted_for, removes, renames,
+  signed_in, three_areas, titles_on_board, titles_to_do, withdraws,
 }
 import ./main { play }
+import ./people
 
 fn area_names(officer: TestClient) -> List<Text> {
   officer.send(Server.areas.list()).map(it => Text(it.name))
@@ -148,5 +150,79 @@ test "an area isn't changed by a worker, or from an old screen" with scenarios {
     expect removes(officer, pit, "Pit") fails e and e.code == "changed_elsewhere"
     removes(officer, pit, "Open pit")
     expect renames(officer, pit, "Open pit", "Pit") fails e and e.kind is :not_found
+  })
+}
+
+// ## Removing an area
+
+test "an area isn't removed while anyone is in it, or a lesson on the board names it"
+    with scenarios, test_tabs {
+  play(() => {
+    officer = signed_in("admin")
+    (pit, _, _) = three_areas(officer)
+    ((ann, ann_id), a) = (invited("ann", area_ids: [pit]), posted_for(officer, "A", [pit]))
+    renames(officer, pit, "Pit", "Open pit")
+    expect titles_to_do(ann) == ["A"]
+    officer.send(Server.people.set_disabled(ann_id, true))
+    tab = officer.open_tab("/settings")
+    tab.click("Remove Open pit")
+    tab.click("Remove it")
+    expect tab.has_text(css("body"), "can't be removed, since it still has 1 person and 1 lesson.")
+
+    if each(true, false) {
+      moves(officer, "ann", [])
+      expect removes(officer, pit, "Open pit") fails e
+        and e.message.contains("0 people and 1 lesson")
+      withdraws(officer, a)
+    } else {
+      withdraws(officer, a)
+      expect removes(officer, pit, "Open pit") fails e
+        and e.message.contains("1 person and 0 lessons")
+      moves(officer, "ann", [])
+    }
+
+    removes(officer, pit, "Open pit")
+    tab.visit("/lessons/{a}")
+    expect tab.texts(css("h1")) == ["A"] and tab.is_visible("For: Removed area")
+  })
+}
+
+test "a form that has a removed area is refused, and keeps what was typed"
+    with scenarios, test_tabs {
+  play(() => {
+    officer = signed_in("admin")
+    (pit, _, _) = three_areas(officer)
+    (rock, gas) = (posted(officer, "Rock"), posted_for(officer, "Gas", [pit]))
+    withdraws(officer, gas)
+    address = each("/lessons/new", "/lessons/{rock}/edit", "/lessons/{gas}/correct")
+    tab = officer.open_tab(address)
+    if address == "/lessons/new" { fill_in_lesson(tab) } else { tab.type("Title", "Misfires") }
+    if not address.ends_with("/correct") {
+      tab.type("Who it's for", "areas")
+      pick_area(tab, "Pit")
+    }
+
+    removes(officer, pit, "Pit")
+    wait(5s)
+    tab.click(css("form .primary"))
+    expect tab.is_visible("An area that you chose has been removed. Take it off, and try again.")
+    expect tab.value("Title") == "Misfires" and titles_on_board(officer) == ["Rock"]
+
+    tab.click("Remove: Removed area")
+    pick_area(tab, "Plant")
+    tab.click(css("form .primary"))
+    expect tab.texts(css("h1")) == ["Misfires"] and tab.is_visible("For: Plant")
+  })
+}
+
+test "nobody is put in an area that has been removed" with scenarios {
+  play(() => {
+    officer = signed_in("admin")
+    (pit, plant, _) = three_areas(officer)
+    removes(officer, pit, "Pit")
+    inviting = Server.people.invite("flo", "flo@example.com", :worker, [plant, pit])
+    expect officer.send(inviting) fails e and e.message.contains("has been removed")
+    expect moves(officer, "admin", [plant, pit]) fails e and e.message.contains("has been removed")
+    expect officer.send(Server.people.list()).map(it => it.area_ids.size) == [0]
   })
 }

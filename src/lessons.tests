@@ -1,14 +1,12 @@
 import test_tabs { css }
 import server/scenarios { anonymous, day, kill, start, wait }
 import ./helpers {
-  also_wrong, answer_by_form, answers, as_seen, fill_in_lesson, invited, joined, moves, new_lesson,
-  pick_area, posted, posted_for, removes, renames, right, signed_in, three_areas, titles_on_board,
-  titles_to_do, withdraws, worker_in, wrong,
+  also_wrong, answer_by_form, answers, as_seen, fill_in_lesson, joined, new_lesson, pick_area,
+  posted, right, signed_in, three_areas, titles_on_board, titles_to_do, withdraws, worker_in, wrong,
 }
 import ./library
 import ./main { play }
 import ./overview
-import ./people
 import ./reports
 import ./today
 
@@ -295,65 +293,5 @@ test "an officer chooses a lesson's areas, and is told how many workers it would
     tab.type("Who it's for", "everyone")
     tab.click("Save")
     expect tab.is_visible("For: Everyone")
-  })
-}
-
-test "an area isn't removed while anyone is in it, or a lesson on the board names it"
-    with scenarios, test_tabs {
-  play(() => {
-    officer = signed_in("admin")
-    (pit, _, _) = three_areas(officer)
-    ((ann, ann_id), a) = (invited("ann", area_ids: [pit]), posted_for(officer, "A", [pit]))
-    renames(officer, pit, "Pit", "Open pit")
-    expect titles_to_do(ann) == ["A"]
-    officer.send(Server.people.set_disabled(ann_id, true))
-    tab = officer.open_tab("/settings")
-    tab.click("Remove Open pit")
-    tab.click("Remove it")
-    expect tab.has_text(css("body"), "can't be removed, since it still has 1 person and 1 lesson.")
-
-    if each(true, false) {
-      moves(officer, "ann", [])
-      expect removes(officer, pit, "Open pit") fails e
-        and e.message.contains("0 people and 1 lesson")
-      withdraws(officer, a)
-    } else {
-      withdraws(officer, a)
-      expect removes(officer, pit, "Open pit") fails e
-        and e.message.contains("1 person and 0 lessons")
-      moves(officer, "ann", [])
-    }
-
-    removes(officer, pit, "Open pit")
-    tab.visit("/lessons/{a}")
-    expect tab.texts(css("h1")) == ["A"] and tab.is_visible("For: Removed area")
-  })
-}
-
-test "a form that has a removed area is refused, and keeps what was typed"
-    with scenarios, test_tabs {
-  play(() => {
-    officer = signed_in("admin")
-    (pit, _, _) = three_areas(officer)
-    (rock, gas) = (posted(officer, "Rock"), posted_for(officer, "Gas", [pit]))
-    withdraws(officer, gas)
-    address = each("/lessons/new", "/lessons/{rock}/edit", "/lessons/{gas}/correct")
-    tab = officer.open_tab(address)
-    if address == "/lessons/new" { fill_in_lesson(tab) } else { tab.type("Title", "Misfires") }
-    if not address.ends_with("/correct") {
-      tab.type("Who it's for", "areas")
-      pick_area(tab, "Pit")
-    }
-
-    removes(officer, pit, "Pit")
-    wait(5s)
-    tab.click(css("form .primary"))
-    expect tab.is_visible("An area that you chose has been removed. Take it off, and try again.")
-    expect tab.value("Title") == "Misfires" and titles_on_board(officer) == ["Rock"]
-
-    tab.click("Remove: Removed area")
-    pick_area(tab, "Plant")
-    tab.click(css("form .primary"))
-    expect tab.texts(css("h1")) == ["Misfires"] and tab.is_visible("For: Plant")
   })
 }

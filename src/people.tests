@@ -161,15 +161,3 @@ test "someone who is only invited holds their areas until the invitation is repl
       and e.kind is :not_found
   })
 }
-
-test "nobody is put in an area that has been removed" with scenarios {
-  play(() => {
-    officer = signed_in("admin")
-    (pit, plant, _) = three_areas(officer)
-    removes(officer, pit, "Pit")
-    inviting = Server.people.invite("flo", "flo@example.com", :worker, [plant, pit])
-    expect officer.send(inviting) fails e and e.message.contains("has been removed")
-    expect moves(officer, "admin", [plant, pit]) fails e and e.message.contains("has been removed")
-    expect officer.send(Server.people.list()).map(it => it.area_ids.size) == [0]
-  })
-}
