@@ -303,6 +303,27 @@ test "it can be brought back again, and whoever was away keeps the first date"
   })
 }
 
+test "it's overdue from the first day that it was brought back, and is listed by the last"
+    with scenarios, test_tabs {
+  play(() => {
+    (ann, officer) = (joined("ann"), signed_in("admin"))
+    (a, b) = (posted(officer, "A"), posted(officer, "B"))
+    learn([copy ann], [copy a, copy b])
+    wait_until(9, 9)
+    brings_back(officer, b)
+    wait_until(10, 9)
+    brings_back(officer, a)
+    wait_until(11, 9)
+    expect titles_to_do(ann) == ["A", "B"]
+    brings_back(officer, b)
+    expect titles_to_do(ann) == ["B", "A"]
+    expect shown(ann, "/today", ".to-do small")
+      == ["Back for a check · 2 days overdue", "Back for a check · 1 day overdue"]
+    expect shown(ann, "/library", ".lesson-rows small") == ["Due now", "Due now"]
+    expect last_brought_back(officer, b) == ["Last brought back on Mar 11, 2027"]
+  })
+}
+
 test "it goes by the mine's day, which a restart or a later setting doesn't move"
     with scenarios, test_tabs {
   play(() => {

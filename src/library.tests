@@ -1,8 +1,10 @@
 import test_tabs { css }
 import server/scenarios { day, wait }
 import ./helpers {
-  answers, joined, moves, posted, posted_for, right, signed_in, three_areas, worker_in, wrong,
+  answers, joined, moves, new_lesson, posted, posted_for, right, signed_in, three_areas, worker_in,
+  wrong,
 }
+import ./lessons
 import ./main { play }
 
 test "the library has every lesson, with the reader's own results" with scenarios, test_tabs {
@@ -78,5 +80,26 @@ test "lessons for other areas come last, with their history but no return date, 
     tab.visit("/library")
     expect tab.texts(css("main :is(h2, li a)")) == ["D", "C", "For other areas", "E", "B", "A"]
     expect tab.texts(css(".stats dd")) == ["0", "0", "2"]
+  })
+}
+
+test "a search finds a topic in any area, leaves the totals alone, and never finds an answer"
+    with scenarios, test_tabs {
+  play(() => {
+    officer = signed_in("admin")
+    (pit, plant, _) = three_areas(officer)
+    for title in ["A", "B", "C"] {
+      var new = new_lesson(title)
+      new.bulletin.topic = if title == "B" { :ground } else { :blasting }
+      if title == "C" { new.bulletin.audience = :areas([plant]) }
+      _ = officer.send(Server.lessons.post(new))
+    }
+
+    tab = worker_in("ann", [pit]).open_tab("/library")
+    tab.type("Search", " explosives ")
+    expect tab.texts(css("main :is(h2, li a)")) == ["A", "For other areas", "C"]
+    expect tab.texts(css(".stats > :last-child > *")) == ["To come", "2"]
+    tab.type("Search", right)
+    expect tab.is_visible("No lesson mentions that.")
   })
 }

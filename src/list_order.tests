@@ -3,7 +3,8 @@ import test_tabs { css }
 import server/scenarios { day, wait }
 import ./helpers {
   answers, brings_back, change_settings, joined, posted, posted_for, right, sets_audience,
-  signed_in, three_areas, titles_to_do, wait_until, waiting, withdraws, worker_in, wrong,
+  sets_critical, shown, signed_in, three_areas, titles_to_do, wait_until, waiting, withdraws,
+  worker_in, wrong,
 }
 import ./main { play }
 import ./today
@@ -152,5 +153,22 @@ test "the day's new lesson is the first that's ordinary, on the board and for me
     expect titles_to_do(ann) == ["C", "E", "A", "F"]
     sets_audience(officer, e, :areas([plant]))
     expect titles_to_do(ann) == ["C", "F", "A"]
+  })
+}
+
+test "the next new lesson takes the turn of one that's answered and then made critical"
+    with scenarios, test_tabs {
+  play(() => {
+    (ann, officer) = (joined("ann"), signed_in("admin"))
+    answers(ann, posted(officer, "A"), right)
+    wait_until(2, 9)
+    (b, _, _) = (posted(officer, "B"), posted(officer, "C"), posted(officer, "D"))
+    wait_until(3, 9)
+    expect titles_to_do(ann) == ["B", "A", "C", "D"]
+    answers(ann, b, right)
+    expect titles_to_do(ann) == ["A", "C", "D"]
+    sets_critical(officer, b, true)
+    expect titles_to_do(ann) == ["C", "A", "D"]
+    expect shown(ann, "/today", ".done :is(a, p)") == ["B", "Critical Comes back in 2 days"]
   })
 }

@@ -3,7 +3,7 @@ import server/scenarios { TestClient, day, wait }
 import ./areas
 import ./helpers {
   also_wrong, answers, crew_answers, eight_days, invited, joined, moves, posted, posted_for, right,
-  shown, signed_in, three_areas, withdraws, worker_in, wrong,
+  shown, signed_in, three_areas, titles_to_do, wait_until, withdraws, worker_in, wrong,
 }
 import ./main { play }
 import ./overview
@@ -97,6 +97,31 @@ test "the crew leaves out officers, leavers and those who haven't joined yet" wi
   })
 }
 
+test "a withdrawn lesson loses its warnings and leaves the overview, but keeps its figures"
+    with scenarios, test_tabs {
+  play(() => {
+    (officer, crew) = (signed_in("admin"), ["ann", "bo", "cy"].map(name => joined(name)))
+    a = posted(officer, "A")
+    for (day_of_march, choice) in [(1, wrong), (2, right), (4, wrong)] {
+      wait_until(day_of_march, 10)
+      crew_answers(crew, a, [choice, choice, choice])
+    }
+
+    flagged = ".alert a, .forgotten a, .mistakes b"
+    expect shown(officer, "/lessons", "td .status") == ["Looks faulty"]
+    expect shown(officer, "/overview", flagged) == ["A", "A", "6 of 9"]
+    expect shown(officer, "/lessons/{a}", ".alert").map(it => Text(it.cut('.').0))
+      == ["Check this lesson", "This lesson is being forgotten"]
+
+    withdraws(officer, a)
+    expect shown(officer, "/lessons", "td .status") == ["Withdrawn"]
+    expect shown(officer, "/overview", flagged).is_empty()
+    expect shown(officer, "/lessons/{a}", ".alert")
+      == ["Withdrawn on Mar 4, 2027: The procedure has changed."]
+    expect shown(officer, "/lessons/{a}", ".stats dt + dd") == ["3 of 3", "0%", "100%"]
+  })
+}
+
 test "a worker can't open a report" with scenarios {
   play(() => {
     rock = posted(signed_in("admin"), "Rock")
@@ -150,5 +175,53 @@ test "an ordinary or a withdrawn lesson names nobody" with scenarios, test_tabs 
     if is_critical { withdraws(officer, c) }
     expect reach_of(officer, c) == ["0 of 2"]
     expect officer.send(Server.overview.get()).unanswered.is_empty()
+  })
+}
+
+// Chooses this from Ann's menu in People.
+fn changes_ann(officer: TestClient, choice: Str) {
+  tab = officer.open_tab("/people")
+  tab.click("Change ann@example.com")
+  tab.click(choice)
+  tab.close()
+}
+
+test "a worker who is enabled again is counted again, and finds her lessons as she left them"
+    with scenarios, test_tabs {
+  play(() => {
+    officer = signed_in("admin")
+    (pit, plant, _) = three_areas(officer)
+    old_session = worker_in("ann", [pit])
+    answers(old_session, posted(officer, "A"), right)
+    changes_ann(officer, "Disable")
+    wait_until(2, 9)
+    (b, _) = (posted_for(officer, "B", [pit], is_critical: true), posted_for(officer, "C", [plant]))
+    expect reach_of(officer, b) == ["0 of 0"]
+
+    wait_until(6, 9)
+    changes_ann(officer, "Enable")
+    expect reach_of(officer, b) == ["0 of 1", "ann", "ann@example.com"]
+    expect titles_to_do(old_session) fails e and e.kind is :signed_out
+    expect shown(signed_in("ann"), "/today", ".to-do :is(a, small)")
+      == ["B", "New", "A", "Back for a check · 3 days overdue"]
+  })
+}
+
+test "an answer is counted by the role that gave it, and Reached goes by today's roles"
+    with scenarios, test_tabs {
+  play(() => {
+    (admin, ann, _) = (signed_in("admin"), joined("ann"), joined("bo"))
+    a = posted(admin, "A")
+    answers(ann, a, wrong)
+    changes_ann(admin, "Make officer")
+    wait_until(2, 9)
+    expect shown(ann, "/today", ".to-do small") == ["Missed last time"]
+    answers(ann, a, right)
+    expect admin.send(Server.reports.lesson(a)).summary.answers == Score { right: 0, missed: 1 }
+    expect reach_of(admin, a) == ["0 of 1"]
+
+    changes_ann(admin, "Make worker")
+    expect admin.send(Server.reports.lesson(a)).summary.answers == Score { right: 0, missed: 1 }
+    expect reach_of(admin, a) == ["1 of 2"]
   })
 }

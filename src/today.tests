@@ -384,6 +384,27 @@ test "a returning lesson is asked from memory, unless it was missed" with scenar
   })
 }
 
+test "the next lesson is the first that's left, even from one that has to wait"
+    with scenarios, test_tabs {
+  play(() => {
+    officer = signed_in("admin")
+    ids = ["A", "B", "C", "D", "E", "F"].map(title => posted(officer, title))
+    tab = joined("ann").open_tab("/today")
+    tab.click("C")
+    answer_by_form(tab, right)
+    tab.click("Next lesson")
+    expect tab.texts(css("h1")) == ["A"]
+
+    tab.visit("/today/{ids[5]}")
+    expect tab.is_visible("All about F.") and not tab.is_visible("What do you do about F?")
+    expect tab.is_visible(
+      "More urgent lessons fill today's list, so this one will wait for another day."
+    )
+    tab.click("Next lesson")
+    expect tab.texts(css("h1")) == ["A"]
+  })
+}
+
 test "with no lessons there's nothing to do" with scenarios, test_tabs {
   play(() => {
     expect joined("ann").open_tab("/").is_visible("Nothing is due today")

@@ -4,7 +4,7 @@ import server/scenarios { TestClient, day, kill, start, wait }
 import ./concerns
 import ./helpers {
   answers, as_seen, change_settings, joined, moves, posted, posted_for, race_of_three, right,
-  send_note_by_form, signed_in, three_areas, wait_until, withdraws, worker_in,
+  send_note_by_form, shown, signed_in, three_areas, wait_until, withdraws, worker_in,
 }
 import ./lessons
 import ./library
@@ -112,6 +112,30 @@ test "someone whose list is full is told of a lesson that they only read"
     expect ann.open_tab("/{each("library", "today")}/{fire}").is_visible("All about Fire.")
     withdraws(officer, fire)
     expect ann.open_tab("/today").is_visible("Don't rely on “Fire”")
+  })
+}
+
+test "notices are in the order of posting, and reading the reason in the library dismisses none"
+    with scenarios, test_tabs {
+  play(() => {
+    (officer, ann) = (signed_in("admin"), joined("ann"))
+    (a, b) = (posted(officer, "A"), posted(officer, "B"))
+    for id in [a, b] { ann.open_tab("/library/{id}").close() }
+    wait_until(2, 9)
+    withdraws(officer, b)
+    wait_until(3, 9)
+    withdraws(officer, a)
+    notices: List<Text> = ["Don't rely on “A”", "Don't rely on “B”"]
+    expect shown(ann, "/today", ".notice h2") == notices
+
+    tab = ann.open_tab("/library/{b}")
+    expect tab.is_visible("Withdrawn on Mar 2, 2027: The procedure has changed.")
+    expect tab.is_visible("Posted on Mar 1, 2027")
+    for hidden in ["All about B.", "Your record", "Something wrong with this lesson?"] {
+      expect not tab.screen().contains(hidden)
+    }
+
+    expect shown(ann, "/today", ".notice h2") == notices
   })
 }
 
