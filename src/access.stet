@@ -13,7 +13,7 @@ import ./area { Area }
 import ./figures { Tally }
 import ./lesson { Bulletin, Concern, Lesson, Withdrawal }
 import ./roles { Role }
-import ./schedule { Progress }
+import ./schedule { Progress, Timing }
 import ./state { database, State }
 
 pub fn is_worker(rank: Int) -> Bool { rank < Role.officer.rank() }
@@ -113,18 +113,12 @@ pub fn progress(db: State, me: Learner, lesson_id: Str) -> Progress? {
   db.progress_of(me.reader, lesson_id)
 }
 
-pub fn brought_back_on(db: State, me: Learner, lesson_id: Str) -> Date? {
-  db.brought_back_on(me.reader, lesson_id)
-}
-
-// Returns none if they've answered it since then.
-pub fn last_brought_back_on(db: State, me: Learner, lesson_id: Str) -> Date? {
-  if brought_back_on(db, me, lesson_id) is none { return none }
-  db.last_brought_back_on(lesson_id)
+pub fn timing(db: State, me: Learner, lesson_id: Str) -> Timing {
+  db.timing_of(me.reader, lesson_id)
 }
 
 pub fn is_due(db: State, me: Learner, lesson_id: Str) -> Bool {
-  db.is_due(me.reader, lesson_id, me.today)
+  timing(db, me, lesson_id).is_due(me.today)
 }
 
 pub fn answer_today(db: State, me: Learner, lesson_id: Str) -> Answer? {

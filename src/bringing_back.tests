@@ -80,7 +80,7 @@ test "an ordinary lesson goes ahead of the other ordinary ones" with scenarios {
     brings_back(officer, d)
     expect titles_to_do(ann) == ["D", "A", "C", "B"]
     answers(ann, d, right)
-    expect ann.send(Server.today.list()).done.map(it => it.wait) == [15]
+    expect ann.send(Server.today.list()).done.map(it => it.days_until_due) == [15]
   })
 }
 
@@ -211,7 +211,7 @@ test "bringing a lesson back gives no second answer, and isn't lost, however the
         expect statuses[1..].count(status => status < 300) == 1
         list = ann.send(Server.today.list())
         expect list.to_do.is_empty() and list.done.size == 1
-        if last == 0 { expect list.done[0].wait == 1 }
+        if last == 0 { expect list.done[0].days_until_due == 1 }
       },
     )
   })

@@ -1,26 +1,21 @@
 // Which lessons are on a worker's list for a day, and in what order.
 import time { Date }
 import ./answer { Stage, stage_after }
-import ./schedule { Progress }
+import ./schedule { Timing }
 
-// A lesson on the board, and where one worker stands with it. It `was_new` if they had never
-// answered it when the day began. The dates are the first and last days on which it has been
-// brought back since their last answer.
+// A lesson on the board, and where one worker stands with it.
 pub data Candidate {
   lesson_id: Text,
   is_critical: Bool,
   is_posted_today: Bool,
-  was_new: Bool,
-  progress: Progress?,
-  brought_back_on: Date?,
-  last_brought_back_on: Date?,
+  was_new: Bool,  // They had never answered it when the day began.
+  timing: Timing,
+  mark_day: Date?,  // If it's marked, this is the last day on which it was brought back.
 }
 
-pub fn Candidate.is_due(self, today: Date) -> Bool {
-  schedule.is_due(@progress, @brought_back_on, today)
-}
+pub fn Candidate.is_due(self, today: Date) -> Bool { @timing.is_due(today) }
 
-pub fn Candidate.is_brought_back(self) -> Bool { @brought_back_on is not none }
+pub fn Candidate.is_brought_back(self) -> Bool { @timing.is_marked() }
 
 // The id of the one new lesson that goes ahead of routine checks. It's still this one once it has
 // been answered, so that no other follows it that day.
@@ -59,17 +54,18 @@ pub fn Candidate.sort_key(self, days_new_id: Text?, today: Date) -> (Int, Bool, 
   claim (result.0 <= 5) == @is_critical
   claim ((result.0, result.1) <= (6, false)) == (@is_critical or @is_brought_back())
 
-  days_overdue = @progress?.days_overdue(@brought_back_on, today) else 0
-  is_overdue = if @progress is none { not @is_posted_today } else { days_overdue > 0 }
+  days_overdue = @timing.days_overdue(today)
+  is_overdue = if @timing.progress is none { not @is_posted_today } else { days_overdue > 0 }
   (is_marked, is_days_new) = (@is_brought_back(), days_new_id == @lesson_id)
-  (group, place) = urgency(@is_critical, is_overdue, is_marked, stage_after(@progress), is_days_new)
-  (group, not is_marked, -(@last_brought_back_on?.day_number() else 0), place, -days_overdue)
+  (group, place) =
+    urgency(@is_critical, is_overdue, is_marked, stage_after(@timing.progress), is_days_new)
+  (group, not is_marked, -(@mark_day?.day_number() else 0), place, -days_overdue)
 }
 
 pub spec fn is_overdue_critical(candidate: Candidate, today: Date) -> Bool {
   candidate.is_critical
-    and if candidate.progress is some(last) {
-      last.is_due_by(candidate.brought_back_on, today.day_number() - 1)
+    and if candidate.timing.progress is not none {
+      candidate.timing.is_due_by(today.day_number() - 1)
     } else {
       not candidate.is_posted_today
     }
@@ -84,7 +80,7 @@ pub spec fn key_of(
 }
 
 pub spec fn was_right(candidate: Candidate) -> Bool {
-  candidate.progress is some(last) and last.wait > 1
+  candidate.timing.progress is some(last) and last.wait > 1
 }
 
 pub spec fn has_no_repeats(candidates: [Candidate]) -> Bool {

@@ -1,4 +1,5 @@
 import ./helpers { march }
+import ./schedule { Progress }
 
 fn new(lesson_id: Str, is_critical: Bool = false, is_posted_today: Bool = false) -> Candidate {
   Candidate {
@@ -6,9 +7,8 @@ fn new(lesson_id: Str, is_critical: Bool = false, is_posted_today: Bool = false)
     is_critical,
     is_posted_today,
     was_new: true,
-    progress: none,
-    brought_back_on: none,
-    last_brought_back_on: none,
+    timing: Timing { progress: none },
+    mark_day: none,
   }
 }
 
@@ -19,14 +19,14 @@ fn due(lesson_id: Str, on: Int, wait: Int = 2, is_critical: Bool = false) -> Can
     is_critical,
     is_posted_today: false,
     was_new: false,
-    progress,
-    brought_back_on: none,
-    last_brought_back_on: none,
+    timing: Timing { progress },
+    mark_day: none,
   }
 }
 
 fn brought_back(candidate: Candidate, on: Int) -> Candidate {
-  Candidate { ..candidate, brought_back_on: march(on), last_brought_back_on: march(on) }
+  timing = Timing { ..candidate.timing, first_brought_back_on: march(on) }
+  Candidate { ..candidate, timing, mark_day: march(on) }
 }
 
 fn list_on_the_20th(candidates: [Candidate], answered: Size, limit: Size) -> List<Text> {

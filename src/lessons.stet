@@ -93,13 +93,14 @@ spec fn is_brought_back_for(
   today: Date,
 ) -> Bool {
   reader = private_rows.read_as(user_id)
-  first_day = before.brought_back_on(reader, id) else today
-  after.brought_back_on(reader, id) == first_day and every day: Date {
-    is_cut_short = before.progress_of(reader, id) is some(last)
+  (was, now) = (before.timing_of(reader, id), after.timing_of(reader, id))
+  first_day = was.first_brought_back_on else today
+  now.first_brought_back_on == first_day and every day: Date {
+    is_cut_short = was.progress is some(last)
       and day.day_number() >= first_day.day_number()
       and day.day_number() > last.answered_on.day_number()
 
-    after.is_due(reader, id, day) == (before.is_due(reader, id, day) or is_cut_short)
+    now.is_due(day) == (was.is_due(day) or is_cut_short)
   }
 }
 

@@ -5,9 +5,9 @@ import ./access { Learner, Posting }
 import ./state { State }
 import ./withdrawals { DatedWithdrawal }
 
-// `due_in` is a number of days, and is 0 for a lesson that's due or overdue. It's none for one that
-// isn't for them, since that doesn't come back.
-pub data Standing { was_missed: Bool, due_in: Int? }
+// `days_until_due` is 0 for a lesson that's due or overdue. It's none for one that isn't for them,
+// since that doesn't come back.
+pub data Standing { was_missed: Bool, days_until_due: Int? }
 
 // `standing` is none if they've never answered the lesson.
 pub data Entry { posting: Posting, is_for_me: Bool, standing: Standing? }
@@ -49,14 +49,10 @@ export query one(user: User, db: State, now: Now, id: Text) -> Reading {
 
 fn entry_for(db: State, me: Learner, posting: Posting) -> Entry {
   is_for_me = posting.is_for(access.own_areas(db, me))
-  brought_back_on = access.brought_back_on(db, me, posting.id)
-  standing = access.progress(db, me, posting.id).map(progress => Standing {
+  timing = access.timing(db, me, posting.id)
+  standing = timing.progress.map(progress => Standing {
     was_missed: progress.was_missed(),
-    due_in: if is_for_me {
-      max(0, -progress.days_overdue(brought_back_on, me.today))
-    } else {
-      none
-    },
+    days_until_due: if is_for_me { max(0, -timing.days_overdue(me.today)) } else { none },
   })
 
   Entry { posting, is_for_me, standing }

@@ -130,7 +130,7 @@ test "over two months of random steps, every list and refusal matches the model"
 
       for item in sent.done {
         known = lessons.first_where(it => it.id == item.posting.id) else panic("it was posted")
-        expect item.wait == known.due - today
+        expect item.days_until_due == known.due - today
       }
 
       step = if lessons.size < 4 { Step.post } else { steps[rng.below(steps.size)] }

@@ -94,7 +94,7 @@ fn answers_are_within_limit(before: State, after: State) -> Bool {
 
 fn answers_were_due(before: State, after: State, reader: Reader, today: Date) -> Bool {
   after.answers.all_changes(before.answers, ((_, _, lesson_id), _, _) => {
-    before.is_due(reader, lesson_id, today)
+    before.timing_of(reader, lesson_id).is_due(today)
   })
 }
 
@@ -150,13 +150,11 @@ spec fn lessons_stay_due(before: State, after: State, today: Date) -> Bool {
     is_answered = before.answers.row((user_id, today, lesson_id)) is none
       and after.answers.row((user_id, today, lesson_id)) is not none
 
+    (was, now) = (before.timing_of(reader, lesson_id), after.timing_of(reader, lesson_id))
     is_answered
       or (every day: Int {
-        if before.is_due_by(reader, lesson_id, day) { after.is_due_by(reader, lesson_id, day) }
-      }
-        and if before.brought_back_on(reader, lesson_id) is some(first) {
-          after.brought_back_on(reader, lesson_id) == first
-        })
+        if was.is_due_by(day) { now.is_due_by(day) }
+      } and if was.is_marked() { now.first_brought_back_on == was.first_brought_back_on })
   }
 }
 

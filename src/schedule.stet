@@ -8,47 +8,62 @@ pub type Wait = Int where it >= 1
 // since a new setting can change what day it is until someone has answered.
 pub data BringBack { day: Date, at: Moment }
 
-// Where one worker stands with one lesson, since their latest answer. `bring_backs` is how many
-// times it had been brought back by then, since dates can't say which came first within a day.
-// Below, `brought_back_on` is the first day on which it has been brought back since that answer.
+// What one person's latest answer to a lesson earned them. `bring_backs` is how many times it had
+// been brought back by then, since dates can't say which came first within a day.
 pub data Progress { answered_on: Date, wait: Wait, bring_backs: Size = 0 }
 
 pub fn Progress.was_missed(self) -> Bool { @wait == 1 }
 
-// The days from the answer to the due date. Bringing a lesson back cuts the wait short, but never
-// to nothing, since only the first answer of a day counts.
-pub fn Progress.days_away(self, brought_back_on: Date?) -> Int {
-  claim 1 <= result <= @wait
+// All that decides when a lesson is due for one person.
+pub data Timing {
+  progress: Progress?,  // This is none if they've never answered it.
 
-  day = brought_back_on else return @wait
-  min(@wait, max(1, time.days_between(@answered_on, day)))
+  // The first day on which it has been brought back since their latest answer.
+  first_brought_back_on: Date? = none,
 }
 
-// This is 0 on the day that the lesson is due, and negative before that.
-pub fn Progress.days_overdue(self, brought_back_on: Date?, today: Date) -> Int {
-  time.days_between(@answered_on, today) - @days_away(brought_back_on)
+// Whether it has the "Brought back" mark.
+pub fn Timing.is_marked(self) -> Bool { @first_brought_back_on is not none }
+
+// The days from their latest answer to the due date. Bringing a lesson back cuts the wait short,
+// but never to nothing, since only the first answer of a day counts.
+pub fn Timing.days_away(self) -> Int? {
+  claim if @progress is some(last) {
+    result is some(days) and 1 <= days <= last.wait
+  } else {
+    result is none
+  }
+
+  last = try @progress
+  day = @first_brought_back_on else return last.wait
+  min(last.wait, max(1, time.days_between(last.answered_on, day)))
 }
 
-pub fn Progress.due_on(self, brought_back_on: Date?) -> Date {
-  @answered_on.plus_days(@days_away(brought_back_on))
+pub fn Timing.due_on(self) -> Date? {
+  (try @progress).answered_on.plus_days(try @days_away())
     else panic("a wait grows by a month at most, and only once a day")
 }
 
-// Whether the lesson was due by the day with this number, in the words of NOTES.md.
-pub spec fn Progress.is_due_by(self, brought_back_on: Date?, day_number: Int) -> Bool {
-  day_number >= @answered_on.day_number() + @wait
-    or (brought_back_on is some(day)
-      and day_number >= day.day_number()
-      and day_number > @answered_on.day_number())
+// This is 0 on the day that the lesson is due, and negative before that. One that has never been
+// answered is due at once, with no count of days.
+pub fn Timing.days_overdue(self, today: Date) -> Int {
+  (some(last), some(days_away)) = (@progress, @days_away()) else return 0
+  time.days_between(last.answered_on, today) - days_away
 }
 
-// A lesson that has never been answered is due at once.
-pub fn is_due(progress: Progress?, brought_back_on: Date?, today: Date) -> Bool {
-  claim result
-    == (progress is not some(last) or last.is_due_by(brought_back_on, today.day_number()))
+pub fn Timing.is_due(self, today: Date) -> Bool {
+  claim result == @is_due_by(today.day_number())
 
-  last = progress else return true
-  last.days_overdue(brought_back_on, today) >= 0
+  @days_overdue(today) >= 0
+}
+
+// Whether the lesson was due by the day with this number, in the words of NOTES.md.
+pub spec fn Timing.is_due_by(self, day_number: Int) -> Bool {
+  last = @progress else return true
+  day_number >= last.answered_on.day_number() + last.wait
+    or (@first_brought_back_on is some(day)
+      and day_number >= day.day_number()
+      and day_number > last.answered_on.day_number())
 }
 
 // A wait doubles until it's this long, and then grows by this much each time. If it kept doubling,
@@ -85,24 +100,16 @@ pub proof fn a_miss_is_due_from_the_next_day(
   is_critical: Bool,
   today: Date,
   bring_backs: Size,
-  brought_back_on: Date?,
+  first_brought_back_on: Date?,
   day: Date,
 ) {
-  spec next = after_answer(previous, is_right, is_critical, today, bring_backs)
-  claim if day.day_number() <= today.day_number() { not is_due(next, brought_back_on, day) }
-  claim if not is_right and day.day_number() > today.day_number() {
-    is_due(next, brought_back_on, day)
-  }
+  spec progress = after_answer(previous, is_right, is_critical, today, bring_backs)
+  spec next = Timing { progress, first_brought_back_on }
+  claim if day.day_number() <= today.day_number() { not next.is_due(day) }
+  claim if not is_right and day.day_number() > today.day_number() { next.is_due(day) }
 }
 
 // A lesson that was brought back waits for someone who is away, however long that is.
-pub proof fn a_due_lesson_is_due_on_every_later_day(
-  progress: Progress?,
-  brought_back_on: Date?,
-  day: Date,
-  later: Date,
-) {
-  claim if is_due(progress, brought_back_on, day) and later.day_number() >= day.day_number() {
-    is_due(progress, brought_back_on, later)
-  }
+pub proof fn a_due_lesson_is_due_on_every_later_day(timing: Timing, day: Date, later: Date) {
+  claim if timing.is_due(day) and later.day_number() >= day.day_number() { timing.is_due(later) }
 }

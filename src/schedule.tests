@@ -4,7 +4,7 @@ import ./helpers { march }
 fn waits(answers: [Bool], is_critical: Bool) -> List<Int> {
   var progress: Progress? = none, found = List<Int>()
   for is_right in answers {
-    today = progress?.due_on(none) else march(1)
+    today = Timing { progress }.due_on() else march(1)
     next = after_answer(progress, is_right, is_critical, today, bring_backs: 0)
     found.push(next.wait)
     progress = next
@@ -28,16 +28,18 @@ test "the wait grows even if the lesson has just been made critical" {
 }
 
 test "a lesson is due from its due date on" {
-  progress = Progress { answered_on: march(30), wait: 4 }
-  expect "{progress.due_on(none)}" == "2027-04-03"
-  expect not is_due(progress, none, progress.due_on(none).plus_days(each(-1, -4, -40)) else never)
-  expect is_due(progress, none, progress.due_on(none).plus_days(each(0, 1, 4_000)) else never)
-  expect is_due(none, none, march(1))
+  timing = Timing { progress: Progress { answered_on: march(30), wait: 4 } }
+  due_on = timing.due_on() else panic("it has been answered")
+  expect "{due_on}" == "2027-04-03"
+  expect not timing.is_due(due_on.plus_days(each(-1, -4, -40)) else never)
+  expect timing.is_due(due_on.plus_days(each(0, 1, 4_000)) else never)
+  expect Timing { progress: none }.is_due(march(1))
 }
 
 test "bringing a lesson back makes it due that day, but no later, and not on the day of its answer" {
   progress = Progress { answered_on: march(7), wait: 8 }
   (brought_back, due) = each((7, 8), (8, 8), (10, 10), (15, 15), (20, 15))
-  expect progress.due_on(march(brought_back)) == march(due)
-  expect progress.days_overdue(march(brought_back), march(25)) == 25 - due
+  timing = Timing { progress, first_brought_back_on: march(brought_back) }
+  expect timing.due_on() == march(due)
+  expect timing.days_overdue(march(25)) == 25 - due
 }

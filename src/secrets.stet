@@ -38,11 +38,7 @@ pub fn list_keeps_secrets(a: State, b: State, user: User, now: Now) -> ProofOnly
   }
 
   prove every id: Text {
-    identical(access.progress(a, me, id), access.progress(b, me, id))
-  }
-
-  prove every id: Text {
-    identical(access.brought_back_on(a, me, id), access.brought_back_on(b, me, id))
+    identical(access.timing(a, me, id), access.timing(b, me, id))
   }
 
   prove every id: Text {
@@ -104,8 +100,7 @@ pub fn reading_keeps_secrets(a: State, b: State, user: User, now: Now, id: Text)
   me = access.learner(a, user, now)
   prove identical(me, access.learner(b, user, now))
   proof same_history(a, b, me, id)
-  prove identical(access.progress(a, me, id), access.progress(b, me, id))
-  prove identical(access.brought_back_on(a, me, id), access.brought_back_on(b, me, id))
+  prove identical(access.timing(a, me, id), access.timing(b, me, id))
   proof same_audience(a, b, me, id)
   prove if access.posting(a, me, id) returns x and access.posting(b, me, id) returns y {
     identical(x, y)

@@ -12,7 +12,7 @@ import ./area { AreaName }
 import ./calendar { Calendar }
 import ./lesson { Concern, Lesson }
 import ./roles { Role }
-import ./schedule { BringBack, Progress }
+import ./schedule { BringBack, Progress, Timing }
 
 // A form shows the message that follows each `where`.
 pub type UserName = Text
@@ -58,25 +58,15 @@ pub fn State.bring_backs_of(self, lesson_id: Str) -> List<BringBack> {
   @bring_backs.get(lesson_id) else []
 }
 
+// The day that a lesson's report gives, which is the same for everyone.
 pub fn State.last_brought_back_on(self, lesson_id: Str) -> Date? {
   @calendar.day_of((try @bring_backs_of(lesson_id).last()).at)
 }
 
-// The first day on which this lesson was brought back since the reader last answered it, if any.
-pub fn State.brought_back_on(self, reader: Reader, lesson_id: Str) -> Date? {
-  all = try @bring_backs.get(lesson_id)
-  all.get(@progress_of(reader, lesson_id)?.bring_backs else 0)?.day
-}
-
-pub fn State.is_due(self, reader: Reader, lesson_id: Str, day: Date) -> Bool {
-  claim result == @is_due_by(reader, lesson_id, day.day_number())
-
-  schedule.is_due(@progress_of(reader, lesson_id), @brought_back_on(reader, lesson_id), day)
-}
-
-pub spec fn State.is_due_by(self, reader: Reader, lesson_id: Str, day_number: Int) -> Bool {
-  @progress_of(reader, lesson_id) is not some(last)
-    or last.is_due_by(@brought_back_on(reader, lesson_id), day_number)
+pub fn State.timing_of(self, reader: Reader, lesson_id: Str) -> Timing {
+  progress = @progress_of(reader, lesson_id)
+  all = @bring_backs.get(lesson_id) else return Timing { progress }
+  Timing { progress, first_brought_back_on: all.get(progress?.bring_backs else 0)?.day }
 }
 
 pub fn State.areas_of(self, user_id: Str) -> List<Text> { @placements.get(user_id) else [] }

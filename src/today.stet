@@ -15,11 +15,10 @@ import ./withdrawals { DatedWithdrawal }
 
 pub data ToDo { posting: Posting, stage: Stage, days_overdue: Int, is_brought_back: Bool }
 
-// Its `wait` is the days until it's due, which is 1 if it has been brought back since the answer.
 pub data Done {
   posting: Posting,
   is_right: Bool,
-  wait: Int,
+  days_until_due: Int,
   is_for_me: Bool,
   is_brought_back: Bool,
 }
@@ -50,7 +49,7 @@ export query list(user: User, db: State, now: Now) -> DayList {
 
   // A lesson is marked exactly if it has been brought back since they last answered it.
   claim succeeds and every item in result.to_do {
-    item.is_brought_back == (access.brought_back_on(db, caller, item.posting.id) is not none)
+    item.is_brought_back == access.timing(db, caller, item.posting.id).is_marked()
   }
 
   // Nothing on it has been answered today, so `answer` takes all that it offers.
@@ -64,9 +63,9 @@ export query list(user: User, db: State, now: Now) -> DayList {
   due_count = candidates(db, me).count(it => it.is_due(me.today))
   to_do = picked.map(it => ToDo {
     posting: access.posting(db, me, it.lesson_id),
-    stage: stage_after(it.progress),
-    days_overdue: it.progress?.days_overdue(it.brought_back_on, me.today) else 0,
-    is_brought_back: it.is_brought_back(),
+    stage: stage_after(it.timing.progress),
+    days_overdue: it.timing.days_overdue(me.today),
+    is_brought_back: it.timing.is_marked(),
   })
 
   prove identical(to_do.map(it => it.posting.id), picked.map(it => it.lesson_id))
@@ -83,21 +82,20 @@ export query list(user: User, db: State, now: Now) -> DayList {
 
 fn done_today(db: State, me: Learner, posting: Posting) -> Done? {
   given = try access.answer_today(db, me, posting.id)
-  progress = try access.progress(db, me, posting.id)
+  timing = access.timing(db, me, posting.id)
   is_for_me = posting.is_for(access.own_areas(db, me))
-  brought_back_on = access.brought_back_on(db, me, posting.id)
   Done {
     posting,
     is_right: given.is_right(),
-    wait: progress.days_away(brought_back_on),
+    days_until_due: try timing.days_away(),
     is_for_me,
-    is_brought_back: brought_back_on is not none and is_for_me and posting.is_on_board(),
+    is_brought_back: timing.is_marked() and is_for_me and posting.is_on_board(),
   }
 }
 
 pub fn candidates(db: State, me: Learner) -> List<Candidate> {
-  // These are all the lessons on the board that are for this person, each with its critical mark
-  // and their progress.
+  // These are all the lessons on the board that are for this person, oldest first, each with what
+  // the saved rows say of it.
   claim every it in result { is_candidate(db, me, it) }
   claim day_list.has_no_repeats(result)
   claim every j in 0..result.size {
@@ -112,15 +110,19 @@ pub fn candidates(db: State, me: Learner) -> List<Candidate> {
 
   my_areas = access.own_areas(db, me)
   mine = access.postings(db, me).filter(it => it.is_on_board() and it.is_for(my_areas))
-  mine.map(posting => Candidate {
+  mine.map(posting => candidate_for(db, me, posting))
+}
+
+fn candidate_for(db: State, me: Learner, posting: Posting) -> Candidate {
+  timing = access.timing(db, me, posting.id)
+  Candidate {
     lesson_id: posting.id,
     is_critical: posting.bulletin.is_critical,
     is_posted_today: posting.posted_at >= me.day_began,
     was_new: access.was_new(db, me, posting.id),
-    progress: access.progress(db, me, posting.id),
-    brought_back_on: access.brought_back_on(db, me, posting.id),
-    last_brought_back_on: access.last_brought_back_on(db, me, posting.id),
-  })
+    timing,
+    mark_day: if timing.is_marked() { db.last_brought_back_on(posting.id) } else { none },
+  }
 }
 
 pub fn left_to_answer(db: State, me: Learner) -> List<Candidate> {
@@ -138,7 +140,7 @@ pub fn left_to_answer(db: State, me: Learner) -> List<Candidate> {
   picked
 }
 
-pub data Outcome { solution: Solution, is_right: Bool, wait: Int, due_on: Date }
+pub data Outcome { solution: Solution, is_right: Bool, days_until_due: Int, due_on: Date }
 pub type Step = asking(Stage, Quiz) | answered(Outcome) | closed(reason: Text)
 
 // One lesson, with how many of the day's are `done` and `left`, and which to open next.
@@ -182,16 +184,20 @@ fn step_for(db: State, me: Learner, id: Str) -> Step {
   // A withdrawn lesson's "right" answer may be the very thing that was wrong with it.
   if not access.posting(db, me, id).is_on_board() { return :closed(withdrawn) }
 
-  progress = access.progress(db, me, id)
-  if access.solution(db, me, id) is some(solution) and progress is some(next) {
-    is_right = solution.chosen == solution.right
-    brought_back_on = access.brought_back_on(db, me, id)
-    (wait, due_on) = (next.days_away(brought_back_on), next.due_on(brought_back_on))
-    return :answered(Outcome { solution, is_right, wait, due_on })
-  }
-
+  if outcome_today(db, me, id) is some(outcome) { return :answered(outcome) }
   if refusal(db, me, id) is some(reason) { return :closed(reason) }
-  :asking(stage_after(progress), access.quiz(db, me, id))
+  :asking(stage_after(access.progress(db, me, id)), access.quiz(db, me, id))
+}
+
+fn outcome_today(db: State, me: Learner, id: Str) -> Outcome? {
+  solution = try access.solution(db, me, id)
+  timing = access.timing(db, me, id)
+  Outcome {
+    solution,
+    is_right: solution.chosen == solution.right,
+    days_until_due: try timing.days_away(),
+    due_on: try timing.due_on(),
+  }
 }
 
 const withdrawn = "This lesson has been withdrawn, so there's no need to answer it."
@@ -234,7 +240,7 @@ export mutation answer(edit db: State, edit tx: Tx, id: Text, choice: Text) {
 
   // It loses any mark, so its whole wait runs, until it's next brought back.
   claim if succeeds {
-    access.brought_back_on(db, caller, id) is none
+    not access.timing(db, caller, id).is_marked()
       and access.progress(db, caller, id)?.bring_backs == db.bring_backs_of(id).size
   }
 

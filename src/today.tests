@@ -75,7 +75,7 @@ test "an answer is marked by its whole words, even if another begins or ends wit
     answers(ann, rock, choice)
     :answered(outcome) = ann.send(Server.today.card(rock)).step else panic("it was answered")
     expect outcome.solution.chosen == choice and outcome.solution.right == "5 meters"
-    expect outcome.is_right == is_right and outcome.wait == days
+    expect outcome.is_right == is_right and outcome.days_until_due == days
     counted = officer.send(Server.reports.lesson(rock)).picks.filter(pick => pick.count > 0)
     expect counted.map(pick => "{pick.choice}: {pick.is_right}") == ["{choice}: {is_right}"]
   })
@@ -248,7 +248,7 @@ test "a lesson that's mine again is as overdue as if it had never left" with sce
     expect titles_to_do(ann) == ["B", "A"]
     expect ann.send(Server.today.list()).to_do.map(it => it.days_overdue) == [8, 7]
     answers(ann, a, right)
-    expect ann.send(Server.today.list()).done.map(it => it.wait) == [4]
+    expect ann.send(Server.today.list()).done.map(it => it.days_until_due) == [4]
   })
 }
 

@@ -107,7 +107,7 @@ spec fn is_ordinary(db: State, me: Learner, id: Text) -> Bool {
 }
 
 spec fn is_marked(db: State, me: Learner, id: Text) -> Bool {
-  access.brought_back_on(db, me, id) is not none
+  access.timing(db, me, id).is_marked()
 }
 
 // Whether this lesson is on the list that `list` sends, and hasn't been answered today.
@@ -147,8 +147,8 @@ spec fn is_overdue_critical(db: State, me: Learner, id: Text) -> Bool {
   db.lessons.row(id) is some(saved)
     and is_theirs(db, me, saved)
     and saved.bulletin.is_critical
-    and if access.progress(db, me, id) is some(last) {
-      last.is_due_by(access.brought_back_on(db, me, id), me.today.day_number() - 1)
+    and if access.progress(db, me, id) is not none {
+      access.timing(db, me, id).is_due_by(me.today.day_number() - 1)
     } else {
       saved.posted_at < me.day_began
     }
@@ -165,9 +165,12 @@ spec fn is_candidate(db: State, me: Learner, candidate: Candidate) -> Bool {
     and candidate.is_critical == saved.bulletin.is_critical
     and candidate.is_posted_today == (saved.posted_at >= me.day_began)
     and candidate.was_new == access.was_new(db, me, candidate.lesson_id)
-    and candidate.progress == access.progress(db, me, candidate.lesson_id)
-    and candidate.brought_back_on == access.brought_back_on(db, me, candidate.lesson_id)
-    and candidate.last_brought_back_on == access.last_brought_back_on(db, me, candidate.lesson_id)
+    and candidate.timing == access.timing(db, me, candidate.lesson_id)
+    and if candidate.timing.is_marked() {
+      candidate.mark_day == db.last_brought_back_on(candidate.lesson_id)
+    } else {
+      candidate.mark_day is none
+    }
 }
 
 // Carries `pick`'s claims from the candidates over to the saved lessons.

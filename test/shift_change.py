@@ -112,7 +112,7 @@ def change_shift():
     assert admin.call("overview/get") == overview
     assert admin.call("reports/lesson", id=unanswered["lesson_id"])["last_brought_back_on"] == overview["today"]
     assert [item["is_brought_back"] for item in clerk.call("today/list")["to_do"]] == [True] * LIMIT
-    assert [item["wait"] for item in crew[0].call("today/list")["done"]] == [1] * LIMIT
+    assert [item["days_until_due"] for item in crew[0].call("today/list")["done"]] == [1] * LIMIT
 
 
 with open("server.log", "w") as log:

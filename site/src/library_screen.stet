@@ -63,8 +63,8 @@ fn matches(entry: Entry, search: Str) -> Bool {
 
 fn when_next(entry: Entry) -> Text {
   if not entry.is_for_me { return "Not for your areas" }
-  due_in = entry.standing?.due_in else return "Not answered yet"
-  if due_in == 0 { "Due now" } else { "Comes back {in_days(due_in)}" }
+  days = entry.standing?.days_until_due else return "Not answered yet"
+  if days == 0 { "Due now" } else { "Comes back {in_days(days)}" }
 }
 
 view Totals(entries: List<Entry>) {

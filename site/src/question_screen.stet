@@ -90,7 +90,7 @@ view Verdict(outcome: Outcome, is_for_me: Bool, children: view()) {
     if not @solution.explanation.is_blank() { <p class="lines">{@solution.explanation}</p> }
     <p class="muted">
       if is_for_me {
-        "This lesson comes back {in_days(outcome.wait)}, on {locale.date(outcome.due_on, :month_and_day)}."
+        "This lesson comes back {in_days(outcome.days_until_due)}, on {locale.date(outcome.due_on, :month_and_day)}."
       } else {
         "This lesson is no longer for your areas."
       }

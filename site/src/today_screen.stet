@@ -109,5 +109,5 @@ view DoneRow(item: Done) {
 
 fn what_next(item: Done) -> Text {
   if item.posting.withdrawal is not none { return "Withdrawn" }
-  if item.is_for_me { "Comes back {in_days(item.wait)}" } else { "Not for your areas" }
+  if item.is_for_me { "Comes back {in_days(item.days_until_due)}" } else { "Not for your areas" }
 }
