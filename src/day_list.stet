@@ -1,4 +1,5 @@
-// Which lessons are on a worker's list for a day, and in what order.
+// Which lessons are on a worker's list for a day, and in what order. This follows "The order of a
+// list" in NOTES.md, and order_rules.stet has what's proved of it.
 import time { Date }
 import ./answer { Stage, stage_after }
 import ./schedule { Timing }
@@ -15,82 +16,75 @@ pub data Candidate {
 
 pub fn Candidate.is_due(self, today: Date) -> Bool { @timing.is_due(today) }
 
-pub fn Candidate.is_brought_back(self) -> Bool { @timing.is_marked() }
-
 // The id of the one new lesson that goes ahead of routine checks. It's still this one once it has
 // been answered, so that no other follows it that day.
 pub fn days_new_lesson(candidates: [Candidate]) -> Text? {
   candidates.first_where(it => it.was_new and not it.is_critical)?.lesson_id
 }
 
-// A lesson's group, and its usual place in that. The lowest goes first.
-table urgency(
+// A list's groups, from the top down.
+type Group =
+  | overdue_critical_missed
+  | overdue_critical_new
+  | overdue_critical_right
+  | critical_missed
+  | critical_new
+  | critical_right
+  | marked_ordinary
+  | missed
+  | days_new_lesson
+  | routine_check
+  | other_new
+
+table group_for(
   is_critical: Bool,
   is_overdue: Bool,
-  is_brought_back: Bool,
+  is_marked: Bool,
   stage: Stage,
   is_days_new: Bool,
-) -> (Int, Int) {
-  true  | true  | _     | :retry  | _     => (0, 0)
-  true  | true  | _     | :new    | _     => (1, 0)
-  true  | true  | _     | :review | _     => (2, 0)
-  true  | false | _     | :retry  | _     => (3, 0)
-  true  | false | _     | :new    | _     => (4, 0)
-  true  | false | _     | :review | _     => (5, 0)
-  false | _     | true  | :retry  | _     => (6, 0)
-  false | _     | true  | :review | _     => (6, 1)
-  false | _     | true  | :new    | _     => (6, 2)
-  false | _     | false | :retry  | _     => (6, 0)
-  false | _     | false | :new    | true  => (6, 1)
-  false | _     | false | :review | _     => (6, 2)
-  false | _     | false | :new    | false => (6, 3)
+) -> Group {
+  true  | true  | _     | :retry  | _     => :overdue_critical_missed
+  true  | true  | _     | :new    | _     => :overdue_critical_new
+  true  | true  | _     | :review | _     => :overdue_critical_right
+  true  | false | _     | :retry  | _     => :critical_missed
+  true  | false | _     | :new    | _     => :critical_new
+  true  | false | _     | :review | _     => :critical_right
+  false | _     | true  | _       | _     => :marked_ordinary
+  false | _     | false | :retry  | _     => :missed
+  false | _     | false | :new    | true  => :days_new_lesson
+  false | _     | false | :review | _     => :routine_check
+  false | _     | false | :new    | false => :other_new
 }
 
-// In each group the marked lessons go first, from the latest day back. Of two that have the same
-// place, the one that has been due longer goes first, or if they're new, the one posted first.
-pub fn Candidate.sort_key(self, days_new_id: Text?, today: Date) -> (Int, Bool, Int, Int, Int) {
-  claim (result.0 <= 1) == (is_overdue_critical(self, today) and not was_right(self))
-  claim (result.0 <= 2) == is_overdue_critical(self, today)
-  claim (result.0 <= 5) == @is_critical
-  claim ((result.0, result.1) <= (6, false)) == (@is_critical or @is_brought_back())
-
-  days_overdue = @timing.days_overdue(today)
-  is_overdue = if @timing.progress is none { not @is_posted_today } else { days_overdue > 0 }
-  (is_marked, is_days_new) = (@is_brought_back(), days_new_id == @lesson_id)
-  (group, place) =
-    urgency(@is_critical, is_overdue, is_marked, stage_after(@timing.progress), is_days_new)
-  (group, not is_marked, -(@mark_day?.day_number() else 0), place, -days_overdue)
+// Where a lesson goes on a list. The first field in which two differ decides, and the lower goes
+// first. False is lower than true.
+pub data Place {
+  group: Int,
+  is_unmarked: Bool,
+  days_since_mark: Int,
+  was_not_missed: Bool,
+  is_new: Bool,
+  days_until_due: Int,
 }
 
-pub spec fn is_overdue_critical(candidate: Candidate, today: Date) -> Bool {
-  candidate.is_critical
-    and if candidate.timing.progress is not none {
-      candidate.timing.is_due_by(today.day_number() - 1)
-    } else {
-      not candidate.is_posted_today
-    }
-}
+pub Place is Ordered
 
-pub spec fn key_of(
-  candidate: Candidate,
-  board: [Candidate],
-  today: Date,
-) -> (Int, Bool, Int, Int, Int) {
-  candidate.sort_key(days_new_lesson(board), today)
-}
-
-pub spec fn was_right(candidate: Candidate) -> Bool {
-  candidate.timing.progress is some(last) and last.wait > 1
-}
-
-pub spec fn has_no_repeats(candidates: [Candidate]) -> Bool {
-  every j in 0..candidates.size {
-    every i in 0..j { candidates[i].lesson_id != candidates[j].lesson_id }
+pub fn Candidate.place(self, days_new_id: Text?, today: Date) -> Place {
+  (stage, days_overdue) = (stage_after(@timing.progress), @timing.days_overdue(today))
+  is_overdue = if stage is :new { not @is_posted_today } else { days_overdue > 0 }
+  is_marked = @timing.is_marked()
+  Place {
+    group: Int(group_for(@is_critical, is_overdue, is_marked, stage, days_new_id == @lesson_id)),
+    is_unmarked: not is_marked,
+    days_since_mark: time.days_between(@mark_day else today, today),
+    was_not_missed: stage is not :retry,
+    is_new: stage is :new,
+    days_until_due: -days_overdue,
   }
 }
 
-// Returns what's left to answer today, for a worker who has `answered` some lessons already. Ties
-// stay in the order of `candidates`, which has the oldest first.
+// Returns what's left to answer today, for a worker who has `answered` some lessons already.
+// `candidates` has the oldest first, and those that have the same place stay in that order.
 pub fn pick(candidates: [Candidate], answered: Size, limit: Size, today: Date) -> List<Candidate> {
   // The list is as long as the limit allows, and no longer. All that's on it is due.
   claim result.size == min(max(0, limit - answered), candidates.count(it => it.is_due(today)))
@@ -102,73 +96,52 @@ pub fn pick(candidates: [Candidate], answered: Size, limit: Size, today: Date) -
     if left.is_due(today) and not result.has(left) { answered + result.size >= limit }
   }
 
-  // Overdue critical lessons are at the top.
-  claim every i in 1..result.size {
-    if is_overdue_critical(result[i], today) { is_overdue_critical(result[i - 1], today) }
-  }
-
-  // An overdue critical lesson is only left off for others like it.
-  claim every left in candidates {
-    if is_overdue_critical(left, today) and not result.has(left) {
-      every picked in result { is_overdue_critical(picked, today) }
+  // It's sorted, and whatever is left off comes after all of it.
+  claim if is_oldest_first(candidates) {
+    every j in 0..result.size {
+      every i in 0..j {
+        sorts_before(result[i], result[j], days_new_lesson(candidates), today)
+      }
     }
   }
 
-  // One that was missed or never answered isn't left off for a lesson that was right last time.
-  claim every left in candidates {
-    if is_overdue_critical(left, today) and not was_right(left) and not result.has(left) {
-      every picked in result { not was_right(picked) }
-    }
-  }
-
-  // No critical lesson that's due, even a new one, is left off for an ordinary one.
-  claim every left in candidates {
-    if left.is_critical and left.is_due(today) and not result.has(left) {
-      every picked in result { picked.is_critical }
-    }
-  }
-
-  // A marked lesson is never behind an ordinary one that has no mark, or left off for one.
-  claim every i in 1..result.size {
-    if result[i].is_brought_back() { result[i - 1].is_critical or result[i - 1].is_brought_back() }
-  }
-
-  claim every left in candidates {
-    if left.is_brought_back() and left.is_due(today) and not result.has(left) {
-      every picked in result { picked.is_critical or picked.is_brought_back() }
-    }
-  }
-
-  // The list is in order of `sort_key`, and nothing that's left off comes earlier by it.
-  claim every j in 0..result.size {
-    every i in 0..j {
-      key_of(result[i], candidates, today) <= key_of(result[j], candidates, today)
-    }
-  }
-
-  claim every left in candidates {
-    if left.is_due(today) and not result.has(left) {
-      every picked in result {
-        key_of(picked, candidates, today) <= key_of(left, candidates, today)
+  claim if is_oldest_first(candidates) {
+    every left in candidates {
+      if left.is_due(today) and not result.has(left) {
+        every picked in result {
+          sorts_before(picked, left, days_new_lesson(candidates), today)
+        }
       }
     }
   }
 
   days_new_id = days_new_lesson(candidates)
   var due = candidates.filter(it => it.is_due(today))
-  due.sort_by(it => it.sort_key(days_new_id, today))
-  prove every j in 0..due.size {
-    every i in 0..j {
-      due[i].sort_key(days_new_id, today).0 <= due[j].sort_key(days_new_id, today).0
-    }
-  }
-
-  prove every j in 0..due.size {
-    every i in 0..j {
-      due[i].sort_key(days_new_id, today) <= due[j].sort_key(days_new_id, today)
+  due.sort_by(it => it.place(days_new_id, today))
+  prove if is_oldest_first(candidates) {
+    every j in 0..due.size {
+      every i in 0..j { sorts_before(due[i], due[j], days_new_id, today) }
     }
   }
 
   due.truncate(max(0, limit - answered))
   due
+}
+
+// A lesson's id sorts after those of the ones that were posted before it.
+pub spec fn is_oldest_first(candidates: [Candidate]) -> Bool {
+  every j in 0..candidates.size {
+    every i in 0..j { candidates[i].lesson_id < candidates[j].lesson_id }
+  }
+}
+
+spec fn has_no_repeats(candidates: [Candidate]) -> Bool {
+  every j in 0..candidates.size {
+    every i in 0..j { candidates[i].lesson_id != candidates[j].lesson_id }
+  }
+}
+
+pub spec fn sorts_before(a: Candidate, b: Candidate, days_new_id: Text?, today: Date) -> Bool {
+  (place_a, place_b) = (a.place(days_new_id, today), b.place(days_new_id, today))
+  place_a < place_b or (place_a == place_b and a.lesson_id < b.lesson_id)
 }

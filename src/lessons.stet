@@ -95,12 +95,12 @@ spec fn is_brought_back_for(
   reader = private_rows.read_as(user_id)
   (was, now) = (before.timing_of(reader, id), after.timing_of(reader, id))
   first_day = was.first_brought_back_on else today
-  now.first_brought_back_on == first_day and every day: Date {
+  now.first_brought_back_on == first_day and every day: Int {
     is_cut_short = was.progress is some(last)
-      and day.day_number() >= first_day.day_number()
-      and day.day_number() > last.answered_on.day_number()
+      and day >= first_day.day_number()
+      and day > last.answered_on.day_number()
 
-    now.is_due(day) == (was.is_due(day) or is_cut_short)
+    now.is_due_by(day) == (was.is_due_by(day) or is_cut_short)
   }
 }
 

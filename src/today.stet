@@ -1,4 +1,6 @@
-// A person's list for the day, and their answers to it. The claims here use today_rules.stet.
+// A person's list for the day, and their answers to it. The claims here use the words in
+// today_rules.stet and order_rules.stet.
+part order_rules
 part today_rules
 
 import calls
@@ -32,7 +34,7 @@ export query list(user: User, db: State, now: Now) -> DayList {
   // What's sent is `pick`'s list, in its order.
   claim succeeds
     and result.to_do.map(it => it.posting.id) == left_to_answer(db, caller).map(it => it.lesson_id)
-  claim succeeds and is_fair_list(db, caller, result.to_do.map(it => it.posting.id))
+  claim succeeds and has_due_lessons(db, caller, result.to_do.map(it => it.posting.id))
   claim succeeds and is_in_order(db, caller, result.to_do.map(it => it.posting.id))
 
   // Someone who has no area misses nothing: any lesson that's due is only left off a full list.
@@ -97,11 +99,7 @@ pub fn candidates(db: State, me: Learner) -> List<Candidate> {
   // These are all the lessons on the board that are for this person, oldest first, each with what
   // the saved rows say of it.
   claim every it in result { is_candidate(db, me, it) }
-  claim day_list.has_no_repeats(result)
-  claim every j in 0..result.size {
-    every i in 0..j { result[i].lesson_id < result[j].lesson_id }
-  }
-
+  claim day_list.is_oldest_first(result)
   claim every id: Text {
     if db.lessons.row(id) is some(saved) and is_theirs(db, me, saved) {
       any it in result { it.lesson_id == id }
@@ -129,13 +127,13 @@ pub fn left_to_answer(db: State, me: Learner) -> List<Candidate> {
   spec done = db.answers.count_under((me.id(), me.today))
   spec limit = db.calendar.limit_on(me.today)
   claim result == day_list.pick(candidates(db, me), done, limit, me.today)
-  claim is_fair_list(db, me, result.map(it => it.lesson_id))
+  claim has_due_lessons(db, me, result.map(it => it.lesson_id))
   claim is_in_order(db, me, result.map(it => it.lesson_id))
 
   answered = access.count_answered_today(db, me)
   board = candidates(db, me)
   picked = day_list.pick(board, answered, db.calendar.limit_on(me.today), me.today)
-  proof picks_fairly(db, me, board, picked)
+  proof picks_due_lessons(db, me, board, picked)
   proof picks_in_order(db, me, board, picked)
   picked
 }
