@@ -10,6 +10,7 @@ import ../share/wording
 import ./account
 import ./answer { Answer, Stage }
 import ./area { Area }
+import ./calendar { Calendar }
 import ./figures { Tally }
 import ./lesson { Bulletin, Concern, Lesson, Withdrawal }
 import ./roles { Role }
@@ -31,6 +32,29 @@ pub fn Posting.is_on_board(self) -> Bool { @withdrawal is none }
 
 pub fn Posting.is_for(self, their_areas: [Text]) -> Bool {
   @bulletin.audience.includes(their_areas)
+}
+
+// A posting as its own screens show it, with the mine's days in place of moments. Finding a day is
+// slow, so lists of lessons do without.
+pub data DatedPosting {
+  id: Text,
+  bulletin: Bulletin,
+  posted_on: Date,
+  withdrawal: DatedWithdrawal?,
+}
+
+pub data DatedWithdrawal { reason: Text, day: Date }
+
+pub fn Posting.dated(self, days: Calendar) -> DatedPosting {
+  DatedPosting {
+    id: @id,
+    bulletin: @bulletin,
+    posted_on: days.day_of(@posted_at),
+    withdrawal: @withdrawal.map(it => DatedWithdrawal {
+      reason: it.reason,
+      day: days.day_of(it.at),
+    }),
+  }
 }
 
 fn saved_lesson(db: State, id: Str) -> Lesson {

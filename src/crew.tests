@@ -41,11 +41,11 @@ fn is_faulty(log: [Logged]) -> Bool {
 fn check_report(officer: TestClient, log: [Logged], id: Text, today: Int) {
   report = officer.send(Server.reports.lesson(id))
   recent = counted(log, today).filter(it => it.id == id)
-  expect report.summary.answers == score(recent)
-  expect report.summary.reviews == score(recent.filter(it => it.was_right == true))
+  expect report.results.answers == score(recent)
+  expect report.results.reviews == score(recent.filter(it => it.was_right == true))
   expect report.first_readings == score(recent.filter(it => it.was_right is none))
-  expect report.summary.is_being_forgotten == is_forgotten(recent)
-  expect report.summary.looks_faulty == is_faulty(recent)
+  expect report.results.is_being_forgotten == is_forgotten(recent)
+  expect report.results.looks_faulty == is_faulty(recent)
   expect report.picks.size == 3
     and report.picks.all(pick => pick.count == recent.count(it => it.choice == pick.choice))
   expect report.weeks.map(week => week.score)

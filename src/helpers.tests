@@ -10,7 +10,6 @@ import server/scenarios {
   Checkpoint, TestClient, anonymous, as_user, becomes_true, checkpoint, day, hour, last_as_reply,
   minute, wait,
 }
-import ./access { Posting }
 import ./account
 import ./area { Area, AreaName, Audience }
 import ./areas
@@ -156,12 +155,12 @@ pub fn sets_critical(officer: TestClient, id: Str, is_critical: Bool) {
 }
 
 // What a screen that shows this lesson would send to withdraw it.
-pub fn as_seen(officer: TestClient, id: Str) -> Seen<Posting> {
-  Seen.of(officer.send(Server.library.one(id)).entry.posting)
+pub fn as_seen(officer: TestClient, id: Str) -> Seen<Bulletin> {
+  Seen.of(officer.send(Server.library.one(id)).posting.bulletin)
 }
 
 pub fn withdraws(officer: TestClient, id: Str, reason: Str = "The procedure has changed.") {
-  officer.send(Server.lessons.withdraw(as_seen(officer, id), reason))
+  officer.send(Server.lessons.withdraw(id, as_seen(officer, id), reason))
 }
 
 pub fn brings_back(officer: TestClient, id: Str) { officer.send(Server.lessons.bring_back(id)) }

@@ -4,7 +4,7 @@ import time { Date }
 import server/backend { Staff, Tx }
 import server/private_rows
 import ../share/wording
-import ./access { Posting }
+import ./access
 import ./areas
 import ./lesson { Bulletin, Lesson, Question, Reason, Withdrawal }
 import ./schedule { BringBack }
@@ -49,19 +49,20 @@ export mutation update(staff: Staff, edit db: State, id: Text, change: Edit<Bull
   bulletin
 }
 
+// `seen` is what the officer read before deciding.
 export mutation withdraw(
   staff: Staff,
   edit db: State,
   edit tx: Tx,
-  seen: Seen<Posting>,
+  lesson_id: Text,
+  seen: Seen<Bulletin>,
   reason: Reason,
 ) {
-  claim if succeeds { db.lessons.row(seen.value.id)?.withdrawal?.reason == reason }
+  claim if succeeds { db.lessons.row(lesson_id)?.withdrawal?.reason == reason }
 
-  id = seen.value.id
-  saved = access.lesson_to_change(db, staff, id)
-  seen.check_unchanged(Posting(id, saved))
-  db.lessons.put(id, Lesson { ..saved, withdrawal: Withdrawal { reason, at: tx.now } })
+  saved = access.lesson_to_change(db, staff, lesson_id)
+  seen.check_unchanged(saved.bulletin)
+  db.lessons.put(lesson_id, Lesson { ..saved, withdrawal: Withdrawal { reason, at: tx.now } })
 }
 
 // Makes a lesson due for everyone, however long their waits had to run.

@@ -98,7 +98,7 @@ test "only an officer can withdraw a lesson, and then it never comes back" with 
     expect titles_to_do(ann).is_empty() and titles_on_board(ann).is_empty()
     expect answers(ann, rock, right) fails e and e.message.contains("has been withdrawn")
     expect officer.send(Server.overview.get()).answers.total() == 0
-    expect officer.send(Server.reports.lesson(rock)).summary.answers.missed == 1
+    expect officer.send(Server.reports.lesson(rock)).results.answers.missed == 1
   })
 }
 
@@ -235,7 +235,7 @@ test "an edit saves just what was written, whichever way the critical mark goes"
     written = new_lesson("Slabs", is_critical).bulletin
     change = Edit.of(new_lesson("Rock", was_critical).bulletin, written)
     _ = officer.send(Server.lessons.update(rock, change))
-    expect officer.send(Server.library.one(rock)).entry.posting.bulletin == written
+    expect officer.send(Server.library.one(rock)).posting.bulletin == written
   })
 }
 
@@ -249,7 +249,7 @@ test "an edit is refused from a worker, over a newer one, or after a withdrawal"
 
     _ = officer.send(Server.lessons.update(rock, Edit.of(as_posted, new_lesson("Scats").bulletin)))
     expect officer.send(renaming) fails e and e.code == "changed_elsewhere"
-    expect officer.send(Server.lessons.withdraw(seen, "A typo.")) fails e
+    expect officer.send(Server.lessons.withdraw(rock, seen, "A typo.")) fails e
       and e.code == "changed_elsewhere"
 
     withdraws(officer, rock)

@@ -30,7 +30,7 @@ test "an answer counts once, whatever the network does" with scenarios, test_tab
     answer_by_form(tab, wrong)
     wait(45s)
     expect tab.is_visible("Not this time") and not tab.screen().contains("already answered")
-    expect officer.send(Server.reports.lesson(rock)).summary.answers.total() == 1
+    expect officer.send(Server.reports.lesson(rock)).results.answers.total() == 1
   })
 }
 
@@ -83,7 +83,7 @@ test "an answer is saved whole or not at all, even if the server crashes or its 
     same_call = ann.with_header("idempotency-key", "first-answer")
     _ = simulate(() => same_call.post_call(Server.today.answer(rock, wrong)))
     answers(same_call, rock, wrong)
-    expect officer.send(Server.reports.lesson(rock)).summary.answers.missed == 1
+    expect officer.send(Server.reports.lesson(rock)).results.answers.missed == 1
 
     kill()
     start([])

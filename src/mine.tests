@@ -192,7 +192,7 @@ test "a lesson that's posted before the zone is first set isn't dated tomorrow" 
     rock = posted(officer, "Rock")
     wait(minute)
     change_settings(officer, 5, zone: "America/Denver")
-    expect officer.send(Server.library.one(rock)).posted_on == march(1)
+    expect officer.send(Server.library.one(rock)).posting.posted_on == march(1)
   })
 }
 

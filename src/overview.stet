@@ -66,8 +66,8 @@ fn overview_of(db: State, staff: Staff, crew: [Worker], today: Date) -> Overview
     lesson_count: summaries.size,
     critical_count: summaries.count(it => it.posting.bulletin.is_critical),
     unanswered: unanswered.filter(it => it.count > 0),
-    forgotten: summaries.filter(it => it.is_being_forgotten).sorted_by(worst_first),
-    faulty: summaries.filter(it => it.looks_faulty),
+    forgotten: summaries.filter(it => it.results.is_being_forgotten).sorted_by(worst_first),
+    faulty: summaries.filter(it => it.results.looks_faulty),
     mistakes,
   }
 }
@@ -79,10 +79,10 @@ fn mistakes_in(summary: Summary, picks: [reports.Pick]) -> List<Mistake> {
     title: summary.posting.bulletin.title,
     choice: pick.choice,
     count: pick.count,
-    out_of: summary.answers.total(),
+    out_of: summary.results.answers.total(),
   })
 }
 
 fn worst_first(summary: Summary) -> (Bool, Int) {
-  (not summary.posting.bulletin.is_critical, summary.reviews.percent_right() else 100)
+  (not summary.posting.bulletin.is_critical, summary.results.reviews.percent_right() else 100)
 }

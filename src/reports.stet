@@ -3,33 +3,26 @@
 import time { Date }
 import server/backend { Now, Request, Staff }
 import ../share/score { Score }
-import ./access { Posting, Worker }
+import ./access { DatedPosting, Posting, Worker }
 import ./account
 import ./figures { Tally, Week }
 import ./lesson { Question }
 import ./state { database, State }
-import ./withdrawals { DatedWithdrawal }
 
 // `reviews` are the answers of those who had the lesson right the time before.
-pub data Summary {
-  posting: Posting,
-  answers: Score,
-  reviews: Score,
-  is_being_forgotten: Bool,
-  looks_faulty: Bool,
-}
+pub data Results { answers: Score, reviews: Score, is_being_forgotten: Bool, looks_faulty: Bool }
 
+pub data Summary { posting: Posting, results: Results }
 pub data Pick { key choice: Text, is_right: Bool, count: Int }
 
 // The lesson is for `crew_size` workers, and `reached` is how many of them have ever answered it.
 // The rest are in `yet_to_answer`, if it's critical and on the board.
 pub data Report {
-  summary: Summary,
+  posting: DatedPosting,
+  results: Results,
   question: Question,
   author: Text,
-  posted_on: Date,
   last_brought_back_on: Date?,
-  withdrawal: DatedWithdrawal?,
   first_readings: Score,
   picks: List<Pick>,
   weeks: List<Week>,
@@ -72,12 +65,11 @@ fn report_on(db: State, staff: Staff, crew: [Worker], id: Str, today: Date) -> R
   posting = Posting(id, saved)
   audience = crew.filter(it => posting.is_for(it.area_ids))
   Report {
-    summary: summarize(posting, tallies),
+    posting: posting.dated(db.calendar),
+    results: results_of(tallies),
     question: saved.question,
     author: account.name_of(db, saved.author_id),
-    posted_on: db.calendar.day_of(saved.posted_at),
     last_brought_back_on: db.last_brought_back_on(id),
-    withdrawal: withdrawals.dated(saved.withdrawal, db.calendar),
     first_readings: figures.score_at(tallies, :new),
     picks: picks_of(saved.question, tallies),
     weeks: figures.by_week(tallies, today),
@@ -95,8 +87,11 @@ pub fn needs_chasing(db: State, staff: Staff, worker: Worker, posting: Posting) 
 }
 
 pub fn summarize(posting: Posting, tallies: [Tally]) -> Summary {
-  Summary {
-    posting,
+  Summary { posting, results: results_of(tallies) }
+}
+
+fn results_of(tallies: [Tally]) -> Results {
+  Results {
     answers: figures.score_of(tallies),
     reviews: figures.score_at(tallies, :review),
     is_being_forgotten: figures.is_being_forgotten(tallies),

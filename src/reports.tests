@@ -78,10 +78,10 @@ test "answers drop out of the figures after eight weeks" with scenarios {
     rock = posted(signed_in("admin"), "Rock")
     answers(joined("ann"), rock, wrong)
     wait(day * 55)
-    expect signed_in("admin").send(Server.reports.lesson(rock)).summary.answers.missed == 1
+    expect signed_in("admin").send(Server.reports.lesson(rock)).results.answers.missed == 1
     wait(day)
     report = signed_in("admin").send(Server.reports.lesson(rock))
-    expect report.summary.answers.total() == 0 and report.reached == 1
+    expect report.results.answers.total() == 0 and report.reached == 1
   })
 }
 
@@ -154,7 +154,7 @@ test "a critical lesson's report names the current workers whom it's for, until 
 
     moves(gus, "bo", [plant])
     expect reach_of(gus, a) == ["1 of 3", "cy", "cy@example.com", "di", "di@example.com"]
-    expect gus.send(Server.reports.lesson(a)).summary.answers == Score { right: 1, missed: 1 }
+    expect gus.send(Server.reports.lesson(a)).results.answers == Score { right: 1, missed: 1 }
 
     gus.send(Server.people.set_disabled(cy_id, true))
     answers(di, a, wrong)
@@ -217,11 +217,11 @@ test "an answer is counted by the role that gave it, and Reached goes by today's
     wait_until(2, 9)
     expect shown(ann, "/today", ".to-do small") == ["Missed last time"]
     answers(ann, a, right)
-    expect admin.send(Server.reports.lesson(a)).summary.answers == Score { right: 0, missed: 1 }
+    expect admin.send(Server.reports.lesson(a)).results.answers == Score { right: 0, missed: 1 }
     expect reach_of(admin, a) == ["0 of 1"]
 
     changes_ann(admin, "Make worker")
-    expect admin.send(Server.reports.lesson(a)).summary.answers == Score { right: 0, missed: 1 }
+    expect admin.send(Server.reports.lesson(a)).results.answers == Score { right: 0, missed: 1 }
     expect reach_of(admin, a) == ["1 of 2"]
   })
 }

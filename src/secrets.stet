@@ -108,8 +108,8 @@ pub fn reading_keeps_secrets(a: State, b: State, user: User, now: Now, id: Text)
 
   from_a = outcome(() => library.one(user, a, now, id))
   from_b = outcome(() => library.one(user, b, now, id))
-  prove if from_a is :replied(x) and from_b is :replied(y) { identical(x.entry, y.entry) }
-  prove if from_a is :replied(x) and from_b is :replied(y) { identical(x.posted_on, y.posted_on) }
+  prove if from_a is :replied(x) and from_b is :replied(y) { identical(x.posting, y.posting) }
+  prove if from_a is :replied(x) and from_b is :replied(y) { identical(x.standing, y.standing) }
   prove if from_a is :replied(x) and from_b is :replied(y) { identical(x, y) }
   prove if from_a is :refused(x) and from_b is :refused(y) { identical(x, y) }
   proof_only(identical(from_a, from_b))

@@ -7,13 +7,13 @@ import calls
 import time { Date }
 import server/backend { Now, Tx, User }
 import server/private_rows { Private }
-import ./access { Learner, Posting, Quiz, Solution }
+import ./access { DatedPosting, Learner, Posting, Quiz, Solution }
 import ./answer { Answer, Stage, stage_after }
 import ./day_list { Candidate }
 import ./lesson { Lesson }
 import ./schedule
 import ./state { State }
-import ./withdrawals { DatedWithdrawal }
+import ./withdrawals
 
 pub data ToDo { posting: Posting, stage: Stage, days_overdue: Int, is_brought_back: Bool }
 
@@ -143,8 +143,7 @@ pub type Step = asking(Stage, Quiz) | answered(Outcome) | closed(reason: Text)
 
 // One lesson, with how many of the day's are `done` and `left`, and which to open next.
 pub data Card {
-  posting: Posting,
-  withdrawal: DatedWithdrawal?,
+  posting: DatedPosting,
   is_for_me: Bool,
   has_opened: Bool,
   step: Step,
@@ -164,8 +163,7 @@ export query card(user: User, db: State, now: Now, id: Text) -> Card {
   left = left_to_answer(db, me)
   posting = access.posting(db, me, id)
   Card {
-    posting,
-    withdrawal: withdrawals.dated(posting.withdrawal, db.calendar),
+    posting: posting.dated(db.calendar),
     is_for_me: posting.is_for(access.own_areas(db, me)),
     has_opened: access.has_opened(db, me, id),
     step: step_for(db, me, id),

@@ -141,7 +141,7 @@ test "a place that a withdrawal frees is filled only once, however the calls rac
     race_of_three(
       i => match i {
         0 => officer.post_call(Server.today.answer(rock, wrong)).status()
-        1 => officer.post_call(Server.lessons.withdraw(seen, "Out of date.")).status()
+        1 => officer.post_call(Server.lessons.withdraw(rock, seen, "Out of date.")).status()
         else => officer.post_call(Server.today.answer(gas, right)).status()
       },
       (statuses, _) => {

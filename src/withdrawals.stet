@@ -1,19 +1,8 @@
 // Telling people that a lesson they read was faulty. Otherwise they'd go on believing it.
 import calls
-import time { Date }
 import server/backend { Now, Tx, User }
 import ./access { Learner, Posting }
-import ./calendar { Calendar }
-import ./lesson { Withdrawal }
 import ./state { State }
-
-// A withdrawal as it's shown, with the day that it was at the mine.
-pub data DatedWithdrawal { reason: Text, day: Date }
-
-pub fn dated(withdrawal: Withdrawal?, days: Calendar) -> DatedWithdrawal? {
-  saved = try withdrawal
-  DatedWithdrawal { reason: saved.reason, day: days.day_of(saved.at) }
-}
 
 pub spec fn has_read(db: State, user_id: Text, id: Text) -> Bool {
   db.opened.row((user_id, id)) is not none or db.progress.row((user_id, id))?.owner == user_id

@@ -212,7 +212,7 @@ test "when openings race with a withdrawal, whoever could have read the lesson i
     race_of_three(
       i => {
         if i == 2 {
-          officer.send(Server.lessons.withdraw(seen, "Out of date."))
+          officer.send(Server.lessons.withdraw(rock, seen, "Out of date."))
           return false
         }
 

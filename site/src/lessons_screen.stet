@@ -39,17 +39,17 @@ fn Row.new(summary: Summary, all_areas: [Area]) -> Row {
     is_critical: bulletin.is_critical,
     topic: bulletin.topic.label,
     status: status_of(summary),
-    answers: summary.answers.total(),
-    right: summary.answers.percent_right(),
-    forgotten: summary.reviews.percent_missed(),
+    answers: summary.results.answers.total(),
+    right: summary.results.answers.percent_right(),
+    forgotten: summary.results.reviews.percent_missed(),
     audience: audience_text(all_areas, bulletin.audience),
   }
 }
 
 fn status_of(summary: Summary) -> Status {
   if summary.posting.withdrawal is not none { return :withdrawn }
-  if summary.looks_faulty { return :faulty }
-  if summary.is_being_forgotten { :forgotten } else { :posted }
+  if summary.results.looks_faulty { return :faulty }
+  if summary.results.is_being_forgotten { :forgotten } else { :posted }
 }
 
 view LessonsScreen() at "/lessons" in Shell {

@@ -2,16 +2,16 @@
 import locale
 import text_search
 import ../../src/concerns
-import ../../src/library { Entry, PastAnswer }
+import ../../src/library { Entry, PastAnswer, Standing }
 import ./concern_parts { RaiseConcern }
 import ./layout { BackLink, Shell }
 import ./lesson_parts { LessonRow, LessonText, ResultBadge, Sheet, in_days }
-import ./withdrawing { RecordOpening, WithdrawnAlert }
+import ./withdrawing { OnceOpened }
 
 view LibraryScreen(edit search: Text = "") at "/library" in Shell {
   live entries = await Server.library.list()
   live found = @entries.filter(entry => matches(entry, @search))
-  live others = @found.filter(entry => not entry.is_for_me)
+  live others = @found.filter(entry => not entry.standing.is_for_me)
 
   <title>"Library"</title>
   <div class="stack reading">
@@ -24,7 +24,7 @@ view LibraryScreen(edit search: Text = "") at "/library" in Shell {
     if @entries.is_empty() {
       <p class="empty">"No lessons have been posted yet."</p>
     } else {
-      <Totals entries={@entries.filter(it => it.is_for_me)}/>
+      <Totals entries={@entries.filter(it => it.standing.is_for_me)}/>
       <input
         type="search"
         aria-label="Search"
@@ -33,7 +33,7 @@ view LibraryScreen(edit search: Text = "") at "/library" in Shell {
       />
       if @found.is_empty() { <p class="empty">"No lesson mentions that."</p> }
     }
-    <Entries entries={@found.filter(it => it.is_for_me)}/>
+    <Entries entries={@found.filter(it => it.standing.is_for_me)}/>
     if not @others.is_empty() {
       <h2>"For other areas"</h2>
       <Entries entries={@others}/>
@@ -48,9 +48,11 @@ view Entries(entries: List<Entry>) {
       <LessonRow
         to="/library/{entry.posting.id}"
         bulletin={entry.posting.bulletin}
-        note={when_next(entry)}
+        note={when_next(entry.standing)}
       >
-        if entry.standing is some(standing) { <ResultBadge is_right={not standing.was_missed}/> }
+        if entry.standing.was_missed is some(was_missed) {
+          <ResultBadge is_right={not was_missed}/>
+        }
       </LessonRow>
     }
   </ul>
@@ -61,50 +63,46 @@ fn matches(entry: Entry, search: Str) -> Bool {
   text_search.contains("{bulletin.title} {bulletin.topic.label} {bulletin.body}", search.trim())
 }
 
-fn when_next(entry: Entry) -> Text {
-  if not entry.is_for_me { return "Not for your areas" }
-  days = entry.standing?.days_until_due else return "Not answered yet"
+fn when_next(standing: Standing) -> Text {
+  if not standing.is_for_me { return "Not for your areas" }
+  days = standing.days_until_due else return "Not answered yet"
   if days == 0 { "Due now" } else { "Comes back {in_days(days)}" }
 }
 
 view Totals(entries: List<Entry>) {
   <dl class="stats">
     <div>
-      <dt>"Known"</dt><dd>{entries.count(it => it.standing?.was_missed == false)}</dd>
+      <dt>"Known"</dt><dd>{entries.count(it => it.standing.was_missed == false)}</dd>
     </div>
     <div>
-      <dt>"Missed"</dt><dd>{entries.count(it => it.standing?.was_missed == true)}</dd>
+      <dt>"Missed"</dt><dd>{entries.count(it => it.standing.was_missed == true)}</dd>
     </div>
-    <div><dt>"To come"</dt><dd>{entries.count(it => it.standing is none)}</dd></div>
+    <div><dt>"To come"</dt><dd>{entries.count(it => it.standing.was_missed is none)}</dd></div>
   </dl>
 }
 
 view ReadingScreen(id: Text) at "/library/{id}" in Shell {
   live reading = await Server.library.one(id)
   live concern = await Server.concerns.mine(id)
-  live posting = @reading.entry.posting
+  live posting = @reading.posting
 
   <title>{@posting.bulletin.title}</title>
   <div class="stack reading">
     <BackLink to="/library" label="Library"/>
     <Sheet bulletin={@posting.bulletin}>
-      if @reading.withdrawal is some(withdrawal) {
-        <WithdrawnAlert withdrawal={withdrawal}/>
-      } else if not @reading.has_opened {
-        <RecordOpening lesson_id={id}/>
-      } else {
+      <OnceOpened posting={@posting} has_opened={@reading.has_opened}>
         <LessonText bulletin={@posting.bulletin}/>
-      }
-      <small class="muted">"Posted on {locale.date(@reading.posted_on)}"</small>
+      </OnceOpened>
+      <small class="muted">"Posted on {locale.date(@posting.posted_on)}"</small>
     </Sheet>
     if @posting.withdrawal is none {
-      <History history={@reading.history} entry={@reading.entry}/>
+      <History history={@reading.history} standing={@reading.standing}/>
       <RaiseConcern lesson_id={id} raised={@concern}/>
     }
   </div>
 }
 
-view History(history: List<PastAnswer>, entry: Entry) {
+view History(history: List<PastAnswer>, standing: Standing) {
   <div class="card stack">
     <h2>"Your record"</h2>
     <ol class="history">
@@ -113,7 +111,7 @@ view History(history: List<PastAnswer>, entry: Entry) {
           "{if past.is_right { "Right" } else { "Missed" }} on {locale.date(past.day)}"
         </li>
       }
-      <li class="muted">{when_next(entry)}</li>
+      <li class="muted">{when_next(standing)}</li>
     </ol>
   </div>
 }

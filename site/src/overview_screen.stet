@@ -102,7 +102,7 @@ view Forgotten(summaries: List<Summary>) {
     if summaries.is_empty() { <p class="empty">"No lesson is being forgotten."</p> }
     <ul class="ranked forgotten">
       for summary in summaries key summary.posting.id {
-        reviews = summary.reviews
+        reviews = summary.results.reviews
         <li>
           <p>
             <a href="/lessons/{summary.posting.id}">{summary.posting.bulletin.title}</a>

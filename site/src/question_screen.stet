@@ -8,7 +8,7 @@ import ./concern_parts { RaiseConcern }
 import ./layout { BackLink, Shell }
 import ./lesson_parts { LessonText, Sheet, in_days }
 import ./today_screen { Lamps }
-import ./withdrawing { RecordOpening, WithdrawnAlert }
+import ./withdrawing { OnceOpened }
 
 view QuestionScreen(id: Text) at "/today/{id}" in Shell {
   live card = await Server.today.card(id)
@@ -22,18 +22,16 @@ view QuestionScreen(id: Text) at "/today/{id}" in Shell {
       <Lamps done={@card.done} left={@card.left}/>
     </div>
     <Sheet bulletin={@bulletin}>
-      if @card.withdrawal is some(withdrawal) {
-        <WithdrawnAlert withdrawal={withdrawal}/>
-      } else if not @card.has_opened {
-        <RecordOpening lesson_id={id}/>
-      } else if @card.step is :asking(:review, _) {
-        // With the text in view, this would check what they can read, and not what they remember.
-        <p class="muted">
-          "Try this one from memory. You'll see the lesson again once you've answered."
-        </p>
-      } else {
-        <LessonText bulletin={@bulletin}/>
-      }
+      <OnceOpened posting={@card.posting} has_opened={@card.has_opened}>
+        if @card.step is :asking(:review, _) {
+          // With the text in view, this would check what they can read, and not what they remember.
+          <p class="muted">
+            "Try this one from memory. You'll see the lesson again once you've answered."
+          </p>
+        } else {
+          <LessonText bulletin={@bulletin}/>
+        }
+      </OnceOpened>
     </Sheet>
     match @card.step {
       :asking(_, quiz) => if @card.has_opened { <QuestionForm id={id} quiz={quiz}/> }

@@ -5,11 +5,11 @@ import extra/data_table { DataTable }
 import widgets/dialog
 import widgets/toasts
 import ../../share/score { percent }
-import ../../src/access { Posting, Worker }
+import ../../src/access { DatedPosting, Worker }
 import ../../src/areas
 import ../../src/concerns
 import ../../src/lessons
-import ../../src/reports { Pick, Report, Summary }
+import ../../src/reports { Pick, Report, Results }
 import ./area_parts { audience_text }
 import ./charts { Bar, Stat, WeeklyChart, percent_text }
 import ./concern_parts { ConcernList }
@@ -21,7 +21,7 @@ view ReportScreen(id: Text) at "/lessons/{id}" in Shell {
   live report = await Server.reports.lesson(id)
   live notes = await Server.concerns.open()
   live all_areas = await Server.areas.list()
-  live posting = @report.summary.posting
+  live posting = @report.posting
 
   <title>{@posting.bulletin.title}</title>
   <BackLink to="/lessons" label="Lessons"/>
@@ -30,7 +30,7 @@ view ReportScreen(id: Text) at "/lessons/{id}" in Shell {
       <h1>{@posting.bulletin.title}</h1>
       <p class="row">
         if @posting.bulletin.is_critical { <CriticalBadge/> }
-        "{@posting.bulletin.topic.label} · Posted by {@report.author} on {locale.date(@report.posted_on)}"
+        "{@posting.bulletin.topic.label} · Posted by {@report.author} on {locale.date(@posting.posted_on)}"
       </p>
       <p class="audience">"For: {audience_text(@all_areas, @posting.bulletin.audience)}"</p>
       if @report.last_brought_back_on is some(day) {
@@ -47,10 +47,10 @@ view ReportScreen(id: Text) at "/lessons/{id}" in Shell {
       }
     </div>
   </header>
-  if @report.withdrawal is some(withdrawal) {
+  if @posting.withdrawal is some(withdrawal) {
     <WithdrawnAlert withdrawal={withdrawal}/>
   } else {
-    <Warnings summary={@report.summary}/>
+    <Warnings results={@report.results}/>
   }
   <Figures report={@report}/>
   if not @report.yet_to_answer.is_empty() { <YetToAnswer workers={@report.yet_to_answer}/> }
@@ -61,7 +61,7 @@ view ReportScreen(id: Text) at "/lessons/{id}" in Shell {
       <p class="lines">{@report.question.prompt}</p>
       <ul class="ranked picks">
         for pick in @report.picks {
-          <PickRow pick={pick} total={@report.summary.answers.total()}/>
+          <PickRow pick={pick} total={@report.results.answers.total()}/>
         }
       </ul>
       if not @report.question.explanation.is_blank() {
@@ -79,7 +79,7 @@ view ReportScreen(id: Text) at "/lessons/{id}" in Shell {
   </div>
 }
 
-view BringBackButton(posting: Posting) {
+view BringBackButton(posting: DatedPosting) {
   <button
     on.click={
       if await dialog.confirm(
@@ -96,13 +96,13 @@ view BringBackButton(posting: Posting) {
   </button>
 }
 
-view Warnings(summary: Summary) {
-  if summary.looks_faulty {
+view Warnings(results: Results) {
+  if results.looks_faulty {
     <p class="alert danger">
       "Check this lesson. Just after reading it, more workers chose one wrong answer than the right one."
     </p>
   }
-  if summary.is_being_forgotten {
+  if results.is_being_forgotten {
     <p class="alert warning">
       "This lesson is being forgotten. It may be worth raising at a toolbox talk."
     </p>
@@ -111,7 +111,7 @@ view Warnings(summary: Summary) {
 
 view Figures(report: Report) {
   live firsts = report.first_readings
-  live reviews = report.summary.reviews
+  live reviews = report.results.reviews
 
   <dl class="stats">
     <Stat

@@ -3,18 +3,18 @@ import calls
 import icons { Icon }
 import locale
 import widgets/dialog
-import ../../src/access { Posting }
+import ../../src/access { DatedPosting, DatedWithdrawal, Posting }
 import ../../src/lessons
-import ../../src/withdrawals { DatedWithdrawal }
+import ../../src/withdrawals
 
-pub view WithdrawButton(posting: Posting) {
-  live decision = calls.deciding_on(posting)
+pub view WithdrawButton(posting: DatedPosting) {
+  live decision = calls.deciding_on(posting.bulletin)
   var is_asking = false
 
   <button on.click={@is_asking = true}><Icon name={icons.ban}/>"Withdraw"</button>
   if @is_asking {
     <dialog.Dialog aria-label="Withdraw this lesson?" on.close={@is_asking = false}>
-      <form on.submit={await Server.lessons.withdraw(@decision.seen, form)}>
+      <form on.submit={await Server.lessons.withdraw(posting.id, @decision.seen, form)}>
         <h2>"Withdraw “{posting.bulletin.title}”?"</h2>
         <p>
           "It comes off every list at once, and can't be put back. You can then post a corrected version."
@@ -48,9 +48,20 @@ pub view WithdrawnAlert(withdrawal: DatedWithdrawal) {
   </p>
 }
 
-// Stands in for a lesson's text until the server knows that this person has opened it. If the text
-// came first, a lost call would leave someone who had read it with no notice of its withdrawal.
-pub view RecordOpening(lesson_id: Text) {
+// Draws a lesson's text, which is the children, only once the server knows that this person has
+// opened it. If the text came first, a lost call would leave someone who had read it with no notice
+// of its withdrawal. A withdrawn lesson shows the reason instead.
+pub view OnceOpened(posting: DatedPosting, has_opened: Bool, children: view()) {
+  if posting.withdrawal is some(withdrawal) {
+    <WithdrawnAlert withdrawal={withdrawal}/>
+  } else if has_opened {
+    children()
+  } else {
+    <RecordOpening lesson_id={posting.id}/>
+  }
+}
+
+view RecordOpening(lesson_id: Text) {
   var has_failed = false
 
   action record() {
