@@ -123,10 +123,11 @@ pub fn notices_keep_secrets(a: State, b: State, user: User, now: Now) -> ProofOn
   me = access.learner(a, user, now)
   prove identical(me, access.learner(b, user, now))
   proof same_postings(a, b, me)
-  prove every id: Text { access.has_opened(a, me, id) == access.has_opened(b, me, id) }
-  prove every id: Text {
-    access.has_acknowledged(a, me, id) == access.has_acknowledged(b, me, id)
-  }
+  proof filter_same(
+    access.postings(a, me),
+    it => withdrawals.is_unread(a, me, it),
+    it => withdrawals.is_unread(b, me, it),
+  )
 
   from_a = outcome(() => withdrawals.unread(user, a, now))
   from_b = outcome(() => withdrawals.unread(user, b, now))

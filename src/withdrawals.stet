@@ -44,13 +44,13 @@ export query unread(user: User, db: State, now: Now) -> List<Posting> {
   claim succeeds and every notice in result { is_owed_notice(db, user.id, notice.id) }
 
   me = access.learner(db, user, now)
-  withdrawn = access.postings(db, me).filter(posting => not posting.is_on_board())
-  withdrawn.map(posting => if_unread(db, me, posting)).filter_map(it => it)
+  access.postings(db, me).filter(posting => is_unread(db, me, posting))
 }
 
-fn if_unread(db: State, me: Learner, posting: Posting) -> Posting? {
-  has_opened = access.has_opened(db, me, posting.id)
-  if has_opened and not access.has_acknowledged(db, me, posting.id) { posting } else { none }
+pub fn is_unread(db: State, me: Learner, posting: Posting) -> Bool {
+  not posting.is_on_board()
+    and access.has_opened(db, me, posting.id)
+    and not access.has_acknowledged(db, me, posting.id)
 }
 
 export mutation acknowledge(edit db: State, edit tx: Tx, id: Text) {
