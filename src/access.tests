@@ -19,7 +19,6 @@ import ./withdrawals
 test "each route keeps users apart" with scenarios {
   set_time_limit(5m)
   access_test.run(play_with_a_lesson, set_up_users, [
-    :shared("/_calls/account/join"),
     :shared("/_calls/reset/*"),
     :shared("/_calls/library/*"),
     :shared("/_calls/today/*"),

@@ -1,11 +1,8 @@
 import test_tabs { open_tab }
-import server/scenarios { Reply, anonymous, checkpoint }
-import ./helpers { joined, mailed_code, sign_in_by_form, signed_in }
+import server/scenarios { anonymous, checkpoint, wait }
+import ./helpers { joined, sign_in_by_form, signed_in }
 import ./main { play }
-
-fn post_join(name: Str, code: Text?) -> Reply {
-  anonymous().post_call(Server.account.join(name, "{name}@example.com", "a-password", code))
-}
+import ./people
 
 test "signing in takes the right password, which its owner can change" with scenarios, test_tabs {
   play(() => {
@@ -21,14 +18,18 @@ test "signing in takes the right password, which its owner can change" with scen
   })
 }
 
-test "nobody joins without the code that was mailed to their address" with scenarios {
+// There's no such route, so Stet takes the caller for a page from an earlier release.
+test "a direct call to join is refused, and makes no account" with scenarios {
   play(() => {
-    since = checkpoint()
-    _ = post_join("ann", none)
-    code = if anyone_may_join { mailed_code("ann", since) } else { "" }
-    refusal = if anyone_may_join { "That code is wrong" } else { "You need an invitation" }
-    expect post_join("bo", code).contains(refusal)
+    (admin, since) = (signed_in("admin"), checkpoint())
+    code = each("null", `""`, `"123456"`)
+    body = `{"name":"bo","email":"bo@example.com","password":"a-password","code":CODE}`
+    reply = anonymous().post("/_calls/account/join", body.replace("CODE", code))
+    expect reply.status() == 400 and reply.text_at("kind") == "out_of_date"
     expect anonymous().send(Server.account.sign_in("bo@example.com", "a-password")) fails _
+    expect admin.send(Server.people.list()).size == 1
+    wait(1m)
+    expect since.outgoing_calls("MAIL bo@example.com").is_empty()
   })
 }
 

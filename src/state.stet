@@ -101,9 +101,9 @@ pub State is saved_state.Stored {
   keeps_jobs = true
   staff_role = Role.officer.rank()  // The lowest rank for an export that takes `Staff`.
 
-  // This runs after every change, whichever mutation, job or sign-up made it. If a rule is broken,
-  // nothing is saved. Each `proved require` has `stet prove` show that no mutation can break the
-  // rule above it, and state.tests breaks each one on purpose.
+  // This runs after every change, whichever mutation or job made it. If a rule is broken, nothing
+  // is saved. Each `proved require` has `stet prove` show that no mutation can break the rule above
+  // it, and state.tests breaks each one on purpose.
   fn rules(before: State, after: State, edit tx: saved_state.Tx) {
     // A new table won't compile until it's listed here.
     State {
