@@ -294,8 +294,8 @@ const not_for_workers = """
   """
 
 const only_for_admins = """
-  /_calls/people/* except /_calls/people/list /_calls/people/invite /_calls/people/withdraw
-  /_calls/people/set_disabled /_calls/people/set_areas
+  /_calls/people/* except /_calls/people/list /_calls/people/invite
+  /_calls/people/cancel_invitation /_calls/people/set_disabled /_calls/people/set_areas
   """
 
 fn play_with_a_lesson(scene: fn()) {

@@ -93,7 +93,7 @@ test "a note's sender can't be removed by inviting them again and taking that ba
     bo.send(Server.concerns.raise(posted(officer, "Rock"), "Too vague."))
     if each(false, true) { officer.send(Server.people.set_disabled(bo_id, true)) }
     expect officer.send(Server.people.invite("bo", "bo@example.com", :worker, [])) fails _
-    expect officer.send(Server.people.withdraw(bo_id)) fails _
+    expect officer.send(Server.people.cancel_invitation(bo_id)) fails _
     expect officer.send(Server.concerns.open()).map(it => copy it.email) == ["bo@example.com"]
   })
 }

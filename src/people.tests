@@ -153,7 +153,7 @@ test "someone who is only invited holds their areas until the invitation is repl
     officer.send(Server.people.invite("flo", "flo@example.com", :worker, [plant]))
     removes(officer, pit, "Pit")
     flo_id = id_of(officer, "flo")
-    officer.send(Server.people.withdraw(flo_id))
+    officer.send(Server.people.cancel_invitation(flo_id))
     removes(officer, plant, "Plant")
 
     // Nobody could take her out of it again.

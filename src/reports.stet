@@ -1,5 +1,5 @@
-// What officers see of how the crew is doing. Every figure is a total, over the weeks that
-// figures.stet shows.
+// What officers see of how the crew is doing. Counts of answers are totals over the weeks that
+// figures.stet shows, but who has been reached goes by all time.
 import time { Date }
 import server/backend { Now, Request, Staff }
 import ../share/score { Score }
@@ -15,8 +15,8 @@ pub data Results { answers: Score, reviews: Score, is_being_forgotten: Bool, loo
 pub data Summary { posting: Posting, results: Results }
 pub data Pick { key choice: Text, is_right: Bool, count: Int }
 
-// The lesson is for `crew_size` workers, and `reached` is how many of them have ever answered it.
-// The rest are in `yet_to_answer`, if it's critical and on the board.
+// The lesson is for `audience_size` workers, and `reached` is how many of them have ever answered
+// it. The rest are in `yet_to_answer`, if it's critical and on the board.
 pub data Report {
   posting: DatedPosting,
   results: Results,
@@ -27,7 +27,7 @@ pub data Report {
   picks: List<Pick>,
   weeks: List<Week>,
   reached: Int,
-  crew_size: Int,
+  audience_size: Int,
   yet_to_answer: List<Worker>,
 }
 
@@ -74,7 +74,7 @@ fn report_on(db: State, staff: Staff, crew: [Worker], id: Str, today: Date) -> R
     picks: picks_of(saved.question, tallies),
     weeks: figures.by_week(tallies, today),
     reached: audience.count(it => access.has_ever_answered(db, staff, it.id, id)),
-    crew_size: audience.size,
+    audience_size: audience.size,
     yet_to_answer: crew.filter(it => needs_chasing(db, staff, it, posting)),
   }
 }

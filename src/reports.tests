@@ -93,7 +93,7 @@ test "the crew leaves out officers, leavers and those who haven't joined yet" wi
     officer.send(Server.people.set_disabled(bo_id, true))
     officer.send(Server.people.invite("Cy", "cy@example.com", :worker, []))
     report = officer.send(Server.reports.lesson(rock))
-    expect report.reached == 0 and report.crew_size == 1
+    expect report.reached == 0 and report.audience_size == 1
   })
 }
 

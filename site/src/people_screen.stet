@@ -103,7 +103,9 @@ view PersonMenu(person: Person, is_admin: Bool, on.place) {
         if person.is_disabled { "Enable" } else { "Disable" }
       </MenuItem>
       if person.is_invited {
-        <MenuItem on.click={Server.people.withdraw(person.id)}>"Cancel the invitation"</MenuItem>
+        <MenuItem on.click={Server.people.cancel_invitation(person.id)}>
+          "Cancel the invitation"
+        </MenuItem>
       }
     }
   </Menu>

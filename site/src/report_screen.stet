@@ -116,7 +116,7 @@ view Figures(report: Report) {
   <dl class="stats">
     <Stat
       label="Reached"
-      figure="{report.reached} of {report.crew_size}"
+      figure="{report.reached} of {report.audience_size}"
       note="workers have answered it"
     />
     <Stat

@@ -36,7 +36,7 @@ view TodayScreen() at "/today" in Shell {
 }
 
 view Banner(list: DayList) {
-  live marked = list.done.filter(it => it.posting.withdrawal is none)
+  live on_board = list.done.filter(it => it.posting.withdrawal is none)
 
   <div class="stack banner dark">
     <p class="muted">{locale.date(list.date, :full)}</p>
@@ -54,8 +54,8 @@ view Banner(list: DayList) {
       <h1>"You're done for today"</h1>
       <Lamps done={list.done.size} left={0}/>
       <p>
-        if not @marked.is_empty() {
-          "You got {@marked.count(it => it.is_right)} of {@marked.size} right. "
+        if not @on_board.is_empty() {
+          "You got {@on_board.count(it => it.is_right)} of {@on_board.size} right. "
         }
         "Have a safe shift."
       </p>
