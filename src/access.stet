@@ -112,23 +112,23 @@ pub check Learner { reader: Reader, pub readonly today: Date, pub readonly day_b
 
 pub fn learner(db: State, user: User, now: Moment) -> Learner {
   claim result.reader.owner == user.id and result.today == db.calendar.today(now)
-  claim result.day_began == db.calendar.start_of(result.today)
 
-  today = db.calendar.today(now)
-  Learner { reader: private_rows.read_as(user.id), today, day_began: db.calendar.start_of(today) }
+  learner_for(db, user.id, now)
 }
 
 // The same, for whoever is making a change.
 pub fn learner_in(db: State, tx: Tx) -> Learner {
   claim result.reader.owner == tx.user_id and result.today == db.calendar.today(tx.now)
+
+  learner_for(db, tx.user_id, tx.now)
+}
+
+// A claim in main.stet keeps anything but those two from calling this.
+fn learner_for(db: State, user_id: Str, now: Moment) -> Learner {
   claim result.day_began == db.calendar.start_of(result.today)
 
-  today = db.calendar.today(tx.now)
-  Learner {
-    reader: private_rows.read_as(tx.user_id),
-    today,
-    day_began: db.calendar.start_of(today),
-  }
+  today = db.calendar.today(now)
+  Learner { reader: private_rows.read_as(user_id), today, day_began: db.calendar.start_of(today) }
 }
 
 pub fn Learner.id(self) -> Str { @reader.owner }

@@ -111,7 +111,17 @@ view PersonMenu(person: Person, is_admin: Bool, on.place) {
   </Menu>
 }
 
-const no_area_hint = "Someone with no area gets every lesson."
+view AreasField(edit area_ids: Draft<List<Text>>, all_areas: List<Area>) {
+  <div>
+    <AreaPicker
+      all_areas={all_areas}
+      ids={@area_ids.value() else []}
+      form-part={edit @area_ids}
+      on.choose={@area_ids.set(value)}
+    />
+    <small class="muted">"Someone with no area gets every lesson."</small>
+  </div>
+}
 
 view AreasDialog(person: Person, all_areas: List<Area>, on.close) {
   var draft = Draft.of(person.area_ids)
@@ -126,15 +136,7 @@ view AreasDialog(person: Person, all_areas: List<Area>, on.close) {
       }
     >
       <hgroup><h2>"Where {person.name} works"</h2><p>{person.email}</p></hgroup>
-      <div>
-        <AreaPicker
-          all_areas={all_areas}
-          ids={@draft.value() else []}
-          form-part={edit @draft}
-          on.choose={@draft.set(value)}
-        />
-        <small class="muted">{no_area_hint}</small>
-      </div>
+      <AreasField area_ids={edit @draft} all_areas={all_areas}/>
       <footer>
         <button type="button" on.click={on.close()}>"Cancel"</button>
         <button class="primary">"Save"</button>
@@ -173,15 +175,7 @@ view InviteDialog(all_areas: List<Area>, is_admin: Bool, on.close) {
       if is_admin {
         <p class="muted">"An admin can demote or disable any other admin, including you."</p>
       }
-      <div>
-        <AreaPicker
-          all_areas={all_areas}
-          ids={@area_ids.value() else []}
-          form-part={edit @area_ids}
-          on.choose={@area_ids.set(value)}
-        />
-        <small class="muted">{no_area_hint}</small>
-      </div>
+      <AreasField area_ids={edit @area_ids} all_areas={all_areas}/>
       <p role="status" class="success">
         if @is_sent { "Their link is on its way. You can invite someone else." }
       </p>
