@@ -3,7 +3,7 @@
 // refusals are the same. Nothing calls these. Add one for each new export that a worker may use.
 import time { Date }
 import server/backend { Now, Tx, User }
-import ./access
+import ./access { Posting }
 import ./account
 import ./concerns
 import ./lesson { Reason }
@@ -33,12 +33,8 @@ pub fn list_keeps_secrets(a: State, b: State, user: User, now: Now) -> ProofOnly
   prove identical(me, access.learner(b, user, now))
   proof same_postings(a, b, me)
   proof same_list(a, b, me)
-  prove every id: Text {
-    identical(access.answer_today(a, me, id), access.answer_today(b, me, id))
-  }
-
-  prove every id: Text {
-    identical(access.timing(a, me, id), access.timing(b, me, id))
+  prove every posting: Posting {
+    identical(today.done_today(a, me, posting), today.done_today(b, me, posting))
   }
 
   prove every id: Text {

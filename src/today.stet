@@ -82,7 +82,7 @@ export query list(user: User, db: State, now: Now) -> DayList {
   }
 }
 
-fn done_today(db: State, me: Learner, posting: Posting) -> Done? {
+pub fn done_today(db: State, me: Learner, posting: Posting) -> Done? {
   given = try access.answer_today(db, me, posting.id)
   timing = access.timing(db, me, posting.id)
   is_for_me = posting.is_for(access.own_areas(db, me))
