@@ -63,7 +63,7 @@ Within a group, the first of these that tells two lessons apart decides:
 
 ### When a lesson is due
 - The first right answer brings a lesson back in 2 days. Each one after that doubles the whole wait that I had earned, even if it was cut short, but adds at most 30 days, or 7 for a critical lesson. A wrong answer starts this again.
-- A lesson that I've never answered is "New", with no count of days. If it's critical, it's overdue from the day after it was posted, even if I joined later, or it was made critical or became mine later.
+- A lesson that I've never answered is due at once, and is "New", with no count of days. If it's critical, it's overdue from the day after it was posted, even if I joined later, or it was made critical or became mine later.
 - An officer can bring a lesson back from its report, as often as they like, and is asked to confirm. The report shows the day on which that was last done.
 - A lesson that's brought back is due that day, and overdue from the next, unless it was due sooner. If I've already answered it that day, it's marked under "Done today", and my screens say that it comes back tomorrow.
 - My list marks it "Brought back" until I next answer it, even if I've never answered it or I joined later.
